@@ -1,0 +1,151 @@
+// The rules that each host follows. A host takes one input at a time, and says what to send and
+// what has happened. It has no network, disk or clock of its own.
+//
+// A host publishes new counters in two rounds. A quorum of peers holds them, and then the same
+// peers confirm that they still do, without having restarted in between. So there was one moment
+// when they all held them. With a single round, each could forget before the next had heard.
+import ./protocol { BootId, Counters, HostId, Message, Reply, Request, RequestId, quorum }
+
+// What a peer has said about the counters that are being published.
+pub type Vote = silent | rebuilding | holds(BootId) | confirmed
+
+pub fn Vote.is_holder(self) -> Bool { self is :holds(_) | :confirmed }
+
+// One attempt to publish a host's counters. It has a vote for each host, and its own stays silent.
+pub data Attempt { votes: List<Vote> }
+
+pub type Phase =
+  | running
+  | holding(Attempt)   // The first round.
+  | checking(Attempt)  // The second round.
+
+pub type Input = save | timeout | receive(Message)
+
+pub type Event =
+  | wrote(Int)  // The state goes to disk with this counter, before any message is sent.
+  | published(Counters, Attempt)
+
+pub data Output { messages: List<Message> = [], event: Event? = none }
+
+pub type Host {
+  pub readonly id: HostId,
+  pub readonly request: RequestId,      // The only request whose replies count.
+  pub readonly memory: List<Counters>,  // For each host, including this one.
+  pub readonly phase: Phase,
+}
+
+// A host in a cluster that has just been set up.
+pub fn Host.new(id: HostId, host_count: Size) -> Host {
+  require id < host_count
+
+  memory = List.filled(host_count, Counters { saved: 0, reserved: 1 })
+  Host { id, request: RequestId { boot: 0, serial: 0 }, memory, phase: :running }
+}
+
+pub fn Host.own(self) -> Counters { @memory[@id] }
+
+pub fn Host.handle(edit self, input: Input) -> Output {
+  match input {
+    :save => @save()
+    :timeout => Output { messages: @retry() }
+    :receive(message) => @receive(message)
+  }
+}
+
+// Only a running machine can save, since only then is its next counter known to be reserved.
+fn Host.save(edit self) -> Output {
+  if @phase is not :running { return Output {} }
+  counter = @own().reserved
+  @memory[@id] = Counters { saved: counter, reserved: counter + 1 }
+  Output { messages: @publish(), event: :wrote(counter) }
+}
+
+fn Host.retry(edit self) -> List<Message> {
+  match @phase {
+    :holding(_) | :checking(_) => @publish()
+    :running => []
+  }
+}
+
+fn Host.receive(edit self, message: Message) -> Output {
+  match message.body {
+    :request(request) => {
+      reply = @serve(message.from, request)
+      Output {
+        messages: [Message { from: @id, to: message.from, id: message.id, body: :reply(reply) }],
+      }
+    }
+    :reply(_) if message.id != @request => Output {}
+    :reply(reply) => match @phase {
+      :holding(attempt) => @count_hold(attempt, message.from, reply)
+      :checking(attempt) => @count_check(attempt, message.from, reply)
+      :running => Output {}
+    }
+  }
+}
+
+fn Host.serve(edit self, peer: HostId, request: Request) -> Reply {
+  match request {
+    :recall => :remembered(@memory)
+    :hold(counters) => {
+      @memory[peer] = @memory[peer].merged(counters)
+      :held(counters, @request.boot)
+    }
+    :check(counters) if @memory[peer].covers(counters) => :still_held(@request.boot)
+    :check(_) => :not_held
+  }
+}
+
+// Starts the first round, with no votes from any earlier attempt.
+fn Host.publish(edit self) -> List<Message> {
+  @request.serial += 1
+  @phase = :holding(Attempt { votes: List.filled(@memory.size, Vote.silent) })
+  @ask(:hold(@own()))
+}
+
+fn Host.count_hold(edit self, take attempt: Attempt, peer: HostId, reply: Reply) -> Output {
+  match reply {
+    :held(counters, boot) if counters == @own() => attempt.votes[peer] = :holds(boot)
+    :rebuilding if attempt.votes[peer] is :silent => attempt.votes[peer] = :rebuilding
+    else => return Output {}
+  }
+
+  if attempt.votes.count(vote => vote.is_holder()) < quorum(@memory.size) {
+    @phase = :holding(attempt)
+    return Output {}
+  }
+
+  @request.serial += 1
+  messages = @ask(:check(@own())).filter(message => attempt.votes[message.to].is_holder())
+  @phase = :checking(attempt)
+  Output { messages }
+}
+
+fn Host.count_check(edit self, take attempt: Attempt, peer: HostId, reply: Reply) -> Output {
+  :holds(boot) = attempt.votes[peer] else return Output {}
+
+  // A peer that has restarted doesn't count even if it has the counters again, because it may have
+  // helped others to rebuild while it was without them.
+  if reply != :still_held(boot) { return Output { messages: @publish() } }
+
+  attempt.votes[peer] = :confirmed
+  if attempt.votes.any(vote => vote is :holds(_)) {
+    @phase = :checking(attempt)
+    return Output {}
+  }
+
+  @phase = :running
+  Output { event: :published(@own(), attempt) }
+}
+
+// Addresses the current request to every peer.
+fn Host.ask(self, request: Request) -> List<Message> {
+  var messages = List<Message>()
+  for peer in 0..@memory.size {
+    if peer != @id {
+      messages.push(Message { from: @id, to: peer, id: @request, body: :request(request) })
+    }
+  }
+
+  messages
+}

@@ -11,19 +11,40 @@ pub type Vote = silent | rebuilding | holds(BootId) | confirmed
 
 pub fn Vote.is_holder(self) -> Bool { self is :holds(_) | :confirmed }
 
+pub type Purpose = boot | save
+
 // One attempt to publish a host's counters. It has a vote for each host, and its own stays silent.
-pub data Attempt { votes: List<Vote> }
+pub data Attempt { purpose: Purpose, votes: List<Vote> }
+
+// What a peer has said about the latest save of a host that is restarting.
+pub type Answer = silent | rebuilding | remembers(Int)
+
+pub fn Answer.is_evidence(self) -> Bool { self is :remembers(_) }
+
+// The grounds for a boot verdict: the counter on the disk, and an answer for each host. A host's
+// own answer stays silent.
+pub data Survey { disk: Int, answers: List<Answer> }
 
 pub type Phase =
+  | off
+  | rebuilding(Survey)
+  | refused  // The machine stays down, but the host has its memory back and serves its peers.
   | running
   | holding(Attempt)   // The first round.
   | checking(Attempt)  // The second round.
 
-pub type Input = save | timeout | receive(Message)
+pub type Input =
+  | stop
+  | restart(boot: BootId, disk: Int)  // A fresh id, and the counter of the copy that was loaded.
+  | save
+  | timeout
+  | receive(Message)
 
 pub type Event =
   | wrote(Int)  // The state goes to disk with this counter, before any message is sent.
-  | published(Counters, Attempt)
+  | published(Counters, Attempt)  // The save is confirmed, or the machine boots.
+  | accepted(Survey)  // The disk is fresh enough, and will boot once a counter is reserved.
+  | refused(Survey)
 
 pub data Output { messages: List<Message> = [], event: Event? = none }
 
@@ -44,12 +65,28 @@ pub fn Host.new(id: HostId, host_count: Size) -> Host {
 
 pub fn Host.own(self) -> Counters { @memory[@id] }
 
+pub fn Host.has_memory(self) -> Bool { not (@phase is :off | :rebuilding(_)) }
+
 pub fn Host.handle(edit self, input: Input) -> Output {
   match input {
+    :stop => {
+      @phase = :off
+      Output {}
+    }
+    :restart(boot, disk) => Output { messages: @restart(boot, disk) }
     :save => @save()
     :timeout => Output { messages: @retry() }
     :receive(message) => @receive(message)
   }
+}
+
+fn Host.restart(edit self, boot: BootId, disk: Int) -> List<Message> {
+  @request = RequestId { boot, serial: 0 }
+
+  // These zeros are only where merging starts. Nothing reads them until a quorum has answered.
+  @memory = List.filled(@memory.size, Counters { saved: 0, reserved: 0 })
+  @phase = :rebuilding(Survey { disk, answers: List.filled(@memory.size, Answer.silent) })
+  @ask(:recall)
 }
 
 // Only a running machine can save, since only then is its next counter known to be reserved.
@@ -57,17 +94,19 @@ fn Host.save(edit self) -> Output {
   if @phase is not :running { return Output {} }
   counter = @own().reserved
   @memory[@id] = Counters { saved: counter, reserved: counter + 1 }
-  Output { messages: @publish(), event: :wrote(counter) }
+  Output { messages: @publish(:save), event: :wrote(counter) }
 }
 
 fn Host.retry(edit self) -> List<Message> {
   match @phase {
-    :holding(_) | :checking(_) => @publish()
-    :running => []
+    :rebuilding(_) => @ask(:recall)
+    :holding(attempt) | :checking(attempt) => @publish(attempt.purpose)
+    :off | :refused | :running => []
   }
 }
 
 fn Host.receive(edit self, message: Message) -> Output {
+  if @phase is :off { return Output {} }
   match message.body {
     :request(request) => {
       reply = @serve(message.from, request)
@@ -77,14 +116,16 @@ fn Host.receive(edit self, message: Message) -> Output {
     }
     :reply(_) if message.id != @request => Output {}
     :reply(reply) => match @phase {
+      :rebuilding(survey) => @count_answer(survey, message.from, reply)
       :holding(attempt) => @count_hold(attempt, message.from, reply)
       :checking(attempt) => @count_check(attempt, message.from, reply)
-      :running => Output {}
+      :off | :refused | :running => Output {}
     }
   }
 }
 
 fn Host.serve(edit self, peer: HostId, request: Request) -> Reply {
+  if not @has_memory() { return :rebuilding }
   match request {
     :recall => :remembered(@memory)
     :hold(counters) => {
@@ -96,10 +137,47 @@ fn Host.serve(edit self, peer: HostId, request: Request) -> Reply {
   }
 }
 
+fn Host.count_answer(edit self, take survey: Survey, peer: HostId, reply: Reply) -> Output {
+  if survey.answers[peer].is_evidence() { return Output {} }
+  match reply {
+    :remembered(memory) => {
+      @memory = merged_memory(@memory, memory)
+      survey.answers[peer] = :remembers(memory[@id].saved)
+    }
+    :rebuilding => survey.answers[peer] = :rebuilding
+    else => return Output {}
+  }
+
+  if survey.answers.count(answer => answer.is_evidence()) < quorum(@memory.size) {
+    @phase = :rebuilding(survey)
+    return Output {}
+  }
+
+  @judge(survey)
+}
+
+fn merged_memory(ours: [Counters], theirs: [Counters]) -> List<Counters> {
+  require ours.size == theirs.size
+
+  List.filled_by(ours.size, owner => ours[owner].merged(theirs[owner]))
+}
+
+fn Host.judge(edit self, survey: Survey) -> Output {
+  if survey.disk < @own().saved {
+    @phase = :refused
+    return Output { event: :refused(survey) }
+  }
+
+  // A save that was cut short may have put the reserved counter on a copy that is now hidden. If
+  // the counter were used again, that copy could pass for the newer save.
+  @memory[@id] = Counters { saved: survey.disk, reserved: max(@own().reserved, survey.disk) + 1 }
+  Output { messages: @publish(:boot), event: :accepted(survey) }
+}
+
 // Starts the first round, with no votes from any earlier attempt.
-fn Host.publish(edit self) -> List<Message> {
+fn Host.publish(edit self, purpose: Purpose) -> List<Message> {
   @request.serial += 1
-  @phase = :holding(Attempt { votes: List.filled(@memory.size, Vote.silent) })
+  @phase = :holding(Attempt { purpose, votes: List.filled(@memory.size, Vote.silent) })
   @ask(:hold(@own()))
 }
 
@@ -126,7 +204,7 @@ fn Host.count_check(edit self, take attempt: Attempt, peer: HostId, reply: Reply
 
   // A peer that has restarted doesn't count even if it has the counters again, because it may have
   // helped others to rebuild while it was without them.
-  if reply != :still_held(boot) { return Output { messages: @publish() } }
+  if reply != :still_held(boot) { return Output { messages: @publish(attempt.purpose) } }
 
   attempt.votes[peer] = :confirmed
   if attempt.votes.any(vote => vote is :holds(_)) {

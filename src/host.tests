@@ -72,3 +72,68 @@ test "a peer holds a counter, and a late message doesn't lower it" {
   expect host.reply_to(1, :check(newer)) == :still_held(0)
   expect host.reply_to(2, :recall) is some(:remembered(memory)) and memory[1] == newer
 }
+
+fn restarted_host(disk: Int) -> Host {
+  var host = Host(0, 5)
+  expect host.handle(:restart(1, disk)).messages.map(message => message.to) == [1, 2, 3, 4]
+  host
+}
+
+// The reply of a peer that remembers this save for every host.
+fn remembering(saved: Int) -> Reply {
+  :remembered(List.filled(5, Counters { saved, reserved: saved + 1 }))
+}
+
+test "one answer above the disk refuses the boot, and the host still serves its peers" {
+  var host = restarted_host(4)
+  newest = each(1..=3)
+  for peer in 1..=3 {
+    _ = host.hear(peer, remembering(if peer == newest { 5 } else { 4 }))
+  }
+
+  expect host.phase is :refused and host.handle(:save) == Output {}
+  expect host.reply_to(4, :recall) == remembering(5)
+}
+
+test "a fresh disk boots only after a new counter is reserved" {
+  disk = each(4, 5)  // The last confirmed save, or one that was cut short.
+  var host = restarted_host(disk)
+  for peer in 1..=2 { expect host.hear(peer, remembering(4)) == Output {} }
+  expect host.hear(3, remembering(4)).event is some(:accepted(_))
+  expect host.handle(:save) == Output {}
+
+  for peer in 1..=3 {
+    _ = host.hear(peer, :held(Counters { saved: disk, reserved: 6 }, 0))
+  }
+
+  for peer in 1..=3 { _ = host.hear(peer, :still_held(0)) }
+  expect host.handle(:save).event == :wrote(6)
+}
+
+test "too few answers leave the boot blocked, however often it times out" {
+  var host = restarted_host(0)
+  for _ in 0..10 {
+    for peer in 1..=2 { expect host.hear(peer, remembering(0)) == Output {} }
+    for peer in 3..=4 { expect host.hear(peer, :rebuilding) == Output {} }
+    expect host.handle(:timeout).event is none and host.phase is :rebuilding(_)
+  }
+}
+
+test "answers to an earlier boot don't count" {
+  var host = restarted_host(0)
+  id = host.request
+  _ = host.handle(:restart(2, 0))
+  for peer in 1..=4 {
+    late = Message { from: peer, to: 0, id, body: :reply(remembering(0)) }
+    expect host.handle(:receive(late)) == Output {}
+  }
+}
+
+test "a rebuilding host gives no evidence, and a stopped one says nothing" {
+  request = each(Request.recall, Request.hold(first_save), Request.check(first_save))
+  var host = restarted_host(1)
+  for peer in 1..=2 { _ = host.hear(peer, remembering(1)) }
+  expect host.reply_to(3, request) == :rebuilding
+  _ = host.handle(:stop)
+  expect host.reply_to(3, request) is none
+}

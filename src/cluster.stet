@@ -1,0 +1,48 @@
+// Hosts on a simulated network. The caller plays the attacker: it chooses which host restarts and
+// with what disk, and which message is delivered, lost or repeated. It can't forge a message.
+import ./host { Event, Host, Input }
+import ./protocol { HostId, Message }
+
+// A message is named by its position in `in_flight`.
+pub type Action =
+  | stop(HostId)
+  | restart(HostId, disk: Int)
+  | save(HostId)
+  | timeout(HostId)
+  | deliver(Size)
+  | drop(Size)
+  | duplicate(Size)
+
+pub data Entry { host: HostId, event: Event }
+
+pub type Cluster {
+  pub readonly hosts: List<Host>,
+  pub readonly in_flight: List<Message> = [],  // Oldest first.
+  pub readonly history: List<Entry> = [],      // Every event of every host, oldest first.
+}
+
+pub fn Cluster.new(host_count: Size) -> Cluster {
+  Cluster { hosts: List.filled_by(host_count, id => Host(id, host_count)) }
+}
+
+pub fn Cluster.apply(edit self, action: Action) {
+  match action {
+    :stop(id) => @step(id, :stop)
+    :restart(id, disk) => @step(id, :restart(@hosts[id].request.boot + 1, disk))
+    :save(id) => @step(id, :save)
+    :timeout(id) => @step(id, :timeout)
+    :deliver(at) => {
+      message = @in_flight[at]
+      @step(message.to, :receive(message))
+      _ = @in_flight.remove(at)
+    }
+    :drop(at) => _ = @in_flight.remove(at)
+    :duplicate(at) => @in_flight.push(@in_flight[at])
+  }
+}
+
+fn Cluster.step(edit self, id: HostId, input: Input) {
+  output = @hosts[id].handle(input)
+  @in_flight.extend(output.messages)
+  if output.event is some(event) { @history.push(Entry { host: id, event }) }
+}

@@ -1,0 +1,123 @@
+import random
+
+fn Cluster.deliver_all(edit self) {
+  while not @in_flight.is_empty() { @apply(:deliver(0)) }
+}
+
+// Delivers the newest message from one host to another, and then the reply to it.
+fn Cluster.exchange(edit self, from: HostId, to: HostId) {
+  at = @in_flight.find_last_where(message => message.from == from and message.to == to)
+  @apply(:deliver(at else panic("no such message")))
+  @apply(:deliver(@in_flight.size - 1))
+}
+
+fn Cluster.finish(edit self, action: Action) {
+  @apply(action)
+  @deliver_all()
+}
+
+test "a counter outlives a restart of every host, one after another" {
+  size = each(3..=7)
+  var cluster = Cluster(size)
+  cluster.finish(:save(0))
+  for peer in 1..size { cluster.finish(:restart(peer, 0)) }
+  cluster.finish(:restart(0, 0))
+  expect cluster.hosts[0].phase is :refused
+  cluster.finish(:restart(0, 1))
+  expect cluster.hosts.all(member => member.phase is :running)
+}
+
+test "a holder that forgets between the rounds keeps the save from being confirmed" {
+  var cluster = Cluster(5)
+  cluster.apply(:save(0))
+  cluster.exchange(0, 1)
+  cluster.apply(:restart(1, 0))
+  for peer in 2..=4 { cluster.exchange(1, peer) }
+  expect cluster.hosts[1].has_memory() and cluster.hosts[1].memory[0].saved == 0
+
+  for peer in [2, 3, 2, 3, 1] { cluster.exchange(0, peer) }
+  expect cluster.hosts[0].phase is :holding(_)
+  cluster.deliver_all()
+  expect cluster.hosts[0].phase is :running
+}
+
+// A model of one machine that never compares counters. Its state is the list of the writes that
+// went into it, so a boot is right if that list includes the last write that was confirmed.
+data Image { counter: Int, writes: List<Int> }
+
+data Machine {
+  copies: List<Image> = [Image { counter: 0, writes: [] }],
+  loaded: Int = 0,  // The copy that the host last restarted with, or last wrote.
+  confirmed: Int? = none,
+}
+
+fn Machine.watch(edit self, event: Event) {
+  match event {
+    :wrote(counter) => {
+      @copies.push(Image { counter, writes: @copies[@loaded].writes + [@copies.size] })
+      @loaded = @copies.size - 1
+    }
+    :published(counters, attempt) => {
+      expect counters.saved == @copies[@loaded].counter
+      if @confirmed is some(write) { expect @copies[@loaded].writes.has(write) }
+      if attempt.purpose is :save { @confirmed = @loaded }
+    }
+    :refused(_) => expect @loaded != @copies.size - 1
+    :accepted(_) => {}
+  }
+}
+
+type Trial { cluster: Cluster, machines: List<Machine> }
+
+fn Trial.apply(edit self, action: Action) {
+  seen = @cluster.history.size
+  @cluster.apply(action)
+  for entry in @cluster.history[seen..] { @machines[entry.host].watch(entry.event) }
+}
+
+fn Trial.restart(edit self, id: HostId, copies_back: Int) {
+  loaded = @machines[id].copies.size - 1 - copies_back
+  @machines[id].loaded = loaded
+  @apply(:restart(id, @machines[id].copies[loaded].counter))
+}
+
+fn Trial.attack(edit self, edit rng: random.Rng) {
+  id = rng.below(@machines.size)
+  waiting = @cluster.in_flight.size
+
+  // A cluster that has lost its quorum does nothing more, so this stays at the edge of that.
+  peers_left = @cluster.hosts.count(peer => peer.id != id and peer.has_memory())
+  can_spare = peers_left >= protocol.quorum(@machines.size)
+  match rng.below(40) {
+    0 | 1 if can_spare => @restart(id, rng.below(min(3, @machines[id].copies.size)))
+    2 if can_spare and rng.chance(0.2) => @apply(:stop(id))
+    3 | 4 => @apply(:save(id))
+    5 => @apply(:timeout(id))
+    6..=8 if waiting > 0 => @apply(:drop(rng.below(waiting)))
+    9 | 10 if waiting > 0 => @apply(:duplicate(rng.below(waiting)))
+    else => if waiting > 0 { @apply(:deliver(rng.below(waiting))) }
+  }
+}
+
+test "no attack loses a confirmed save, and afterward every newest copy boots" (seed: u32) {
+  var rng = random.new(seed)
+  size = rng.between(3, 6)
+  var trial = Trial { cluster: Cluster(size), machines: List.filled(size, Machine {}) }
+  for _ in 0..3000 { trial.attack(edit rng) }
+
+  // Hosts that have no memory go first, so that the others can be spared.
+  for id in trial.cluster.hosts.sorted_by(member => member.has_memory()).map(member => member.id) {
+    trial.restart(id, 0)
+    while not trial.cluster.in_flight.is_empty() { trial.apply(:deliver(0)) }
+    expect trial.cluster.hosts[id].phase is :running
+  }
+}
+
+test "when too many hosts restart together, none of them boots" {
+  var cluster = Cluster(5)
+  cluster.finish(:save(0))
+  restarted = each(3..=5)
+  for id in 0..restarted { cluster.apply(:restart(id, 0)) }
+  for id in 0..restarted { cluster.finish(:timeout(id)) }
+  expect cluster.hosts[..restarted].all(member => member.phase is :rebuilding(_))
+}

@@ -1,0 +1,31 @@
+test "comments, blank lines and spacing are ignored" {
+  script = parse("# A story\nhosts a b\n\n  save   b monday # the first\r\n")
+  expect script.names == ["a", "b"]
+  expect script.steps
+    == [Step { line_number: 4, text: "save b monday", command: :save(1, "monday") }]
+}
+
+fn command(line: Str) -> Command { parse("hosts a b c\n{line}").steps[0].command }
+
+expect command("rollback c initial") == :rollback(2, "initial")
+expect command("restart c a") == :restart([2, 0])
+expect command("stop b") == :stop([1])
+expect command("cut b a c") == :cut(1, [0, 2])
+
+fn mistake(text: Str) -> Text {
+  _ = parse(text) catch e { return "{e.line_number}: {e.message}" }
+  "none"
+}
+
+test "each mistake is reported with its line" {
+  expect mistake("# nothing") == "1: the script is empty"
+  expect mistake(each("hosts a", "save a x"))
+    == "1: a script begins by naming two or more hosts, as in `hosts a b c`"
+  expect mistake("\nhosts a b a") == "2: two hosts are called a"
+  expect mistake("hosts a b\nhosts c d") == "2: expected only one `hosts` line"
+  expect mistake("hosts a b\nrestart c") == "2: no host is called c"
+  expect mistake("hosts a b\nsave a") == "2: expected `save HOST LABEL`"
+  expect mistake("hosts a b\ncut a a") == "2: a has no link to itself"
+  expect mistake("hosts a b\nreset a") == "2: `reset` isn't a command"
+  expect mistake("hosts a b\nsave a {Char(u8(27))}[2J") == "2: the line has a control character"
+}

@@ -1,0 +1,132 @@
+// Puts a host's events and waits into words, using only the evidence that the host itself had.
+import ./host { Answer, Attempt, Event, Host, Survey, Vote }
+import ./protocol { HostId, quorum }
+
+pub type Narrator {
+  pub readonly names: List<Text>,
+  labels: List<Map<Int, Text>>,  // For each host, the label of each copy by its counter.
+}
+
+// The label of the copy that each machine begins with.
+pub const first_label = "initial"
+
+pub fn Narrator.new(take names: List<Text>) -> Narrator {
+  var labels = Map<Int, Text>()
+  labels[0] = first_label
+  Narrator { labels: List.filled(names.size, labels), names }
+}
+
+pub fn Narrator.add_label(edit self, id: HostId, counter: Int, label: Str) {
+  @labels[id][counter] = label
+}
+
+pub fn Narrator.describe_copy(self, id: HostId, counter: Int) -> Text {
+  label = @labels[id].get(counter) else panic("each copy is labeled when it's written")
+  "\"{label}\" (counter {counter})"
+}
+
+pub fn Narrator.describe_event(self, id: HostId, event: Event) -> Text {
+  match event {
+    :wrote(counter) => "wrote {@describe_copy(id, counter)} to its disk."
+    :published(counters, attempt) => {
+      state = @describe_copy(id, counters.saved)
+      holders = "held and then confirmed by {@holders(attempt)}"
+      match attempt.purpose {
+        :save => "SAVE CONFIRMED: {state} was {holders}."
+        :boot => "BOOTED from {state}. Its next counter, {counters.reserved}, was {holders}."
+      }
+    }
+    :accepted(survey) => {
+      "accepted its disk: no answer is newer than {@describe_copy(id, survey.disk)}."
+        + @list_answers(id, survey)
+    }
+    :refused(survey) => {
+      newest = survey.answers.filter_map(answer => remembered_counter(answer)).max()
+        else panic("a verdict has a quorum of answers")
+      "BOOT REFUSED: its disk was rolled back to {@describe_copy(id, survey.disk)}, "
+        + "but counter {newest} is remembered."
+        + @list_answers(id, survey)
+    }
+  }
+}
+
+fn remembered_counter(answer: Answer) -> Int? {
+  if answer is :remembers(counter) { counter } else { none }
+}
+
+// Returns none if the host isn't waiting for its peers.
+pub fn Narrator.describe_wait(self, member: Host) -> Text? {
+  needed = quorum(@names.size)
+  match member.phase {
+    :rebuilding(survey) => {
+      answers = survey.answers.count(answer => answer.is_evidence())
+      "BOOT BLOCKED: it needs {needed.with_noun("answer", "answers")} to judge "
+        + "{@describe_copy(member.id, survey.disk)}, and has {answers}."
+        + @list_answers(member.id, survey)
+    }
+    :holding(attempt) | :checking(attempt) => {
+      peers = needed.with_noun("peer", "peers")
+      headline = match attempt.purpose {
+        :save =>
+          "SAVE UNCONFIRMED: it needs {peers} to hold and confirm counter {member.own().saved}."
+        :boot =>
+          "BOOT BLOCKED: its disk is fresh, but it needs {peers} to reserve its next counter."
+      }
+
+      headline + @list_peers(member.id, peer => describe_vote(attempt.votes[peer]))
+    }
+    :off | :refused | :running => none
+  }
+}
+
+pub fn Narrator.describe_phase(self, member: Host) -> Text {
+  match member.phase {
+    :off => "stopped"
+    :rebuilding(_) => "boot blocked, still rebuilding its memory"
+    :refused => "boot refused"
+    :running => "running at {@describe_copy(member.id, member.own().saved)}"
+    :holding(attempt) | :checking(attempt) => match attempt.purpose {
+      :save => "running, with {@describe_copy(member.id, member.own().saved)} unconfirmed"
+      :boot => "boot blocked, still reserving its next counter"
+    }
+  }
+}
+
+fn Narrator.holders(self, attempt: Attempt) -> Text {
+  var names = List<Text>()
+  for peer, vote in attempt.votes {
+    if vote.is_holder() { names.push(@names[peer]) }
+  }
+
+  names.join(", ")
+}
+
+fn Narrator.list_answers(self, id: HostId, survey: Survey) -> Text {
+  @list_peers(id, peer => describe_answer(survey.answers[peer]))
+}
+
+fn Narrator.list_peers(self, id: HostId, describe: fn(HostId) -> Text) -> Text {
+  var lines = ""
+  for peer, name in @names {
+    if peer != id { lines.add("\n    {name} {describe(peer)}") }
+  }
+
+  lines
+}
+
+fn describe_answer(answer: Answer) -> Text {
+  match answer {
+    :silent => "hasn't answered"
+    :rebuilding => "was still rebuilding, and gave no evidence"
+    :remembers(counter) => "remembers counter {counter}"
+  }
+}
+
+fn describe_vote(vote: Vote) -> Text {
+  match vote {
+    :silent => "hasn't answered"
+    :rebuilding => "was still rebuilding, and couldn't hold it"
+    :holds(_) => "held it, but hasn't confirmed"
+    :confirmed => "confirmed that it still holds it"
+  }
+}

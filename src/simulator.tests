@@ -1,0 +1,53 @@
+// Plays commands, which semicolons separate, on five hosts. Returns what the last one printed.
+fn play(commands: Str) -> Text {
+  story = script.parse("hosts a b c d e\n{commands.replace(";", "\n")}")
+  var simulator = Simulator(story.names), printed = ""
+  for step in story.steps { printed = simulator.run(step.command) }
+  printed
+}
+
+test "an older copy is refused, and the newest boots once it's put back" {
+  attack = "save a one; save a two; rollback a {each("initial", "one")}; restart a"
+  expect play(attack).starts_with("  a: BOOT REFUSED")
+  expect play("{attack}; save a three") == "  a: can't save now (boot refused).\n"
+  expect play("{attack}; rollback a two; restart a").contains(`a: BOOTED from "two"`)
+}
+
+test "a blocked boot is explained once, and goes on when the links are back" {
+  expect play("cut a b c; restart a").starts_with("  a: BOOT BLOCKED")
+  expect play("cut a b c; restart a; cut d e") == ""
+  expect play("cut a b c; restart a; restart a").starts_with("  a: BOOT BLOCKED")
+  expect play("cut a b c; restart a; heal").contains("a: BOOTED")
+}
+
+test "a save waits for its quorum" {
+  expect play("stop b; cut a c; save a one").contains("a: SAVE UNCONFIRMED")
+  expect play("stop b; cut a c; save a one; heal").starts_with("  a: SAVE CONFIRMED")
+}
+
+test "a host that has rebuilt its memory unblocks one that restarted with it" {
+  expect play("cut a e; restart a b").contains("a: BOOTED")
+}
+
+test "a save that was cut short can boot, and then can't be undone" {
+  crash = "cut a b c d e; save a one; stop a; heal; restart a"
+  expect play(crash).contains(`a: BOOTED from "one"`)
+  expect play("{crash}; rollback a initial; restart a").starts_with("  a: BOOT REFUSED")
+}
+
+test "status has a line for each host" {
+  expect play("save a one; rollback a initial; restart a; stop b; cut c a d; restart c; status")
+      .lines()
+    == [
+      "  a: boot refused",
+      "  b: stopped",
+      "  c: boot blocked, still rebuilding its memory",
+      `  d: running at "initial" (counter 0)`,
+      `  e: running at "initial" (counter 0)`,
+    ]
+}
+
+test "a label names one copy of one host" {
+  expect play("save a one; save a one") fails Problem { message: "a already has a copy called one" }
+  expect play("save a one; rollback b one") fails Problem { message: "b has no copy called one" }
+}

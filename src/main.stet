@@ -11,12 +11,13 @@ type Command =
 
 data Run {
   file: cli.File?,  // the script, or standard input if it's left out
+  messages: Bool,   // show every message between hosts
 }
 
 Command is cli.Cli
 Run is cli.Cli { file as "FILE" }
 
-fn play(text: Str) {
+fn play(text: Str, shows_messages: Bool) {
   story = script.parse(text)
   peers = story.names.size - 1
   Console.print("> hosts {story.names.join(" ")}")
@@ -24,7 +25,7 @@ fn play(text: Str) {
     "  Each host needs a quorum of its peers: {protocol.quorum(story.names.size)} of {peers}."
   )
 
-  var simulation = Simulator(story.names)
+  var simulation = Simulator(story.names, shows_messages)
   for step in story.steps {
     outcome = simulation.run(step.command) catch e {
       fail script.Error { line_number: step.line_number, message: e.message }
@@ -40,7 +41,7 @@ fn run(options: Run) -> u8 {
   }
 
   text = input.utf8() else return io.report(1, "bootguard: the script isn't UTF-8")
-  play(text) catch e {
+  play(text, options.messages) catch e {
     return io.report(1, "bootguard: line {e.line_number}: {system.unquoted_line(e.message)}")
   }
 

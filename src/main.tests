@@ -26,6 +26,17 @@ test "a script from a file or from standard input is played and explained" with 
   })
 }
 
+test "--messages shows both rounds of a save" with scenarios {
+  with_tool(() => {
+    expect run_command("run --messages", input: "hosts a b\nsave a x").stdout.lines()[4..8] == [
+      "  a -> b: hold counter 1, and reserve 2",
+      "  b -> a: I hold counter 1 (my boot 0)",
+      "  a -> b: do you still hold counter 1?",
+      "  b -> a: I still hold it (my boot 0)",
+    ]
+  })
+}
+
 test "a mistake in a script exits with 1, and names its line" with scenarios {
   with_tool(() => {
     expect run_command("run", input: "hosts a b\nstop c")
@@ -66,6 +77,7 @@ test "each example reaches its verdicts" with scenarios {
     expect headlines("rollback.txt")
       == ["SAVE CONFIRMED", "SAVE CONFIRMED", "BOOT REFUSED", `BOOTED from "tuesday"`]
     expect headlines("blocked.txt") == ["SAVE CONFIRMED", "BOOT BLOCKED", "BOOT REFUSED"]
+    expect headlines("second-round.txt") == ["SAVE CONFIRMED", "BOOT REFUSED"]
     expect headlines("abandoned.txt")
       == ["SAVE UNCONFIRMED", `BOOTED from "initial"`, "SAVE CONFIRMED", "BOOT REFUSED"]
   })

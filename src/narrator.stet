@@ -1,6 +1,6 @@
 // Puts a host's events and waits into words, using only the evidence that the host itself had.
 import ./host { Answer, Attempt, Event, Host, Survey, Vote }
-import ./protocol { HostId, quorum }
+import ./protocol { Body, HostId, Message, quorum }
 
 pub type Narrator {
   pub readonly names: List<Text>,
@@ -89,6 +89,26 @@ pub fn Narrator.describe_phase(self, member: Host) -> Text {
       :save => "running, with {@describe_copy(member.id, member.own().saved)} unconfirmed"
       :boot => "boot blocked, still reserving its next counter"
     }
+  }
+}
+
+pub fn Narrator.describe_message(self, message: Message) -> Text {
+  "{@names[message.from]} -> {@names[message.to]}: {@describe_body(message.body)}"
+}
+
+fn Narrator.describe_body(self, body: Body) -> Text {
+  match body {
+    :request(:recall) => "what do you remember?"
+    :request(:hold(counters)) => "hold counter {counters.saved}, and reserve {counters.reserved}"
+    :request(:check(counters)) => "do you still hold counter {counters.saved}?"
+    :reply(:remembered(memory)) => {
+      counters = List.filled_by(memory.size, owner => "{@names[owner]}={memory[owner].saved}")
+      "I remember {counters.join(" ")}"
+    }
+    :reply(:held(counters, boot)) => "I hold counter {counters.saved} (my boot {boot})"
+    :reply(:still_held(boot)) => "I still hold it (my boot {boot})"
+    :reply(:not_held) => "I don't hold it"
+    :reply(:rebuilding) => "I'm still rebuilding"
   }
 }
 

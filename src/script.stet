@@ -9,6 +9,16 @@ pub type Command =
   | cut(HostId, peers: List<HostId>)
   | heal
   | status
+  | pause
+  | resume
+  | timeout(HostId)
+  | intercept(Fate, Selector)
+
+pub type Fate = deliver | drop | duplicate
+
+// Picks one of the messages that are waiting on a link, where the oldest is 1.
+pub data Selector { from: HostId, to: HostId, position: Position }
+pub type Position = Int where it >= 1
 
 pub data Step { line_number: Int, text: Text, command: Command }
 pub data Script { names: List<Text>, steps: List<Step> }
@@ -80,6 +90,12 @@ pub fn parse_command(names: [Text], words: [Str]) -> Command {
     }
     ["heal"] => :heal
     ["status"] => :status
+    ["pause"] => :pause
+    ["resume"] => :resume
+    ["timeout", name] => :timeout(find_host(names, name))
+    [_, _, _] | [_, _, _, _] if Fate.from_name(words[0]) is some(fate) => {
+      :intercept(fate, parse_selector(names, words[1..]))
+    }
     else => {
       form = usage(words[0]) else fail Problem { message: "`{words[0]}` isn't a command" }
       fail Problem { message: "expected {form}" }
@@ -87,15 +103,26 @@ pub fn parse_command(names: [Text], words: [Str]) -> Command {
   }
 }
 
+fn parse_selector(names: [Text], words: [Str]) -> Selector {
+  digits = words.get(2) else "1"
+  if digits.to_int() is some(number) and Position.of(number) is some(position) {
+    return Selector { from: find_host(names, words[0]), to: find_host(names, words[1]), position }
+  }
+
+  fail Problem { message: "expected a message's position, from 1, but got {digits}" }
+}
+
 table usage(word: Str) -> Str? {
-  "hosts"            => "only one `hosts` line"
-  "save"             => "`save HOST LABEL`"
-  "rollback"         => "`rollback HOST LABEL`"
-  "restart"          => "`restart HOST...`"
-  "stop"             => "`stop HOST...`"
-  "cut"              => "`cut HOST PEER...`"
-  "heal" or "status" => "nothing after the command"
-  else               => none
+  "hosts"                                   => "only one `hosts` line"
+  "save"                                    => "`save HOST LABEL`"
+  "rollback"                                => "`rollback HOST LABEL`"
+  "restart"                                 => "`restart HOST...`"
+  "stop"                                    => "`stop HOST...`"
+  "cut"                                     => "`cut HOST PEER...`"
+  "timeout"                                 => "`timeout HOST`"
+  "deliver" or "drop" or "duplicate"        => "`FROM TO [POSITION]` after the command"
+  "heal" or "status" or "pause" or "resume" => "nothing after the command"
+  else                                      => none
 }
 
 fn find_host(names: [Text], name: Str) -> HostId {

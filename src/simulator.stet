@@ -3,7 +3,7 @@
 import ./cluster { Action, Cluster }
 import ./narrator { Narrator }
 import ./protocol { HostId }
-import ./script { Command, Problem }
+import ./script { Command, Fate, Problem, Selector }
 
 // The attacker keeps every copy that was ever written, and can put any of them back.
 data Disk { counter: Int, copies: Map<Text, Int> }
@@ -14,10 +14,12 @@ pub type Simulator {
   disks: List<Disk>,
   cut_links: Set<(HostId, HostId)> = Set(),
   reported_waits: List<Text?>,  // So that a host that stays blocked isn't explained at every step.
+  is_paused: Bool = false,      // While it is, the script moves each message and fires each timer.
+  shows_messages: Bool,
   transcript: Text = "",
 }
 
-pub fn Simulator.new(names: [Text]) -> Simulator {
+pub fn Simulator.new(names: [Text], shows_messages: Bool = false) -> Simulator {
   var copies = Map<Text, Int>()
   copies[narrator.first_label] = 0
   Simulator {
@@ -25,6 +27,7 @@ pub fn Simulator.new(names: [Text]) -> Simulator {
     narrator: Narrator(names),
     disks: List.filled(names.size, Disk { counter: 0, copies }),
     reported_waits: List.filled(names.size, none),
+    shows_messages,
   }
 }
 
@@ -40,11 +43,18 @@ pub fn Simulator.run(edit self, command: Command) -> Text {
     :stop(ids) => for id in ids { @apply(:stop(id)) }
     :cut(id, peers) => for peer in peers { @cut_links.extend([(id, peer), (peer, id)]) }
     :heal => @cut_links = Set()
-    :status => for id in 0..@disks.size { @say(id, @narrator.describe_phase(@cluster.hosts[id])) }
+    :status => @report_status()
+    :pause => @is_paused = true
+    :resume => @is_paused = false
+    :timeout(id) => @apply(:timeout(id))
+    :intercept(fate, selector) => @move_message(@find_message(selector), fate)
   }
 
-  @settle()
-  @report_waits()
+  if not @is_paused {
+    @settle()
+    @report_waits()
+  }
+
   replace(edit @transcript, "")
 }
 
@@ -88,13 +98,35 @@ fn Simulator.settle(edit self) {
 }
 
 fn Simulator.deliver_all(edit self) {
-  while not @cluster.in_flight.is_empty() { @deliver(0) }
+  while not @cluster.in_flight.is_empty() { @move_message(0, :deliver) }
 }
 
-fn Simulator.deliver(edit self, at: Size) {
+fn Simulator.find_message(self, selector: Selector) -> Size {
+  var position = 0
+  for at, message in @cluster.in_flight {
+    if message.from != selector.from or message.to != selector.to { continue }
+    position += 1
+    if position == selector.position { return at }
+  }
+
+  link = "{@narrator.names[selector.from]} to {@narrator.names[selector.to]}"
+  fail Problem { message: "the link from {link} has {position.with_noun("message", "messages")}" }
+}
+
+fn Simulator.move_message(edit self, at: Size, fate: Fate) {
   message = @cluster.in_flight[at]
-  is_cut = @cut_links.has((message.from, message.to))
-  @apply(if is_cut { :drop(at) } else { :deliver(at) })
+  (action, note) = match fate {
+    :deliver if @cut_links.has((message.from, message.to)) => (Action.drop(at), " [link is cut]")
+    :deliver => (Action.deliver(at), "")
+    :drop => (Action.drop(at), " [dropped]")
+    :duplicate => (Action.duplicate(at), " [duplicated]")
+  }
+
+  if @shows_messages or @is_paused {
+    @transcript.add("  {@narrator.describe_message(message)}{note}\n")
+  }
+
+  @apply(action)
 }
 
 fn Simulator.apply(edit self, action: Action) {
@@ -115,6 +147,13 @@ fn Simulator.report_waits(edit self) {
     wait = @narrator.describe_wait(@cluster.hosts[id])
     if wait != @reported_waits[id] and wait is some(explanation) { @say(id, explanation) }
     @reported_waits[id] = wait
+  }
+}
+
+fn Simulator.report_status(edit self) {
+  for id in 0..@disks.size { @say(id, @narrator.describe_phase(@cluster.hosts[id])) }
+  for message in @cluster.in_flight {
+    @transcript.add("  {@narrator.describe_message(message)} [waiting]\n")
   }
 }
 

@@ -51,3 +51,24 @@ test "a label names one copy of one host" {
   expect play("save a one; save a one") fails Problem { message: "a already has a copy called one" }
   expect play("save a one; rollback b one") fails Problem { message: "b has no copy called one" }
 }
+
+test "a paused network holds its messages for the script to move" {
+  expect play(
+    "pause; save a one; drop a b; duplicate a c; deliver a c 2; cut a d; deliver a d; status"
+  ).lines()[5..]
+    == [
+      "  a -> c: hold counter 1, and reserve 2 [waiting]",
+      "  a -> e: hold counter 1, and reserve 2 [waiting]",
+      "  c -> a: I hold counter 1 (my boot 0) [waiting]",
+    ]
+  expect play("pause; restart a; deliver a b 2") fails Problem {
+    message: "the link from a to b has 1 message",
+  }
+
+  expect play("pause; restart a; timeout a; drop a b 2")
+    == "  a -> b: what do you remember? [dropped]\n"
+}
+
+test "lost messages are sent again once the network resumes" {
+  expect play("pause; save a one; drop a b; drop a c; resume").starts_with("  a: SAVE CONFIRMED")
+}

@@ -3,19 +3,28 @@ import io
 import system
 import ./script
 import ./simulator { Simulator }
+import ./attacker { Attacker }
 import ./protocol
 
 // Simulates hosts that refuse to boot a virtual machine from a rolled-back disk.
 type Command =
-  | run(Run)  // play a script, and explain each boot verdict
+  | run(Run)            // play a script, and explain each boot verdict
+  | generate(Generate)  // print a random script of rollbacks and overlapping restarts
 
 data Run {
   file: cli.File?,  // the script, or standard input if it's left out
   messages: Bool,   // show every message between hosts
 }
 
+data Generate {
+  seed: Int = 1,                  // the same seed gives the same script
+  hosts: attacker.HostCount = 5,  // how many hosts there are
+  steps: Size = 50,               // how many commands to write
+}
+
 Command is cli.Cli
 Run is cli.Cli { file as "FILE" }
+Generate is cli.Cli
 
 fn play(text: Str, shows_messages: Bool) {
   story = script.parse(text)
@@ -48,9 +57,22 @@ fn run(options: Run) -> u8 {
   0
 }
 
+fn generate(options: Generate) {
+  var author = Attacker(options.hosts, options.seed)
+  Console.print("hosts {author.names.join(" ")}")
+  for _ in 0..options.steps { Console.print(author.next_line()) }
+
+  // Whatever is still under way gets its verdict.
+  Console.print("resume\nstatus")
+}
+
 fn main() -> u8 {
   command = cli.read<Command>("bootguard") catch e { return cli.report(e) }
   match command {
     :run(options) => run(options)
+    :generate(options) => {
+      generate(options)
+      0
+    }
   }
 }

@@ -37,6 +37,15 @@ test "--messages shows both rounds of a save" with scenarios {
   })
 }
 
+test "a generated script can be played" with scenarios {
+  with_tool(() => {
+    story = run_command("generate --seed 3 --hosts 4 --steps 30").stdout
+    expect story.starts_with("hosts h1 h2 h3 h4\n") and story.lines().size == 33
+    expect run_command("run", input: story).exit_code == 0
+    expect run_command("generate --hosts 1").exit_code == 2
+  })
+}
+
 test "a mistake in a script exits with 1, and names its line" with scenarios {
   with_tool(() => {
     expect run_command("run", input: "hosts a b\nstop c")

@@ -14,7 +14,8 @@ pub type Simulator {
   disks: List<Disk>,
   cut_links: Set<(HostId, HostId)> = Set(),
   reported_waits: List<Text?>,  // So that a host that stays blocked isn't explained at every step.
-  is_paused: Bool = false,      // While it is, the script moves each message and fires each timer.
+  // While it is, the script moves each message and fires each timer.
+  pub readonly is_paused: Bool = false,
   shows_messages: Bool,
   transcript: Text = "",
 }
@@ -30,6 +31,9 @@ pub fn Simulator.new(names: [Text], shows_messages: Bool = false) -> Simulator {
     shows_messages,
   }
 }
+
+// The labels of all the copies that a host has written, oldest first.
+pub fn Simulator.copy_labels(self, id: HostId) -> List<Text> { @disks[id].copies.keys() }
 
 // Returns the lines that say what happened.
 pub fn Simulator.run(edit self, command: Command) -> Text {

@@ -1,0 +1,75 @@
+// Makes up a script at random. It plays each line as it goes, so that it only names copies and
+// messages that exist.
+import random
+import ./protocol { HostId, quorum }
+import ./script
+import ./simulator { Simulator }
+
+pub type HostCount = Size where it >= 2
+
+pub type Attacker {
+  pub readonly names: List<Text>,
+  rng: random.Rng,
+  simulation: Simulator,
+  saves: Int = 0,
+}
+
+pub fn Attacker.new(host_count: HostCount, seed: Int) -> Attacker {
+  names = List.filled_by(host_count, id => "h{id + 1}")
+  Attacker { rng: random.new(seed), simulation: Simulator(names), names }
+}
+
+pub fn Attacker.next_line(edit self) -> Text {
+  line = if @simulation.is_paused and @rng.chance(0.8) { @meddle() } else { @act() }
+  _ = @simulation.run(script.parse_command(@names, line.words().list())) catch e {
+    panic("the attacker wrote a wrong line: {e.message}")
+  }
+
+  line
+}
+
+fn Attacker.act(edit self) -> Text {
+  pair = @rng.sample(List.filled_by(@names.size, id => HostId(id)), 2)
+  (name, other) = (@names[pair[0]], @names[pair[1]])
+  match @rng.below(20) {
+    0..=1 if @can_spare(pair) => "restart {name} {other}"
+    2..=5 if @can_spare(pair[..1]) => "restart {name}"
+    6 if @can_spare(pair[..1]) => "stop {name}"
+    7..=9 => {
+      copies = @simulation.copy_labels(pair[0])
+      recent = copies.last_items(3)
+      "rollback {name} {recent[@rng.below(recent.size)]}"
+    }
+    10..=11 => "cut {name} {other}"
+    12..=13 => "heal"
+    14 => if @simulation.is_paused { "resume" } else { "pause" }
+    else => {
+      @saves += 1
+      "save {name} day{@saves}"
+    }
+  }
+}
+
+// Moves the paused network on by one step.
+fn Attacker.meddle(edit self) -> Text {
+  waiting = @simulation.cluster.in_flight
+  if waiting.is_empty() { return @act() }
+  at = @rng.below(waiting.size)
+  (from, to) = (waiting[at].from, waiting[at].to)
+  position = 1 + waiting[..at].count(message => message.from == from and message.to == to)
+  selector = "{@names[from]} {@names[to]} {position}"
+  match @rng.below(20) {
+    0 => "resume"
+    1 => "timeout {@names[from]}"
+    2..=3 => "drop {selector}"
+    4..=5 => "duplicate {selector}"
+    else => "deliver {selector}"
+  }
+}
+
+// Once fewer than a quorum of hosts have their memory, every boot is blocked for good, and the rest
+// of the script would show nothing more.
+fn Attacker.can_spare(self, ids: [HostId]) -> Bool {
+  others = @simulation.cluster.hosts.count(peer => peer.has_memory() and not ids.has(peer.id))
+  others >= quorum(@names.size)
+}

@@ -1,7 +1,9 @@
 // Hosts on a simulated network. The caller plays the attacker: it chooses which host restarts and
 // with what disk, and which message is delivered, lost or repeated. It can't forge a message.
-import ./host { Event, Host, Input }
-import ./protocol { HostId, Message }
+import ./host { Answer, Event, Host, Input, Output, Vote }
+import ./protocol { BootId, Counters, HostId, Message }
+
+part proofs/network
 
 // A message is named by its position in `in_flight`.
 pub type Action =
@@ -20,6 +22,7 @@ pub type Cluster {
   pub readonly in_flight: List<Message> = [],  // Oldest first.
   pub readonly history: List<Entry> = [],      // Every event of every host, oldest first.
 }
+  claim is_consistent(World { hosts: @hosts, in_flight: @in_flight })
 
 pub fn Cluster.new(host_count: Size) -> Cluster {
   Cluster { hosts: List.filled_by(host_count, id => Host(id, host_count)) }
@@ -42,7 +45,18 @@ pub fn Cluster.apply(edit self, action: Action) {
 }
 
 fn Cluster.step(edit self, id: HostId, input: Input) {
+  require id < @hosts.size
+  proved require if id < @hosts.size {
+    is_possible(World { hosts: @hosts, in_flight: @in_flight }, id, input)
+  }
+
+  spec before = World { hosts: @hosts, in_flight: @in_flight }
   output = @hosts[id].handle(input)
   @in_flight.extend(output.messages)
+  proof stays_consistent(
+    before,
+    Step { id, input, output },
+    World { hosts: @hosts, in_flight: @in_flight },
+  )
   if output.event is some(event) { @history.push(Entry { host: id, event }) }
 }

@@ -6,6 +6,8 @@
 // when they all held them. With a single round, each could forget before the next had heard.
 import ./protocol { BootId, Counters, HostId, Message, Reply, Request, RequestId, quorum }
 
+part proofs/host
+
 // What a peer has said about the counters that are being published.
 pub type Vote = silent | rebuilding | holds(BootId) | confirmed
 
@@ -67,7 +69,51 @@ pub fn Host.own(self) -> Counters { @memory[@id] }
 
 pub fn Host.has_memory(self) -> Bool { not (@phase is :off | :rebuilding(_)) }
 
+// The counter of the copy that the machine is running, or is waiting to boot.
+spec fn Host.loaded(self) -> Int? {
+  match @phase {
+    :off | :refused => none
+    :rebuilding(survey) => survey.disk
+    :running | :holding(_) | :checking(_) => @memory.get(@id)?.saved
+  }
+}
+
 pub fn Host.handle(edit self, input: Input) -> Output {
+  proved require @is_sound(), @can_handle(input)
+
+  // A save is confirmed, or a machine boots, only when a quorum of peers has confirmed.
+  claim if result.event is some(:published(_, attempt)) {
+    attempt.votes.size == @memory.size
+      and attempt.votes[@id] is :silent
+      and 2 * attempt.votes.count(vote => vote is :confirmed) > @memory.size - 1
+  }
+
+  // A host that is still rebuilding gives no evidence.
+  claim if (old self).phase is :rebuilding(_) {
+    every message in result.messages { message.body is :request(_) | :reply(:rebuilding) }
+  }
+
+  // With too few answers it stays blocked. Only a quorum gives it a memory or a verdict.
+  claim if not (old self).has_memory() and (@has_memory() or result.event is not none) {
+    result.event is some(:accepted(survey) | :refused(survey))
+      and survey.answers.size == @memory.size
+      and survey.answers[@id] is :silent
+      and 2 * survey.answers.count(answer => answer is :remembers(_)) > @memory.size - 1
+  }
+
+  // The counter that is confirmed or booted is that of the copy that was last written or loaded.
+  claim if result.event is some(:published(counters, _)) { (old self).loaded() == counters.saved }
+  claim if @loaded() is some(counter) {
+    match (input, result.event) {
+      (:restart(_, disk), _) => counter == disk
+      (_, some(:wrote(written))) => counter == written
+      else => (old self).loaded() == counter
+    }
+  }
+
+  // What the proof about the whole cluster needs.
+  claim follows_rules(old self, input, self, result)
+
   match input {
     :stop => {
       @phase = :off
@@ -158,6 +204,10 @@ fn Host.count_answer(edit self, take survey: Survey, peer: HostId, reply: Reply)
 
 fn merged_memory(ours: [Counters], theirs: [Counters]) -> List<Counters> {
   require ours.size == theirs.size
+  claim result.size == ours.size
+  claim every owner, counters in result {
+    counters.covers(ours[owner]) and counters.covers(theirs[owner])
+  }
 
   List.filled_by(ours.size, owner => ours[owner].merged(theirs[owner]))
 }
@@ -218,6 +268,14 @@ fn Host.count_check(edit self, take attempt: Attempt, peer: HostId, reply: Reply
 
 // Addresses the current request to every peer.
 fn Host.ask(self, request: Request) -> List<Message> {
+  claim every message in result {
+    message.from == @id
+      and message.to != @id
+      and message.to < @memory.size
+      and message.id == @request
+      and message.body == :request(request)
+  }
+
   var messages = List<Message>()
   for peer in 0..@memory.size {
     if peer != @id {

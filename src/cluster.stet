@@ -3,7 +3,7 @@
 import ./host { Answer, Event, Host, Input, Output, Vote }
 import ./protocol { BootId, Counters, HostId, Message }
 
-part proofs/network
+part proofs/network, proofs/safety, proofs/history
 
 // A message is named by its position in `in_flight`.
 pub type Action =
@@ -21,11 +21,32 @@ pub type Cluster {
   pub readonly hosts: List<Host>,
   pub readonly in_flight: List<Message> = [],  // Oldest first.
   pub readonly history: List<Entry> = [],      // Every event of every host, oldest first.
+  latest: ProofOnly<List<Publication>>,        // What each host last published.
 }
-  claim is_consistent(World { hosts: @hosts, in_flight: @in_flight })
+  claim every at, later in @history {
+    every earlier in @history[..at] {
+      earlier.host != later.host or may_follow(earlier.event, later.event)
+    }
+  }
+  claim is_safe(World { hosts: @hosts, in_flight: @in_flight }, @latest, @history)
+
+// What has to hold of any two events of one host, whatever the attacker does.
+spec fn may_follow(earlier: Event, later: Event) -> Bool {
+  match (earlier, later) {
+    // A machine never boots from state older than a confirmed save, or than an earlier boot.
+    (:published(first, _), :published(second, _)) => second.saved >= first.saved
+    // A later save has a higher counter, so comparing counters does compare ages.
+    (:wrote(first), :wrote(second)) => second > first
+    else => true
+  }
+}
 
 pub fn Cluster.new(host_count: Size) -> Cluster {
-  Cluster { hosts: List.filled_by(host_count, id => Host(id, host_count)) }
+  require host_count >= 2
+
+  hosts = List.filled_by(host_count, id => Host(id, host_count))
+  proof starts_safe(World { hosts, in_flight: [] })
+  Cluster { hosts, latest: proof_only(setups(host_count)) }
 }
 
 pub fn Cluster.apply(edit self, action: Action) {
@@ -53,10 +74,10 @@ fn Cluster.step(edit self, id: HostId, input: Input) {
   spec before = World { hosts: @hosts, in_flight: @in_flight }
   output = @hosts[id].handle(input)
   @in_flight.extend(output.messages)
-  proof stays_consistent(
-    before,
-    Step { id, input, output },
-    World { hosts: @hosts, in_flight: @in_flight },
-  )
+
+  spec step = Step { id, input, output }
+  spec after = World { hosts: @hosts, in_flight: @in_flight }
+  proof stays_safe(before, step, after, @latest, @history)
+  @latest = proof_only(latest_after(@latest, step))
   if output.event is some(event) { @history.push(Entry { host: id, event }) }
 }

@@ -56,6 +56,7 @@ pub type Host {
   pub readonly memory: List<Counters>,  // For each host, including this one.
   pub readonly phase: Phase,
 }
+  claim @id < @memory.size
 
 // A host in a cluster that has just been set up.
 pub fn Host.new(id: HostId, host_count: Size) -> Host {
@@ -65,7 +66,11 @@ pub fn Host.new(id: HostId, host_count: Size) -> Host {
   Host { id, request: RequestId { boot: 0, serial: 0 }, memory, phase: :running }
 }
 
-pub fn Host.own(self) -> Counters { @memory[@id] }
+pub fn Host.own(self) -> Counters {
+  claim never panics
+
+  @memory[@id]
+}
 
 pub fn Host.has_memory(self) -> Bool { not (@phase is :off | :rebuilding(_)) }
 

@@ -13,7 +13,9 @@ pub spec fn Host.is_active(self) -> Bool { @phase is :running | :holding(_) | :c
 
 pub spec fn Host.is_sound(self) -> Bool {
   @id < @memory.size and (not @is_active() or @own().saved < @own().reserved) and match @phase {
-    :rebuilding(survey) => survey.answers.size == @memory.size and survey.answers[@id] is :silent
+    :rebuilding(survey) => survey.answers.size == @memory.size
+      and survey.answers[@id] is :silent
+      and 2 * survey.answers.count(answer => answer.is_evidence()) < @memory.size
     :holding(attempt) => {
       attempt.votes.size == @memory.size
         and attempt.votes[@id] is :silent
@@ -54,7 +56,7 @@ pub spec fn follows_rules(before: Host, input: Input, after: Host, output: Outpu
     and rebuilds_from_answers(before, input, after, output)
     and counts_real_holds(before, input, after)
     and counts_real_checks(before, input, after, output)
-    and uses_reserved_counters(before, after, output)
+    and uses_reserved_counters(before, input, after, output)
     and every message in output.messages { is_truthful(before, input, after, message) }
 }
 
@@ -142,7 +144,12 @@ pub spec fn continues_check(before: Host, input: Input, after: Host, attempt: At
     }
 }
 
-pub spec fn uses_reserved_counters(before: Host, after: Host, output: Output) -> Bool {
+pub spec fn uses_reserved_counters(
+  before: Host,
+  input: Input,
+  after: Host,
+  output: Output,
+) -> Bool {
   earlier = before.memory.get(before.id) else return false
   own = after.memory.get(after.id) else return false
   match output.event {
@@ -155,9 +162,19 @@ pub spec fn uses_reserved_counters(before: Host, after: Host, output: Output) ->
     some(:published(counters, _)) => after.phase is :running and counters == own
     else => {
       (after.phase is not :running or (before.phase is :running and own == earlier))
-        and (before.is_active() or not after.is_active() or own.reserved > earlier.reserved)
+        and (before.is_active() or not after.is_active() or skips_a_counter(before, input, own))
     }
   }
+}
+
+// A boot reserves a counter above those in all of its answers, including the last.
+pub spec fn skips_a_counter(before: Host, input: Input, own: Counters) -> Bool {
+  before.phase is :rebuilding(_)
+    and input is :receive(message)
+    and message.body is :reply(:remembered(memory))
+    and before.id < before.memory.size
+    and before.id < memory.size
+    and own.reserved > max(before.memory[before.id].reserved, memory[before.id].reserved)
 }
 
 pub spec fn is_truthful(before: Host, input: Input, after: Host, sent: Message) -> Bool {

@@ -4,7 +4,7 @@ part of cluster
 spec data World { hosts: List<Host>, in_flight: List<Message> }
 
 // One host handles one input. A message that it receives is still in flight afterward.
-spec data Step { id: Int, input: Input, output: Output }
+spec data Step { id: HostId, input: Input, output: Output }
 
 spec fn is_possible(world: World, id: Int, input: Input) -> Bool {
   0 <= id < world.hosts.size and match input {

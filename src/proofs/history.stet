@@ -1,0 +1,132 @@
+// Why a host's history stays in order: the counters that it last published are never lost, and
+// they cover all that it has confirmed, booted or written.
+part of cluster
+
+spec fn is_covered(event: Event, owner: Host, latest: Counters) -> Bool {
+  own = owner.memory.get(owner.id) else return false
+  match event {
+    :published(counters, _) => counters.saved <= latest.saved
+    :wrote(counter) =>
+      counter <= latest.reserved and (not owner.is_active() or counter < own.reserved)
+    :accepted(_) | :refused(_) => true
+  }
+}
+
+spec fn is_protected(world: World, owner: Host, latest: Publication) -> Bool {
+  is_kept(world, owner.id, latest)
+    and is_check_sound(world, owner)
+    and (owner.phase is not :running or owner.memory.get(owner.id) == latest.counters)
+}
+
+spec fn is_safe(world: World, latest: [Publication], history: [Entry]) -> Bool {
+  is_consistent(world)
+    and latest.size == world.hosts.size
+    and every id in 0..latest.size { is_protected(world, world.hosts[id], latest[id]) }
+    and every entry in history {
+      entry.host < latest.size
+        and is_covered(entry.event, world.hosts[entry.host], latest[entry.host].counters)
+    }
+}
+
+// The setup counts as a publication that every peer confirmed.
+spec fn setup(owner: Int, host_count: Int) -> Publication {
+  Publication {
+    counters: Counters { saved: 0, reserved: 1 },
+    votes: range_list(0, host_count)
+      .map(peer => if peer == owner { Vote.silent } else { Vote.confirmed }),
+  }
+}
+
+spec fn setups(host_count: Int) -> List<Publication> {
+  range_list(0, host_count).map(owner => setup(owner, host_count))
+}
+
+proof fn all_but_one_hold(votes: [Vote], owner: Int) {
+  require every peer, vote in votes { peer == owner or vote.is_holder() }
+  claim votes.count(vote => vote.is_holder()) >= votes.size - Int(0 <= owner < votes.size)
+
+  if votes.size > 0 { all_but_one_hold(votes[..votes.size - 1], owner) }
+}
+
+proof fn starts_safe(world: World) {
+  require world.hosts.size >= 2, world.in_flight.size == 0
+  require every id, member in world.hosts {
+    member.id == id
+      and member.phase is :running
+      and member.memory.size == world.hosts.size
+      and every counters in member.memory { counters == Counters { saved: 0, reserved: 1 } }
+  }
+
+  claim is_safe(world, setups(world.hosts.size), [])
+
+  prove is_consistent(world)
+  prove every id in 0..world.hosts.size {
+    is_protected(world, world.hosts[id], setup(id, world.hosts.size))
+  } by {
+    all_but_one_hold(setup(id, world.hosts.size).votes, id)
+  }
+}
+
+spec fn latest_after(latest: [Publication], step: Step) -> List<Publication> {
+  if step.output.event is some(:published(counters, attempt)) and step.id < latest.size {
+    latest.with_item_at(step.id, Publication { counters, votes: attempt.votes })
+  } else {
+    latest
+  }
+}
+
+spec fn history_after(history: [Entry], step: Step) -> List<Entry> {
+  if step.output.event is some(event) {
+    history + [Entry { host: step.id, event }]
+  } else {
+    history
+  }
+}
+
+proof fn boot_reserves_afresh(before: World, step: Step, after: World, latest: Publication) {
+  require is_consistent(before), leads_to(before, step, after), is_kept(before, step.id, latest)
+  claim if after.hosts[step.id].is_active() and not before.hosts[step.id].is_active() {
+    after.hosts[step.id].memory[step.id].reserved > latest.counters.reserved
+  }
+
+  prove host_keeps(before.hosts[step.id], step.id, latest)
+
+  if before.hosts[step.id].phase is :rebuilding(_) and after.hosts[step.id].has_memory() {
+    if step.output.event is some(:accepted(survey) | :refused(survey)) {
+      quorums_overlap(latest.votes, step.id, survey.answers)
+    }
+  }
+}
+
+proof fn stays_safe(
+  before: World,
+  step: Step,
+  after: World,
+  latest: [Publication],
+  history: [Entry],
+) {
+  require is_safe(before, latest, history), leads_to(before, step, after)
+  claim is_safe(after, latest_after(latest, step), history_after(history, step))
+  claim if step.output.event is some(event) {
+    every entry in history { entry.host != step.id or may_follow(entry.event, event) }
+  }
+
+  next = latest_after(latest, step)
+  stays_consistent(before, step, after)
+  prove is_protected(before, before.hosts[step.id], latest[step.id])
+  published_is_kept(before, step, after)
+  prove every id in 0..latest.size { is_protected(after, after.hosts[id], next[id]) } by {
+    prove is_protected(before, before.hosts[id], latest[id])
+    stays_kept(before, step, after, id, latest[id])
+    check_stays_sound(before, step, after, id)
+  }
+
+  boot_reserves_afresh(before, step, after, latest[step.id])
+
+  // The host that takes the step is a keeper of its own counters.
+  stays_kept(before, step, after, step.id, latest[step.id])
+  prove host_keeps(after.hosts[step.id], step.id, latest[step.id])
+  prove every entry in history {
+    is_covered(entry.event, after.hosts[entry.host], next[entry.host].counters)
+  }
+}

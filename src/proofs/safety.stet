@@ -1,0 +1,169 @@
+// Why published counters are never lost.
+//
+// When a second round begins, a quorum of peers and the owner all hold the counters, unless one of
+// them has restarted, and then the round can never finish. Call those hosts the keepers. A keeper
+// that restarts later rebuilds from a quorum, which includes another keeper. So from then on, each
+// keeper that has a memory at all has the counters in it, and that includes the owner.
+part of cluster
+
+// Some counters, and the votes of the peers that held them.
+spec data Publication { counters: Counters, votes: List<Vote> }
+
+spec fn is_keeper(votes: [Vote], owner: Int, id: Int) -> Bool {
+  id == owner or (0 <= id < votes.size and votes[id].is_holder())
+}
+
+// The host has finished rebuilding, or has had an answer from a keeper.
+spec fn ought_to_know(member: Host, owner: Int, votes: [Vote]) -> Bool {
+  :rebuilding(survey) = member.phase else return member.has_memory()
+  any peer in 0..survey.answers.size {
+    is_keeper(votes, owner, peer) and survey.answers[peer].is_evidence()
+  }
+}
+
+spec fn host_keeps(member: Host, owner: Int, kept: Publication) -> Bool {
+  not (is_keeper(kept.votes, owner, member.id) and ought_to_know(member, owner, kept.votes))
+    or host.remembers(member.memory, owner, kept.counters)
+}
+
+// An answer from one keeper to another has the counters, unless it's too late to be counted.
+spec fn message_keeps(hosts: [Host], message: Message, owner: Int, kept: Publication) -> Bool {
+  :reply(:remembered(memory)) = message.body else return true
+  receiver = hosts.get(message.to) else return false
+  not (is_keeper(kept.votes, owner, message.from) and is_keeper(kept.votes, owner, message.to))
+    or receiver.phase is not :rebuilding(_)
+    or receiver.request.boot != message.id.boot
+    or host.remembers(memory, owner, kept.counters)
+}
+
+spec fn is_kept(world: World, owner: Int, kept: Publication) -> Bool {
+  host.has_quorum(kept.votes, owner, world.hosts.size)
+    and every id in 0..world.hosts.size { host_keeps(world.hosts[id], owner, kept) }
+    and every message in world.in_flight { message_keeps(world.hosts, message, owner, kept) }
+}
+
+proof fn quorums_overlap(votes: [Vote], owner: Int, answers: [Answer]) {
+  require host.has_quorum(votes, owner, answers.size)
+  require 2 * answers.count(answer => answer.is_evidence()) >= answers.size
+  claim any peer in 0..answers.size {
+    is_keeper(votes, owner, peer) and answers[peer].is_evidence()
+  }
+
+  count_with(votes, owner, :confirmed, vote => vote.is_holder())
+  disjoint_counts_fit(votes.with_item_at(owner, :confirmed), answers)
+}
+
+proof fn disjoint_counts_fit(votes: [Vote], answers: [Answer]) {
+  require votes.size == answers.size
+  claim if every peer in 0..votes.size {
+    not (votes[peer].is_holder() and answers[peer].is_evidence())
+  } {
+    votes.count(vote => vote.is_holder()) + answers.count(answer => answer.is_evidence())
+      <= votes.size
+  }
+
+  if votes.size > 0 {
+    disjoint_counts_fit(votes[..votes.size - 1], answers[..votes.size - 1])
+  }
+}
+
+proof fn stays_kept(before: World, step: Step, after: World, owner: Int, kept: Publication) {
+  require is_consistent(before), leads_to(before, step, after), is_kept(before, owner, kept)
+  claim is_kept(after, owner, kept)
+
+  if before.hosts[step.id].phase is :rebuilding(_) and after.hosts[step.id].has_memory() {
+    if step.output.event is some(:accepted(survey) | :refused(survey)) {
+      quorums_overlap(kept.votes, owner, survey.answers)
+    }
+  }
+
+  prove host_keeps(before.hosts[step.id], owner, kept)
+  prove host_keeps(after.hosts[step.id], owner, kept)
+  prove every message in before.in_flight { message_keeps(after.hosts, message, owner, kept) }
+  prove every message in step.output.messages { message_keeps(after.hosts, message, owner, kept) }
+}
+
+// A holder hasn't restarted, or its confirmation is already on the way.
+spec fn can_confirm(world: World, owner: Host, peer: Host) -> Bool {
+  some(:holds(boot)) = owner.vote_of(peer.id) else return true
+  is_in_boot(peer, boot) or world.in_flight.has(Message {
+    from: peer.id,
+    to: owner.id,
+    id: owner.request,
+    body: :reply(:still_held(boot)),
+  })
+}
+
+spec fn can_finish(world: World, owner: Host) -> Bool {
+  every peer in 0..world.hosts.size { can_confirm(world, owner, world.hosts[peer]) }
+}
+
+// The counters of a second round that can still finish are already safe.
+spec fn is_check_sound(world: World, owner: Host) -> Bool {
+  :checking(attempt) = owner.phase else return true
+  counters = owner.memory.get(owner.id) else return false
+  not can_finish(world, owner)
+    or is_kept(world, owner.id, Publication { counters, votes: attempt.votes })
+}
+
+proof fn same_keepers(world: World, owner: Int, first: Publication, second: Publication) {
+  require is_kept(world, owner, first), first.counters == second.counters
+  require host.has_quorum(second.votes, owner, world.hosts.size)
+  require every peer in 0..world.hosts.size {
+    first.votes[peer].is_holder() == second.votes[peer].is_holder()
+  }
+
+  claim is_kept(world, owner, second)
+}
+
+proof fn check_stays_sound(before: World, step: Step, after: World, owner: Int) {
+  require is_consistent(before), is_consistent(after), leads_to(before, step, after)
+  require 0 <= owner < before.hosts.size, is_check_sound(before, before.hosts[owner])
+  claim is_check_sound(after, after.hosts[owner])
+
+  (was, now) = (before.hosts[owner], after.hosts[owner])
+  if now.phase is :checking(attempt) and can_finish(after, now) {
+    kept = Publication { counters: now.own(), votes: attempt.votes }
+    if was.phase is :checking(earlier) {
+      prove every peer in 0..before.hosts.size { can_confirm(before, was, before.hosts[peer]) } by {
+        prove can_confirm(after, now, after.hosts[peer])
+      }
+
+      already_kept = Publication { counters: was.own(), votes: earlier.votes }
+      stays_kept(before, step, after, owner, already_kept)
+      same_keepers(after, owner, already_kept, kept)
+    } else {
+      // The round has only just begun, so no confirmation can be on the way.
+      prove every peer in 0..after.hosts.size {
+        if is_keeper(attempt.votes, owner, peer) {
+          after.hosts[peer].has_memory()
+            and host.remembers(after.hosts[peer].memory, owner, kept.counters)
+        }
+      } by {
+        prove can_confirm(after, now, after.hosts[peer])
+        prove is_vote_genuine(now, after.hosts[peer])
+      }
+
+      prove is_kept(after, owner, kept)
+    }
+  }
+}
+
+proof fn published_is_kept(before: World, step: Step, after: World) {
+  require is_consistent(before), leads_to(before, step, after)
+  require is_check_sound(before, before.hosts[step.id])
+  claim if step.output.event is some(:published(counters, attempt)) {
+    is_kept(after, step.id, Publication { counters, votes: attempt.votes })
+  }
+
+  was = before.hosts[step.id]
+  if step.output.event is some(:published(counters, attempt)) and was.phase is :checking(earlier) {
+    prove every peer in 0..before.hosts.size { can_confirm(before, was, before.hosts[peer]) } by {
+      prove attempt.votes[peer] is not :holds(_)
+    }
+
+    already_kept = Publication { counters, votes: earlier.votes }
+    stays_kept(before, step, after, step.id, already_kept)
+    same_keepers(after, step.id, already_kept, Publication { counters, votes: attempt.votes })
+  }
+}

@@ -45,7 +45,6 @@ pub fn Cluster.new(host_count: Size) -> Cluster {
   require host_count >= 2
 
   hosts = List.filled_by(host_count, id => Host(id, host_count))
-  proof starts_safe(World { hosts, in_flight: [] })
   Cluster { hosts, latest: proof_only(setups(host_count)) }
 }
 

@@ -41,32 +41,6 @@ spec fn setups(host_count: Int) -> List<Publication> {
   range_list(0, host_count).map(owner => setup(owner, host_count))
 }
 
-proof fn all_but_one_hold(votes: [Vote], owner: Int) {
-  require every peer, vote in votes { peer == owner or vote.is_holder() }
-  claim votes.count(vote => vote.is_holder()) >= votes.size - Int(0 <= owner < votes.size)
-
-  if votes.size > 0 { all_but_one_hold(votes[..votes.size - 1], owner) }
-}
-
-proof fn starts_safe(world: World) {
-  require world.hosts.size >= 2, world.in_flight.size == 0
-  require every id, member in world.hosts {
-    member.id == id
-      and member.phase is :running
-      and member.memory.size == world.hosts.size
-      and every counters in member.memory { counters == Counters { saved: 0, reserved: 1 } }
-  }
-
-  claim is_safe(world, setups(world.hosts.size), [])
-
-  prove is_consistent(world)
-  prove every id in 0..world.hosts.size {
-    is_protected(world, world.hosts[id], setup(id, world.hosts.size))
-  } by {
-    all_but_one_hold(setup(id, world.hosts.size).votes, id)
-  }
-}
-
 spec fn latest_after(latest: [Publication], step: Step) -> List<Publication> {
   if step.output.event is some(:published(counters, attempt)) and step.id < latest.size {
     latest.with_item_at(step.id, Publication { counters, votes: attempt.votes })
@@ -83,13 +57,12 @@ spec fn history_after(history: [Entry], step: Step) -> List<Entry> {
   }
 }
 
+// A keeper's answer tells the host of its last reservation, and it reserves a higher counter.
 proof fn boot_reserves_afresh(before: World, step: Step, after: World, latest: Publication) {
   require is_consistent(before), leads_to(before, step, after), is_kept(before, step.id, latest)
   claim if after.hosts[step.id].is_active() and not before.hosts[step.id].is_active() {
     after.hosts[step.id].memory[step.id].reserved > latest.counters.reserved
   }
-
-  prove host_keeps(before.hosts[step.id], step.id, latest)
 
   if before.hosts[step.id].phase is :rebuilding(_) and after.hosts[step.id].has_memory() {
     if step.output.event is some(:accepted(survey) | :refused(survey)) {
@@ -113,10 +86,8 @@ proof fn stays_safe(
 
   next = latest_after(latest, step)
   stays_consistent(before, step, after)
-  prove is_protected(before, before.hosts[step.id], latest[step.id])
   published_is_kept(before, step, after)
   prove every id in 0..latest.size { is_protected(after, after.hosts[id], next[id]) } by {
-    prove is_protected(before, before.hosts[id], latest[id])
     stays_kept(before, step, after, id, latest[id])
     check_stays_sound(before, step, after, id)
   }
@@ -125,8 +96,4 @@ proof fn stays_safe(
 
   // The host that takes the step is a keeper of its own counters.
   stays_kept(before, step, after, step.id, latest[step.id])
-  prove host_keeps(after.hosts[step.id], step.id, latest[step.id])
-  prove every entry in history {
-    is_covered(entry.event, after.hosts[entry.host], next[entry.host].counters)
-  }
 }

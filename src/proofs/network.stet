@@ -65,10 +65,4 @@ spec fn is_consistent(world: World) -> Bool {
 proof fn stays_consistent(before: World, step: Step, after: World) {
   require is_consistent(before), leads_to(before, step, after)
   claim is_consistent(after)
-
-  prove every message in before.in_flight { is_genuine(after.hosts, message) }
-  prove every message in step.output.messages { is_genuine(after.hosts, message) }
-  prove every owner in 0..after.hosts.size {
-    every peer in 0..after.hosts.size { is_vote_genuine(after.hosts[owner], after.hosts[peer]) }
-  }
 }

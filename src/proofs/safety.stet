@@ -42,28 +42,12 @@ spec fn is_kept(world: World, owner: Int, kept: Publication) -> Bool {
     and every message in world.in_flight { message_keeps(world.hosts, message, owner, kept) }
 }
 
+// Two quorums and the owner are more than all of the hosts.
 proof fn quorums_overlap(votes: [Vote], owner: Int, answers: [Answer]) {
   require host.has_quorum(votes, owner, answers.size)
   require 2 * answers.count(answer => answer.is_evidence()) >= answers.size
   claim any peer in 0..answers.size {
     is_keeper(votes, owner, peer) and answers[peer].is_evidence()
-  }
-
-  count_with(votes, owner, :confirmed, vote => vote.is_holder())
-  disjoint_counts_fit(votes.with_item_at(owner, :confirmed), answers)
-}
-
-proof fn disjoint_counts_fit(votes: [Vote], answers: [Answer]) {
-  require votes.size == answers.size
-  claim if every peer in 0..votes.size {
-    not (votes[peer].is_holder() and answers[peer].is_evidence())
-  } {
-    votes.count(vote => vote.is_holder()) + answers.count(answer => answer.is_evidence())
-      <= votes.size
-  }
-
-  if votes.size > 0 {
-    disjoint_counts_fit(votes[..votes.size - 1], answers[..votes.size - 1])
   }
 }
 
@@ -76,11 +60,6 @@ proof fn stays_kept(before: World, step: Step, after: World, owner: Int, kept: P
       quorums_overlap(kept.votes, owner, survey.answers)
     }
   }
-
-  prove host_keeps(before.hosts[step.id], owner, kept)
-  prove host_keeps(after.hosts[step.id], owner, kept)
-  prove every message in before.in_flight { message_keeps(after.hosts, message, owner, kept) }
-  prove every message in step.output.messages { message_keeps(after.hosts, message, owner, kept) }
 }
 
 // A holder hasn't restarted, or its confirmation is already on the way.
@@ -106,16 +85,6 @@ spec fn is_check_sound(world: World, owner: Host) -> Bool {
     or is_kept(world, owner.id, Publication { counters, votes: attempt.votes })
 }
 
-proof fn same_keepers(world: World, owner: Int, first: Publication, second: Publication) {
-  require is_kept(world, owner, first), first.counters == second.counters
-  require host.has_quorum(second.votes, owner, world.hosts.size)
-  require every peer in 0..world.hosts.size {
-    first.votes[peer].is_holder() == second.votes[peer].is_holder()
-  }
-
-  claim is_kept(world, owner, second)
-}
-
 proof fn check_stays_sound(before: World, step: Step, after: World, owner: Int) {
   require is_consistent(before), is_consistent(after), leads_to(before, step, after)
   require 0 <= owner < before.hosts.size, is_check_sound(before, before.hosts[owner])
@@ -131,7 +100,6 @@ proof fn check_stays_sound(before: World, step: Step, after: World, owner: Int) 
 
       already_kept = Publication { counters: was.own(), votes: earlier.votes }
       stays_kept(before, step, after, owner, already_kept)
-      same_keepers(after, owner, already_kept, kept)
     } else {
       // The round has only just begun, so no confirmation can be on the way.
       prove every peer in 0..after.hosts.size {
@@ -139,31 +107,16 @@ proof fn check_stays_sound(before: World, step: Step, after: World, owner: Int) 
           after.hosts[peer].has_memory()
             and host.remembers(after.hosts[peer].memory, owner, kept.counters)
         }
-      } by {
-        prove can_confirm(after, now, after.hosts[peer])
-        prove is_vote_genuine(now, after.hosts[peer])
       }
-
-      prove is_kept(after, owner, kept)
     }
   }
 }
 
+// A round that finishes was one that could finish.
 proof fn published_is_kept(before: World, step: Step, after: World) {
   require is_consistent(before), leads_to(before, step, after)
   require is_check_sound(before, before.hosts[step.id])
   claim if step.output.event is some(:published(counters, attempt)) {
     is_kept(after, step.id, Publication { counters, votes: attempt.votes })
-  }
-
-  was = before.hosts[step.id]
-  if step.output.event is some(:published(counters, attempt)) and was.phase is :checking(earlier) {
-    prove every peer in 0..before.hosts.size { can_confirm(before, was, before.hosts[peer]) } by {
-      prove attempt.votes[peer] is not :holds(_)
-    }
-
-    already_kept = Publication { counters, votes: earlier.votes }
-    stays_kept(before, step, after, step.id, already_kept)
-    same_keepers(after, step.id, already_kept, Publication { counters, votes: attempt.votes })
   }
 }

@@ -5,7 +5,7 @@ import ./protocol { HostId, quorum }
 import ./script
 import ./simulator { Simulator }
 
-pub type HostCount = Size where it >= 2
+pub type HostCount = u32 where it >= 2
 
 pub type Attacker {
   pub readonly names: List<Text>,

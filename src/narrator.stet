@@ -26,6 +26,7 @@ pub fn Narrator.describe_copy(self, id: HostId, counter: Int) -> Text {
 }
 
 pub fn Narrator.describe_event(self, id: HostId, event: Event) -> Text {
+  missed_quorum = "hadn't answered when the quorum was reached"
   match event {
     :wrote(counter) => "wrote {@describe_copy(id, counter)} to its disk."
     :published(counters, attempt) => {
@@ -38,14 +39,14 @@ pub fn Narrator.describe_event(self, id: HostId, event: Event) -> Text {
     }
     :accepted(survey) => {
       "accepted its disk: no answer is newer than {@describe_copy(id, survey.disk)}."
-        + @list_answers(id, survey)
+        + @list_answers(id, survey, missed_quorum)
     }
     :refused(survey) => {
       newest = survey.answers.filter_map(answer => remembered_counter(answer)).max()
         else panic("a verdict has a quorum of answers")
       "BOOT REFUSED: its disk was rolled back to {@describe_copy(id, survey.disk)}, "
         + "but counter {newest} is remembered."
-        + @list_answers(id, survey)
+        + @list_answers(id, survey, missed_quorum)
     }
   }
 }
@@ -62,7 +63,7 @@ pub fn Narrator.describe_wait(self, member: Host) -> Text? {
       answers = survey.answers.count(answer => answer.is_evidence())
       "BOOT BLOCKED: it needs {needed.with_noun("answer", "answers")} to judge "
         + "{@describe_copy(member.id, survey.disk)}, and has {answers}."
-        + @list_answers(member.id, survey)
+        + @list_answers(member.id, survey, "hasn't answered")
     }
     :holding(attempt) | :checking(attempt) => {
       peers = needed.with_noun("peer", "peers")
@@ -121,8 +122,8 @@ fn Narrator.holders(self, attempt: Attempt) -> Text {
   names.join(", ")
 }
 
-fn Narrator.list_answers(self, id: HostId, survey: Survey) -> Text {
-  @list_peers(id, peer => describe_answer(survey.answers[peer]))
+fn Narrator.list_answers(self, id: HostId, survey: Survey, silence: Str) -> Text {
+  @list_peers(id, peer => describe_answer(survey.answers[peer], silence))
 }
 
 fn Narrator.list_peers(self, id: HostId, describe: fn(HostId) -> Text) -> Text {
@@ -134,9 +135,9 @@ fn Narrator.list_peers(self, id: HostId, describe: fn(HostId) -> Text) -> Text {
   lines
 }
 
-fn describe_answer(answer: Answer) -> Text {
+fn describe_answer(answer: Answer, silence: Str) -> Text {
   match answer {
-    :silent => "hasn't answered"
+    :silent => silence
     :rebuilding => "was still rebuilding, and gave no evidence"
     :remembers(counter) => "remembers counter {counter}"
   }

@@ -16,6 +16,16 @@ test "a refusal names the disk, the newest counter and what each peer said" {
     """
 }
 
+test "a verdict doesn't wait for peers beyond its quorum" {
+  survey = Survey { disk: 1, answers: [:remembers(1), :silent, :silent, :remembers(0)] }
+  expect sample().describe_event(1, :accepted(survey)) == """
+    accepted its disk: no answer is newer than "monday" (counter 1).
+        a remembers counter 1
+        c hadn't answered when the quorum was reached
+        d remembers counter 0
+    """
+}
+
 test "a boot names the peers that hold its next counter" {
   attempt = Attempt { purpose: :boot, votes: [:confirmed, :silent, :rebuilding, :confirmed] }
   expect sample().describe_event(1, :published(Counters { saved: 1, reserved: 3 }, attempt))

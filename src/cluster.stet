@@ -49,6 +49,9 @@ pub fn Cluster.new(host_count: Size) -> Cluster {
 }
 
 pub fn Cluster.apply(edit self, action: Action) {
+  // No confirmation is ever struck from the record.
+  claim (old @history).is_prefix_of(@history)
+
   match action {
     :stop(id) => @step(id, :stop)
     :restart(id, disk) => @step(id, :restart(@hosts[id].request.boot + 1, disk))

@@ -41,6 +41,23 @@ test "a holder that forgets between the rounds keeps the save from being confirm
   expect cluster.hosts[0].phase is :running
 }
 
+test "abandoned copies can't pass for a later save, however many there are" {
+  var cluster = Cluster(4), abandoned = List<Int>()
+  for _ in 0..each(1..=3) {
+    cluster.apply(:save(0))
+    abandoned.push(cluster.hosts[0].own().saved)
+    while not cluster.in_flight.is_empty() { cluster.apply(:drop(0)) }
+    cluster.finish(:restart(0, 0))
+    expect cluster.hosts[0].phase is :running
+  }
+
+  cluster.finish(:save(0))
+  for counter in abandoned {
+    cluster.finish(:restart(0, counter))
+    expect cluster.hosts[0].phase is :refused
+  }
+}
+
 // A model of one machine that never compares counters. Its state is the list of the writes that
 // went into it, so a boot is right if that list includes the last write that was confirmed.
 data Image { counter: Int, writes: List<Int> }

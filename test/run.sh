@@ -9,3 +9,16 @@ code=0
 "$PROGRAM" run missing 2> err || code=$?
 test "$code" = 2
 grep -q 'no such file or folder' err
+
+# A long attack on a small cluster reaches every verdict.
+"$PROGRAM" generate --steps 100000 > long
+"$PROGRAM" run long > out
+for verdict in 'BOOTED' 'BOOT REFUSED' 'BOOT BLOCKED'; do grep -q "$verdict" out; done
+
+# Of 100 hosts, 50 can restart together. If 51 do, none of them boots.
+hosts=$(seq -f 'h%g' -s ' ' 100)
+printf 'hosts %s\nrestart %s\n' "$hosts" "$(seq -f 'h%g' -s ' ' 50)" | "$PROGRAM" run > out
+test "$(grep -c 'BOOTED' out)" = 50
+printf 'hosts %s\nrestart %s\n' "$hosts" "$(seq -f 'h%g' -s ' ' 51)" | "$PROGRAM" run > out
+test "$(grep -c 'BOOT BLOCKED' out)" = 51
+test "$(grep -c 'BOOTED' out)" = 0

@@ -13,3 +13,14 @@
 4. Too few answers leave my boot blocked. They never reset my counter to zero.
 5. A later save always has a higher counter, so an abandoned copy can't pass for a newer one.
 6. My newest copy is never refused, and it boots once a quorum of peers can answer.
+
+## Other rules that a user would notice
+- Each host runs one machine.
+- Each boot skips a counter, so a machine's counters have gaps.
+- A verdict is given as soon as a quorum has answered, and later answers are ignored.
+- The last confirmed save is itself refused if an answering peer remembers a newer, unconfirmed one.
+- Once a machine has booted from an unconfirmed copy, older copies are refused, as if it had been confirmed.
+- A host whose boot is refused still serves its peers. Its disk is only read again at its next restart.
+- A blocked boot or an unconfirmed save goes on by itself when enough peers can be reached.
+- A machine can't save while it's down, or while its last save is unconfirmed. The script says so and carries on, and that label names no copy.
+- With an even number of hosts, half of them can be without their memory at once. With an odd number, just under half can.

@@ -6,7 +6,7 @@
 // when they all held them. With a single round, each could forget before the next had heard.
 import ./protocol { BootId, Counters, HostId, Message, Reply, Request, RequestId, quorum }
 
-part proofs/host
+part proofs/host, proofs/verdict
 
 // What a peer has said about the counters that are being published.
 pub type Vote = silent | rebuilding | holds(BootId) | confirmed
@@ -22,6 +22,10 @@ pub data Attempt { purpose: Purpose, votes: List<Vote> }
 pub type Answer = silent | rebuilding | remembers(Int)
 
 pub fn Answer.is_evidence(self) -> Bool { self is :remembers(_) }
+
+pub spec fn Answer.is_above(self, counter: Int) -> Bool {
+  self is :remembers(remembered) and remembered > counter
+}
 
 // The grounds for a boot verdict: the counter on the disk, and an answer for each host. A host's
 // own answer stays silent.
@@ -105,6 +109,27 @@ pub fn Host.handle(edit self, input: Input) -> Output {
       and survey.answers[@id] is :silent
       and 2 * survey.answers.count(answer => answer is :remembers(_)) > @memory.size - 1
   }
+
+  // Each answer that it reports is the one that the peer sent, in reply to this restart.
+  claim if @phase is :rebuilding(survey) { records_answers(old self, input, survey) }
+  claim if result.event is some(:accepted(survey) | :refused(survey)) {
+    records_answers(old self, input, survey)
+  }
+
+  // It judges the disk that it loaded, and refuses it just when one of those answers is higher.
+  claim if result.event is some(:accepted(survey) | :refused(survey)) {
+    (old self).loaded() == survey.disk
+      and (result.event is some(:refused(_)))
+        == any answer in survey.answers { answer.is_above(survey.disk) }
+  }
+
+  // The verdict that it reports is the one that it acts on.
+  claim if result.event is some(:accepted(_)) {
+    @phase is :holding(attempt) and attempt.purpose is :boot
+  }
+
+  claim (result.event is some(:refused(_)))
+    == (@phase is :refused and (old self).phase is not :refused)
 
   // The counter that is confirmed or booted is that of the copy that was last written or loaded.
   claim if result.event is some(:published(counters, _)) { (old self).loaded() == counters.saved }
@@ -212,6 +237,10 @@ fn merged_memory(ours: [Counters], theirs: [Counters]) -> List<Counters> {
   claim result.size == ours.size
   claim every owner, counters in result {
     counters.covers(ours[owner]) and counters.covers(theirs[owner])
+  }
+
+  claim every owner, counters in result {
+    counters.saved == ours[owner].saved or counters.saved == theirs[owner].saved
   }
 
   List.filled_by(ours.size, owner => ours[owner].merged(theirs[owner]))

@@ -95,6 +95,28 @@ test "one answer above the disk refuses the boot, and the host still serves its 
   expect host.reply_to(4, :recall) == remembering(5)
 }
 
+test "a verdict has each peer's first counter for this host, and follows from them" {
+  var host = restarted_host(1), verdict: Event? = none
+  sent = [each(0..=2), each(0..=2), each(0..=2)]
+  _ = host.hear(4, :rebuilding)
+  for at, saved in sent {
+    var memory = List.filled(5, Counters { saved: 7, reserved: 8 })
+    memory[0].saved = saved
+    verdict = host.hear(at + 1, :remembered(memory)).event
+    for late in [remembering(9), :rebuilding] { expect host.hear(at + 1, late).event is none }
+  }
+
+  answers: List<Answer> = [
+    :silent,
+    :remembers(sent[0]),
+    :remembers(sent[1]),
+    :remembers(sent[2]),
+    :rebuilding,
+  ]
+  survey = Survey { disk: 1, answers }
+  expect verdict == if sent.has(2) { Event.refused(survey) } else { Event.accepted(survey) }
+}
+
 test "a fresh disk boots only after a new counter is reserved" {
   disk = each(4, 5)  // The last confirmed save, or one that was cut short.
   var host = restarted_host(disk)

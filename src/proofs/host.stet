@@ -12,10 +12,12 @@ pub spec fn has_quorum(votes: [Vote], owner: Int, host_count: Int) -> Bool {
 pub spec fn Host.is_active(self) -> Bool { @phase is :running | :holding(_) | :checking(_) }
 
 pub spec fn Host.is_sound(self) -> Bool {
-  @id < @memory.size and (not @is_active() or @own().saved < @own().reserved) and match @phase {
+  if @id >= @memory.size or not has_no_negative(@memory) { return false }
+  (not @is_active() or @own().saved < @own().reserved) and match @phase {
     :rebuilding(survey) => survey.answers.size == @memory.size
       and survey.answers[@id] is :silent
       and 2 * survey.answers.count(answer => answer.is_evidence()) < @memory.size
+      and survey.adds_up_to(@own().saved)
     :holding(attempt) => {
       attempt.votes.size == @memory.size
         and attempt.votes[@id] is :silent
@@ -30,7 +32,11 @@ pub spec fn is_well_formed(message: Message, host_count: Int) -> Bool {
   message.from < host_count
     and message.to < host_count
     and message.from != message.to
-    and if message.body is :reply(:remembered(memory)) { memory.size == host_count } else { true }
+    and if message.body is :reply(:remembered(memory)) {
+      memory.size == host_count and has_no_negative(memory)
+    } else {
+      true
+    }
 }
 
 pub spec fn Host.can_handle(self, input: Input) -> Bool {

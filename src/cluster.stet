@@ -1,9 +1,9 @@
 // Hosts on a simulated network. The caller plays the attacker: it chooses which host restarts and
 // with what disk, and which message is delivered, lost or repeated. It can't forge a message.
-import ./host { Answer, Event, Host, Input, Output, Vote }
+import ./host { Answer, Event, Host, Input, Output, Survey, Vote }
 import ./protocol { BootId, Counters, HostId, Message }
 
-part proofs/network, proofs/safety, proofs/history
+part proofs/network, proofs/safety, proofs/history, proofs/testimony
 
 // A message is named by its position in `in_flight`.
 pub type Action =
@@ -17,11 +17,15 @@ pub type Action =
 
 pub data Entry { host: HostId, event: Event }
 
+// What a peer had in its memory for a host, when a request from one boot of that host reached it.
+spec data Testimony { peer: Int, asker: Int, boot: BootId, answer: Answer }
+
 pub type Cluster {
   pub readonly hosts: List<Host>,
   pub readonly in_flight: List<Message> = [],  // Oldest first.
   pub readonly history: List<Entry> = [],      // Every event of every host, oldest first.
   latest: ProofOnly<List<Publication>>,        // What each host last published.
+  testimony: ProofOnly<List<Testimony>> = proof_only([]),
 }
   claim every at, later in @history {
     every earlier in @history[..at] {
@@ -29,6 +33,7 @@ pub type Cluster {
     }
   }
   claim is_safe(World { hosts: @hosts, in_flight: @in_flight }, @latest, @history)
+  claim is_attested(World { hosts: @hosts, in_flight: @in_flight }, @testimony)
 
 // What has to hold of any two events of one host, whatever the attacker does.
 spec fn may_follow(earlier: Event, later: Event) -> Bool {
@@ -52,6 +57,22 @@ pub fn Cluster.apply(edit self, action: Action) {
   // No confirmation is ever struck from the record.
   claim (old @history).is_prefix_of(@history)
 
+  // Each answer in a verdict is what that peer had when this restart's request reached it.
+  claim every entry in @history[old @history.size..] {
+    if entry.event is :accepted(survey) | :refused(survey) {
+      is_survey_attested(@testimony, @hosts[entry.host], survey)
+    }
+  }
+
+  // Testimony only comes from delivering a request.
+  claim @testimony
+    == if action is :deliver(at) {
+      message = (old @in_flight)[at]
+      testimony_after(old @testimony, (old @hosts)[message.to], :receive(message))
+    } else {
+      old @testimony
+    }
+
   match action {
     :stop(id) => @step(id, :stop)
     :restart(id, disk) => @step(id, :restart(@hosts[id].request.boot + 1, disk))
@@ -60,17 +81,29 @@ pub fn Cluster.apply(edit self, action: Action) {
     :deliver(at) => {
       message = @in_flight[at]
       @step(message.to, :receive(message))
-      _ = @in_flight.remove(at)
+      @discard(at)
     }
-    :drop(at) => _ = @in_flight.remove(at)
-    :duplicate(at) => @in_flight.push(@in_flight[at])
+    :drop(at) => @discard(at)
+    :duplicate(at) => @repeat(at)
   }
 }
+
+fn Cluster.discard(edit self, at: Size) { _ = @in_flight.remove(at) }
+
+fn Cluster.repeat(edit self, at: Size) { @in_flight.push(@in_flight[at]) }
 
 fn Cluster.step(edit self, id: HostId, input: Input) {
   require id < @hosts.size
   proved require if id < @hosts.size {
     is_possible(World { hosts: @hosts, in_flight: @in_flight }, id, input)
+  }
+
+  claim (old @history).is_prefix_of(@history)
+  claim @testimony == testimony_after(old @testimony, (old @hosts)[id], input)
+  claim every entry in @history[old @history.size..] {
+    if entry.event is :accepted(survey) | :refused(survey) {
+      is_survey_attested(@testimony, @hosts[entry.host], survey)
+    }
   }
 
   spec before = World { hosts: @hosts, in_flight: @in_flight }
@@ -80,6 +113,8 @@ fn Cluster.step(edit self, id: HostId, input: Input) {
   spec step = Step { id, input, output }
   spec after = World { hosts: @hosts, in_flight: @in_flight }
   proof stays_safe(before, step, after, @latest, @history)
+  proof stays_attested(before, step, after, @testimony)
   @latest = proof_only(latest_after(@latest, step))
+  @testimony = proof_only(testimony_after(@testimony, before.hosts[id], input))
   if output.event is some(event) { @history.push(Entry { host: id, event }) }
 }

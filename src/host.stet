@@ -143,6 +143,7 @@ pub fn Host.handle(edit self, input: Input) -> Output {
 
   // What the proof about the whole cluster needs.
   claim follows_rules(old self, input, self, result)
+  claim reports_faithfully(old self, input, self, result)
 
   match input {
     :stop => {

@@ -34,3 +34,18 @@ pub spec fn answer_after(earlier: Answer, reply: Reply?, owner: Int) -> Answer {
     else => earlier
   }
 }
+
+// What the proof about the cluster needs, to trace an answer back to the peer's memory.
+pub spec fn reports_faithfully(before: Host, input: Input, after: Host, output: Output) -> Bool {
+  if output.event is some(:accepted(survey) | :refused(survey)) {
+    if input is not :receive(_) or not records_answers(before, input, survey) { return false }
+  }
+
+  if after.phase is :rebuilding(survey) and not records_answers(before, input, survey) {
+    return false
+  }
+
+  every message in output.messages {
+    message.body is not :reply(:rebuilding) or before.phase is :rebuilding(_)
+  }
+}

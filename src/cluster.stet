@@ -3,7 +3,7 @@
 import ./host { Answer, Event, Host, Input, Output, Survey, Vote }
 import ./protocol { BootId, Counters, HostId, Message }
 
-part proofs/network, proofs/safety, proofs/history, proofs/testimony
+part proofs/network, proofs/safety, proofs/history, proofs/testimony, proofs/ceiling
 
 // A message is named by its position in `in_flight`.
 pub type Action =
@@ -32,6 +32,11 @@ pub type Cluster {
       earlier.host != later.host or may_follow(earlier.event, later.event)
     }
   }
+  // A disk is only refused if its own host has already written or accepted a newer copy.
+  claim every at, entry in @history {
+    if entry.event is :refused(survey) { survey.disk < newest_counter(@history[..at], entry.host) }
+  }
+  claim has_only_real_counters(World { hosts: @hosts, in_flight: @in_flight }, @history)
   claim is_safe(World { hosts: @hosts, in_flight: @in_flight }, @latest, @history)
   claim is_attested(World { hosts: @hosts, in_flight: @in_flight }, @testimony)
 
@@ -44,6 +49,15 @@ spec fn may_follow(earlier: Event, later: Event) -> Bool {
     (:wrote(first), :wrote(second)) => second > first
     else => true
   }
+}
+
+// The highest counter on any copy that a host has written or accepted, or began with.
+pub spec fn newest_counter(history: [Entry], owner: Int) -> Int {
+  claim result >= 0
+
+  entry = history.last() else return 0
+  earlier = newest_counter(history[..history.size - 1], owner)
+  if entry.host == owner { max(earlier, entry.event.vouches_for()) } else { earlier }
 }
 
 pub fn Cluster.new(host_count: Size) -> Cluster {
@@ -113,6 +127,7 @@ fn Cluster.step(edit self, id: HostId, input: Input) {
   spec step = Step { id, input, output }
   spec after = World { hosts: @hosts, in_flight: @in_flight }
   proof stays_safe(before, step, after, @latest, @history)
+  proof counters_stay_real(before, step, after, @history)
   proof stays_attested(before, step, after, @testimony)
   @latest = proof_only(latest_after(@latest, step))
   @testimony = proof_only(testimony_after(@testimony, before.hosts[id], input))

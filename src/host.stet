@@ -52,6 +52,15 @@ pub type Event =
   | accepted(Survey)  // The disk is fresh enough, and will boot once a counter is reserved.
   | refused(Survey)
 
+// The counter of the copy that the host wrote or accepted, or else zero.
+pub spec fn Event.vouches_for(self) -> Int {
+  match self {
+    :wrote(counter) => counter
+    :accepted(survey) => survey.disk
+    :published(_, _) | :refused(_) => 0
+  }
+}
+
 pub data Output { messages: List<Message> = [], event: Event? = none }
 
 pub type Host {
@@ -144,6 +153,7 @@ pub fn Host.handle(edit self, input: Input) -> Output {
   // What the proof about the whole cluster needs.
   claim follows_rules(old self, input, self, result)
   claim reports_faithfully(old self, input, self, result)
+  claim invents_nothing(old self, input, self, result)
 
   match input {
     :stop => {

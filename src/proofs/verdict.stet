@@ -49,3 +49,29 @@ pub spec fn reports_faithfully(before: Host, input: Input, after: Host, output: 
     message.body is not :reply(:rebuilding) or before.phase is :rebuilding(_)
   }
 }
+
+pub spec fn saved_for(memory: [Counters], owner: Int) -> Int { memory.get(owner)?.saved else 0 }
+
+// The saved counter that an input tells a host to remember for some owner, or else zero.
+pub spec fn news_of(input: Input, owner: Int) -> Int {
+  :receive(message) = input else return 0
+  match message.body {
+    :request(:hold(counters)) if message.from == owner => counters.saved
+    :reply(:remembered(memory)) => saved_for(memory, owner)
+    else => 0
+  }
+}
+
+// A host only remembers, sends and refuses by saved counters that it has heard of or vouched for.
+pub spec fn invents_nothing(before: Host, input: Input, after: Host, output: Output) -> Bool {
+  own = saved_for(after.memory, after.id)
+  if output.event is some(:refused(survey)) and survey.disk >= own { return false }
+  vouched = if output.event is some(event) { event.vouches_for() } else { 0 }
+  every owner, counters in after.memory {
+    counters.saved <= max(saved_for(before.memory, owner), news_of(input, owner))
+      or (owner == after.id and counters.saved == vouched)
+  }
+    and every message in output.messages {
+      if message.body is :request(:hold(counters)) { counters.saved == own }
+    }
+}

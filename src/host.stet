@@ -52,13 +52,18 @@ pub type Event =
   | accepted(Survey)  // The disk is fresh enough, and will boot once a counter is reserved.
   | refused(Survey)
 
-// The counter of the copy that the host wrote or accepted, or else zero.
-pub spec fn Event.vouches_for(self) -> Int {
+// The counter of the copy that an event is about.
+pub spec fn Event.counter(self) -> Int {
   match self {
     :wrote(counter) => counter
-    :accepted(survey) => survey.disk
-    :published(_, _) | :refused(_) => 0
+    :published(counters, _) => counters.saved
+    :accepted(survey) | :refused(survey) => survey.disk
   }
+}
+
+// The counter of the copy that the host wrote or accepted, or else zero.
+pub spec fn Event.vouches_for(self) -> Int {
+  if self is :wrote(_) | :accepted(_) { @counter() } else { 0 }
 }
 
 pub data Output { messages: List<Message> = [], event: Event? = none }

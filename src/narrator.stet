@@ -2,9 +2,12 @@
 import ./host { Answer, Attempt, Event, Host, Survey, Vote }
 import ./protocol { Body, HostId, Message, quorum }
 
+part proofs/wording
+
 pub type Narrator {
   pub readonly names: List<Text>,
-  labels: List<Map<Int, Text>>,  // For each host, the label of each copy by its counter.
+  // For each host, the label of each copy by its counter.
+  pub readonly labels: List<Map<Int, Text>>,
 }
 
 // The label of the copy that each machine begins with.
@@ -16,16 +19,26 @@ pub fn Narrator.new(take names: List<Text>) -> Narrator {
   Narrator { labels: List.filled(names.size, labels), names }
 }
 
+pub spec fn Narrator.label(self, id: Int, counter: Int) -> Text? {
+  (try @labels.get(id)).get(counter)
+}
+
 pub fn Narrator.add_label(edit self, id: HostId, counter: Int, label: Str) {
   @labels[id][counter] = label
 }
 
 pub fn Narrator.describe_copy(self, id: HostId, counter: Int) -> Text {
+  claim @label(id, counter) is some(name) and result == copy_text(name, counter)
+
   label = @labels[id].get(counter) else panic("each copy is labeled when it's written")
   "\"{label}\" (counter {counter})"
 }
 
 pub fn Narrator.describe_event(self, id: HostId, event: Event) -> Text {
+  // The words give the event's own verdict, copy and answers, each beside the peer that it's from.
+  claim @label(id, event.counter()) is some(label)
+    and result == explanation(@names, id, label, event)
+
   missed_quorum = "hadn't answered when the quorum was reached"
   match event {
     :wrote(counter) => "wrote {@describe_copy(id, counter)} to its disk."
@@ -57,6 +70,13 @@ fn remembered_counter(answer: Answer) -> Int? {
 
 // Returns none if the host isn't waiting for its peers.
 pub fn Narrator.describe_wait(self, member: Host) -> Text? {
+  claim (result is none) == (member.phase is :off | :refused | :running)
+  claim if member.phase is :rebuilding(survey) {
+    @label(member.id, survey.disk) is some(label)
+      and result is some(text)
+      and text == blocked_explanation(@names, member.id, label, survey)
+  }
+
   needed = quorum(@names.size)
   match member.phase {
     :rebuilding(survey) => {
@@ -74,7 +94,7 @@ pub fn Narrator.describe_wait(self, member: Host) -> Text? {
           "BOOT BLOCKED: its disk is fresh, but it needs {peers} to reserve its next counter."
       }
 
-      headline + @list_peers(member.id, peer => describe_vote(attempt.votes[peer]))
+      headline + @list_peers(member.id, attempt.votes.map(vote => describe_vote(vote)))
     }
     :off | :refused | :running => none
   }
@@ -114,8 +134,12 @@ fn Narrator.describe_body(self, body: Body) -> Text {
 }
 
 fn Narrator.holders(self, attempt: Attempt) -> Text {
+  claim result == holder_names(@names, attempt.votes).join(", ")
+
   var names = List<Text>()
   for peer, vote in attempt.votes {
+    invariant names == holder_names(@names, attempt.votes[..peer])
+
     if vote.is_holder() { names.push(@names[peer]) }
   }
 
@@ -123,13 +147,20 @@ fn Narrator.holders(self, attempt: Attempt) -> Text {
 }
 
 fn Narrator.list_answers(self, id: HostId, survey: Survey, silence: Str) -> Text {
-  @list_peers(id, peer => describe_answer(survey.answers[peer], silence))
+  claim result == answer_lines(@names, id, survey, silence)
+
+  @list_peers(id, survey.answers.map(answer => describe_answer(answer, silence)))
 }
 
-fn Narrator.list_peers(self, id: HostId, describe: fn(HostId) -> Text) -> Text {
+fn Narrator.list_peers(self, id: HostId, remarks: [Text]) -> Text {
+  spec remark_bytes = remarks.map(remark => remark.bytes)
+  claim result == peer_lines(@names, id, remark_bytes)
+
   var lines = ""
   for peer, name in @names {
-    if peer != id { lines.add("\n    {name} {describe(peer)}") }
+    invariant lines == peer_lines(@names[..peer], id, remark_bytes)
+
+    if peer != id { lines.add("\n    {name} {remarks[peer]}") }
   }
 
   lines

@@ -1,0 +1,81 @@
+// What an explanation has to say, given the label of its copy. This shares no code with the
+// narrator, so a change of wording is made in both places.
+part of narrator
+
+pub spec fn explanation(names: [Text], id: Int, label: Text, event: Event) -> [u8] {
+  state = copy_text(label, event.counter())
+  late = "hadn't answered when the quorum was reached"
+  match event {
+    :wrote(_) => "wrote " + state + " to its disk."
+    :published(counters, attempt) => {
+      holders = "held and then confirmed by " + holder_names(names, attempt.votes).join(", ") + "."
+      match attempt.purpose {
+        :save => "SAVE CONFIRMED: " + state + " was " + holders
+        :boot => "BOOTED from " + state + ". Its next counter, {counters.reserved}, was " + holders
+      }
+    }
+    :accepted(survey) => "accepted its disk: no answer is newer than "
+      + state
+      + "."
+      + answer_lines(names, id, survey, late)
+    :refused(survey) => "BOOT REFUSED: its disk was rolled back to "
+      + state
+      + ", but counter {highest_answer(survey) else 0} is remembered."
+      + answer_lines(names, id, survey, late)
+  }
+}
+
+pub spec fn blocked_explanation(names: [Text], id: Int, label: Text, survey: Survey) -> [u8] {
+  needed = (names.size - 1) / 2 + 1
+  "BOOT BLOCKED: it needs "
+    + decimal_with_commas(needed)
+    + (if needed == 1 { " answer" } else { " answers" })
+    + " to judge "
+    + copy_text(label, survey.disk)
+    + ", and has {survey.answers.count(answer => answer is :remembers(_))}."
+    + answer_lines(names, id, survey, "hasn't answered")
+}
+
+pub spec fn copy_text(label: Text, counter: Int) -> [u8] { "\"{label}\" (counter {counter})" }
+
+pub spec fn highest_answer(survey: Survey) -> Int? {
+  some(:remembers(highest)) = survey.answers.first_where(answer => {
+    answer is :remembers(counter) and every other in survey.answers { not other.is_above(counter) }
+  }) else return none
+
+  highest
+}
+
+pub spec fn holder_names(names: [Text], votes: [Vote]) -> [Text] {
+  vote = votes.last() else return []
+  earlier = holder_names(names, votes[..votes.size - 1])
+  if vote is :holds(_) | :confirmed and names.get(votes.size - 1) is some(name) {
+    earlier + [name]
+  } else {
+    earlier
+  }
+}
+
+pub spec fn answer_lines(names: [Text], id: Int, survey: Survey, silence: [u8]) -> [u8] {
+  peer_lines(names, id, survey.answers.map(answer => answer_text(answer, silence)))
+}
+
+pub spec fn answer_text(answer: Answer, silence: [u8]) -> [u8] {
+  match answer {
+    :silent => silence
+    :rebuilding => "was still rebuilding, and gave no evidence"
+    :remembers(counter) => "remembers counter {counter}"
+  }
+}
+
+// Each peer has one line, with its own name and its own remark.
+pub spec fn peer_lines(names: [Text], id: Int, remarks: [[u8]]) -> [u8] {
+  name = names.last() else return []
+  peer = names.size - 1
+  earlier = peer_lines(names[..peer], id, remarks)
+  if peer != id and remarks.get(peer) is some(remark) {
+    earlier + "\n    {name} " + remark
+  } else {
+    earlier
+  }
+}

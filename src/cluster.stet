@@ -112,7 +112,20 @@ fn Cluster.step(edit self, id: HostId, input: Input) {
     is_possible(World { hosts: @hosts, in_flight: @in_flight }, id, input)
   }
 
-  claim (old @history).is_prefix_of(@history)
+  claim if @history.get(old @history.size) is some(entry) {
+    entry.host == id and @history == old @history + [entry]
+  } else {
+    @history == old @history
+  }
+
+  claim @hosts.size == old @hosts.size
+  claim every other in 0..@hosts.size { other == id or @hosts[other] == (old @hosts)[other] }
+  claim host.keeps_its_copy(
+    (old @hosts)[id],
+    input,
+    @hosts[id],
+    @history.get(old @history.size)?.event,
+  )
   claim @testimony == testimony_after(old @testimony, (old @hosts)[id], input)
   claim every entry in @history[old @history.size..] {
     if entry.event is :accepted(survey) | :refused(survey) {

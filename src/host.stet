@@ -93,7 +93,7 @@ pub fn Host.own(self) -> Counters {
 pub fn Host.has_memory(self) -> Bool { not (@phase is :off | :rebuilding(_)) }
 
 // The counter of the copy that the machine is running, or is waiting to boot.
-spec fn Host.loaded(self) -> Int? {
+pub spec fn Host.loaded(self) -> Int? {
   match @phase {
     :off | :refused => none
     :rebuilding(survey) => survey.disk
@@ -159,6 +159,7 @@ pub fn Host.handle(edit self, input: Input) -> Output {
   claim follows_rules(old self, input, self, result)
   claim reports_faithfully(old self, input, self, result)
   claim invents_nothing(old self, input, self, result)
+  claim keeps_its_copy(old self, input, self, result.event)
 
   match input {
     :stop => {

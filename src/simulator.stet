@@ -1,12 +1,42 @@
 // Plays a script's commands on a cluster, and writes down what happens. It keeps the disks and the
 // links, and decides when messages arrive and timers fire. The hosts make every other decision.
-import ./cluster { Action, Cluster }
+import ./cluster { Action, Cluster, Entry }
+import ./host { Host }
 import ./narrator { Narrator }
 import ./protocol { HostId }
 import ./script { Command, Fate, Problem, Selector }
 
+part proofs/copies
+
 // The attacker keeps every copy that was ever written, and can put any of them back.
 data Disk { counter: Int, copies: Map<Text, Int> }
+
+// What a reader of the script knows about one host's copies, by their labels alone.
+spec data Ledger {
+  newest: Text,   // What it last wrote.
+  on_disk: Text,  // What the last save or rollback left on its disk.
+  loaded: Text?,  // What it last wrote or restarted with, or none if it's stopped.
+}
+
+spec fn Ledger.after(self, command: Command, id: Int, was_running: Bool) -> Ledger {
+  match command {
+    :save(owner, label) if owner == id and was_running => Ledger {
+      newest: label,
+      on_disk: label,
+      loaded: label,
+    }
+    :rollback(owner, label) if owner == id => Ledger { ..self, on_disk: label }
+    :restart(ids) if ids.any(named => named == id) => Ledger { ..self, loaded: @on_disk }
+    :stop(ids) if ids.any(named => named == id) => Ledger { ..self, loaded: none }
+    else => self
+  }
+}
+
+spec fn follows_script(was: Simulator, command: Command, now: Simulator) -> Bool {
+  now.ledgers.size == was.ledgers.size and every id, ledger in was.ledgers {
+    now.ledgers[id] == ledger.after(command, id, was.cluster.hosts[id].phase is :running)
+  }
+}
 
 pub type Simulator {
   pub readonly cluster: Cluster,
@@ -18,7 +48,13 @@ pub type Simulator {
   pub readonly is_paused: Bool = false,
   shows_messages: Bool,
   transcript: Text = "",
+  ledgers: ProofOnly<List<Ledger>>,
 }
+  claim @ledgers.size == @disks.size == @cluster.hosts.size == @reported_waits.size
+  claim every id, disk in @disks { has_labeled_copies(disk, @narrator, @cluster.history, id) }
+  claim every id, ledger in @ledgers {
+    ledger.describes(@disks[id], @cluster.hosts[id], cluster.newest_counter(@cluster.history, id))
+  }
 
 pub fn Simulator.new(names: [Text], shows_messages: Bool = false) -> Simulator {
   var copies = Map<Text, Int>()
@@ -29,31 +65,36 @@ pub fn Simulator.new(names: [Text], shows_messages: Bool = false) -> Simulator {
     disks: List.filled(names.size, Disk { counter: 0, copies }),
     reported_waits: List.filled(names.size, none),
     shows_messages,
+    ledgers: proof_only(names.map(_ => first_ledger())),
   }
 }
 
 // The labels of all the copies that a host has written, oldest first.
 pub fn Simulator.copy_labels(self, id: HostId) -> List<Text> { @disks[id].copies.keys() }
 
+spec fn Simulator.has_copy(self, id: Int, label: Text) -> Bool {
+  @disks.get(id) is some(disk) and disk.copies.has(label)
+}
+
 // Returns the lines that say what happened.
 pub fn Simulator.run(edit self, command: Command) -> Text {
-  match command {
-    :save(id, label) => @save(id, label)
-    :rollback(id, label) => @roll_back(id, label)
-    :restart(ids) => for id in ids {
-      @reported_waits[id] = none
-      @apply(:restart(id, @disks[id].counter))
-    }
-    :stop(ids) => for id in ids { @apply(:stop(id)) }
-    :cut(id, peers) => for peer in peers { @cut_links.extend([(id, peer), (peer, id)]) }
-    :heal => @cut_links = Set()
-    :status => @report_status()
-    :pause => @is_paused = true
-    :resume => @is_paused = false
-    :timeout(id) => @apply(:timeout(id))
-    :intercept(fate, selector) => @move_message(@find_message(selector), fate)
+  // A restart loads the copy that the last save or rollback left on the disk.
+  claim if succeeds { follows_script(old self, command, self) }
+
+  // The newest copy is never refused.
+  claim every id, ledger in @ledgers {
+    if @cluster.hosts[id].phase is :refused { ledger.loaded != ledger.newest }
   }
 
+  // A command only fails if it reuses a label, or names a copy or a message that isn't there.
+  claim match command {
+    :save(id, label) => fails == (old self).has_copy(id, label)
+    :rollback(id, label) => succeeds == (old self).has_copy(id, label)
+    :intercept(_, _) => true
+    else => succeeds
+  }
+
+  @carry_out(command)
   if not @is_paused {
     @settle()
     @report_waits()
@@ -62,7 +103,59 @@ pub fn Simulator.run(edit self, command: Command) -> Text {
   replace(edit @transcript, "")
 }
 
+fn Simulator.carry_out(edit self, command: Command) {
+  claim if succeeds { follows_script(old self, command, self) }
+
+  match command {
+    :save(id, label) => @save(id, label)
+    :rollback(id, label) => @roll_back(id, label)
+    :restart(ids) => @restart(ids)
+    :stop(ids) => @stop(ids)
+    :cut(id, peers) => for peer in peers { @cut_links.extend([(id, peer), (peer, id)]) }
+    :heal => @cut_links = Set()
+    :status => @report_status()
+    :pause => @is_paused = true
+    :resume => @is_paused = false
+    :timeout(id) => @apply(:timeout(id))
+    :intercept(fate, selector) => @move_message(@find_message(selector), fate)
+  }
+}
+
+fn Simulator.restart(edit self, ids: List<HostId>) {
+  claim follows_script(old self, :restart(ids), self)
+
+  for at, id in ids {
+    invariant follows_script(old self, :restart(ids[..at]), self)
+
+    @restart_host(id)
+  }
+}
+
+fn Simulator.restart_host(edit self, id: HostId) {
+  @reported_waits[id] = none
+  @cluster.apply(:restart(id, @disks[id].counter))
+  @ledgers =
+    proof_only(@ledgers.with_item_at(id, Ledger { ..@ledgers[id], loaded: @ledgers[id].on_disk }))
+}
+
+fn Simulator.stop(edit self, ids: List<HostId>) {
+  claim follows_script(old self, :stop(ids), self)
+
+  for at, id in ids {
+    invariant follows_script(old self, :stop(ids[..at]), self)
+
+    @stop_host(id)
+  }
+}
+
+fn Simulator.stop_host(edit self, id: HostId) {
+  @cluster.apply(:stop(id))
+  @ledgers = proof_only(@ledgers.with_item_at(id, Ledger { ..@ledgers[id], loaded: none }))
+}
+
 fn Simulator.save(edit self, id: HostId, label: Str) {
+  claim if succeeds { follows_script(old self, :save(id, label), self) }
+
   if @disks[id].copies.has(label) {
     fail Problem { message: "{@narrator.names[id]} already has a copy called {label}" }
   }
@@ -77,18 +170,25 @@ fn Simulator.save(edit self, id: HostId, label: Str) {
   @disks[id].counter = counter
   @disks[id].copies[label] = counter
   @narrator.add_label(id, counter, label)
+  @ledgers =
+    proof_only(@ledgers.with_item_at(id, Ledger { newest: label, on_disk: label, loaded: label }))
   @report_events(seen)
 }
 
 fn Simulator.roll_back(edit self, id: HostId, label: Str) {
+  claim if succeeds { follows_script(old self, :rollback(id, label), self) }
+
   counter = @disks[id].copies.get(label)
     else fail Problem { message: "{@narrator.names[id]} has no copy called {label}" }
   @disks[id].counter = counter
+  @ledgers = proof_only(@ledgers.with_item_at(id, Ledger { ..@ledgers[id], on_disk: label }))
   @say(id, "its disk now has {@narrator.describe_copy(id, counter)}.")
 }
 
 // Delivers every message, and lets the hosts time out and try again, for as long as that helps.
 fn Simulator.settle(edit self) {
+  claim carries_on(old self, self)
+
   @deliver_all()
   loop {
     seen = @cluster.history.size
@@ -102,6 +202,8 @@ fn Simulator.settle(edit self) {
 }
 
 fn Simulator.deliver_all(edit self) {
+  claim carries_on(old self, self)
+
   while not @cluster.in_flight.is_empty() { @move_message(0, :deliver) }
 }
 
@@ -118,6 +220,8 @@ fn Simulator.find_message(self, selector: Selector) -> Size {
 }
 
 fn Simulator.move_message(edit self, at: Size, fate: Fate) {
+  claim carries_on(old self, self)
+
   message = @cluster.in_flight[at]
   (action, note) = match fate {
     :deliver if @cut_links.has((message.from, message.to)) => (Action.drop(at), " [link is cut]")
@@ -134,12 +238,17 @@ fn Simulator.move_message(edit self, at: Size, fate: Fate) {
 }
 
 fn Simulator.apply(edit self, action: Action) {
+  proved require not (action is :stop(_) | :restart(_, _) | :save(_))
+  claim carries_on(old self, self)
+
   seen = @cluster.history.size
   @cluster.apply(action)
   @report_events(seen)
 }
 
 fn Simulator.report_events(edit self, seen: Size) {
+  claim carries_on(old self, self)
+
   for at in seen..@cluster.history.size {
     entry = @cluster.history[at]
     @say(entry.host, @narrator.describe_event(entry.host, entry.event))
@@ -147,6 +256,8 @@ fn Simulator.report_events(edit self, seen: Size) {
 }
 
 fn Simulator.report_waits(edit self) {
+  claim carries_on(old self, self)
+
   for id in 0..@disks.size {
     wait = @narrator.describe_wait(@cluster.hosts[id])
     if wait != @reported_waits[id] and wait is some(explanation) { @say(id, explanation) }
@@ -155,6 +266,8 @@ fn Simulator.report_waits(edit self) {
 }
 
 fn Simulator.report_status(edit self) {
+  claim carries_on(old self, self)
+
   for id in 0..@disks.size { @say(id, @narrator.describe_phase(@cluster.hosts[id])) }
   for message in @cluster.in_flight {
     @transcript.add("  {@narrator.describe_message(message)} [waiting]\n")

@@ -75,3 +75,23 @@ pub spec fn invents_nothing(before: Host, input: Input, after: Host, output: Out
       if message.body is :request(:hold(counters)) { counters.saved == own }
     }
 }
+
+// Only a restart, a save, a stop or a refusal changes which copy a host has loaded, and each event
+// is about that copy.
+pub spec fn keeps_its_copy(before: Host, input: Input, after: Host, event: Event?) -> Bool {
+  match (input, event) {
+    (:restart(_, disk), _) => event is none and after.loaded() == disk
+    (:stop, _) => event is none and after.phase is :off
+    (:save, _) if before.phase is :running =>
+      event is some(:wrote(counter)) and counter > 0 and after.loaded() == counter
+    (_, none) =>
+      after.loaded() == before.loaded() and (after.phase is :off) == (before.phase is :off)
+    (:receive(_), some(:refused(survey))) =>
+      before.loaded() == survey.disk and after.phase is :refused
+    (:receive(_), some(other)) => other is not :wrote(_)
+      and before.loaded() is some(counter)
+      and other.counter() == counter
+      and after.loaded() == counter
+    else => false
+  }
+}

@@ -1,0 +1,28 @@
+// How the labels in a ledger stand for the counters that disks, hosts and the narrator work with.
+part of simulator
+
+// A label and a counter name the same copy, and the newest copy has the highest counter.
+spec fn has_labeled_copies(disk: Disk, voice: Narrator, history: [Entry], id: Int) -> Bool {
+  newest = cluster.newest_counter(history, id)
+  every label, counter in disk.copies { voice.label(id, counter) == label and counter <= newest }
+    and (newest == 0 or any entry in history {
+      entry.host == id and entry.event is :wrote(counter) and counter == newest
+    })
+}
+
+spec fn Ledger.describes(self, disk: Disk, member: Host, newest: Int) -> Bool {
+  if disk.copies.get(@on_disk) != disk.counter { return false }
+  if not (disk.copies.get(@newest) is some(highest) and highest == newest) { return false }
+  label = @loaded else return member.phase is :off
+  counter = disk.copies.get(label) else return false
+  if member.phase is :refused { counter < newest } else { member.loaded() == counter }
+}
+
+spec fn first_ledger() -> Ledger {
+  Ledger { newest: "initial", on_disk: "initial", loaded: "initial" }
+}
+
+// The network has run, and no command has touched a disk or a host.
+spec fn carries_on(was: Simulator, now: Simulator) -> Bool {
+  now.ledgers == was.ledgers and identical(now.disks, was.disks)
+}

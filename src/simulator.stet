@@ -6,7 +6,7 @@ import ./narrator { Narrator }
 import ./protocol { HostId }
 import ./script { Command, Fate, Problem, Selector }
 
-part proofs/copies
+part proofs/copies, proofs/transcript
 
 // The attacker keeps every copy that was ever written, and can put any of them back.
 data Disk { counter: Int, copies: Map<Text, Int> }
@@ -50,7 +50,8 @@ pub type Simulator {
   transcript: Text = "",
   ledgers: ProofOnly<List<Ledger>>,
 }
-  claim @ledgers.size == @disks.size == @cluster.hosts.size == @reported_waits.size
+  claim @ledgers.size == @disks.size == @cluster.hosts.size
+  claim @narrator.names.size == @reported_waits.size == @disks.size
   claim every id, disk in @disks { has_labeled_copies(disk, @narrator, @cluster.history, id) }
   claim every id, ledger in @ledgers {
     ledger.describes(@disks[id], @cluster.hosts[id], cluster.newest_counter(@cluster.history, id))
@@ -81,6 +82,17 @@ pub fn Simulator.run(edit self, command: Command) -> Text {
   // A restart loads the copy that the last save or rollback left on the disk.
   claim if succeeds { follows_script(old self, command, self) }
 
+  // Each save, verdict and boot is explained in the result, under that copy's label.
+  claim if succeeds { reports_events(old self, self, result) }
+
+  // So is a boot with too few answers, unless the network is paused or there's nothing new to say.
+  claim if succeeds and not @is_paused {
+    every id, earlier in old @reported_waits { @is_block_reported(id, earlier, result) }
+  }
+
+  // A label keeps its counter for good.
+  claim keeps_labels(old self, self)
+
   // The newest copy is never refused.
   claim every id, ledger in @ledgers {
     if @cluster.hosts[id].phase is :refused { ledger.loaded != ledger.newest }
@@ -105,6 +117,8 @@ pub fn Simulator.run(edit self, command: Command) -> Text {
 
 fn Simulator.carry_out(edit self, command: Command) {
   claim if succeeds { follows_script(old self, command, self) }
+  claim reports_events(old self, self, @transcript), keeps_labels(old self, self)
+  claim every id, wait in @reported_waits { wait is none or wait == (old @reported_waits)[id] }
 
   match command {
     :save(id, label) => @save(id, label)
@@ -123,9 +137,11 @@ fn Simulator.carry_out(edit self, command: Command) {
 
 fn Simulator.restart(edit self, ids: List<HostId>) {
   claim follows_script(old self, :restart(ids), self)
+  claim @cluster.history == old @cluster.history, keeps_labels(old self, self)
 
   for at, id in ids {
     invariant follows_script(old self, :restart(ids[..at]), self)
+    invariant @cluster.history == old @cluster.history
 
     @restart_host(id)
   }
@@ -140,9 +156,11 @@ fn Simulator.restart_host(edit self, id: HostId) {
 
 fn Simulator.stop(edit self, ids: List<HostId>) {
   claim follows_script(old self, :stop(ids), self)
+  claim @cluster.history == old @cluster.history, keeps_labels(old self, self)
 
   for at, id in ids {
     invariant follows_script(old self, :stop(ids[..at]), self)
+    invariant @cluster.history == old @cluster.history
 
     @stop_host(id)
   }
@@ -155,6 +173,7 @@ fn Simulator.stop_host(edit self, id: HostId) {
 
 fn Simulator.save(edit self, id: HostId, label: Str) {
   claim if succeeds { follows_script(old self, :save(id, label), self) }
+  claim reports_events(old self, self, @transcript), keeps_labels(old self, self)
 
   if @disks[id].copies.has(label) {
     fail Problem { message: "{@narrator.names[id]} already has a copy called {label}" }
@@ -177,6 +196,7 @@ fn Simulator.save(edit self, id: HostId, label: Str) {
 
 fn Simulator.roll_back(edit self, id: HostId, label: Str) {
   claim if succeeds { follows_script(old self, :rollback(id, label), self) }
+  claim @cluster.history == old @cluster.history, keeps_labels(old self, self)
 
   counter = @disks[id].copies.get(label)
     else fail Problem { message: "{@narrator.names[id]} has no copy called {label}" }
@@ -191,8 +211,12 @@ fn Simulator.settle(edit self) {
 
   @deliver_all()
   loop {
+    invariant carries_on(old self, self)
+
     seen = @cluster.history.size
     for id in 0..@disks.size {
+      invariant carries_on(old self, self)
+
       @apply(:timeout(id))
       @deliver_all()
     }
@@ -204,7 +228,11 @@ fn Simulator.settle(edit self) {
 fn Simulator.deliver_all(edit self) {
   claim carries_on(old self, self)
 
-  while not @cluster.in_flight.is_empty() { @move_message(0, :deliver) }
+  while not @cluster.in_flight.is_empty() {
+    invariant carries_on(old self, self)
+
+    @move_message(0, :deliver)
+  }
 }
 
 fn Simulator.find_message(self, selector: Selector) -> Size {
@@ -247,9 +275,17 @@ fn Simulator.apply(edit self, action: Action) {
 }
 
 fn Simulator.report_events(edit self, seen: Size) {
+  proved require every at in seen..@cluster.history.size {
+    @is_about_loaded_copy(@cluster.history[at])
+  }
+
   claim carries_on(old self, self)
+  claim every at in seen..@cluster.history.size { @is_reported(@cluster.history[at], @transcript) }
 
   for at in seen..@cluster.history.size {
+    invariant carries_on(old self, self)
+    invariant every done in seen..at { @is_reported(@cluster.history[done], @transcript) }
+
     entry = @cluster.history[at]
     @say(entry.host, @narrator.describe_event(entry.host, entry.event))
   }
@@ -257,8 +293,14 @@ fn Simulator.report_events(edit self, seen: Size) {
 
 fn Simulator.report_waits(edit self) {
   claim carries_on(old self, self)
+  claim every id, earlier in old @reported_waits { @is_block_reported(id, earlier, @transcript) }
 
   for id in 0..@disks.size {
+    invariant carries_on(old self, self), @reported_waits[id..] == (old @reported_waits)[id..]
+    invariant every done in 0..id {
+      @is_block_reported(done, (old @reported_waits)[done], @transcript)
+    }
+
     wait = @narrator.describe_wait(@cluster.hosts[id])
     if wait != @reported_waits[id] and wait is some(explanation) { @say(id, explanation) }
     @reported_waits[id] = wait
@@ -275,5 +317,9 @@ fn Simulator.report_status(edit self) {
 }
 
 fn Simulator.say(edit self, id: HostId, text: Str) {
+  claim carries_on(old self, self)
+  claim includes(@transcript, "  {@narrator.names[id]}: " + text + "\n")
+
+  proof includes_ending(@transcript, "  {@narrator.names.get(id) else ""}: " + text + "\n")
   @transcript.add("  {@narrator.names[id]}: {text}\n")
 }

@@ -24,5 +24,17 @@ spec fn first_ledger() -> Ledger {
 
 // The network has run, and no command has touched a disk or a host.
 spec fn carries_on(was: Simulator, now: Simulator) -> Bool {
-  now.ledgers == was.ledgers and identical(now.disks, was.disks)
+  now.ledgers == was.ledgers
+    and identical(now.disks, was.disks)
+    and identical(now.narrator, was.narrator)
+    and was.transcript.bytes.is_prefix_of(now.transcript.bytes)
+    and reports_events(was, now, now.transcript)
+}
+
+spec fn keeps_labels(was: Simulator, now: Simulator) -> Bool {
+  now.narrator.names == was.narrator.names
+    and now.disks.size == was.disks.size
+    and every id, disk in was.disks {
+      every label, counter in disk.copies { now.disks[id].copies.get(label) == counter }
+    }
 }

@@ -6,7 +6,7 @@
 // when they all held them. With a single round, each could forget before the next had heard.
 import ./protocol { BootId, Counters, HostId, Message, Reply, Request, RequestId, quorum }
 
-part proofs/host, proofs/verdict
+part proofs/host, proofs/verdict, proofs/rounds
 
 // What a peer has said about the counters that are being published.
 pub type Vote = silent | rebuilding | holds(BootId) | confirmed
@@ -160,6 +160,7 @@ pub fn Host.handle(edit self, input: Input) -> Output {
   claim reports_faithfully(old self, input, self, result)
   claim invents_nothing(old self, input, self, result)
   claim keeps_its_copy(old self, input, self, result.event)
+  claim makes_progress(old self, input, self, result)
 
   match input {
     :stop => {
@@ -325,6 +326,10 @@ fn Host.ask(self, request: Request) -> List<Message> {
       and message.to < @memory.size
       and message.id == @request
       and message.body == :request(request)
+  }
+
+  claim every peer in 0..@memory.size {
+    peer == @id or any message in result { message.to == peer }
   }
 
   var messages = List<Message>()

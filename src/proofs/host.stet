@@ -22,8 +22,12 @@ pub spec fn Host.is_sound(self) -> Bool {
       attempt.votes.size == @memory.size
         and attempt.votes[@id] is :silent
         and every vote in attempt.votes { vote is not :confirmed }
+        and 2 * attempt.votes.count(vote => vote.is_holder()) < @memory.size
     }
-    :checking(attempt) => has_quorum(attempt.votes, @id, @memory.size)
+    :checking(attempt) => {
+      has_quorum(attempt.votes, @id, @memory.size)
+        and any vote in attempt.votes { vote is :holds(_) }
+    }
     :off | :refused | :running => true
   }
 }

@@ -3,7 +3,8 @@
 import ./host { Answer, Event, Host, Input, Output, Survey, Vote }
 import ./protocol { BootId, Counters, HostId, Message }
 
-part proofs/network, proofs/safety, proofs/history, proofs/testimony, proofs/ceiling
+part proofs/network, proofs/safety, proofs/history
+part proofs/testimony, proofs/ceiling, proofs/progress
 
 // A message is named by its position in `in_flight`.
 pub type Action =
@@ -60,6 +61,23 @@ pub spec fn newest_counter(history: [Entry], owner: Int) -> Int {
   if entry.host == owner { max(earlier, entry.event.vouches_for()) } else { earlier }
 }
 
+// Each link is from one host to another.
+pub type Links = Set<(HostId, HostId)>
+
+pub spec fn can_answer(peer: Host, asker: HostId, cut: Links) -> Bool {
+  peer.id != asker and not (peer.phase is :off | :rebuilding(_)) and not cut.has((asker, peer.id))
+}
+
+pub spec fn Cluster.can_reach_quorum(self, id: HostId, cut: Links) -> Bool {
+  2 * @hosts.count(peer => can_answer(peer, id, cut)) > @hosts.size - 1
+}
+
+// A boot is blocked or a save is unconfirmed, although a majority of peers could answer.
+pub spec fn Cluster.waits_needlessly(self, id: HostId, cut: Links) -> Bool {
+  @hosts.get(id)?.phase is some(:rebuilding(_) | :holding(_) | :checking(_))
+    and @can_reach_quorum(id, cut)
+}
+
 pub fn Cluster.new(host_count: Size) -> Cluster {
   require host_count >= 2
 
@@ -86,6 +104,9 @@ pub fn Cluster.apply(edit self, action: Action) {
     } else {
       old @testimony
     }
+
+  // What the proof that a boot doesn't stay blocked needs.
+  claim has_applied(old self, action, self)
 
   match action {
     :stop(id) => @step(id, :stop)
@@ -126,6 +147,8 @@ fn Cluster.step(edit self, id: HostId, input: Input) {
     @hosts[id],
     @history.get(old @history.size)?.event,
   )
+  claim (old @in_flight).is_prefix_of(@in_flight)
+    and took_step(old self, step_between(old self, id, input, self, old @in_flight.size), self)
   claim @testimony == testimony_after(old @testimony, (old @hosts)[id], input)
   claim every entry in @history[old @history.size..] {
     if entry.event is :accepted(survey) | :refused(survey) {

@@ -1,6 +1,6 @@
 // Plays a script's commands on a cluster, and writes down what happens. It keeps the disks and the
 // links, and decides when messages arrive and timers fire. The hosts make every other decision.
-import ./cluster { Action, Cluster, Entry }
+import ./cluster { Action, Cluster, Entry, Links }
 import ./host { Host }
 import ./narrator { Narrator }
 import ./protocol { HostId }
@@ -32,17 +32,32 @@ spec fn Ledger.after(self, command: Command, id: Int, was_running: Bool) -> Ledg
   }
 }
 
-spec fn follows_script(was: Simulator, command: Command, now: Simulator) -> Bool {
+spec fn copies_follow_script(was: Simulator, command: Command, now: Simulator) -> Bool {
   now.ledgers.size == was.ledgers.size and every id, ledger in was.ledgers {
     now.ledgers[id] == ledger.after(command, id, was.cluster.hosts[id].phase is :running)
   }
+}
+
+spec fn is_cut_after(cut: Links, command: Command, from: HostId, to: HostId) -> Bool {
+  match command {
+    :cut(id, peers) if (id == from and peers.has(to)) or (id == to and peers.has(from)) => true
+    :heal => false
+    else => cut.has((from, to))
+  }
+}
+
+spec fn network_follows_script(was: Simulator, command: Command, now: Simulator) -> Bool {
+  now.is_paused == (command is :pause or (was.is_paused and command is not :resume))
+    and every link: (HostId, HostId) {
+      now.cut_links.has(link) == is_cut_after(was.cut_links, command, link.0, link.1)
+    }
 }
 
 pub type Simulator {
   pub readonly cluster: Cluster,
   narrator: Narrator,
   disks: List<Disk>,
-  cut_links: Set<(HostId, HostId)> = Set(),
+  cut_links: Links = Set(),
   reported_waits: List<Text?>,  // So that a host that stays blocked isn't explained at every step.
   // While it is, the script moves each message and fires each timer.
   pub readonly is_paused: Bool = false,
@@ -52,6 +67,7 @@ pub type Simulator {
 }
   claim @ledgers.size == @disks.size == @cluster.hosts.size
   claim @narrator.names.size == @reported_waits.size == @disks.size
+  claim cluster.is_symmetric(@cut_links)
   claim every id, disk in @disks { has_labeled_copies(disk, @narrator, @cluster.history, id) }
   claim every id, ledger in @ledgers {
     ledger.describes(@disks[id], @cluster.hosts[id], cluster.newest_counter(@cluster.history, id))
@@ -73,14 +89,18 @@ pub fn Simulator.new(names: [Text], shows_messages: Bool = false) -> Simulator {
 // The labels of all the copies that a host has written, oldest first.
 pub fn Simulator.copy_labels(self, id: HostId) -> List<Text> { @disks[id].copies.keys() }
 
-spec fn Simulator.has_copy(self, id: Int, label: Text) -> Bool {
-  @disks.get(id) is some(disk) and disk.copies.has(label)
+spec fn Simulator.misuses_label(self, command: Command) -> Bool {
+  match command {
+    :save(id, label) => @disks.get(id) is some(disk) and disk.copies.has(label)
+    :rollback(id, label) => @disks.get(id) is some(disk) and not disk.copies.has(label)
+    else => false
+  }
 }
 
 // Returns the lines that say what happened.
 pub fn Simulator.run(edit self, command: Command) -> Text {
   // A restart loads the copy that the last save or rollback left on the disk.
-  claim if succeeds { follows_script(old self, command, self) }
+  claim if succeeds { copies_follow_script(old self, command, self) }
 
   // Each save, verdict and boot is explained in the result, under that copy's label.
   claim if succeeds { reports_events(old self, self, result) }
@@ -98,13 +118,22 @@ pub fn Simulator.run(edit self, command: Command) -> Text {
     if @cluster.hosts[id].phase is :refused { ledger.loaded != ledger.newest }
   }
 
-  // A command only fails if it reuses a label, or names a copy or a message that isn't there.
-  claim match command {
-    :save(id, label) => fails == (old self).has_copy(id, label)
-    :rollback(id, label) => succeeds == (old self).has_copy(id, label)
-    :intercept(_, _) => true
-    else => succeeds
+  // Unless the network is paused, a host that can reach a quorum isn't left waiting. If it has
+  // loaded its newest copy, then that has booted, or its save is confirmed.
+  claim if succeeds and not @is_paused {
+    every id, ledger in @ledgers {
+      if @cluster.can_reach_quorum(id, @cut_links) {
+        phase = @cluster.hosts[id].phase
+        phase is :running or (phase is :off | :refused and ledger.loaded != ledger.newest)
+      }
+    }
   }
+
+  // Only the script cuts a link or pauses the network, and it can undo both.
+  claim if succeeds { network_follows_script(old self, command, self) }
+
+  // A command only fails if it reuses a label, or names a copy or a message that isn't there.
+  claim command is :intercept(_, _) or fails == (old self).misuses_label(command)
 
   @carry_out(command)
   if not @is_paused {
@@ -116,16 +145,15 @@ pub fn Simulator.run(edit self, command: Command) -> Text {
 }
 
 fn Simulator.carry_out(edit self, command: Command) {
-  claim if succeeds { follows_script(old self, command, self) }
-  claim reports_events(old self, self, @transcript), keeps_labels(old self, self)
-  claim every id, wait in @reported_waits { wait is none or wait == (old @reported_waits)[id] }
+  claim if succeeds { obeys(old self, command, self) } else { identical(self, old self) }
+  claim command is :intercept(_, _) or fails == (old self).misuses_label(command)
 
   match command {
     :save(id, label) => @save(id, label)
     :rollback(id, label) => @roll_back(id, label)
     :restart(ids) => @restart(ids)
     :stop(ids) => @stop(ids)
-    :cut(id, peers) => for peer in peers { @cut_links.extend([(id, peer), (peer, id)]) }
+    :cut(id, peers) => cut(edit @cut_links, id, peers)
     :heal => @cut_links = Set()
     :status => @report_status()
     :pause => @is_paused = true
@@ -136,12 +164,10 @@ fn Simulator.carry_out(edit self, command: Command) {
 }
 
 fn Simulator.restart(edit self, ids: List<HostId>) {
-  claim follows_script(old self, :restart(ids), self)
-  claim @cluster.history == old @cluster.history, keeps_labels(old self, self)
+  claim obeys(old self, :restart(ids), self)
 
   for at, id in ids {
-    invariant follows_script(old self, :restart(ids[..at]), self)
-    invariant @cluster.history == old @cluster.history
+    invariant obeys(old self, :restart(ids[..at]), self)
 
     @restart_host(id)
   }
@@ -155,12 +181,10 @@ fn Simulator.restart_host(edit self, id: HostId) {
 }
 
 fn Simulator.stop(edit self, ids: List<HostId>) {
-  claim follows_script(old self, :stop(ids), self)
-  claim @cluster.history == old @cluster.history, keeps_labels(old self, self)
+  claim obeys(old self, :stop(ids), self)
 
   for at, id in ids {
-    invariant follows_script(old self, :stop(ids[..at]), self)
-    invariant @cluster.history == old @cluster.history
+    invariant obeys(old self, :stop(ids[..at]), self)
 
     @stop_host(id)
   }
@@ -172,8 +196,9 @@ fn Simulator.stop_host(edit self, id: HostId) {
 }
 
 fn Simulator.save(edit self, id: HostId, label: Str) {
-  claim if succeeds { follows_script(old self, :save(id, label), self) }
-  claim reports_events(old self, self, @transcript), keeps_labels(old self, self)
+  spec command = Command.save(id, label)
+  claim if succeeds { obeys(old self, command, self) } else { identical(self, old self) }
+  claim fails == (old self).misuses_label(command)
 
   if @disks[id].copies.has(label) {
     fail Problem { message: "{@narrator.names[id]} already has a copy called {label}" }
@@ -195,8 +220,9 @@ fn Simulator.save(edit self, id: HostId, label: Str) {
 }
 
 fn Simulator.roll_back(edit self, id: HostId, label: Str) {
-  claim if succeeds { follows_script(old self, :rollback(id, label), self) }
-  claim @cluster.history == old @cluster.history, keeps_labels(old self, self)
+  spec command = Command.rollback(id, label)
+  claim if succeeds { obeys(old self, command, self) } else { identical(self, old self) }
+  claim fails == (old self).misuses_label(command)
 
   counter = @disks[id].copies.get(label)
     else fail Problem { message: "{@narrator.names[id]} has no copy called {label}" }
@@ -205,33 +231,79 @@ fn Simulator.roll_back(edit self, id: HostId, label: Str) {
   @say(id, "its disk now has {@narrator.describe_copy(id, counter)}.")
 }
 
+fn cut(edit links: Links, id: HostId, peers: List<HostId>) {
+  claim every link: (HostId, HostId) {
+    links.has(link) == is_cut_after(old links, :cut(id, peers), link.0, link.1)
+  }
+
+  for peer in peers { links.extend([(id, peer), (peer, id)]) }
+}
+
 // Delivers every message, and lets the hosts time out and try again, for as long as that helps.
 fn Simulator.settle(edit self) {
   claim carries_on(old self, self)
+  claim every id in 0..@disks.size { not @cluster.waits_needlessly(id, @cut_links) }
 
   @deliver_all()
   loop {
     invariant carries_on(old self, self)
 
     seen = @cluster.history.size
-    for id in 0..@disks.size {
-      invariant carries_on(old self, self)
-
-      @apply(:timeout(id))
-      @deliver_all()
-    }
-
+    @retry_all()
     if @cluster.history.size == seen { return }
   }
 }
 
-fn Simulator.deliver_all(edit self) {
+fn Simulator.retry_all(edit self) {
   claim carries_on(old self, self)
+  claim if @cluster.history.size == old @cluster.history.size {
+    every id in 0..@disks.size { not @cluster.waits_needlessly(id, @cut_links) }
+  }
+
+  for id in 0..@disks.size {
+    invariant carries_on(old self, self)
+    invariant if @cluster.history.size == old @cluster.history.size {
+      every done in 0..id { not @cluster.waits_needlessly(done, @cut_links) }
+    }
+
+    @retry(id)
+  }
+}
+
+fn Simulator.retry(edit self, id: HostId) {
+  claim carries_on(old self, self)
+  claim if @cluster.history.size == old @cluster.history.size {
+    every other in 0..@disks.size {
+      @cluster.waits_needlessly(other, @cut_links)
+        == (other != id and (old @cluster).waits_needlessly(other, @cut_links))
+    }
+  }
+
+  @apply(:timeout(id))
+  proof cluster.timeout_starts_pursuit(old @cluster, id, @cut_links, @cluster)
+  @deliver_all()
+  proof if @cluster.history.size == old @cluster.history.size {
+    cluster.pursuit_ends(@cluster, id, @cut_links)
+    prove every other in 0..@disks.size {
+      @cluster.waits_needlessly(other, @cut_links)
+        == (old @cluster).waits_needlessly(other, @cut_links)
+    } by {
+      cluster.waits_are_alike(old @cluster, @cluster, other, @cut_links)
+    }
+  }
+}
+
+fn Simulator.deliver_all(edit self) {
+  claim carries_on(old self, self), @cluster.in_flight.is_empty()
+  claim cluster.keeps_pursuits(old @cluster, @cut_links, @cluster)
 
   while not @cluster.in_flight.is_empty() {
     invariant carries_on(old self, self)
+    invariant cluster.keeps_pursuits(old @cluster, @cut_links, @cluster)
 
+    spec before = @cluster
     @move_message(0, :deliver)
+    proof cluster.pursuits_go_on(before, 0, @cut_links, @cluster)
   }
 }
 
@@ -249,6 +321,7 @@ fn Simulator.find_message(self, selector: Selector) -> Size {
 
 fn Simulator.move_message(edit self, at: Size, fate: Fate) {
   claim carries_on(old self, self)
+  claim if fate is :deliver { cluster.carried(old @cluster, at, @cut_links, @cluster) }
 
   message = @cluster.in_flight[at]
   (action, note) = match fate {
@@ -267,7 +340,7 @@ fn Simulator.move_message(edit self, at: Size, fate: Fate) {
 
 fn Simulator.apply(edit self, action: Action) {
   proved require not (action is :stop(_) | :restart(_, _) | :save(_))
-  claim carries_on(old self, self)
+  claim carries_on(old self, self), cluster.has_applied(old @cluster, action, @cluster)
 
   seen = @cluster.history.size
   @cluster.apply(action)

@@ -27,6 +27,8 @@ spec fn carries_on(was: Simulator, now: Simulator) -> Bool {
   now.ledgers == was.ledgers
     and identical(now.disks, was.disks)
     and identical(now.narrator, was.narrator)
+    and identical(now.cut_links, was.cut_links)
+    and now.is_paused == was.is_paused
     and was.transcript.bytes.is_prefix_of(now.transcript.bytes)
     and reports_events(was, now, now.transcript)
 }
@@ -37,4 +39,13 @@ spec fn keeps_labels(was: Simulator, now: Simulator) -> Bool {
     and every id, disk in was.disks {
       every label, counter in disk.copies { now.disks[id].copies.get(label) == counter }
     }
+}
+
+// A command has been carried out, and the network is yet to run.
+spec fn obeys(was: Simulator, command: Command, now: Simulator) -> Bool {
+  copies_follow_script(was, command, now)
+    and network_follows_script(was, command, now)
+    and keeps_labels(was, now)
+    and reports_events(was, now, now.transcript)
+    and every id, wait in now.reported_waits { wait is none or wait == was.reported_waits[id] }
 }

@@ -50,7 +50,9 @@ pub spec fn makes_progress(before: Host, input: Input, after: Host, output: Outp
         } else if output.event is none {
           output.messages.is_empty() and stays_in_round(before, message, reply, after)
         } else {
-          output.messages.is_empty() and before.events_left() > 0 and after.events_left() == 0
+          output.messages.is_empty()
+            and before.events_left() > 0
+            and after.phase is :refused | :running
         }
       }
     }

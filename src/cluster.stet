@@ -4,7 +4,7 @@ import ./host { Answer, Event, Host, Input, Output, Survey, Vote }
 import ./protocol { BootId, Counters, HostId, Message }
 
 part proofs/network, proofs/safety, proofs/history
-part proofs/testimony, proofs/ceiling, proofs/progress
+part proofs/testimony, proofs/ceiling, proofs/progress, proofs/quiet
 
 // A message is named by its position in `in_flight`.
 pub type Action =

@@ -135,6 +135,9 @@ pub fn Simulator.run(edit self, command: Command) -> Text {
   // A command only fails if it reuses a label, or names a copy or a message that isn't there.
   claim command is :intercept(_, _) or fails == (old self).misuses_label(command)
 
+  // So no boot is put off by hosts that ask one another forever.
+  claim terminates
+
   @carry_out(command)
   if not @is_paused {
     @settle()
@@ -246,6 +249,7 @@ fn Simulator.settle(edit self) {
 
   @deliver_all()
   loop {
+    decreases @cluster.event_limit() - @cluster.history.size
     invariant carries_on(old self, self)
 
     seen = @cluster.history.size
@@ -255,6 +259,7 @@ fn Simulator.settle(edit self) {
 }
 
 fn Simulator.retry_all(edit self) {
+  claim @cluster.event_limit() <= (old @cluster).event_limit()
   claim carries_on(old self, self)
   claim if @cluster.history.size == old @cluster.history.size {
     every id in 0..@disks.size { not @cluster.waits_needlessly(id, @cut_links) }
@@ -262,6 +267,7 @@ fn Simulator.retry_all(edit self) {
 
   for id in 0..@disks.size {
     invariant carries_on(old self, self)
+    invariant @cluster.event_limit() <= (old @cluster).event_limit()
     invariant if @cluster.history.size == old @cluster.history.size {
       every done in 0..id { not @cluster.waits_needlessly(done, @cut_links) }
     }
@@ -271,6 +277,7 @@ fn Simulator.retry_all(edit self) {
 }
 
 fn Simulator.retry(edit self, id: HostId) {
+  claim @cluster.event_limit() <= (old @cluster).event_limit()
   claim carries_on(old self, self)
   claim if @cluster.history.size == old @cluster.history.size {
     every other in 0..@disks.size {
@@ -281,6 +288,7 @@ fn Simulator.retry(edit self, id: HostId) {
 
   @apply(:timeout(id))
   proof cluster.timeout_starts_pursuit(old @cluster, id, @cut_links, @cluster)
+  proof cluster.same_event_limit(old @cluster, @cluster)
   @deliver_all()
   proof if @cluster.history.size == old @cluster.history.size {
     cluster.pursuit_ends(@cluster, id, @cut_links)
@@ -294,15 +302,19 @@ fn Simulator.retry(edit self, id: HostId) {
 }
 
 fn Simulator.deliver_all(edit self) {
+  claim @cluster.event_limit() <= (old @cluster).event_limit()
   claim carries_on(old self, self), @cluster.in_flight.is_empty()
   claim cluster.keeps_pursuits(old @cluster, @cut_links, @cluster)
 
   while not @cluster.in_flight.is_empty() {
     invariant carries_on(old self, self)
     invariant cluster.keeps_pursuits(old @cluster, @cut_links, @cluster)
+    invariant @cluster.event_limit() <= (old @cluster).event_limit()
+    decreases (@cluster.rounds_left(), @cluster.hops_left())
 
     spec before = @cluster
     @move_message(0, :deliver)
+    proof cluster.gets_quieter(before, 0, @cut_links, @cluster)
     proof cluster.pursuits_go_on(before, 0, @cut_links, @cluster)
   }
 }

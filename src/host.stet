@@ -101,6 +101,10 @@ pub spec fn Host.loaded(self) -> Int? {
   }
 }
 
+spec fn Host.purpose(self) -> Purpose? {
+  if @phase is :holding(attempt) | :checking(attempt) { attempt.purpose } else { none }
+}
+
 pub fn Host.handle(edit self, input: Input) -> Output {
   proved require @is_sound(), @can_handle(input)
 
@@ -138,12 +142,16 @@ pub fn Host.handle(edit self, input: Input) -> Output {
   }
 
   // The verdict that it reports is the one that it acts on.
-  claim if result.event is some(:accepted(_)) {
-    @phase is :holding(attempt) and attempt.purpose is :boot
-  }
-
   claim (result.event is some(:refused(_)))
     == (@phase is :refused and (old self).phase is not :refused)
+
+  // However often it starts over, a boot is reported as a boot, and a save as a save.
+  claim match result.event {
+    some(:wrote(_)) => @purpose() == :save
+    some(:accepted(_)) => @purpose() == :boot
+    some(:published(_, attempt)) => (old self).purpose() == attempt.purpose
+    else => @purpose() is none or @purpose() == (old self).purpose()
+  }
 
   // The counter that is confirmed or booted is that of the copy that was last written or loaded.
   claim if result.event is some(:published(counters, _)) { (old self).loaded() == counters.saved }

@@ -74,6 +74,10 @@ pub type Simulator {
   }
 
 pub fn Simulator.new(names: [Text], shows_messages: Bool = false) -> Simulator {
+  claim result.narrator.names == names, result.cut_links.is_empty(), not result.is_paused
+  claim every member in result.cluster.hosts { member.phase is :running }
+  claim every ledger in result.ledgers { ledger == first_ledger() }
+
   var copies = Map<Text, Int>()
   copies[narrator.first_label] = 0
   Simulator {

@@ -72,3 +72,17 @@ test "a paused network holds its messages for the script to move" {
 test "lost messages are sent again once the network resumes" {
   expect play("pause; save a one; drop a b; drop a c; resume").starts_with("  a: SAVE CONFIRMED")
 }
+
+test "a boot that waits to reserve its counter says why, and still ends as a boot" {
+  answered =
+    "pause; restart a; deliver a b; deliver b a; deliver a c; deliver c a; deliver a d; deliver d a"
+  blocked = "{answered}; cut a d e; stop e; cut c d; restart c; resume"
+  expect play(blocked).lines()[..5] == [
+    "  a: BOOT BLOCKED: its disk is fresh, but it needs 3 peers to reserve its next counter.",
+    "    b held it, but hasn't confirmed",
+    "    c was still rebuilding, and couldn't hold it",
+    "    d hasn't answered",
+    "    e hasn't answered",
+  ]
+  expect play("{blocked}; heal").contains(`a: BOOTED from "initial"`)
+}

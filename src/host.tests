@@ -3,10 +3,17 @@ const first_save = Counters { saved: 1, reserved: 2 }
 
 // Gives the host a reply to its current request.
 fn Host.hear(edit self, peer: HostId, reply: Reply) -> Output {
+  proved require @is_sound(), peer != @id, peer < @memory.size
+  proved require if reply is :remembered(memory) {
+    memory.size == @memory.size and has_no_negative(memory)
+  }
+
   @handle(:receive(Message { from: peer, to: @id, id: @request, body: :reply(reply) }))
 }
 
 fn Host.reply_to(edit self, peer: HostId, request: Request) -> Reply? {
+  proved require @is_sound(), peer != @id, peer < @memory.size
+
   id = RequestId { boot: 7, serial: 7 }
   output = @handle(:receive(Message { from: peer, to: @id, id, body: :request(request) }))
   message = try output.messages.first()

@@ -39,3 +39,122 @@ test "no printed boot is older than a printed confirmation" (seed: u32) {
     if line.contains("BOOTED") { expect day_named(line) >= day }
   }
 }
+
+// What a reader knows of one host, from the script and from the lines printed so far.
+data Reading {
+  newest: Text = "initial",
+  on_disk: Text = "initial",
+  loaded: Text = "initial",
+  state: State = :running,
+  heard: Set<(Int, Int)> = Set(),  // Each peer and counter that has reached it since it restarted.
+}
+
+type State = off | rebuilding | refused | booting | saving | running
+
+data Reader { names: List<Text>, hosts: List<Reading>, cut: Set<(Int, Int)> = Set() }
+
+fn Reader.find(self, name: Str) -> Int {
+  @names.find_where(other => other == name) else panic("no such host")
+}
+
+fn Reader.read_command(edit self, command: script.Command) {
+  match command {
+    :save(id, label) if @hosts[id].state is :running => @hosts[id] = Reading {
+      newest: label,
+      on_disk: label,
+      loaded: label,
+      state: :saving,
+    }
+    :rollback(id, label) => @hosts[id].on_disk = label
+    :restart(ids) => for id in ids {
+      @hosts[id] = Reading {
+        ..@hosts[id],
+        loaded: @hosts[id].on_disk,
+        state: :rebuilding,
+        heard: Set(),
+      }
+    }
+    :stop(ids) => for id in ids { @hosts[id].state = :off }
+    :cut(id, peers) => for peer in peers { @cut.extend([(id, peer), (peer, id)]) }
+    :heal => @cut = Set()
+    else => {}
+  }
+}
+
+fn number_after(text: Str, prefix: Str) -> Int? {
+  rest = try text.cut_text(prefix).1
+  rest.cut(' ').0.cut(')').0.to_int()
+}
+
+fn Reader.read_message(edit self, line: Str) {
+  [from, "->", to, "I", "remember", ..] = line.words().list() else return
+  if line.ends_with("]") { return }  // It wasn't delivered.
+  name = to.trim_suffix(":")
+  counter = number_after(line, " {name}=") else panic("the reply leaves out its asker")
+  @hosts[@find(name)].heard.add((@find(from), counter))
+}
+
+// A report is a headline, followed by a line for each peer.
+fn Reader.read_report(edit self, headline: Str, details: [Str]) {
+  id = @find(headline.cut(':').0.trim())
+  if headline.split('"').get(1) is some(label) {
+    expect label
+      == if headline.contains("disk now has") { @hosts[id].on_disk } else { @hosts[id].loaded }
+  }
+
+  var shown = List<Int>()
+  for detail in details {
+    counter = number_after(detail, "remembers counter ") else continue
+    expect @hosts[id].heard.has((@find(detail.cut(' ').0), counter))
+    shown.push(counter)
+  }
+
+  edit host = @hosts[id]
+  is_refused = headline.contains("BOOT REFUSED")
+  if is_refused or headline.contains("accepted its disk") {
+    disk = number_after(headline, "(counter ") else panic("the verdict names no copy")
+    expect host.state is :rebuilding and 2 * shown.size >= @names.size
+    expect is_refused == shown.any(counter => counter > disk)
+    if is_refused {
+      expect host.loaded != host.newest and number_after(headline, "but counter ") == shown.max()
+    }
+
+    host.state = if is_refused { :refused } else { :booting }
+  } else if headline.contains("BOOTED") or headline.contains("SAVE CONFIRMED") {
+    expect host.state == if headline.contains("BOOTED") { State.booting } else { State.saving }
+    host.state = :running
+  }
+}
+
+fn Reader.can_reach_quorum(self, id: Int) -> Bool {
+  var peers = 0
+  for peer, host in @hosts {
+    if peer != id and not (host.state is :off | :rebuilding) and not @cut.has((id, peer)) {
+      peers += 1
+    }
+  }
+
+  2 * peers >= @names.size
+}
+
+test "all that is printed agrees with the script and with the messages shown" (seed: u32) {
+  story = script.parse(generate(2 + seed % 6, seed, 120))
+  var simulation = Simulator(story.names, shows_messages: true)
+  var reader = Reader { names: story.names, hosts: List.filled(story.names.size, Reading {}) }
+  for step in story.steps {
+    reader.read_command(step.command)
+    for report in simulation.run(step.command).replace("\n    ", "|").lines() {
+      lines = report.split('|').list()
+      if report.contains(" -> ") {
+        reader.read_message(report)
+      } else {
+        reader.read_report(lines[0], lines[1..])
+      }
+    }
+
+    if simulation.is_paused { continue }
+    for id, host in reader.hosts {
+      if reader.can_reach_quorum(id) { expect host.state is :off | :refused | :running }
+    }
+  }
+}

@@ -86,3 +86,22 @@ test "a boot that waits to reserve its counter says why, and still ends as a boo
   ]
   expect play("{blocked}; heal").contains(`a: BOOTED from "initial"`)
 }
+
+test "a restart is judged on the copy that it loaded, even if the disk changes while it's blocked" {
+  expect play("save a one; cut a b c; restart a; rollback a initial; heal")
+    .contains(`a: BOOTED from "one"`)
+  expect play("save a one; rollback a initial; cut a b c; restart a; rollback a one; heal")
+    .starts_with(`  a: BOOT REFUSED: its disk was rolled back to "initial"`)
+}
+
+test "a save overwrites a rollback, unless the machine can't save" {
+  expect play("save a one; rollback a initial; save a two; restart a")
+    .contains(`a: BOOTED from "two"`)
+  expect play("save a one; stop a; save a two; restart a").contains(`a: BOOTED from "one"`)
+}
+
+test "the last confirmed save is refused just when an answer has a newer, unconfirmed one" {
+  heard_by_b = "save a one; cut a c d e; save a two; stop a; heal; rollback a one"
+  expect play("{heard_by_b}; restart a").starts_with("  a: BOOT REFUSED")
+  expect play("{heard_by_b}; cut a b; restart a").contains(`a: BOOTED from "one"`)
+}

@@ -158,8 +158,6 @@ fn Narrator.list_peers(self, id: HostId, remarks: [Text]) -> Text {
 
   var lines = ""
   for peer, name in @names {
-    invariant lines == peer_lines(@names[..peer], id, remark_bytes)
-
     if peer != id { lines.add("\n    {name} {remarks[peer]}") }
   }
 

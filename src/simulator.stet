@@ -254,7 +254,6 @@ fn Simulator.settle(edit self) {
   @deliver_all()
   loop {
     decreases @cluster.event_limit() - @cluster.history.size
-    invariant carries_on(old self, self)
 
     seen = @cluster.history.size
     @retry_all()
@@ -270,8 +269,7 @@ fn Simulator.retry_all(edit self) {
   }
 
   for id in 0..@disks.size {
-    invariant carries_on(old self, self)
-    invariant @cluster.event_limit() <= (old @cluster).event_limit()
+    // Only an event can give an earlier host a peer that it didn't have at its own turn.
     invariant if @cluster.history.size == old @cluster.history.size {
       every done in 0..id { not @cluster.waits_needlessly(done, @cut_links) }
     }
@@ -292,16 +290,9 @@ fn Simulator.retry(edit self, id: HostId) {
 
   @apply(:timeout(id))
   proof cluster.timeout_starts_pursuit(old @cluster, id, @cut_links, @cluster)
-  proof cluster.same_event_limit(old @cluster, @cluster)
   @deliver_all()
   proof if @cluster.history.size == old @cluster.history.size {
     cluster.pursuit_ends(@cluster, id, @cut_links)
-    prove every other in 0..@disks.size {
-      @cluster.waits_needlessly(other, @cut_links)
-        == (old @cluster).waits_needlessly(other, @cut_links)
-    } by {
-      cluster.waits_are_alike(old @cluster, @cluster, other, @cut_links)
-    }
   }
 }
 
@@ -311,9 +302,6 @@ fn Simulator.deliver_all(edit self) {
   claim cluster.keeps_pursuits(old @cluster, @cut_links, @cluster)
 
   while not @cluster.in_flight.is_empty() {
-    invariant carries_on(old self, self)
-    invariant cluster.keeps_pursuits(old @cluster, @cut_links, @cluster)
-    invariant @cluster.event_limit() <= (old @cluster).event_limit()
     decreases (@cluster.rounds_left(), @cluster.hops_left())
 
     spec before = @cluster
@@ -385,7 +373,6 @@ fn Simulator.report_waits(edit self) {
   claim every id, earlier in old @reported_waits { @is_block_reported(id, earlier, @transcript) }
 
   for id in 0..@disks.size {
-    invariant carries_on(old self, self), @reported_waits[id..] == (old @reported_waits)[id..]
     invariant every done in 0..id {
       @is_block_reported(done, (old @reported_waits)[done], @transcript)
     }

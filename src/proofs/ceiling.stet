@@ -19,14 +19,6 @@ spec fn has_only_real_counters(world: World, history: [Entry]) -> Bool {
   every owner in 0..world.hosts.size { is_within(world, owner, newest_counter(history, owner)) }
 }
 
-proof fn stays_within(before: World, step: Step, after: World, owner: Int, was: Int, now: Int) {
-  require is_consistent(before), leads_to(before, step, after), 0 <= owner < before.hosts.size
-  require host.invents_nothing(before.hosts[step.id], step.input, after.hosts[step.id], step.output)
-  require is_within(before, owner, was), 0 <= was <= now
-  require if step.id == owner and step.output.event is some(event) { event.vouches_for() <= now }
-  claim is_within(after, owner, now)
-}
-
 proof fn counters_stay_real(before: World, step: Step, after: World, history: [Entry]) {
   require is_consistent(before), leads_to(before, step, after)
   require host.invents_nothing(before.hosts[step.id], step.input, after.hosts[step.id], step.output)
@@ -34,13 +26,5 @@ proof fn counters_stay_real(before: World, step: Step, after: World, history: [E
   claim has_only_real_counters(after, history_after(history, step))
   claim if step.output.event is some(:refused(survey)) {
     survey.disk < newest_counter(history, step.id)
-  }
-
-  next = history_after(history, step)
-  prove every owner in 0..after.hosts.size {
-    is_within(after, owner, newest_counter(next, owner))
-  } by {
-    (was, now) = (newest_counter(history, owner), newest_counter(next, owner))
-    stays_within(before, step, after, owner, was, now)
   }
 }

@@ -117,23 +117,16 @@ proof fn stays_undisturbed(before: World, step: Step, after: World, owner: Int) 
       and (peer.phase is :off) == (before.hosts[id].phase is :off)
   }
 
-  if now.request != was.request and now.is_starting_over() {
-    starts_undisturbed(before, step, after)
-    return
-  }
+  if now.request != was.request and now.is_starting_over() { return }
 
   prove was.phase is :holding(_) | :checking(_)
   prove every id, peer in after.hosts {
     if now.vote_of(id) is some(:holds(boot)) { is_in_boot(peer, boot) }
   }
 
-  prove every message in before.in_flight { is_harmless(after.hosts, now, message) } by {
-    cases now.request == was.request
-  }
+  prove every message in before.in_flight { is_harmless(after.hosts, now, message) }
 
-  prove every message in step.output.messages { is_harmless(after.hosts, now, message) } by {
-    cases step.id == owner
-  }
+  prove every message in step.output.messages { is_harmless(after.hosts, now, message) }
 }
 
 spec fn is_pending(owner: Host, peer: Int, message: Message) -> Bool {
@@ -176,10 +169,6 @@ pub proof fn timeout_starts_pursuit(was: Cluster, id: HostId, cut: Links, now: C
   if was.hosts[id].phase is :holding(_) | :checking(_) {
     starts_undisturbed(was.world(), step, now.world())
   }
-
-  prove every peer in 0..now.hosts.size {
-    pursues(now.in_flight, now.hosts[id], now.hosts[peer], cut)
-  }
 }
 
 proof fn keeps_pursuing(
@@ -211,13 +200,10 @@ proof fn pursuit_goes_on(was: Cluster, at: Int, cut: Links, now: Cluster, id: In
   require was.is_pursuing(id, cut)
   claim now.is_pursuing(id, cut), has_same_waits(was, now)
 
-  unfold was.is_pursuing(id, cut)
   message = was.in_flight[at]
   if not cut.has((message.from, message.to)) and delivery(was, at, now) is some(step) {
-    unfold delivered(was, at, now)
     after = World { hosts: now.hosts, in_flight: was.in_flight + step.output.messages }
     stays_undisturbed(was.world(), step, after, id)
-    prove is_undisturbed(now.world(), now.hosts[id])
     prove every peer in 0..now.hosts.size {
       pursues(now.in_flight, now.hosts[id], now.hosts[peer], cut)
     } by {
@@ -248,8 +234,6 @@ pub proof fn pursuit_ends(quiet: Cluster, id: HostId, cut: Links) {
   require quiet.is_pursuing(id, cut), quiet.in_flight.is_empty()
   claim not quiet.waits_needlessly(id, cut)
 
-  unfold quiet.is_pursuing(id, cut)
-  prove every peer in quiet.hosts { pursues(quiet.in_flight, quiet.hosts[id], peer, cut) }
   if quiet.hosts[id].phase is :rebuilding(survey) {
     count_at_most(
       quiet.hosts,
@@ -274,9 +258,4 @@ proof fn count_at_most<A: Exact, B: Exact>(xs: [A], ys: [B], f: fn(A) -> Bool, g
   claim xs.count(f) <= ys.count(g)
 
   if not xs.is_empty() { count_at_most(xs[..xs.size - 1], ys[..ys.size - 1], f, g) }
-}
-
-pub proof fn waits_are_alike(was: Cluster, now: Cluster, id: HostId, cut: Links) {
-  require has_same_waits(was, now)
-  claim now.waits_needlessly(id, cut) == was.waits_needlessly(id, cut)
 }

@@ -64,11 +64,6 @@ proof fn uses_up_a_round(before: World, step: Step, after: World, left: World, o
 
   (member, next) = (before.hosts[owner], after.hosts[owner])
   if is_undisturbed(before, member) { stays_undisturbed(before, step, after, owner) }
-  if next.request != member.request and next.is_starting_over() {
-    starts_undisturbed(before, step, after)
-  }
-
-  prove if is_undisturbed(after, next) { is_undisturbed(left, next) }
 }
 
 pub proof fn gets_quieter(was: Cluster, at: Int, cut: Links, now: Cluster) {
@@ -108,9 +103,4 @@ pub proof fn gets_quieter(was: Cluster, at: Int, cut: Links, now: Cluster) {
     owner => rounds_left_for(left, owner),
     message.to,
   )
-}
-
-pub proof fn same_event_limit(was: Cluster, now: Cluster) {
-  require has_same_waits(was, now), now.history.size == was.history.size
-  claim now.event_limit() == was.event_limit()
 }

@@ -106,6 +106,13 @@ pub fn Simulator.run(edit self, command: Command) -> Text {
   // A restart loads the copy that the last save or rollback left on the disk.
   claim if succeeds { copies_follow_script(old self, command, self) }
 
+  // It's always judged afresh, and no machine gets past its verdict or its boot without an event.
+  claim if succeeds { skips_no_event(old self, self) }
+  claim if command is :restart(ids) {
+    seen = old @cluster.history.size
+    every id in ids { @is_judged_since(id, seen) and @is_published_since(id, seen) }
+  }
+
   // Each save, verdict and boot is explained in the result, under that copy's label.
   claim if succeeds { reports_events(old self, self, result) }
 
@@ -136,10 +143,10 @@ pub fn Simulator.run(edit self, command: Command) -> Text {
   // Only the script cuts a link or pauses the network, and it can undo both.
   claim if succeeds { network_follows_script(old self, command, self) }
 
-  // A command only fails if it reuses a label, or names a copy or a message that isn't there.
+  // Unless it moves a message, a command fails just when it reuses a label or names no copy.
   claim command is :intercept(_, _) or fails == (old self).misuses_label(command)
 
-  // So no boot is put off by hosts that ask one another forever.
+  // No boot is put off by hosts that ask one another forever.
   claim terminates
 
   @carry_out(command)

@@ -29,6 +29,7 @@ spec fn carries_on(was: Simulator, now: Simulator) -> Bool {
     and identical(now.narrator, was.narrator)
     and identical(now.cut_links, was.cut_links)
     and now.is_paused == was.is_paused
+    and skips_no_event(was, now)
     and was.transcript.bytes.is_prefix_of(now.transcript.bytes)
     and reports_events(was, now, now.transcript)
 }
@@ -43,7 +44,13 @@ spec fn keeps_labels(was: Simulator, now: Simulator) -> Bool {
 
 // A command has been carried out, and the network is yet to run.
 spec fn obeys(was: Simulator, command: Command, now: Simulator) -> Bool {
+  if command is :restart(ids)
+      and any id in ids { now.cluster.hosts.get(id)?.phase is not some(:rebuilding(_)) } {
+    return false
+  }
+
   copies_follow_script(was, command, now)
+    and skips_no_event(was, now)
     and network_follows_script(was, command, now)
     and keeps_labels(was, now)
     and reports_events(was, now, now.transcript)

@@ -51,3 +51,27 @@ spec fn Simulator.is_block_reported(self, id: Int, earlier: Text?, text: [u8]) -
   words = narrator.blocked_explanation(@narrator.names, id, label, survey)
   (earlier is some(said) and said == words) or includes(text, "  {name}: " + words + "\n")
 }
+
+// If the host has its memory, then it has had a verdict since the history had this size.
+spec fn Simulator.is_judged_since(self, id: Int, seen: Int) -> Bool {
+  member = @cluster.hosts.get(id) else return false
+  not member.has_memory() or any at, entry in @cluster.history {
+    at >= seen and entry.host == id and entry.event is :accepted(_) | :refused(_)
+  }
+}
+
+// If the machine is running, then it has booted or had a save confirmed since then.
+spec fn Simulator.is_published_since(self, id: Int, seen: Int) -> Bool {
+  member = @cluster.hosts.get(id) else return false
+  member.phase is not :running or any at, entry in @cluster.history {
+    at >= seen and entry.host == id and entry.event is :published(_, _)
+  }
+}
+
+spec fn skips_no_event(was: Simulator, now: Simulator) -> Bool {
+  seen = was.cluster.history.size
+  every id, member in was.cluster.hosts {
+    (member.has_memory() or now.is_judged_since(id, seen))
+      and (member.phase is :running or now.is_published_since(id, seen))
+  }
+}

@@ -79,6 +79,7 @@ pub spec fn invents_nothing(before: Host, input: Input, after: Host, output: Out
 // Only a restart, a save, a stop or a refusal changes which copy a host has loaded, and each event
 // is about that copy.
 pub spec fn keeps_its_copy(before: Host, input: Input, after: Host, event: Event?) -> Bool {
+  if not announces_changes(before, after, event) { return false }
   match (input, event) {
     (:restart(_, disk), _) => event is none and after.loaded() == disk
     (:stop, _) => event is none and after.phase is :off
@@ -94,4 +95,10 @@ pub spec fn keeps_its_copy(before: Host, input: Input, after: Host, event: Event
       and after.loaded() == counter
     else => false
   }
+}
+
+// A host only finishes rebuilding with a verdict, and only comes to be running by publishing.
+pub spec fn announces_changes(before: Host, after: Host, event: Event?) -> Bool {
+  (before.has_memory() or not after.has_memory() or event is some(:accepted(_) | :refused(_)))
+    and (before.phase is :running or after.phase is not :running or event is some(:published(_, _)))
 }

@@ -2,6 +2,7 @@
 
 ## Open questions about the spec
 - **What if a save was written to disk but never confirmed?** Refusing that copy would strand a machine after an ordinary power cut, so it may boot. But its counter must never be used again, or it could later pass for a newer save. So peers hold two numbers for a host: its latest save, and the counter that it has reserved for the next. A boot reserves a fresh one, by the same two rounds as a save, before the machine runs.
+- **Which copy is the newest, once an unconfirmed save has been abandoned?** We take the one that was written last, even if the machine has since booted from the one before it. So until its next save, a machine can be refused the very copy that it last booted, if a peer that heard of the abandoned save now answers. To avoid that, each boot would have to write its copy again, with a fresh counter.
 - **How large is a quorum?** We take a majority of a host's peers, not counting the host, for both saves and boots.
 - **How does a cluster recover once too many hosts have lost their memory together?** The spec gives no way, and any reset would let a rollback through. So those boots stay blocked for good.
 - **How does a cluster begin?** Every host starts out running, with counter 0 on its disk and in every memory. That is a trusted setup, which no restart goes back to.
@@ -20,7 +21,8 @@
 - A verdict is given as soon as a quorum has answered, and later answers are ignored.
 - The last confirmed save is itself refused if an answering peer remembers a newer, unconfirmed one.
 - Once a machine has booted from an unconfirmed copy, older copies are refused, as if it had been confirmed.
-- A host whose boot is refused still serves its peers. Its disk is only read again at its next restart.
+- A host whose boot is refused still serves its peers.
+- A disk is only read at a restart. A rollback after that doesn't change a blocked or refused boot.
 - A blocked boot or an unconfirmed save goes on by itself when enough peers can be reached.
 - A machine can't save while it's down, or while its last save is unconfirmed. The script says so and carries on, and that label names no copy.
 - With an even number of hosts, half of them can be without their memory at once. With an odd number, just under half can.

@@ -105,3 +105,12 @@ test "the last confirmed save is refused just when an answer has a newer, unconf
   expect play("{heard_by_b}; restart a").starts_with("  a: BOOT REFUSED")
   expect play("{heard_by_b}; cut a b; restart a").contains(`a: BOOTED from "one"`)
 }
+
+// NOTES.md has this as an open question.
+test "a copy that has booted can still be refused for an abandoned one, until the next save" {
+  abandoned = "save a one; cut a c d e; save a two; stop a; heal; rollback a one"
+  booted = "{abandoned}; cut a b; restart a; heal"
+  expect play("{booted}; restart a").starts_with("  a: BOOT REFUSED")
+  expect play("{booted}; restart a; rollback a two; restart a").contains(`a: BOOTED from "two"`)
+  expect play("{booted}; save a three; restart a").contains(`a: BOOTED from "three"`)
+}

@@ -44,18 +44,47 @@ A script has one command on each line, and `#` starts a comment. examples/ has f
 
 These hold for two or more hosts, and any order of saves, rollbacks, stops, restarts and lost, late or repeated messages.
 
+**An old copy never boots.**
+
 - A machine never boots with a lower counter than a save that was confirmed before, and each save has a higher counter than all of its host's earlier ones. So it never boots from state older than its last confirmed save.
 - A save is only confirmed after a majority of peers has held its counter and then confirmed, with no restart in between.
 - A host that is still rebuilding answers every request with only that fact.
 - A restarted host gets no verdict, and serves nobody, until a majority of peers has answered that restart.
 
-They assume that messages and the counter on a copy can't be forged, that hosts follow the rules, that each restart has a new boot id, and that only one instance of a host runs at a time.
+**The newest copy does.** That is the one that its host wrote last, whether or not it was confirmed.
+
+- A copy is only refused if its host has written a newer one.
+- After each command, unless the network is paused, no boot is left blocked and no save unconfirmed if a majority of the host's peers can answer. A peer can answer if it's on, has rebuilt its memory, and its link isn't cut. So a host that restarted with its newest copy has booted by then.
+- Each command ends, so hosts never go on asking one another forever.
+
+**A verdict agrees with its explanation.**
+
+- Each counter that's shown beside a peer's name is one that the peer sent in answer to that restart, and had in its memory when it was asked.
+- The disk is refused just when one of those is higher than its own, and a refusal names the highest.
+- Each write, confirmation, verdict and boot is in the text that its command returns. So is a boot with too few answers, unless the network is paused or the explanation hasn't changed.
+
+**A verdict is about the copy that it names.**
+
+- Every restart is judged afresh, on the copy that the last save or rollback left on the disk. Its verdict and its boot give that copy's label and counter.
+- A label keeps its counter for good, and no two copies of a host share one.
+
+### Where the proofs stop
+
+- They assume that messages and the counter on a copy can't be forged, that hosts follow the rules, that each restart has a new boot id, and that only one instance of a host runs at a time.
+- That boots and saves finish is proved for the simulated network, from any state that a script can leave it in. While it runs, nobody restarts, only cut links lose messages, and a timer only fires when no message is waiting. A real network would need such a calm spell too.
+- They go from a parsed command to the text that it returns, and don't say what else that text may have in it, or in what order.
+- They say nothing of a command that panics, as it would if a counter overflowed. Indexes, sums and the lookup of a label are checked at run time.
 
 ## What's only tested
 
-- That saves and boots do succeed: the newest copy is never refused, and boots once a quorum can answer.
-- Reading scripts, keeping the simulated disks and their labels, and the printed explanations.
+- Reading scripts, printing the returned text, the exit codes and `generate`.
+- That no verdict is printed twice or made up, and that no script panics. One test plays random attacks, and checks each printed verdict against the script and the messages shown.
+- Which message `deliver`, `drop` and `duplicate` act on.
+- The other printed lines: messages, `status`, a rollback, a save that can't start, and a wait for peers to hold a counter.
+- That a blocked boot's explanation is only left out if it was printed before.
 
 ## The code
 
-src/host.stet has the rules, over the messages in src/protocol.stet. src/cluster.stet is the network, and states the main claim. src/proofs/safety.stet explains why it holds. The other modules are the command.
+src/host.stet has the rules, over the messages in src/protocol.stet. src/cluster.stet is the network, and states the claims about counters. src/simulator.stet plays a script, and its `run` states those about named copies, explanations and finishing. The other modules are the command.
+
+Each file in src/proofs/ begins by saying what it's for. The main arguments are in safety.stet (no old copy boots), ceiling.stet (the newest isn't refused) and progress.stet (it boots).

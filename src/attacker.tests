@@ -137,7 +137,7 @@ fn Reader.can_reach_quorum(self, id: Int) -> Bool {
   2 * peers >= @names.size
 }
 
-test "all that is printed agrees with the script and with the messages shown" (seed: u32) {
+test "each printed verdict agrees with the script and with the messages shown" (seed: u32) {
   story = script.parse(generate(2 + seed % 6, seed, 120))
   var simulation = Simulator(story.names, shows_messages: true)
   var reader = Reader { names: story.names, hosts: List.filled(story.names.size, Reading {}) }

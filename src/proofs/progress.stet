@@ -125,8 +125,6 @@ proof fn stays_undisturbed(before: World, step: Step, after: World, owner: Int) 
   }
 
   prove every message in before.in_flight { is_harmless(after.hosts, now, message) }
-
-  prove every message in step.output.messages { is_harmless(after.hosts, now, message) }
 }
 
 spec fn is_pending(owner: Host, peer: Int, message: Message) -> Bool {
@@ -163,7 +161,6 @@ pub proof fn timeout_starts_pursuit(was: Cluster, id: HostId, cut: Links, now: C
   require timed_out(was, id, now)
   claim now.is_pursuing(id, cut), has_same_waits(was, now), now.history.size == was.history.size
 
-  unfold timed_out(was, id, now)
   step = step_between(was, id, :timeout, now, was.in_flight.size)
   prove now.in_flight == was.in_flight + step.output.messages
   if was.hosts[id].phase is :holding(_) | :checking(_) {

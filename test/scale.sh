@@ -1,0 +1,13 @@
+#!/bin/sh
+# Checks that large inputs finish. Each run takes a second or so, and would take a minute or more
+# if a step had to go through everything that came before it.
+set -eu
+
+promptly() {
+  timeout 20 "$PROGRAM" "$@" > out || { echo "too slow, or failed: $*"; exit 1; }
+}
+
+# Half of 500 hosts restart together, which puts 125,000 messages in flight.
+printf 'hosts %s\nrestart %s\n' "$(seq -f 'h%g' -s ' ' 500)" "$(seq -f 'h%g' -s ' ' 250)" > outage
+promptly run outage
+test "$(grep -c 'BOOTED' out)" = 250

@@ -11,3 +11,15 @@ promptly() {
 printf 'hosts %s\nrestart %s\n' "$(seq -f 'h%g' -s ' ' 500)" "$(seq -f 'h%g' -s ' ' 250)" > outage
 promptly run outage
 test "$(grep -c 'BOOTED' out)" = 250
+
+# Prints these commands, which semicolons separate, 400,000 times.
+many() { yes "$1" | head -n 400000 | tr ';' '\n'; }
+
+# A paused network can be filled and emptied in any way.
+for fill in 'restart a' 'timeout a' 'duplicate a b'; do
+  for empty in 'deliver a b' 'drop a b' 'resume' 'cut a b; resume'; do
+    script="$fill, then $empty"
+    { printf 'hosts a b\npause\nsave a x\n'; many "$fill"; many "$empty"; } > "$script"
+    promptly run "$script"
+  done
+done

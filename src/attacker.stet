@@ -56,7 +56,11 @@ fn Attacker.meddle(edit self) -> Text {
   if waiting.is_empty() { return @act() }
   at = @rng.below(waiting.size)
   (from, to) = (waiting[at].from, waiting[at].to)
-  position = 1 + waiting[..at].count(message => message.from == from and message.to == to)
+  var position = 1
+  for ahead in 0..at {
+    if waiting[ahead].from == from and waiting[ahead].to == to { position += 1 }
+  }
+
   selector = "{@names[from]} {@names[to]} {position}"
   match @rng.below(20) {
     0 => "resume"

@@ -23,9 +23,9 @@ spec data Testimony { peer: Int, asker: Int, boot: BootId, answer: Answer }
 
 pub type Cluster {
   pub readonly hosts: List<Host>,
-  pub readonly in_flight: List<Message> = [],  // Oldest first.
-  pub readonly history: List<Entry> = [],      // Every event of every host, oldest first.
-  latest: ProofOnly<List<Publication>>,        // What each host last published.
+  pub readonly in_flight: Deque<Message> = Deque(),  // Oldest first.
+  pub readonly history: List<Entry> = [],            // Every event of every host, oldest first.
+  latest: ProofOnly<List<Publication>>,              // What each host last published.
   testimony: ProofOnly<List<Testimony>> = proof_only([]),
 }
   claim every at, later in @history {
@@ -37,9 +37,9 @@ pub type Cluster {
   claim every at, entry in @history {
     if entry.event is :refused(survey) { survey.disk < newest_counter(@history[..at], entry.host) }
   }
-  claim has_only_real_counters(World { hosts: @hosts, in_flight: @in_flight }, @history)
-  claim is_safe(World { hosts: @hosts, in_flight: @in_flight }, @latest, @history)
-  claim is_attested(World { hosts: @hosts, in_flight: @in_flight }, @testimony)
+  claim has_only_real_counters(World { hosts: @hosts, in_flight: @in_flight.items() }, @history)
+  claim is_safe(World { hosts: @hosts, in_flight: @in_flight.items() }, @latest, @history)
+  claim is_attested(World { hosts: @hosts, in_flight: @in_flight.items() }, @testimony)
 
 // What has to hold of any two events of one host, whatever the attacker does.
 spec fn may_follow(earlier: Event, later: Event) -> Bool {
@@ -123,14 +123,14 @@ pub fn Cluster.apply(edit self, action: Action) {
   }
 }
 
-fn Cluster.discard(edit self, at: Size) { _ = @in_flight.remove(at) }
+fn Cluster.discard(edit self, at: Size) { @in_flight.remove(at) }
 
-fn Cluster.repeat(edit self, at: Size) { @in_flight.push(@in_flight[at]) }
+fn Cluster.repeat(edit self, at: Size) { @in_flight.push_back(@in_flight[at]) }
 
 fn Cluster.step(edit self, id: HostId, input: Input) {
   require id < @hosts.size
   proved require if id < @hosts.size {
-    is_possible(World { hosts: @hosts, in_flight: @in_flight }, id, input)
+    is_possible(World { hosts: @hosts, in_flight: @in_flight.items() }, id, input)
   }
 
   claim if @history.get(old @history.size) is some(entry) {
@@ -147,7 +147,7 @@ fn Cluster.step(edit self, id: HostId, input: Input) {
     @hosts[id],
     @history.get(old @history.size)?.event,
   )
-  claim (old @in_flight).is_prefix_of(@in_flight)
+  claim (old @in_flight.items()).is_prefix_of(@in_flight.items())
     and took_step(old self, step_between(old self, id, input, self, old @in_flight.size), self)
   claim @testimony == testimony_after(old @testimony, (old @hosts)[id], input)
   claim every entry in @history[old @history.size..] {
@@ -156,12 +156,12 @@ fn Cluster.step(edit self, id: HostId, input: Input) {
     }
   }
 
-  spec before = World { hosts: @hosts, in_flight: @in_flight }
+  spec before = World { hosts: @hosts, in_flight: @in_flight.items() }
   output = @hosts[id].handle(input)
-  @in_flight.extend(output.messages)
+  for message in output.messages { @in_flight.push_back(message) }
 
   spec step = Step { id, input, output }
-  spec after = World { hosts: @hosts, in_flight: @in_flight }
+  spec after = World { hosts: @hosts, in_flight: @in_flight.items() }
   proof stays_safe(before, step, after, @latest, @history)
   proof counters_stay_real(before, step, after, @history)
   proof stays_attested(before, step, after, @testimony)

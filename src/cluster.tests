@@ -6,7 +6,7 @@ fn Cluster.deliver_all(edit self) {
 
 // Delivers the newest message from one host to another, and then the reply to it.
 fn Cluster.exchange(edit self, from: HostId, to: HostId) {
-  at = @in_flight.find_last_where(message => message.from == from and message.to == to)
+  at = @in_flight.into_list().find_last_where(message => message.from == from and message.to == to)
   @apply(:deliver(at else panic("no such message")))
   @apply(:deliver(@in_flight.size - 1))
 }

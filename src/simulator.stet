@@ -181,13 +181,15 @@ fn Simulator.restart(edit self, ids: List<HostId>) {
   claim obeys(old self, :restart(ids), self)
 
   for at, id in ids {
-    invariant obeys(old self, :restart(ids[..at]), self)
+    invariant obeys(old self, :restart(ids[..at]), self), @cluster.history == old @cluster.history
 
     @restart_host(id)
   }
 }
 
 fn Simulator.restart_host(edit self, id: HostId) {
+  claim obeys(old self, :restart([id]), self), @cluster.history == old @cluster.history
+
   @reported_waits[id] = none
   @cluster.apply(:restart(id, @disks[id].counter))
   @ledgers =
@@ -198,13 +200,15 @@ fn Simulator.stop(edit self, ids: List<HostId>) {
   claim obeys(old self, :stop(ids), self)
 
   for at, id in ids {
-    invariant obeys(old self, :stop(ids[..at]), self)
+    invariant obeys(old self, :stop(ids[..at]), self), @cluster.history == old @cluster.history
 
     @stop_host(id)
   }
 }
 
 fn Simulator.stop_host(edit self, id: HostId) {
+  claim obeys(old self, :stop([id]), self), @cluster.history == old @cluster.history
+
   @cluster.apply(:stop(id))
   @ledgers = proof_only(@ledgers.with_item_at(id, Ledger { ..@ledgers[id], loaded: none }))
 }

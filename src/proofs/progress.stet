@@ -5,13 +5,13 @@
 // flight. So if the network falls quiet with no event, those peers were fewer than a quorum.
 part of cluster
 
-spec fn Cluster.world(self) -> World { World { hosts: @hosts, in_flight: @in_flight } }
+spec fn Cluster.world(self) -> World { World { hosts: @hosts, in_flight: @in_flight.items() } }
 
 spec fn step_between(was: Cluster, id: HostId, input: Input, now: Cluster, kept: Int) -> Step {
   require 0 <= kept <= now.in_flight.size
 
   event = now.history.get(was.history.size)?.event
-  Step { id, input, output: Output { messages: now.in_flight[kept..], event } }
+  Step { id, input, output: Output { messages: now.in_flight.items()[kept..], event } }
 }
 
 spec fn moves_on(before: World, step: Step, after: World) -> Bool {
@@ -22,14 +22,14 @@ spec fn moves_on(before: World, step: Step, after: World) -> Bool {
 spec fn took_step(was: Cluster, step: Step, now: Cluster) -> Bool {
   moves_on(was.world(), step, World {
     hosts: now.hosts,
-    in_flight: was.in_flight + step.output.messages,
+    in_flight: was.in_flight.items() + step.output.messages,
   }) and now.history.size == was.history.size + Int(step.output.event is not none)
 }
 
 pub spec fn timed_out(was: Cluster, id: HostId, now: Cluster) -> Bool {
   opaque
 
-  was.in_flight.is_prefix_of(now.in_flight)
+  was.in_flight.items().is_prefix_of(now.in_flight.items())
     and took_step(was, step_between(was, id, :timeout, now, was.in_flight.size), now)
 }
 
@@ -44,12 +44,12 @@ pub spec fn delivered(was: Cluster, at: Int, now: Cluster) -> Bool {
 
   delivery(was, at, now) is some(step)
     and took_step(was, step, now)
-    and now.in_flight == was.in_flight.without(at) + step.output.messages
+    and now.in_flight.items() == was.in_flight.items().without(at) + step.output.messages
 }
 
 pub spec fn dropped(was: Cluster, at: Int, now: Cluster) -> Bool {
   0 <= at < was.in_flight.size
-    and now.in_flight == was.in_flight.without(at)
+    and now.in_flight.items() == was.in_flight.items().without(at)
     and now.hosts == was.hosts
     and now.history == was.history
 }
@@ -146,7 +146,7 @@ pub spec fn Cluster.is_pursuing(self, id: Int, cut: Links) -> Bool {
 
   owner = @hosts.get(id) else return false
   is_undisturbed(@world(), owner)
-    and every peer in 0..@hosts.size { pursues(@in_flight, owner, @hosts[peer], cut) }
+    and every peer in 0..@hosts.size { pursues(@in_flight.items(), owner, @hosts[peer], cut) }
 }
 
 // The same hosts are waiting, and the same ones can answer them.
@@ -162,7 +162,7 @@ pub proof fn timeout_starts_pursuit(was: Cluster, id: HostId, cut: Links, now: C
   claim now.is_pursuing(id, cut), has_same_waits(was, now), now.history.size == was.history.size
 
   step = step_between(was, id, :timeout, now, was.in_flight.size)
-  prove now.in_flight == was.in_flight + step.output.messages
+  prove now.in_flight.items() == was.in_flight.items() + step.output.messages
   if was.hosts[id].phase is :holding(_) | :checking(_) {
     starts_undisturbed(was.world(), step, now.world())
   }
@@ -199,10 +199,10 @@ proof fn pursuit_goes_on(was: Cluster, at: Int, cut: Links, now: Cluster, id: In
 
   message = was.in_flight[at]
   if not cut.has((message.from, message.to)) and delivery(was, at, now) is some(step) {
-    after = World { hosts: now.hosts, in_flight: was.in_flight + step.output.messages }
+    after = World { hosts: now.hosts, in_flight: was.in_flight.items() + step.output.messages }
     stays_undisturbed(was.world(), step, after, id)
     prove every peer in 0..now.hosts.size {
-      pursues(now.in_flight, now.hosts[id], now.hosts[peer], cut)
+      pursues(now.in_flight.items(), now.hosts[id], now.hosts[peer], cut)
     } by {
       keeps_pursuing(was.world(), step, after, at, id, peer, cut)
     }

@@ -31,7 +31,7 @@ pub spec fn Cluster.hops_left(self) -> Int {
 
   claim result >= 0
 
-  @in_flight.sum(message => hops_left_for(message))
+  @in_flight.items().sum(message => hops_left_for(message))
 }
 
 // The history can't grow past this size until the next save or restart.
@@ -75,7 +75,7 @@ pub proof fn gets_quieter(was: Cluster, at: Int, cut: Links, now: Cluster) {
   (before, left) = (was.world(), now.world())
   if not cut.has((message.from, message.to)) and delivery(was, at, now) is some(step) {
     unfold delivered(was, at, now)
-    after = World { hosts: now.hosts, in_flight: was.in_flight + step.output.messages }
+    after = World { hosts: now.hosts, in_flight: was.in_flight.items() + step.output.messages }
     prove every id in 0..was.hosts.size {
       rounds_left_for(left, now.hosts[id]) <= rounds_left_for(before, was.hosts[id])
     } by {

@@ -23,3 +23,9 @@ for fill in 'restart a' 'timeout a' 'duplicate a b'; do
     promptly run "$script"
   done
 done
+
+# In a long attack, each host piles up copies for a rollback to choose from.
+promptly generate --hosts 2 --steps 2000000
+mv out attack
+promptly run attack
+test "$(grep -c '^> ' out)" = 2000003

@@ -36,9 +36,9 @@ fn Attacker.act(edit self) -> Text {
     2..=5 if @can_spare(pair[..1]) => "restart {name}"
     6 if @can_spare(pair[..1]) => "stop {name}"
     7..=9 => {
-      copies = @simulation.copy_labels(pair[0])
-      recent = copies.last_items(3)
-      "rollback {name} {recent[@rng.below(recent.size)]}"
+      copies = @simulation.copies(pair[0])
+      recent = min(3, copies.size)
+      "rollback {name} {copies.key_at(copies.size - recent + @rng.below(recent))}"
     }
     10..=11 => "cut {name} {other}"
     12..=13 => "heal"

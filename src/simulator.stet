@@ -90,8 +90,8 @@ pub fn Simulator.new(names: [Text], shows_messages: Bool = false) -> Simulator {
   }
 }
 
-// The labels of all the copies that a host has written, oldest first.
-pub fn Simulator.copy_labels(self, id: HostId) -> List<Text> { @disks[id].copies.keys() }
+// The counter of each copy that a host has written, by its label, oldest first.
+pub fn Simulator.copies(self, id: HostId) -> read Map<Text, Int> { @disks[id].copies }
 
 spec fn Simulator.misuses_label(self, command: Command) -> Bool {
   match command {

@@ -115,6 +115,18 @@ pub fn Host.handle(edit self, input: Input) -> Output {
       and 2 * attempt.votes.count(vote => vote is :confirmed) > @memory.size - 1
   }
 
+  // A peer only confirms counters that it still has in its memory.
+  claim if input is :receive(asked) and asked.body is :request(:check(counters)) {
+    remembers(old @memory, asked.from, counters)
+      or every message in result.messages { message.body is not :reply(:still_held(_)) }
+  }
+
+  // No counter survives a restart, so no proof can lean on one that a real host would have lost.
+  claim if input is :restart(_, _) {
+    @request.serial == 0
+      and every counters in @memory { counters.saved == 0 and counters.reserved == 0 }
+  }
+
   // A host that is still rebuilding gives no evidence.
   claim if (old self).phase is :rebuilding(_) {
     every message in result.messages { message.body is :request(_) | :reply(:rebuilding) }

@@ -45,7 +45,9 @@ data Reading {
   newest: Text = "initial",
   on_disk: Text = "initial",
   loaded: Text = "initial",
+  written_counter: Int? = none,
   state: State = :running,
+  explained: State? = none,        // The wait that was last explained, since it saved or restarted.
   heard: Set<(Int, Int)> = Set(),  // Each peer and counter that has reached it since it restarted.
 }
 
@@ -102,6 +104,10 @@ fn Reader.read_report(edit self, headline: Str, details: [Str]) {
       == if headline.contains("disk now has") { @hosts[id].on_disk } else { @hosts[id].loaded }
   }
 
+  if headline.contains("BOOT BLOCKED") or headline.contains("SAVE UNCONFIRMED") {
+    @read_wait(id, headline, details)
+  }
+
   var shown = List<Int>()
   for detail in details {
     counter = number_after(detail, "remembers counter ") else continue
@@ -123,6 +129,43 @@ fn Reader.read_report(edit self, headline: Str, details: [Str]) {
   } else if headline.contains("BOOTED") or headline.contains("SAVE CONFIRMED") {
     expect host.state == if headline.contains("BOOTED") { State.booting } else { State.saving }
     host.state = :running
+  } else if headline.contains("wrote") {
+    host.written_counter = number_after(headline, "(counter ")
+  }
+}
+
+fn Reader.read_wait(edit self, id: Int, headline: Str, details: [Str]) {
+  state = @hosts[id].state
+  @hosts[id].explained = state
+  expect match state {
+    :rebuilding => headline.contains("to judge")
+    :booting => headline.contains("BOOT BLOCKED: its disk is fresh")
+    :saving => headline.contains("SAVE UNCONFIRMED")
+      and number_after(headline.trim_suffix("."), "counter ") == @hosts[id].written_counter
+    :off | :refused | :running => false
+  }
+
+  if state is :rebuilding { return }
+  expect details.size == @names.size - 1
+  for detail in details {
+    (name, some(remark)) = detail.cut(' ') else panic("the line has no remark")
+    peer = @find(name)
+    expect remark == match (@cut.has((id, peer)), @hosts[peer].state) {
+      (true, _) | (_, :off) => "hasn't answered"
+      (_, :rebuilding) => "was still rebuilding, and couldn't hold it"
+      else => "held it, but hasn't confirmed"
+    }
+  }
+}
+
+fn Reading.status(self) -> Text {
+  match @state {
+    :off => "stopped"
+    :rebuilding => "boot blocked, still rebuilding"
+    :refused => "boot refused"
+    :booting => "boot blocked, still reserving"
+    :saving => "running, with \"{@loaded}\""
+    :running => "running at \"{@loaded}\""
   }
 }
 
@@ -152,9 +195,12 @@ test "each printed verdict agrees with the script and with the messages shown" (
       }
     }
 
-    if simulation.is_paused { continue }
+    var onlooker = copy simulation
+    status = onlooker.run(:status)
     for id, host in reader.hosts {
-      if reader.can_reach_quorum(id) { expect host.state is :off | :refused | :running }
+      expect status.lines()[id].starts_with("  {story.names[id]}: {host.status()}")
+      if simulation.is_paused or host.state is :off | :refused | :running { continue }
+      expect not reader.can_reach_quorum(id) and host.explained == host.state
     }
   }
 }

@@ -45,3 +45,8 @@ test "only a host that needs its peers has a wait to explain" {
         d hasn't answered
     """
 }
+
+test "a peer that can't confirm is shown saying so" {
+  expect sample().describe_body(:reply(:not_held)) == "I don't hold it"
+  expect sample().describe_body(:reply(:rebuilding)) == "I'm still rebuilding"
+}

@@ -114,3 +114,36 @@ test "a copy that has booted can still be refused for an abandoned one, until th
   expect play("{booted}; restart a; rollback a two; restart a").contains(`a: BOOTED from "two"`)
   expect play("{booted}; save a three; restart a").contains(`a: BOOTED from "three"`)
 }
+
+test "once its peers' restarts have spread an abandoned save, only that copy can boot" {
+  abandoned = "save a one; cut a c d e; save a two; stop a; heal; rollback a one"
+  spread = "{abandoned}; cut a b; restart a; heal; restart c; restart d; restart e; restart b"
+  refused = "{spread}; cut a {each("b", "c", "d", "e")}; restart a"
+  expect play(refused).starts_with("  a: BOOT REFUSED")
+  expect play("{refused}; save a three") == "  a: can't save now (boot refused).\n"
+  expect play("{refused}; rollback a two; restart a").contains(`a: BOOTED from "two"`)
+}
+
+test "two abandoned copies can both boot, but only in the order that they were written" {
+  undo = "stop a; heal; rollback a initial; restart a"
+  abandoned = "cut a b c d e; save a one; {undo}; cut a b c d e; save a two; {undo}"
+  first = "{abandoned}; rollback a one; restart a"
+  second = "{first}; rollback a two; restart a"
+  expect play(first).contains(`a: BOOTED from "one"`)
+  expect play(second).contains(`a: BOOTED from "two"`)
+  expect play("{second}; rollback a one; restart a").starts_with("  a: BOOT REFUSED")
+}
+
+test "once three of five hosts have lost their memory, the others can't confirm a save" {
+  expect play("stop a b; restart c; restart a b; save d one").contains("d: SAVE UNCONFIRMED")
+}
+
+test "a cut link only loses a message at the moment that it would arrive" {
+  expect play("pause; save a one; cut a b; deliver a b").contains("[link is cut]")
+  expect play("pause; cut a b; save a one; heal; deliver a b; deliver b a")
+    == "  b -> a: I hold counter 1 (my boot 0)\n"
+}
+
+test "an answer still counts after the peer that gave it has stopped" {
+  expect play("cut a d e; restart a; stop b c; heal").starts_with("  a: accepted its disk")
+}

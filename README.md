@@ -21,7 +21,9 @@ Stops a virtual machine from booting with an older copy of its saved state. Host
         d remembers counter 2
         e remembers counter 2
 
-The exit code is 0 whatever the verdicts, 1 for a mistake in the script, and 2 for a wrong command line or a file that can't be read.
+The exit code is 0 whatever the verdicts, 1 for a mistake in the script, 2 for a wrong command line or a file that can't be read, 101 if the output can't be written, and 102 if memory runs out.
+
+Each host remembers every other, and sends all of that in each answer. So restarting half of 400 hosts takes about 260 MB, and half of 800 takes 2 GB.
 
 ## Scripts
 
@@ -47,7 +49,8 @@ These hold for two or more hosts, and any order of saves, rollbacks, stops, rest
 **An old copy never boots.**
 
 - A machine never boots with a lower counter than a save that was confirmed before, and each save has a higher counter than all of its host's earlier ones. So it never boots from state older than its last confirmed save.
-- A save is only confirmed after a majority of peers has held its counter and then confirmed, with no restart in between.
+- A save is only confirmed after a majority of peers has held its counter and then confirmed, with no restart in between. A peer only confirms a counter that it still has.
+- No counter in a host's memory survives its restart.
 - A host that is still rebuilding answers every request with only that fact.
 - A restarted host gets no verdict, and serves nobody, until a majority of peers has answered that restart.
 
@@ -81,6 +84,7 @@ These hold for two or more hosts, and any order of saves, rollbacks, stops, rest
 - That no verdict is printed twice or made up, and that no script panics. One test plays random attacks, and checks each printed verdict against the script and the messages shown.
 - Which message `deliver`, `drop` and `duplicate` act on.
 - The other printed lines: messages, `status`, a rollback, a save that can't start, and a wait for peers to hold a counter.
+- That large inputs finish promptly: a restart of 250 hosts, 400,000 waiting messages, and a script of two million commands.
 - That a blocked boot's explanation is only left out if it was printed before.
 
 ## The code

@@ -84,7 +84,7 @@ These hold for two or more hosts, and any order of saves, rollbacks, stops, rest
 - That no verdict is printed twice or made up, and that no script panics. One test plays random attacks, and checks each printed verdict against the script and the messages shown.
 - Which message `deliver`, `drop` and `duplicate` act on.
 - The other printed lines: messages, `status`, a rollback, a save that can't start, and a wait for peers to hold a counter.
-- That large inputs finish promptly: a restart of 250 hosts, 400,000 waiting messages, and a script of two million commands.
+- That large inputs finish promptly: a restart of 250 hosts, 400,000 waiting messages that are taken oldest first, and a script of two million commands.
 - That a blocked boot's explanation is only left out if it was printed before.
 
 ## The code

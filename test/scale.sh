@@ -15,7 +15,7 @@ test "$(grep -c 'BOOTED' out)" = 250
 # Prints these commands, which semicolons separate, 400,000 times.
 many() { yes "$1" | head -n 400000 | tr ';' '\n'; }
 
-# A paused network can be filled and emptied in any way.
+# However a paused network was filled, its oldest message is quick to deliver or lose.
 for fill in 'restart a' 'timeout a' 'duplicate a b'; do
   for empty in 'deliver a b' 'drop a b' 'resume' 'cut a b; resume'; do
     script="$fill, then $empty"

@@ -1,10 +1,12 @@
-// Plays commands, which semicolons separate, on five hosts. Returns what the last one printed.
-fn play(commands: Str) -> Text {
-  story = script.parse("hosts a b c d e\n{commands.replace(";", "\n")}")
+// Plays commands, which semicolons separate, on these hosts. Returns what the last one printed.
+fn play_on(names: Str, commands: Str) -> Text {
+  story = script.parse("hosts {names}\n{commands.replace(";", "\n")}")
   var simulator = Simulator(story.names), printed = ""
   for step in story.steps { printed = simulator.run(step.command) }
   printed
 }
+
+fn play(commands: Str) -> Text { play_on("a b c d e", commands) }
 
 test "an older copy is refused, and the newest boots once it's put back" {
   attack = "save a one; save a two; rollback a {each("initial", "one")}; restart a"
@@ -146,4 +148,11 @@ test "a cut link only loses a message at the moment that it would arrive" {
 
 test "an answer still counts after the peer that gave it has stopped" {
   expect play("cut a d e; restart a; stop b c; heal").starts_with("  a: accepted its disk")
+}
+
+test "two of three hosts that restart together both boot, and the third can save" {
+  outage = "save a monday; restart a b"
+  expect play_on("a b c", outage).contains(`a: BOOTED from "monday"`)
+  expect play_on("a b c", outage).contains(`b: BOOTED from "initial"`)
+  expect play_on("a b c", "{outage}; save c tuesday").contains("c: SAVE CONFIRMED")
 }

@@ -72,10 +72,17 @@ pub spec fn Cluster.can_reach_quorum(self, id: HostId, cut: Links) -> Bool {
   2 * @hosts.count(peer => can_answer(peer, id, cut)) > @hosts.size - 1
 }
 
-// A boot is blocked or a save is unconfirmed, although a majority of peers could answer.
+pub spec fn Cluster.can_reach_half(self, id: HostId, cut: Links) -> Bool {
+  @hosts.count(peer => can_answer(peer, id, cut)) >= @hosts.size / 2
+}
+
+// A boot is blocked or a save is unconfirmed, although enough peers could answer.
 pub spec fn Cluster.waits_needlessly(self, id: HostId, cut: Links) -> Bool {
-  @hosts.get(id)?.phase is some(:rebuilding(_) | :holding(_) | :checking(_))
-    and @can_reach_quorum(id, cut)
+  match @hosts.get(id)?.phase {
+    some(:rebuilding(_)) => @can_reach_half(id, cut)
+    some(:holding(_) | :checking(_)) => @can_reach_quorum(id, cut)
+    else => false
+  }
 }
 
 pub fn Cluster.new(host_count: Size) -> Cluster {

@@ -129,6 +129,14 @@ pub fn Simulator.run(edit self, command: Command) -> Text {
     if @cluster.hosts[id].phase is :refused { ledger.loaded != ledger.newest }
   }
 
+  // Unless the network is paused, a host that can reach half of all the hosts, rounded down, has
+  // its memory and its verdict.
+  claim if succeeds and not @is_paused {
+    every id, member in @cluster.hosts {
+      if @cluster.can_reach_half(id, @cut_links) { member.phase is not :rebuilding(_) }
+    }
+  }
+
   // Unless the network is paused, a host that can reach a quorum isn't left waiting. If it has
   // loaded its newest copy, then that has booted, or its save is confirmed.
   claim if succeeds and not @is_paused {

@@ -5,7 +5,6 @@
 - **Which copy is the newest, once an unconfirmed save has been abandoned?** We take the one that was written last, even if the machine has since booted from the one before it. The alternative is for each boot to write its copy again, with a fresh counter, which costs a save at each boot. It would prevent both of these:
   - A machine that restarts before its next save can be refused the very copy that it last booted, if a peer that heard of the abandoned save now answers. A refused machine can't save, and peers pass that counter on as they restart. So if the abandoned copy is gone, the machine can be down for good.
   - A machine that has booted from one abandoned copy can later boot from a newer one, which lacks what the first had saved. No confirmed save is lost that way.
-- **How large is a quorum?** We take a majority of a host's peers, not counting the host, for both saves and boots. With an odd number of hosts, a restarting host could rebuild from one answer fewer, and still hear from a holder of every confirmed save. That isn't proved, but it would let a cluster recover after two of three hosts, or three of five, were down together.
 - **How does a cluster recover once too many hosts have lost their memory together?** The spec gives no way, and any reset would let a rollback through. So those boots stay blocked for good, and the other hosts can never confirm another save.
 - **How does a cluster begin?** Every host starts out running, with counter 0 on its disk and in every memory. That is a trusted setup, which no restart goes back to.
 
@@ -20,7 +19,7 @@
 ## Other rules that a user would notice
 - Each host runs one machine.
 - Each boot skips a counter, so a machine's counters have gaps.
-- A verdict is given as soon as a quorum has answered, and later answers are ignored.
+- A verdict is given as soon as enough peers have answered, and later answers are ignored.
 - An answer still counts if the peer that gave it then stops or restarts.
 - The last confirmed save is itself refused if an answering peer remembers a newer, unconfirmed one.
 - Once a machine has booted from an unconfirmed copy, the copies that were written before it are refused.
@@ -30,4 +29,4 @@
 - A cut link loses a message when it would arrive. One that's held by `pause` until after `heal` gets through.
 - A script that ends while it's paused gives no verdict on the boots that are under way.
 - A machine can't save while it's down, or while its last save is unconfirmed. The script says so and carries on, and that label names no copy.
-- With an even number of hosts, half of them can be without their memory at once. With an odd number, just under half can.
+- Half of the hosts, rounded up, can be without their memory at once.

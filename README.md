@@ -3,7 +3,7 @@
 Stops a virtual machine from booting with an older copy of its saved state. Hosts remember one another's latest state counters in memory, so a host that restarts can tell that its disk was rolled back. This project has the rules that each host follows, a simulated network, and a command that plays attacks and explains each verdict.
 
 - **To save,** a host writes its disk and has a quorum of peers hold the new counter. The save is confirmed once the same peers say that they still hold it, and haven't restarted. A quorum is a majority of the other hosts.
-- **To boot,** a host rebuilds its memory from a quorum's answers, and compares its disk with them. An older disk is **refused**. With too few answers the boot is **blocked**. Otherwise the host reserves its next counter, by the same two rounds as a save, and the machine **boots**.
+- **To boot,** a host rebuilds its memory from the answers of half of all the hosts, rounded down, and compares its disk with them. An older disk is **refused**. With too few answers the boot is **blocked**. Otherwise the host reserves its next counter, by the same two rounds as a save, and the machine **boots**.
 
 ## Running it
 
@@ -19,7 +19,7 @@ Stops a virtual machine from booting with an older copy of its saved state. Host
         b was still rebuilding, and gave no evidence
         c remembers counter 2
         d remembers counter 2
-        e remembers counter 2
+        e hadn't answered when the quorum was reached
 
 The exit code is 0 whatever the verdicts, 1 for a mistake in the script, 2 for a wrong command line or a file that can't be read, 101 if the output can't be written, and 102 if memory runs out.
 
@@ -52,12 +52,12 @@ These hold for two or more hosts, and any order of saves, rollbacks, stops, rest
 - A save is only confirmed after a majority of peers has held its counter and then confirmed, with no restart in between. A peer only confirms a counter that it still has.
 - No counter in a host's memory survives its restart.
 - A host that is still rebuilding answers every request with only that fact.
-- A restarted host gets no verdict, and serves nobody, until a majority of peers has answered that restart.
+- A restarted host gets no verdict, and serves nobody, until half of all the hosts, rounded down, have answered that restart.
 
 **The newest copy does.** That is the one that its host wrote last, whether or not it was confirmed.
 
 - A copy is only refused if its host has written a newer one.
-- After each command, unless the network is paused, no boot is left blocked and no save unconfirmed if a majority of the host's peers can answer. A peer can answer if it's on, has rebuilt its memory, and its link isn't cut. So a host that restarted with its newest copy has booted by then.
+- After each command, unless the network is paused, a restarted host has its verdict if half of all the hosts, rounded down, can answer it. No boot is left blocked and no save unconfirmed if a majority of the host's peers can. A peer can answer if it's on, has rebuilt its memory, and its link isn't cut. So a host that restarted with its newest copy has booted by then.
 - Each command ends, so hosts never go on asking one another forever.
 
 **A verdict agrees with its explanation.**

@@ -71,8 +71,8 @@ fn Attacker.meddle(edit self) -> Text {
   }
 }
 
-// Once fewer than a quorum of hosts have their memory, every boot is blocked for good, and the rest
-// of the script would show nothing more.
+// A quorum of hosts always keeps its memory. If too few did, every boot would be blocked for good,
+// and the rest of the script would show nothing more.
 fn Attacker.can_spare(self, ids: [HostId]) -> Bool {
   others = @simulation.cluster.hosts.count(peer => peer.has_memory() and not ids.has(peer.id))
   others >= quorum(@names.size)

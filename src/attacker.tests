@@ -5,6 +5,35 @@ fn generate(host_count: HostCount, seed: Int, steps: Int) -> Text {
   text
 }
 
+fn Attacker.play(edit self, line: Str) -> Text {
+  _ = @simulation.run(script.parse_command(@names, line.words().list()))
+  "{line}\n"
+}
+
+// Leaves as few hosts with their memory as can still rebuild the others.
+fn Attacker.cause_outage(edit self) -> Text {
+  var up = @simulation.cluster.hosts.filter(peer => peer.has_memory()).map(peer => @names[peer.id])
+  @rng.shuffle(edit up)
+  down = up[@names.size / 2..]
+  if down.is_empty() {
+    ""
+  } else {
+    @play("{if @rng.chance(0.7) { "restart" } else { "stop" }} {down.join(" ")}")
+  }
+}
+
+// A random attack, with moves mixed in that the attacker doesn't make by itself.
+fn generate_harsh(host_count: HostCount, seed: Int, steps: Int) -> Text {
+  var attacker = Attacker(host_count, seed)
+  var text = "hosts {attacker.names.join(" ")}\n"
+  for _ in 0..steps {
+    text.add("{attacker.next_line()}\n")
+    if attacker.rng.chance(0.03) { text.add(attacker.cause_outage()) }
+  }
+
+  text
+}
+
 fn transcript(text: Str) -> Text {
   story = script.parse(text)
   var simulation = Simulator(story.names), printed = ""
@@ -119,7 +148,7 @@ fn Reader.read_report(edit self, headline: Str, details: [Str]) {
   is_refused = headline.contains("BOOT REFUSED")
   if is_refused or headline.contains("accepted its disk") {
     disk = number_after(headline, "(counter ") else panic("the verdict names no copy")
-    expect host.state is :rebuilding and 2 * shown.size >= @names.size
+    expect host.state is :rebuilding and shown.size == @names.size / 2
     expect is_refused == shown.any(counter => counter > disk)
     if is_refused {
       expect host.loaded != host.newest and number_after(headline, "but counter ") == shown.max()
@@ -169,7 +198,7 @@ fn Reading.status(self) -> Text {
   }
 }
 
-fn Reader.can_reach_quorum(self, id: Int) -> Bool {
+fn Reader.can_reach_enough(self, id: Int) -> Bool {
   var peers = 0
   for peer, host in @hosts {
     if peer != id and not (host.state is :off | :rebuilding) and not @cut.has((id, peer)) {
@@ -177,11 +206,11 @@ fn Reader.can_reach_quorum(self, id: Int) -> Bool {
     }
   }
 
-  2 * peers >= @names.size
+  if @hosts[id].state is :rebuilding { peers >= @names.size / 2 } else { 2 * peers >= @names.size }
 }
 
-test "each printed verdict agrees with the script and with the messages shown" (seed: u32) {
-  story = script.parse(generate(2 + seed % 6, seed, 120))
+fn check_transcript(text: Str) {
+  story = script.parse(text)
   var simulation = Simulator(story.names, shows_messages: true)
   var reader = Reader { names: story.names, hosts: List.filled(story.names.size, Reading {}) }
   for step in story.steps {
@@ -200,7 +229,15 @@ test "each printed verdict agrees with the script and with the messages shown" (
     for id, host in reader.hosts {
       expect status.lines()[id].starts_with("  {story.names[id]}: {host.status()}")
       if simulation.is_paused or host.state is :off | :refused | :running { continue }
-      expect not reader.can_reach_quorum(id) and host.explained == host.state
+      expect not reader.can_reach_enough(id) and host.explained == host.state
     }
   }
+}
+
+test "each printed verdict agrees with the script and with the messages shown" (seed: u32) {
+  check_transcript(generate(2 + seed % 6, seed, 120))
+}
+
+test "each printed verdict also agrees in a harsher attack" (seed: u32) {
+  check_transcript(generate_harsh(2 + seed % 6, seed, 120))
 }

@@ -92,6 +92,10 @@ fn Trial.apply(edit self, action: Action) {
   for entry in @cluster.history[seen..] { @machines[entry.host].watch(entry.event) }
 }
 
+fn Trial.deliver_all(edit self) {
+  while not @cluster.in_flight.is_empty() { @apply(:deliver(0)) }
+}
+
 fn Trial.restart(edit self, id: HostId, copies_back: Int) {
   loaded = @machines[id].copies.size - 1 - copies_back
   @machines[id].loaded = loaded
@@ -102,9 +106,9 @@ fn Trial.attack(edit self, edit rng: random.Rng) {
   id = rng.below(@machines.size)
   waiting = @cluster.in_flight.size
 
-  // A cluster that has lost its quorum does nothing more, so this stays at the edge of that.
+  // A cluster that has too few memories left does nothing more, so this stays at the edge of that.
   peers_left = @cluster.hosts.count(peer => peer.id != id and peer.has_memory())
-  can_spare = peers_left >= protocol.quorum(@machines.size)
+  can_spare = peers_left >= @machines.size / 2
   match rng.below(40) {
     0 | 1 if can_spare => @restart(id, rng.below(min(3, @machines[id].copies.size)))
     2 if can_spare and rng.chance(0.2) => @apply(:stop(id))
@@ -125,16 +129,32 @@ test "no attack loses a confirmed save, and afterward every newest copy boots" (
   // Hosts that have no memory go first, so that the others can be spared.
   for id in trial.cluster.hosts.sorted_by(member => member.has_memory()).map(member => member.id) {
     trial.restart(id, 0)
-    while not trial.cluster.in_flight.is_empty() { trial.apply(:deliver(0)) }
-    expect trial.cluster.hosts[id].phase is :running
+    trial.deliver_all()
+    peers = trial.cluster.hosts.count(peer => peer.id != id and peer.has_memory())
+    expect (trial.cluster.hosts[id].phase is :running) == (2 * peers >= size)
   }
+
+  for id in 0..size { trial.apply(:timeout(id)) }
+  trial.deliver_all()
+  expect trial.cluster.hosts.all(member => member.phase is :running)
 }
 
 test "when too many hosts restart together, none of them boots" {
   var cluster = Cluster(5)
   cluster.finish(:save(0))
-  restarted = each(3..=5)
+  restarted = each(4..=5)
   for id in 0..restarted { cluster.apply(:restart(id, 0)) }
   for id in 0..restarted { cluster.finish(:timeout(id)) }
   expect cluster.hosts[..restarted].all(member => member.phase is :rebuilding(_))
+}
+
+test "the largest outage that leaves half of the hosts lets no rollback through" {
+  size = each(2..=7)
+  restarted = size - size / 2
+  var cluster = Cluster(size)
+  cluster.finish(:save(0))
+  for id in 0..restarted { cluster.apply(:restart(id, 0)) }
+  cluster.deliver_all()
+  expect cluster.hosts[0].phase is :refused
+  expect cluster.hosts[1..].all(member => member.phase is :running)
 }

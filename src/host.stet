@@ -4,7 +4,9 @@
 // A host publishes new counters in two rounds. A quorum of peers holds them, and then the same
 // peers confirm that they still do, without having restarted in between. So there was one moment
 // when they all held them. With a single round, each could forget before the next had heard.
-import ./protocol { BootId, Counters, HostId, Message, Reply, Request, RequestId, quorum }
+import ./protocol {
+  BootId, Counters, HostId, Message, Reply, Request, RequestId, answers_needed, quorum,
+}
 
 part proofs/host, proofs/verdict, proofs/rounds
 
@@ -132,12 +134,13 @@ pub fn Host.handle(edit self, input: Input) -> Output {
     every message in result.messages { message.body is :request(_) | :reply(:rebuilding) }
   }
 
-  // With too few answers it stays blocked. Only a quorum gives it a memory or a verdict.
+  // With too few answers it stays blocked. Only answers from half of all the hosts, rounded down,
+  // give it a memory or a verdict.
   claim if not (old self).has_memory() and (@has_memory() or result.event is not none) {
     result.event is some(:accepted(survey) | :refused(survey))
       and survey.answers.size == @memory.size
       and survey.answers[@id] is :silent
-      and 2 * survey.answers.count(answer => answer is :remembers(_)) > @memory.size - 1
+      and survey.answers.count(answer => answer is :remembers(_)) >= @memory.size / 2
   }
 
   // Each answer that it reports is the one that the peer sent, in reply to this restart.
@@ -197,7 +200,7 @@ pub fn Host.handle(edit self, input: Input) -> Output {
 fn Host.restart(edit self, boot: BootId, disk: Int) -> List<Message> {
   @request = RequestId { boot, serial: 0 }
 
-  // These zeros are only where merging starts. Nothing reads them until a quorum has answered.
+  // These zeros are only where merging starts. Nothing reads them until enough peers have answered.
   @memory = List.filled(@memory.size, Counters { saved: 0, reserved: 0 })
   @phase = :rebuilding(Survey { disk, answers: List.filled(@memory.size, Answer.silent) })
   @ask(:recall)
@@ -262,7 +265,7 @@ fn Host.count_answer(edit self, take survey: Survey, peer: HostId, reply: Reply)
     else => return Output {}
   }
 
-  if survey.answers.count(answer => answer.is_evidence()) < quorum(@memory.size) {
+  if survey.answers.count(answer => answer.is_evidence()) < answers_needed(@memory.size) {
     @phase = :rebuilding(survey)
     return Output {}
   }

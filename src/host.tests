@@ -1,4 +1,4 @@
-// These tests play the four peers of host 0, whose quorum is three.
+// These tests play the four peers of host 0, whose quorum is three. Two answers give it a verdict.
 const first_save = Counters { saved: 1, reserved: 2 }
 
 // Gives the host a reply to its current request.
@@ -93,8 +93,8 @@ fn remembering(saved: Int) -> Reply {
 
 test "one answer above the disk refuses the boot, and the host still serves its peers" {
   var host = restarted_host(4)
-  newest = each(1..=3)
-  for peer in 1..=3 {
+  newest = each(1..=2)
+  for peer in 1..=2 {
     _ = host.hear(peer, remembering(if peer == newest { 5 } else { 4 }))
   }
 
@@ -104,7 +104,7 @@ test "one answer above the disk refuses the boot, and the host still serves its 
 
 test "a verdict has each peer's first counter for this host, and follows from them" {
   var host = restarted_host(1), verdict: Event? = none
-  sent = [each(0..=2), each(0..=2), each(0..=2)]
+  sent = [each(0..=2), each(0..=2)]
   _ = host.hear(4, :rebuilding)
   for at, saved in sent {
     var memory = List.filled(5, Counters { saved: 7, reserved: 8 })
@@ -113,13 +113,7 @@ test "a verdict has each peer's first counter for this host, and follows from th
     for late in [remembering(9), :rebuilding] { expect host.hear(at + 1, late).event is none }
   }
 
-  answers: List<Answer> = [
-    :silent,
-    :remembers(sent[0]),
-    :remembers(sent[1]),
-    :remembers(sent[2]),
-    :rebuilding,
-  ]
+  answers: List<Answer> = [:silent, :remembers(sent[0]), :remembers(sent[1]), :silent, :rebuilding]
   survey = Survey { disk: 1, answers }
   expect verdict == if sent.has(2) { Event.refused(survey) } else { Event.accepted(survey) }
 }
@@ -127,8 +121,8 @@ test "a verdict has each peer's first counter for this host, and follows from th
 test "a fresh disk boots only after a new counter is reserved" {
   disk = each(4, 5)  // The last confirmed save, or one that was cut short.
   var host = restarted_host(disk)
-  for peer in 1..=2 { expect host.hear(peer, remembering(4)) == Output {} }
-  expect host.hear(3, remembering(4)).event is some(:accepted(_))
+  expect host.hear(1, remembering(4)) == Output {}
+  expect host.hear(2, remembering(4)).event is some(:accepted(_))
   expect host.handle(:save) == Output {}
 
   for peer in 1..=3 {
@@ -142,8 +136,8 @@ test "a fresh disk boots only after a new counter is reserved" {
 test "too few answers leave the boot blocked, however often it times out" {
   var host = restarted_host(0)
   for _ in 0..10 {
-    for peer in 1..=2 { expect host.hear(peer, remembering(0)) == Output {} }
-    for peer in 3..=4 { expect host.hear(peer, :rebuilding) == Output {} }
+    expect host.hear(1, remembering(0)) == Output {}
+    for peer in 2..=4 { expect host.hear(peer, :rebuilding) == Output {} }
     expect host.handle(:timeout).event is none and host.phase is :rebuilding(_)
   }
 }
@@ -161,7 +155,7 @@ test "answers to an earlier boot don't count" {
 test "a rebuilding host gives no evidence, and a stopped one says nothing" {
   request = each(Request.recall, Request.hold(first_save), Request.check(first_save))
   var host = restarted_host(1)
-  for peer in 1..=2 { _ = host.hear(peer, remembering(1)) }
+  _ = host.hear(1, remembering(1))
   expect host.reply_to(3, request) == :rebuilding
   _ = host.handle(:stop)
   expect host.reply_to(3, request) is none

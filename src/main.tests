@@ -16,7 +16,7 @@ test "a script from a file or from standard input is played and explained" with 
     > restart a
       a: BOOT REFUSED: its disk was rolled back to "initial" (counter 0), but counter 1 is remembered.
         b remembers counter 1
-        c remembers counter 1
+        c hadn't answered when the quorum was reached
 
     """
   with_tool(() => {

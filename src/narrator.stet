@@ -1,6 +1,6 @@
 // Puts a host's events and waits into words, using only the evidence that the host itself had.
 import ./host { Answer, Attempt, Event, Host, Survey, Vote }
-import ./protocol { Body, HostId, Message, quorum }
+import ./protocol { Body, HostId, Message, answers_needed, quorum }
 
 part proofs/wording
 
@@ -56,7 +56,7 @@ pub fn Narrator.describe_event(self, id: HostId, event: Event) -> Text {
     }
     :refused(survey) => {
       newest = survey.answers.filter_map(answer => remembered_counter(answer)).max()
-        else panic("a verdict has a quorum of answers")
+        else panic("a verdict has at least one answer")
       "BOOT REFUSED: its disk was rolled back to {@describe_copy(id, survey.disk)}, "
         + "but counter {newest} is remembered."
         + @list_answers(id, survey, missed_quorum)
@@ -77,16 +77,16 @@ pub fn Narrator.describe_wait(self, member: Host) -> Text? {
       and text == blocked_explanation(@names, member.id, label, survey)
   }
 
-  needed = quorum(@names.size)
   match member.phase {
     :rebuilding(survey) => {
+      needed = answers_needed(@names.size)
       answers = survey.answers.count(answer => answer.is_evidence())
       "BOOT BLOCKED: it needs {needed.with_noun("answer", "answers")} to judge "
         + "{@describe_copy(member.id, survey.disk)}, and has {answers}."
         + @list_answers(member.id, survey, "hasn't answered")
     }
     :holding(attempt) | :checking(attempt) => {
-      peers = needed.with_noun("peer", "peers")
+      peers = quorum(@names.size).with_noun("peer", "peers")
       headline = match attempt.purpose {
         :save =>
           "SAVE UNCONFIRMED: it needs {peers} to hold and confirm counter {member.own().saved}."

@@ -22,8 +22,12 @@ pub fn Counters.covers(self, other: Counters) -> Bool {
   @saved >= other.saved and @reserved >= other.reserved
 }
 
-// How many peers a host has to hear from: a majority of the other hosts.
+// How many peers have to hold a host's counters: a majority of the other hosts.
 pub fn quorum(host_count: Size) -> Int { (host_count - 1) / 2 + 1 }
+
+// How many answers a restarting host needs. Counters are kept by their owner as well as by a
+// quorum of its peers, so any half of the hosts includes one that keeps them.
+pub fn answers_needed(host_count: Size) -> Int { host_count / 2 }
 
 // A reply carries its request's id, so a late or replayed one can't answer a newer request.
 pub data RequestId { boot: BootId, serial: Int }

@@ -14,3 +14,7 @@ test "merging forgets nothing, in either order" (first: Counters, second: Counte
   expect merged.covers(first) and merged.covers(second)
   expect merged == second.merged(first)
 }
+
+test "a restart needs answers from half of all the hosts, rounded down" {
+  expect [2, 3, 4, 5, 6, 7].map(hosts => answers_needed(hosts)) == [1, 1, 2, 2, 3, 3]
+}

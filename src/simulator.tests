@@ -16,10 +16,10 @@ test "an older copy is refused, and the newest boots once it's put back" {
 }
 
 test "a blocked boot is explained once, and goes on when the links are back" {
-  expect play("cut a b c; restart a").starts_with("  a: BOOT BLOCKED")
-  expect play("cut a b c; restart a; cut d e") == ""
-  expect play("cut a b c; restart a; restart a").starts_with("  a: BOOT BLOCKED")
-  expect play("cut a b c; restart a; heal").contains("a: BOOTED")
+  expect play("cut a b c d; restart a").starts_with("  a: BOOT BLOCKED")
+  expect play("cut a b c d; restart a; cut d e") == ""
+  expect play("cut a b c d; restart a; restart a").starts_with("  a: BOOT BLOCKED")
+  expect play("cut a b c d; restart a; heal").contains("a: BOOTED")
 }
 
 test "a save waits for its quorum" {
@@ -28,7 +28,7 @@ test "a save waits for its quorum" {
 }
 
 test "a host that has rebuilt its memory unblocks one that restarted with it" {
-  expect play("cut a e; restart a b").contains("a: BOOTED")
+  expect play_on("a b c d", "cut a d; restart a b").contains("a: BOOTED")
 }
 
 test "a save that was cut short can boot, and then can't be undone" {
@@ -76,9 +76,8 @@ test "lost messages are sent again once the network resumes" {
 }
 
 test "a boot that waits to reserve its counter says why, and still ends as a boot" {
-  answered =
-    "pause; restart a; deliver a b; deliver b a; deliver a c; deliver c a; deliver a d; deliver d a"
-  blocked = "{answered}; cut a d e; stop e; cut c d; restart c; resume"
+  answered = "pause; restart a; deliver a b; deliver b a; deliver a c; deliver c a"
+  blocked = "{answered}; cut a d e; stop e; cut c b d; restart c; resume"
   expect play(blocked).lines()[..5] == [
     "  a: BOOT BLOCKED: its disk is fresh, but it needs 3 peers to reserve its next counter.",
     "    b held it, but hasn't confirmed",
@@ -90,9 +89,9 @@ test "a boot that waits to reserve its counter says why, and still ends as a boo
 }
 
 test "a restart is judged on the copy that it loaded, even if the disk changes while it's blocked" {
-  expect play("save a one; cut a b c; restart a; rollback a initial; heal")
+  expect play("save a one; cut a b c d; restart a; rollback a initial; heal")
     .contains(`a: BOOTED from "one"`)
-  expect play("save a one; rollback a initial; cut a b c; restart a; rollback a one; heal")
+  expect play("save a one; rollback a initial; cut a b c d; restart a; rollback a one; heal")
     .starts_with(`  a: BOOT REFUSED: its disk was rolled back to "initial"`)
 }
 
@@ -136,8 +135,8 @@ test "two abandoned copies can both boot, but only in the order that they were w
   expect play("{second}; rollback a one; restart a").starts_with("  a: BOOT REFUSED")
 }
 
-test "once three of five hosts have lost their memory, the others can't confirm a save" {
-  expect play("stop a b; restart c; restart a b; save d one").contains("d: SAVE UNCONFIRMED")
+test "once four of five hosts have lost their memory, the other can't confirm a save" {
+  expect play("stop a b c; restart d; restart a b c; save e one").contains("e: SAVE UNCONFIRMED")
 }
 
 test "a cut link only loses a message at the moment that it would arrive" {
@@ -147,7 +146,7 @@ test "a cut link only loses a message at the moment that it would arrive" {
 }
 
 test "an answer still counts after the peer that gave it has stopped" {
-  expect play("cut a d e; restart a; stop b c; heal").starts_with("  a: accepted its disk")
+  expect play("cut a c d e; restart a; stop b d e; heal").starts_with("  a: accepted its disk")
 }
 
 test "two of three hosts that restart together both boot, and the third can save" {

@@ -22,3 +22,7 @@ test "$(grep -c 'BOOTED' out)" = 50
 printf 'hosts %s\nrestart %s\n' "$hosts" "$(seq -f 'h%g' -s ' ' 51)" | "$PROGRAM" run > out
 test "$(grep -c 'BOOT BLOCKED' out)" = 51
 test "$(grep -c 'BOOTED' out)" = 0
+
+# Of 101, 51 can.
+printf 'hosts %s h101\nrestart %s\n' "$hosts" "$(seq -f 'h%g' -s ' ' 51)" | "$PROGRAM" run > out
+test "$(grep -c 'BOOTED' out)" = 51

@@ -12,11 +12,11 @@ pub spec fn has_quorum(votes: [Vote], owner: Int, host_count: Int) -> Bool {
 pub spec fn Host.is_active(self) -> Bool { @phase is :running | :holding(_) | :checking(_) }
 
 pub spec fn Host.is_sound(self) -> Bool {
-  if @id >= @memory.size or not has_no_negative(@memory) { return false }
+  if @memory.size < 2 or @id >= @memory.size or not has_no_negative(@memory) { return false }
   (not @is_active() or @own().saved < @own().reserved) and match @phase {
     :rebuilding(survey) => survey.answers.size == @memory.size
       and survey.answers[@id] is :silent
-      and 2 * survey.answers.count(answer => answer.is_evidence()) < @memory.size
+      and survey.answers.count(answer => answer.is_evidence()) < @memory.size / 2
       and survey.adds_up_to(@own().saved)
     :holding(attempt) => {
       attempt.votes.size == @memory.size
@@ -97,7 +97,7 @@ pub spec fn rebuilds_from_answers(before: Host, input: Input, after: Host, outpu
   if after.phase is :rebuilding(survey) { return has_merged(before, input, after, survey) }
   output.event is some(:accepted(survey) | :refused(survey))
     and has_merged(before, input, after, survey)
-    and 2 * survey.answers.count(answer => answer.is_evidence()) >= after.memory.size
+    and survey.answers.count(answer => answer.is_evidence()) >= after.memory.size / 2
 }
 
 // Each answer in the survey was there before, or has just been merged into the host's memory.

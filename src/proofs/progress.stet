@@ -2,7 +2,7 @@
 //
 // A timeout asks every peer again. From then until the next event, in whatever order messages
 // arrive, each peer that can answer has either been counted, or has its request or its reply in
-// flight. So if the network falls quiet with no event, those peers were fewer than a quorum.
+// flight. So if the network falls quiet with no event, those peers were too few.
 part of cluster
 
 spec fn Cluster.world(self) -> World { World { hosts: @hosts, in_flight: @in_flight.items() } }

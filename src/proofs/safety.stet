@@ -2,8 +2,8 @@
 //
 // When a second round begins, a quorum of peers and the owner all hold the counters, unless one of
 // them has restarted, and then the round can never finish. Call those hosts the keepers. A keeper
-// that restarts later rebuilds from a quorum, which includes another keeper. So from then on, each
-// keeper that has a memory at all has the counters in it, and that includes the owner.
+// that restarts later rebuilds from half of the hosts, which include another keeper. So from then
+// on, each keeper that has a memory at all has the counters in it, and that includes the owner.
 part of cluster
 
 // Some counters, and the votes of the peers that held them.
@@ -42,10 +42,10 @@ spec fn is_kept(world: World, owner: Int, kept: Publication) -> Bool {
     and every message in world.in_flight { message_keeps(world.hosts, message, owner, kept) }
 }
 
-// Two quorums and the owner are more than all of the hosts.
+// A quorum, its owner and the peers that answer a restart are more than all of the hosts.
 proof fn quorums_overlap(votes: [Vote], owner: Int, answers: [Answer]) {
   require host.has_quorum(votes, owner, answers.size)
-  require 2 * answers.count(answer => answer.is_evidence()) >= answers.size
+  require answers.count(answer => answer.is_evidence()) >= answers.size / 2
   claim any peer in 0..answers.size {
     is_keeper(votes, owner, peer) and answers[peer].is_evidence()
   }

@@ -26,7 +26,7 @@ pub spec fn explanation(names: [Text], id: Int, label: Text, event: Event) -> [u
 }
 
 pub spec fn blocked_explanation(names: [Text], id: Int, label: Text, survey: Survey) -> [u8] {
-  needed = (names.size - 1) / 2 + 1
+  needed = names.size / 2
   "BOOT BLOCKED: it needs "
     + decimal_with_commas(needed)
     + (if needed == 1 { " answer" } else { " answers" })

@@ -192,3 +192,179 @@ test "a blocked boot says how many answers it needs" with scenarios {
         e remembers counter 1
     """)
 }
+
+test "a copy that has booted boots again, though a peer remembers an abandoned one" with scenarios {
+  expect_transcript("""
+    > hosts a b c d
+      Each host needs a quorum of its peers: 2 of 3.
+    > cut a c d
+    > save a x
+      a: wrote "x" (counter 1) to its disk.
+      a: SAVE UNCONFIRMED: it needs 2 peers to hold and confirm counter 1.
+        b held it, but hasn't confirmed
+        c hasn't answered
+        d hasn't answered
+    > stop a
+    > heal
+    > cut a b
+    > rollback a initial
+      a: its disk now has "initial" (counter 0).
+    > restart a
+      a: accepted its disk: no answer is newer than "initial" (counter 0).
+        b hadn't answered when the quorum was reached
+        c remembers counter 0
+        d remembers counter 0
+      a: BOOTED from "initial" (counter 0). Its next counter, 2, was held and then confirmed by c, d.
+    > heal
+    > restart a
+      a: accepted its disk: no answer is newer than "initial" (counter 0).
+        b remembers counter 1, which was abandoned
+        c remembers counter 0
+        d hadn't answered when the quorum was reached
+      a: BOOTED from "initial" (counter 0). Its next counter, 3, was held and then confirmed by b, c.
+    """)
+}
+
+test "an abandoned copy is refused as such, until a newer save counts against it" with scenarios {
+  expect_transcript("""
+    > hosts a b c d
+      Each host needs a quorum of its peers: 2 of 3.
+    > cut a c d
+    > save a x
+      a: wrote "x" (counter 1) to its disk.
+      a: SAVE UNCONFIRMED: it needs 2 peers to hold and confirm counter 1.
+        b held it, but hasn't confirmed
+        c hasn't answered
+        d hasn't answered
+    > stop a
+    > heal
+    > cut a b
+    > rollback a initial
+      a: its disk now has "initial" (counter 0).
+    > restart a
+      a: accepted its disk: no answer is newer than "initial" (counter 0).
+        b hadn't answered when the quorum was reached
+        c remembers counter 0
+        d remembers counter 0
+      a: BOOTED from "initial" (counter 0). Its next counter, 2, was held and then confirmed by c, d.
+    > rollback a x
+      a: its disk now has "x" (counter 1).
+    > restart a
+      a: BOOT REFUSED: its disk has "x" (counter 1), which was abandoned for an older copy.
+        b hadn't answered when the quorum was reached
+        c remembers that counter 1 was abandoned
+        d remembers that counter 1 was abandoned
+    > rollback a initial
+      a: its disk now has "initial" (counter 0).
+    > restart a
+      a: accepted its disk: no answer is newer than "initial" (counter 0).
+        b hadn't answered when the quorum was reached
+        c remembers counter 0
+        d remembers counter 0
+      a: BOOTED from "initial" (counter 0). Its next counter, 3, was held and then confirmed by c, d.
+    > save a monday
+      a: wrote "monday" (counter 3) to its disk.
+      a: SAVE CONFIRMED: "monday" (counter 3) was held and then confirmed by c, d.
+    > rollback a x
+      a: its disk now has "x" (counter 1).
+    > restart a
+      a: BOOT REFUSED: its disk was rolled back to "x" (counter 1), but counter 3 is remembered.
+        b hadn't answered when the quorum was reached
+        c remembers counter 3
+        d remembers counter 3
+    """)
+}
+
+test "a boot abandons a copy that no peer heard of, but not one that's written later"
+    with scenarios {
+  expect_transcript("""
+    > hosts a b c d
+      Each host needs a quorum of its peers: 2 of 3.
+    > cut a b c d
+    > save a x
+      a: wrote "x" (counter 1) to its disk.
+      a: SAVE UNCONFIRMED: it needs 2 peers to hold and confirm counter 1.
+        b hasn't answered
+        c hasn't answered
+        d hasn't answered
+    > stop a
+    > heal
+    > rollback a initial
+      a: its disk now has "initial" (counter 0).
+    > restart a
+      a: accepted its disk: no answer is newer than "initial" (counter 0).
+        b remembers counter 0
+        c remembers counter 0
+        d hadn't answered when the quorum was reached
+      a: BOOTED from "initial" (counter 0). Its next counter, 2, was held and then confirmed by b, c.
+    > cut a b c d
+    > save a y
+      a: wrote "y" (counter 2) to its disk.
+      a: SAVE UNCONFIRMED: it needs 2 peers to hold and confirm counter 2.
+        b hasn't answered
+        c hasn't answered
+        d hasn't answered
+    > stop a
+    > heal
+    > rollback a x
+      a: its disk now has "x" (counter 1).
+    > restart a
+      a: BOOT REFUSED: its disk has "x" (counter 1), which was abandoned for an older copy.
+        b remembers that counter 1 was abandoned
+        c remembers that counter 1 was abandoned
+        d hadn't answered when the quorum was reached
+    > rollback a y
+      a: its disk now has "y" (counter 2).
+    > restart a
+      a: accepted its disk: no answer is newer than "y" (counter 2).
+        b remembers counter 0
+        c remembers counter 0
+        d hadn't answered when the quorum was reached
+      a: BOOTED from "y" (counter 2). Its next counter, 3, was held and then confirmed by b, c.
+    """)
+}
+
+test "the last save boots after any number of restarts, and counters go up as ever" with scenarios {
+  expect_transcript("""
+    > hosts a b c d
+      Each host needs a quorum of its peers: 2 of 3.
+    > save a monday
+      a: wrote "monday" (counter 1) to its disk.
+      a: SAVE CONFIRMED: "monday" (counter 1) was held and then confirmed by b, c.
+    > restart a
+      a: accepted its disk: no answer is newer than "monday" (counter 1).
+        b remembers counter 1
+        c remembers counter 1
+        d hadn't answered when the quorum was reached
+      a: BOOTED from "monday" (counter 1). Its next counter, 3, was held and then confirmed by b, c.
+    > restart a
+      a: accepted its disk: no answer is newer than "monday" (counter 1).
+        b remembers counter 1
+        c remembers counter 1
+        d hadn't answered when the quorum was reached
+      a: BOOTED from "monday" (counter 1). Its next counter, 4, was held and then confirmed by b, c.
+    > rollback a monday
+      a: its disk now has "monday" (counter 1).
+    > restart a
+      a: accepted its disk: no answer is newer than "monday" (counter 1).
+        b remembers counter 1
+        c remembers counter 1
+        d hadn't answered when the quorum was reached
+      a: BOOTED from "monday" (counter 1). Its next counter, 5, was held and then confirmed by b, c.
+    > cut a c d
+    > save a tuesday
+      a: wrote "tuesday" (counter 5) to its disk.
+      a: SAVE UNCONFIRMED: it needs 2 peers to hold and confirm counter 5.
+        b held it, but hasn't confirmed
+        c hasn't answered
+        d hasn't answered
+    > stop a
+    > heal
+    > restart a
+      a: accepted its disk: no answer is newer than "tuesday" (counter 5).
+        b remembers counter 5
+        c remembers counter 1
+        d hadn't answered when the quorum was reached
+      a: BOOTED from "tuesday" (counter 5). Its next counter, 7, was held and then confirmed by b, c.
+    """)
+}

@@ -107,32 +107,31 @@ test "the last confirmed save is refused just when an answer has a newer, unconf
   expect play("{heard_by_b}; cut a b; restart a").contains(`a: BOOTED from "one"`)
 }
 
-// NOTES.md has this as an open question.
-test "a copy that has booted can still be refused for an abandoned one, until the next save" {
-  abandoned = "save a one; cut a c d e; save a two; stop a; heal; rollback a one"
-  booted = "{abandoned}; cut a b; restart a; heal"
-  expect play("{booted}; restart a").starts_with("  a: BOOT REFUSED")
-  expect play("{booted}; restart a; rollback a two; restart a").contains(`a: BOOTED from "two"`)
-  expect play("{booted}; save a three; restart a").contains(`a: BOOTED from "three"`)
+// Only b heard of "two", and the machine has since booted from "one".
+const abandoned_two =
+  "save a one; cut a c d e; save a two; stop a; heal; rollback a one; cut a b; restart a; heal"
+
+test "a copy that has booted boots again, and the one that it abandoned doesn't" {
+  expect play("{abandoned_two}; restart a").contains(`a: BOOTED from "one"`)
+  expect play("{abandoned_two}; restart a; rollback a two; restart a")
+    .starts_with("  a: BOOT REFUSED")
+  expect play("{abandoned_two}; save a three; restart a").contains(`a: BOOTED from "three"`)
 }
 
-test "once its peers' restarts have spread an abandoned save, only that copy can boot" {
-  abandoned = "save a one; cut a c d e; save a two; stop a; heal; rollback a one"
-  spread = "{abandoned}; cut a b; restart a; heal; restart c; restart d; restart e; restart b"
-  refused = "{spread}; cut a {each("b", "c", "d", "e")}; restart a"
-  expect play(refused).starts_with("  a: BOOT REFUSED")
-  expect play("{refused}; save a three") == "  a: can't save now (boot refused).\n"
-  expect play("{refused}; rollback a two; restart a").contains(`a: BOOTED from "two"`)
+test "its peers' restarts don't bring an abandoned save back" {
+  spread = "{abandoned_two}; restart c; restart d; restart e; restart b"
+  booted = "{spread}; cut a {each("b", "c", "d", "e")}; restart a"
+  expect play(booted).contains(`a: BOOTED from "one"`)
+  expect play("{booted}; save a three").contains("a: SAVE CONFIRMED")
+  expect play("{booted}; rollback a two; restart a").starts_with("  a: BOOT REFUSED")
 }
 
-test "two abandoned copies can both boot, but only in the order that they were written" {
+test "copies that different boots abandoned all stay abandoned" {
   undo = "stop a; heal; rollback a initial; restart a"
   abandoned = "cut a b c d e; save a one; {undo}; cut a b c d e; save a two; {undo}"
-  first = "{abandoned}; rollback a one; restart a"
-  second = "{first}; rollback a two; restart a"
-  expect play(first).contains(`a: BOOTED from "one"`)
-  expect play(second).contains(`a: BOOTED from "two"`)
-  expect play("{second}; rollback a one; restart a").starts_with("  a: BOOT REFUSED")
+  refused = "{abandoned}; rollback a {each("one", "two")}; restart a"
+  expect play(refused).lines()[0].ends_with("which was abandoned for an older copy.")
+  expect play("{refused}; rollback a initial; restart a").contains(`a: BOOTED from "initial"`)
 }
 
 test "once four of five hosts have lost their memory, the other can't confirm a save" {

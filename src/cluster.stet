@@ -37,6 +37,13 @@ pub type Cluster {
   claim every at, entry in @history {
     if entry.event is :refused(survey) { survey.disk < newest_counter(@history[..at], entry.host) }
   }
+  // A machine is never refused the copy that it last wrote or booted, unless a restart has since
+  // accepted another.
+  claim every at, entry in @history {
+    if entry.event is :refused(survey) { current_copy(@history[..at], entry.host) != survey.disk }
+  }
+  // Once a machine has booted, no other copy that was written before then ever boots.
+  claim every at in 0..@history.size { is_final(@history, at) }
   claim has_only_real_counters(World { hosts: @hosts, in_flight: @in_flight.items() }, @history)
   claim is_safe(World { hosts: @hosts, in_flight: @in_flight.items() }, @latest, @history)
   claim is_attested(World { hosts: @hosts, in_flight: @in_flight.items() }, @testimony)
@@ -59,6 +66,41 @@ pub spec fn newest_counter(history: [Entry], owner: Int) -> Int {
   entry = history.last() else return 0
   earlier = newest_counter(history[..history.size - 1], owner)
   if entry.host == owner { max(earlier, entry.event.vouches_for()) } else { earlier }
+}
+
+// The counter of the copy that a host last wrote or booted, unless it has since accepted another.
+pub spec fn current_copy(history: [Entry], owner: Int) -> Int? {
+  entry = history.last() else return 0
+  earlier = current_copy(history[..history.size - 1], owner)
+  if entry.host != owner { return earlier }
+  match entry.event {
+    :wrote(counter) => counter
+    :published(counters, _) => counters.saved
+    :accepted(survey) => if earlier == survey.disk { earlier } else { none }
+    :refused(_) => earlier
+  }
+}
+
+// The counter of the copy that the host booted from, if that's what happened.
+spec fn booted(entry: Entry, owner: Int) -> Int? {
+  :published(counters, attempt) = entry.event else return none
+  if entry.host == owner and attempt.purpose is not :save { counters.saved } else { none }
+}
+
+// If this entry is a boot, then each later one is from the same copy, or from one that is newer
+// than the initial copy and than all that had been written by then.
+spec fn is_final(history: [Entry], at: Int) -> Bool {
+  owner = history.get(at)?.host else return true
+  first = booted(history[at], owner) else return true
+  every later in at..history.size {
+    if booted(history[later], owner) is some(second) and second != first {
+      second > 0 and every earlier in 0..at {
+        if history[earlier].host == owner and history[earlier].event is :wrote(counter) {
+          second > counter
+        }
+      }
+    }
+  }
 }
 
 // Each link is from one host to another.

@@ -66,6 +66,9 @@ data Machine {
   copies: List<Image> = [Image { counter: 0, writes: [] }],
   loaded: Int = 0,  // The copy that the host last restarted with, or last wrote.
   confirmed: Int? = none,
+  // The copy that it last wrote or booted, unless it has since accepted another.
+  current: Int? = 0,
+  left_behind: Set<Int> = Set(),  // Each copy that had been written when another one booted.
 }
 
 fn Machine.watch(edit self, event: Event) {
@@ -73,14 +76,24 @@ fn Machine.watch(edit self, event: Event) {
     :wrote(counter) => {
       @copies.push(Image { counter, writes: @copies[@loaded].writes + [@copies.size] })
       @loaded = @copies.size - 1
+      @current = @loaded
     }
     :published(counters, attempt) => {
       expect counters.saved == @copies[@loaded].counter
       if @confirmed is some(write) { expect @copies[@loaded].writes.has(write) }
-      if attempt.purpose is :save { @confirmed = @loaded }
+      if attempt.purpose is :save {
+        @confirmed = @loaded
+      } else {
+        expect not @left_behind.has(@loaded)
+        for other in 0..@copies.size {
+          if other != @loaded { @left_behind.add(other) }
+        }
+
+        @current = @loaded
+      }
     }
-    :refused(_) => expect @loaded != @copies.size - 1
-    :accepted(_) => {}
+    :refused(_) => expect @loaded != @copies.size - 1 and @current != @loaded
+    :accepted(_) => if @current != @loaded { @current = none }
   }
 }
 
@@ -137,6 +150,36 @@ test "no attack loses a confirmed save, and afterward every newest copy boots" (
   for id in 0..size { trial.apply(:timeout(id)) }
   trial.deliver_all()
   expect trial.cluster.hosts.all(member => member.phase is :running)
+}
+
+// Host 0 saves or restarts while some of its links are cut, and may lose power at any message.
+fn Trial.interrupt(edit self, edit rng: random.Rng) {
+  reachable = List.filled_by(@machines.size, id => id == 0 or rng.chance(0.7))
+  if @cluster.hosts[0].phase is :running and rng.chance(0.6) {
+    @apply(:save(0))
+  } else {
+    @restart(0, rng.below(min(3, @machines[0].copies.size)))
+  }
+
+  var power = if rng.chance(0.5) { rng.below(10 * @machines.size) } else { Int.max_value() }
+  while @cluster.in_flight.first() is some(message) {
+    arrives = power > 0 and reachable[message.from] and reachable[message.to]
+    @apply(if arrives { :deliver(0) } else { :drop(0) })
+    power -= 1
+  }
+}
+
+test "no saves and boots that are cut short bring a copy back, or strand one" (seed: u32) {
+  var rng = random.new(seed)
+  size = rng.between(2, 7)
+  var trial = Trial { cluster: Cluster(size), machines: List.filled(size, Machine {}) }
+  for _ in 0..100 {
+    trial.interrupt(edit rng)
+    if rng.chance(0.1) {
+      trial.restart(rng.between(1, size - 1), 0)
+      trial.deliver_all()
+    }
+  }
 }
 
 test "when too many hosts restart together, none of them boots" {

@@ -1,10 +1,8 @@
 # Notes
 
 ## Open questions about the spec
-- **What if a save was written to disk but never confirmed?** Refusing that copy would strand a machine after an ordinary power cut, so it may boot. But its counter must never be used again, or it could later pass for a newer save. So peers hold two numbers for a host: its latest save, and the counter that it has reserved for the next. A boot reserves a fresh one, by the same two rounds as a save, before the machine runs.
-- **Which copy is the newest, once an unconfirmed save has been abandoned?** We take the one that was written last, even if the machine has since booted from the one before it. The alternative is for each boot to write its copy again, with a fresh counter, which costs a save at each boot. It would prevent both of these:
-  - A machine that restarts before its next save can be refused the very copy that it last booted, if a peer that heard of the abandoned save now answers. A refused machine can't save, and peers pass that counter on as they restart. So if the abandoned copy is gone, the machine can be down for good.
-  - A machine that has booted from one abandoned copy can later boot from a newer one, which lacks what the first had saved. No confirmed save is lost that way.
+- **Should a restart that was cut short abandon copies for certain, or not at all?** The ticket allows either, and here it depends on who answers. If only some peers heard of it, a newer copy is refused as abandoned when one of them answers, and can still boot when none does. The next boot settles it. No single round of answers could do better.
+- **Should peers remember what earlier boots abandoned?** They only keep the latest boot's gap, so that their memory doesn't grow. A counter that was abandoned before is inside that gap, or below a copy that has booted since. In the second case it decides nothing, and is shown like any other old counter, without "which was abandoned".
 - **How does a cluster recover once too many hosts have lost their memory together?** The spec gives no way, and any reset would let a rollback through. So those boots stay blocked for good, and the other hosts can never confirm another save.
 - **How does a cluster begin?** Every host starts out running, with counter 0 on its disk and in every memory. That is a trusted setup, which no restart goes back to.
 
@@ -14,15 +12,18 @@
 3. A peer that is still rebuilding its memory gives no evidence.
 4. Too few answers leave my boot blocked. They never reset my counter to zero.
 5. A later save always has a higher counter, so an abandoned copy can't pass for a newer one.
-6. My newest copy is never refused, and it boots once a quorum of peers can answer.
+6. My machine is never refused the copy that it most recently wrote or booted, unless a restart has since accepted another copy. That copy boots once a quorum of peers can answer.
+7. Once my machine has booted, no other copy that was written before that boot ever boots.
 
 ## Other rules that a user would notice
 - Each host runs one machine.
 - Each boot skips a counter, so a machine's counters have gaps.
 - A verdict is given as soon as enough peers have answered, and later answers are ignored.
 - An answer still counts if the peer that gave it then stops or restarts.
-- The last confirmed save is itself refused if an answering peer remembers a newer, unconfirmed one.
-- Once a machine has booted from an unconfirmed copy, the copies that were written before it are refused.
+- The last confirmed save is itself refused if an answering peer remembers a newer, unconfirmed one that hasn't been abandoned.
+- A peer that hears of a boot forgets the counter that it abandoned, and remembers the booted copy's.
+- If a peer knows that the disk was abandoned, and also has a higher counter that was, its line names the higher one.
+- `--messages` doesn't show the gaps that an answer carries, only its counters.
 - A host whose boot is refused still serves its peers.
 - A disk is only read at a restart. A rollback after that doesn't change a blocked or refused boot.
 - A blocked boot or an unconfirmed save goes on by itself when enough peers can be reached.

@@ -4,7 +4,7 @@ import ./host { Answer, Event, Host, Input, Output, Survey, Vote }
 import ./protocol { BootId, Counters, HostId, Message }
 
 part proofs/network, proofs/safety, proofs/history
-part proofs/testimony, proofs/ceiling, proofs/progress, proofs/quiet
+part proofs/testimony, proofs/bounds, proofs/progress, proofs/quiet
 
 // A message is named by its position in `in_flight`.
 pub type Action =
@@ -33,9 +33,11 @@ pub type Cluster {
       earlier.host != later.host or may_follow(earlier.event, later.event)
     }
   }
-  // A disk is only refused if its own host has already written or accepted a newer copy.
+  // A disk is only called rolled back if its own host has already written or accepted a newer copy.
   claim every at, entry in @history {
-    if entry.event is :refused(survey) { survey.disk < newest_counter(@history[..at], entry.host) }
+    if entry.event is :refused(survey) and survey.has_above(survey.disk) {
+      survey.disk < newest_counter(@history[..at], entry.host)
+    }
   }
   // A machine is never refused the copy that it last wrote or booted, unless a restart has since
   // accepted another.
@@ -44,15 +46,20 @@ pub type Cluster {
   }
   // Once a machine has booted, no other copy that was written before then ever boots.
   claim every at in 0..@history.size { is_final(@history, at) }
-  claim has_only_real_counters(World { hosts: @hosts, in_flight: @in_flight.items() }, @history)
+  claim is_bounded(World { hosts: @hosts, in_flight: @in_flight.items() }, @latest, @history)
   claim is_safe(World { hosts: @hosts, in_flight: @in_flight.items() }, @latest, @history)
   claim is_attested(World { hosts: @hosts, in_flight: @in_flight.items() }, @testimony)
 
 // What has to hold of any two events of one host, whatever the attacker does.
 spec fn may_follow(earlier: Event, later: Event) -> Bool {
   match (earlier, later) {
-    // A machine never boots from state older than a confirmed save, or than an earlier boot.
-    (:published(first, _), :published(second, _)) => second.saved >= first.saved
+    // A machine never boots from state older than a confirmed save, or than an earlier boot. A
+    // newer copy has to be from past the gap of that boot.
+    (:published(first, _), :published(second, _)) =>
+      second.saved == first.saved or second.saved >= max(first.saved, first.gap.next)
+    // A boot's gap goes past every copy that had been written.
+    (:wrote(counter), :published(counters, attempt)) =>
+      attempt.purpose is :save or counter < counters.gap.next
     // A later save has a higher counter, so comparing counters does compare ages.
     (:wrote(first), :wrote(second)) => second > first
     else => true
@@ -212,9 +219,9 @@ fn Cluster.step(edit self, id: HostId, input: Input) {
   spec step = Step { id, input, output }
   spec after = World { hosts: @hosts, in_flight: @in_flight.items() }
   proof stays_safe(before, step, after, @latest, @history)
-  proof counters_stay_real(before, step, after, @history)
+  proof stays_bounded(before, step, after, @latest, @history)
   proof stays_attested(before, step, after, @testimony)
-  @latest = proof_only(latest_after(@latest, step))
+  @latest = proof_only(latest_after(@latest, before.hosts[id], @hosts[id]))
   @testimony = proof_only(testimony_after(@testimony, before.hosts[id], input))
   if output.event is some(event) { @history.push(Entry { host: id, event }) }
 }

@@ -92,7 +92,7 @@ fn Machine.watch(edit self, event: Event) {
         @current = @loaded
       }
     }
-    :refused(_) => expect @loaded != @copies.size - 1 and @current != @loaded
+    :refused(_) => expect @current != @loaded
     :accepted(_) => if @current != @loaded { @current = none }
   }
 }

@@ -4,8 +4,12 @@
 // A host publishes new counters in two rounds. A quorum of peers holds them, and then the same
 // peers confirm that they still do, without having restarted in between. So there was one moment
 // when they all held them. With a single round, each could forget before the next had heard.
+//
+// A boot publishes twice: first to reserve its next counter, and then to abandon the newer copies
+// below that. Boots are ranked by that counter. If one were ranked before its counter was safe, it
+// could be cut short, and then outrank a later boot that had never heard of it.
 import ./protocol {
-  BootId, Counters, HostId, Message, Reply, Request, RequestId, answers_needed, quorum,
+  BootId, Counters, Gap, HostId, Message, Reply, Request, RequestId, answers_needed, quorum,
 }
 
 part proofs/host, proofs/verdict, proofs/rounds
@@ -15,23 +19,30 @@ pub type Vote = silent | rebuilding | holds(BootId) | confirmed
 
 pub fn Vote.is_holder(self) -> Bool { self is :holds(_) | :confirmed }
 
-pub type Purpose = boot | save
+pub type Purpose = reserve | boot | save
 
 // One attempt to publish a host's counters. It has a vote for each host, and its own stays silent.
 pub data Attempt { purpose: Purpose, votes: List<Vote> }
 
 // What a peer has said about the latest save of a host that is restarting.
-pub type Answer = silent | rebuilding | remembers(Int)
+pub type Answer = silent | rebuilding | remembers(Int, Gap)
 
-pub fn Answer.is_evidence(self) -> Bool { self is :remembers(_) }
+pub fn Answer.is_evidence(self) -> Bool { self is :remembers(_, _) }
 
-pub spec fn Answer.is_above(self, counter: Int) -> Bool {
-  self is :remembers(remembered) and remembered > counter
+// The grounds for a boot verdict: the counter on the disk, an answer for each host, and the latest
+// gap in any of them. A host's own answer stays silent.
+pub data Survey { disk: Int, answers: List<Answer>, gap: Gap }
+
+// The answer's counter, unless it was written before the latest boot and is newer than its copy.
+pub spec fn Survey.counted(self, answer: Answer) -> Int? {
+  :remembers(counter, gap) = answer else return none
+  if gap.next < @gap.next and counter > @gap.booted { none } else { counter }
 }
 
-// The grounds for a boot verdict: the counter on the disk, and an answer for each host. A host's
-// own answer stays silent.
-pub data Survey { disk: Int, answers: List<Answer> }
+// An answer has a higher counter than this, which still counts.
+pub spec fn Survey.has_above(self, counter: Int) -> Bool {
+  any answer in @answers { @counted(answer) is some(higher) and higher > counter }
+}
 
 pub type Phase =
   | off
@@ -51,7 +62,7 @@ pub type Input =
 pub type Event =
   | wrote(Int)  // The state goes to disk with this counter, before any message is sent.
   | published(Counters, Attempt)  // The save is confirmed, or the machine boots.
-  | accepted(Survey)  // The disk is fresh enough, and will boot once a counter is reserved.
+  | accepted(Survey)  // The disk is fresh enough, and will boot once that is published.
   | refused(Survey)
 
 // The counter of the copy that an event is about.
@@ -82,7 +93,8 @@ pub type Host {
 pub fn Host.new(id: HostId, host_count: Size) -> Host {
   require id < host_count
 
-  memory = List.filled(host_count, Counters { saved: 0, reserved: 1 })
+  memory =
+    List.filled(host_count, Counters { saved: 0, reserved: 1, gap: Gap { booted: 0, next: 1 } })
   Host { id, request: RequestId { boot: 0, serial: 0 }, memory, phase: :running }
 }
 
@@ -103,8 +115,25 @@ pub spec fn Host.loaded(self) -> Int? {
   }
 }
 
-spec fn Host.purpose(self) -> Purpose? {
+pub spec fn Host.purpose(self) -> Purpose? {
   if @phase is :holding(attempt) | :checking(attempt) { attempt.purpose } else { none }
+}
+
+// A purpose only changes with an event, or when a boot has reserved its counter and goes on.
+pub spec fn keeps_its_purpose(before: Host, after: Host, event: Event?) -> Bool {
+  match event {
+    some(:wrote(_)) => after.purpose() == :save
+    some(:accepted(_)) => after.purpose() == :reserve
+    some(:published(_, attempt)) =>
+      before.purpose() == attempt.purpose and attempt.purpose is not :reserve
+    else => after.purpose() is none
+      or after.purpose() == before.purpose()
+      or has_just_reserved(before, after)
+  }
+}
+
+pub spec fn has_just_reserved(before: Host, after: Host) -> Bool {
+  before.purpose() == :reserve and after.purpose() == :boot
 }
 
 pub fn Host.handle(edit self, input: Input) -> Output {
@@ -125,8 +154,9 @@ pub fn Host.handle(edit self, input: Input) -> Output {
 
   // No counter survives a restart, so no proof can lean on one that a real host would have lost.
   claim if input is :restart(_, _) {
-    @request.serial == 0
-      and every counters in @memory { counters.saved == 0 and counters.reserved == 0 }
+    @request.serial == 0 and every counters in @memory {
+      counters.saved == counters.reserved == counters.gap.booted == counters.gap.next == 0
+    }
   }
 
   // A host that is still rebuilding gives no evidence.
@@ -140,7 +170,7 @@ pub fn Host.handle(edit self, input: Input) -> Output {
     result.event is some(:accepted(survey) | :refused(survey))
       and survey.answers.size == @memory.size
       and survey.answers[@id] is :silent
-      and survey.answers.count(answer => answer is :remembers(_)) >= @memory.size / 2
+      and survey.answers.count(answer => answer is :remembers(_, _)) >= @memory.size / 2
   }
 
   // Each answer that it reports is the one that the peer sent, in reply to this restart.
@@ -149,11 +179,13 @@ pub fn Host.handle(edit self, input: Input) -> Output {
     records_answers(old self, input, survey)
   }
 
-  // It judges the disk that it loaded, and refuses it just when one of those answers is higher.
+  // It judges the disk that it loaded, and refuses it just when one of those answers has a higher
+  // counter that counts, or the latest boot in them abandoned it.
   claim if result.event is some(:accepted(survey) | :refused(survey)) {
     (old self).loaded() == survey.disk
+      and survey.has_latest_gap()
       and (result.event is some(:refused(_)))
-        == any answer in survey.answers { answer.is_above(survey.disk) }
+        == (survey.has_above(survey.disk) or survey.gap.booted < survey.disk < survey.gap.next)
   }
 
   // The verdict that it reports is the one that it acts on.
@@ -161,12 +193,7 @@ pub fn Host.handle(edit self, input: Input) -> Output {
     == (@phase is :refused and (old self).phase is not :refused)
 
   // However often it starts over, a boot is reported as a boot, and a save as a save.
-  claim match result.event {
-    some(:wrote(_)) => @purpose() == :save
-    some(:accepted(_)) => @purpose() == :boot
-    some(:published(_, attempt)) => (old self).purpose() == attempt.purpose
-    else => @purpose() is none or @purpose() == (old self).purpose()
-  }
+  claim keeps_its_purpose(old self, self, result.event)
 
   // The counter that is confirmed or booted is that of the copy that was last written or loaded.
   claim if result.event is some(:published(counters, _)) { (old self).loaded() == counters.saved }
@@ -200,9 +227,10 @@ pub fn Host.handle(edit self, input: Input) -> Output {
 fn Host.restart(edit self, boot: BootId, disk: Int) -> List<Message> {
   @request = RequestId { boot, serial: 0 }
 
-  // These zeros are only where merging starts. Nothing reads them until enough peers have answered.
-  @memory = List.filled(@memory.size, Counters { saved: 0, reserved: 0 })
-  @phase = :rebuilding(Survey { disk, answers: List.filled(@memory.size, Answer.silent) })
+  // Nothing is judged by this memory, or served from it, until enough peers have answered.
+  @memory = List.filled(@memory.size, protocol.blank)
+  answers = List.filled(@memory.size, Answer.silent)
+  @phase = :rebuilding(Survey { disk, answers, gap: protocol.blank.gap })
   @ask(:recall)
 }
 
@@ -210,7 +238,7 @@ fn Host.restart(edit self, boot: BootId, disk: Int) -> List<Message> {
 fn Host.save(edit self) -> Output {
   if @phase is not :running { return Output {} }
   counter = @own().reserved
-  @memory[@id] = Counters { saved: counter, reserved: counter + 1 }
+  @memory[@id] = Counters { ..@own(), saved: counter, reserved: counter + 1 }
   Output { messages: @publish(:save), event: :wrote(counter) }
 }
 
@@ -259,7 +287,8 @@ fn Host.count_answer(edit self, take survey: Survey, peer: HostId, reply: Reply)
   match reply {
     :remembered(memory) => {
       @memory = merged_memory(@memory, memory)
-      survey.answers[peer] = :remembers(memory[@id].saved)
+      survey.answers[peer] = :remembers(memory[@id].saved, memory[@id].gap)
+      survey.gap = @own().gap
     }
     :rebuilding => survey.answers[peer] = :rebuilding
     else => return Output {}
@@ -276,27 +305,22 @@ fn Host.count_answer(edit self, take survey: Survey, peer: HostId, reply: Reply)
 fn merged_memory(ours: [Counters], theirs: [Counters]) -> List<Counters> {
   require ours.size == theirs.size
   claim result.size == ours.size
-  claim every owner, counters in result {
-    counters.covers(ours[owner]) and counters.covers(theirs[owner])
-  }
-
-  claim every owner, counters in result {
-    counters.saved == ours[owner].saved or counters.saved == theirs[owner].saved
-  }
+  claim every owner, counters in result { counters == ours[owner].merged(theirs[owner]) }
 
   List.filled_by(ours.size, owner => ours[owner].merged(theirs[owner]))
 }
 
 fn Host.judge(edit self, survey: Survey) -> Output {
-  if survey.disk < @own().saved {
+  if not @own().allows(survey.disk) {
     @phase = :refused
     return Output { event: :refused(survey) }
   }
 
   // A save that was cut short may have put the reserved counter on a copy that is now hidden. If
   // the counter were used again, that copy could pass for the newer save.
-  @memory[@id] = Counters { saved: survey.disk, reserved: max(@own().reserved, survey.disk) + 1 }
-  Output { messages: @publish(:boot), event: :accepted(survey) }
+  reserved = max(@own().reserved, survey.disk) + 1
+  @memory[@id] = Counters { ..@own(), saved: survey.disk, reserved }
+  Output { messages: @publish(:reserve), event: :accepted(survey) }
 }
 
 // Starts the first round, with no votes from any earlier attempt.
@@ -335,6 +359,11 @@ fn Host.count_check(edit self, take attempt: Attempt, peer: HostId, reply: Reply
   if attempt.votes.any(vote => vote is :holds(_)) {
     @phase = :checking(attempt)
     return Output {}
+  }
+
+  if attempt.purpose is :reserve {
+    @memory[@id].gap = Gap { booted: @own().saved, next: @own().reserved }
+    return Output { messages: @publish(:boot) }
   }
 
   @phase = :running

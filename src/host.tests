@@ -1,11 +1,12 @@
 // These tests play the four peers of host 0, whose quorum is three. Two answers give it a verdict.
-const first_save = Counters { saved: 1, reserved: 2 }
+const first_gap = Gap { booted: 0, next: 1 }
+const first_save = Counters { saved: 1, reserved: 2, gap: first_gap }
 
 // Gives the host a reply to its current request.
 fn Host.hear(edit self, peer: HostId, reply: Reply) -> Output {
   proved require @is_sound(), peer != @id, peer < @memory.size
   proved require if reply is :remembered(memory) {
-    memory.size == @memory.size and has_no_negative(memory)
+    memory.size == @memory.size and are_valid(memory)
   }
 
   @handle(:receive(Message { from: peer, to: @id, id: @request, body: :reply(reply) }))
@@ -13,6 +14,7 @@ fn Host.hear(edit self, peer: HostId, reply: Reply) -> Output {
 
 fn Host.reply_to(edit self, peer: HostId, request: Request) -> Reply? {
   proved require @is_sound(), peer != @id, peer < @memory.size
+  proved require if request is :hold(counters) { is_valid(counters) }
 
   id = RequestId { boot: 7, serial: 7 }
   output = @handle(:receive(Message { from: peer, to: @id, id, body: :request(request) }))
@@ -72,7 +74,7 @@ test "a second save can't start until the first is confirmed" {
 
 test "a peer holds a counter, and a late message doesn't lower it" {
   var host = Host(0, 5)
-  newer = Counters { saved: 2, reserved: 3 }
+  newer = Counters { saved: 2, reserved: 3, gap: first_gap }
   expect host.reply_to(1, :check(newer)) == :not_held
   expect host.reply_to(1, :hold(newer)) == :held(newer, 0)
   _ = host.reply_to(1, :hold(first_save))
@@ -88,7 +90,7 @@ fn restarted_host(disk: Int) -> Host {
 
 // The reply of a peer that remembers this save for every host.
 fn remembering(saved: Int) -> Reply {
-  :remembered(List.filled(5, Counters { saved, reserved: saved + 1 }))
+  :remembered(List.filled(5, Counters { saved, reserved: saved + 1, gap: first_gap }))
 }
 
 test "one answer above the disk refuses the boot, and the host still serves its peers" {
@@ -107,29 +109,38 @@ test "a verdict has each peer's first counter for this host, and follows from th
   sent = [each(0..=2), each(0..=2)]
   _ = host.hear(4, :rebuilding)
   for at, saved in sent {
-    var memory = List.filled(5, Counters { saved: 7, reserved: 8 })
+    var memory = List.filled(5, Counters { saved: 7, reserved: 8, gap: first_gap })
     memory[0].saved = saved
     verdict = host.hear(at + 1, :remembered(memory)).event
     for late in [remembering(9), :rebuilding] { expect host.hear(at + 1, late).event is none }
   }
 
-  answers: List<Answer> = [:silent, :remembers(sent[0]), :remembers(sent[1]), :silent, :rebuilding]
-  survey = Survey { disk: 1, answers }
+  answers: List<Answer> = [
+    :silent,
+    :remembers(sent[0], first_gap),
+    :remembers(sent[1], first_gap),
+    :silent,
+    :rebuilding,
+  ]
+  survey = Survey { disk: 1, answers, gap: first_gap }
   expect verdict == if sent.has(2) { Event.refused(survey) } else { Event.accepted(survey) }
 }
 
-test "a fresh disk boots only after a new counter is reserved" {
+test "a fresh disk boots only after a new counter is reserved, and then its gap is held" {
   disk = each(4, 5)  // The last confirmed save, or one that was cut short.
   var host = restarted_host(disk)
   expect host.hear(1, remembering(4)) == Output {}
   expect host.hear(2, remembering(4)).event is some(:accepted(_))
-  expect host.handle(:save) == Output {}
 
-  for peer in 1..=3 {
-    _ = host.hear(peer, :held(Counters { saved: disk, reserved: 6 }, 0))
+  for gap in [first_gap, Gap { booted: disk, next: 6 }] {
+    expect host.handle(:save) == Output {}
+    for peer in 1..=3 {
+      _ = host.hear(peer, :held(Counters { saved: disk, reserved: 6, gap }, 0))
+    }
+
+    for peer in 1..=3 { _ = host.hear(peer, :still_held(0)) }
   }
 
-  for peer in 1..=3 { _ = host.hear(peer, :still_held(0)) }
   expect host.handle(:save).event == :wrote(6)
 }
 

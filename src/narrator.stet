@@ -47,7 +47,8 @@ pub fn Narrator.describe_event(self, id: HostId, event: Event) -> Text {
       holders = "held and then confirmed by {@holders(attempt)}"
       match attempt.purpose {
         :save => "SAVE CONFIRMED: {state} was {holders}."
-        :boot => "BOOTED from {state}. Its next counter, {counters.reserved}, was {holders}."
+        :reserve | :boot =>
+          "BOOTED from {state}. Its next counter, {counters.reserved}, was {holders}."
       }
     }
     :accepted(survey) => {
@@ -55,17 +56,31 @@ pub fn Narrator.describe_event(self, id: HostId, event: Event) -> Text {
         + @list_answers(id, survey, missed_quorum)
     }
     :refused(survey) => {
-      newest = survey.answers.filter_map(answer => remembered_counter(answer)).max()
-        else panic("a verdict has at least one answer")
-      "BOOT REFUSED: its disk was rolled back to {@describe_copy(id, survey.disk)}, "
-        + "but counter {newest} is remembered."
-        + @list_answers(id, survey, missed_quorum)
+      state = @describe_copy(id, survey.disk)
+      if newest_above_disk(survey) is some(counter) {
+        "BOOT REFUSED: its disk was rolled back to {state}, but counter {counter} is remembered."
+          + @list_answers(id, survey, missed_quorum)
+      } else {
+        "BOOT REFUSED: its disk has {state}, which was abandoned for an older copy."
+          + @list_answers(id, survey, missed_quorum, is_abandoned: true)
+      }
     }
   }
 }
 
-fn remembered_counter(answer: Answer) -> Int? {
-  if answer is :remembers(counter) { counter } else { none }
+fn newest_above_disk(survey: Survey) -> Int? {
+  claim result == if survey.has_above(survey.disk) { highest_answer(survey) } else { none }
+  claim (result is not none) == survey.has_above(survey.disk)
+
+  newest = try survey.answers.filter_map(answer => counted(survey, answer)).max()
+  if newest > survey.disk { newest } else { none }
+}
+
+// A peer that hasn't heard of the latest boot has its counter from before then. If that is newer
+// than the copy that booted, it was abandoned.
+fn counted(survey: Survey, answer: Answer) -> Int? {
+  :remembers(counter, gap) = answer else return none
+  if gap.next >= survey.gap.next or counter <= survey.gap.booted { counter } else { none }
 }
 
 // Returns none if the host isn't waiting for its peers.
@@ -90,7 +105,7 @@ pub fn Narrator.describe_wait(self, member: Host) -> Text? {
       headline = match attempt.purpose {
         :save =>
           "SAVE UNCONFIRMED: it needs {peers} to hold and confirm counter {member.own().saved}."
-        :boot =>
+        :reserve | :boot =>
           "BOOT BLOCKED: its disk is fresh, but it needs {peers} to reserve its next counter."
       }
 
@@ -108,7 +123,7 @@ pub fn Narrator.describe_phase(self, member: Host) -> Text {
     :running => "running at {@describe_copy(member.id, member.own().saved)}"
     :holding(attempt) | :checking(attempt) => match attempt.purpose {
       :save => "running, with {@describe_copy(member.id, member.own().saved)} unconfirmed"
-      :boot => "boot blocked, still reserving its next counter"
+      :reserve | :boot => "boot blocked, still reserving its next counter"
     }
   }
 }
@@ -120,6 +135,9 @@ pub fn Narrator.describe_message(self, message: Message) -> Text {
 fn Narrator.describe_body(self, body: Body) -> Text {
   match body {
     :request(:recall) => "what do you remember?"
+    // Only a boot's second publication has a gap that ends at the reserved counter.
+    :request(:hold(counters)) if counters.gap.next == counters.reserved =>
+      "hold counter {counters.saved}, and abandon any between it and {counters.reserved}"
     :request(:hold(counters)) => "hold counter {counters.saved}, and reserve {counters.reserved}"
     :request(:check(counters)) => "do you still hold counter {counters.saved}?"
     :reply(:remembered(memory)) => {
@@ -146,10 +164,19 @@ fn Narrator.holders(self, attempt: Attempt) -> Text {
   names.join(", ")
 }
 
-fn Narrator.list_answers(self, id: HostId, survey: Survey, silence: Str) -> Text {
-  claim result == answer_lines(@names, id, survey, silence)
+fn Narrator.list_answers(
+  self,
+  id: HostId,
+  survey: Survey,
+  silence: Str,
+  is_abandoned: Bool = false,
+) -> Text {
+  claim result == answer_lines(@names, id, survey, silence, is_abandoned)
 
-  @list_peers(id, survey.answers.map(answer => describe_answer(answer, silence)))
+  @list_peers(
+    id,
+    survey.answers.map(answer => describe_answer(survey, answer, silence, is_abandoned)),
+  )
 }
 
 fn Narrator.list_peers(self, id: HostId, remarks: [Text]) -> Text {
@@ -164,11 +191,16 @@ fn Narrator.list_peers(self, id: HostId, remarks: [Text]) -> Text {
   lines
 }
 
-fn describe_answer(answer: Answer, silence: Str) -> Text {
+// `is_abandoned` is whether the disk is being refused as abandoned.
+fn describe_answer(survey: Survey, answer: Answer, silence: Str, is_abandoned: Bool) -> Text {
   match answer {
     :silent => silence
     :rebuilding => "was still rebuilding, and gave no evidence"
-    :remembers(counter) => "remembers counter {counter}"
+    :remembers(counter, _) if counter > survey.disk and counted(survey, answer) is none =>
+      "remembers counter {counter}, which was abandoned"
+    :remembers(_, gap) if is_abandoned and gap.has(survey.disk) =>
+      "remembers that counter {survey.disk} was abandoned"
+    :remembers(counter, _) => "remembers counter {counter}"
   }
 }
 

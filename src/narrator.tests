@@ -1,4 +1,6 @@
-import ./protocol { Counters }
+import ./protocol { Counters, Gap }
+
+const gap = Gap { booted: 0, next: 1 }
 
 fn sample() -> Narrator {
   var narrator = Narrator(["a", "b", "c", "d"])
@@ -7,7 +9,12 @@ fn sample() -> Narrator {
 }
 
 test "a refusal names the disk, the newest counter and what each peer said" {
-  survey = Survey { disk: 1, answers: [:remembers(2), :silent, :rebuilding, :remembers(1)] }
+  survey = Survey {
+    disk: 1,
+    answers: [:remembers(2, gap), :silent, :rebuilding, :remembers(1, gap)],
+    gap,
+  }
+
   expect sample().describe_event(1, :refused(survey)) == """
     BOOT REFUSED: its disk was rolled back to "monday" (counter 1), but counter 2 is remembered.
         a remembers counter 2
@@ -17,7 +24,12 @@ test "a refusal names the disk, the newest counter and what each peer said" {
 }
 
 test "a verdict doesn't wait for peers beyond its quorum" {
-  survey = Survey { disk: 1, answers: [:remembers(1), :silent, :silent, :remembers(0)] }
+  survey = Survey {
+    disk: 1,
+    answers: [:remembers(1, gap), :silent, :silent, :remembers(0, gap)],
+    gap,
+  }
+
   expect sample().describe_event(1, :accepted(survey)) == """
     accepted its disk: no answer is newer than "monday" (counter 1).
         a remembers counter 1
@@ -28,8 +40,10 @@ test "a verdict doesn't wait for peers beyond its quorum" {
 
 test "a boot names the peers that hold its next counter" {
   attempt = Attempt { purpose: :boot, votes: [:confirmed, :silent, :rebuilding, :confirmed] }
-  expect sample().describe_event(1, :published(Counters { saved: 1, reserved: 3 }, attempt))
-    == `BOOTED from "monday" (counter 1). Its next counter, 3, was held and then confirmed by a, d.`
+  expect sample().describe_event(
+    1,
+    :published(Counters { saved: 1, reserved: 3, gap: Gap { booted: 1, next: 3 } }, attempt),
+  ) == `BOOTED from "monday" (counter 1). Its next counter, 3, was held and then confirmed by a, d.`
 }
 
 test "only a host that needs its peers has a wait to explain" {

@@ -7,19 +7,37 @@ pub type HostId = Size
 // one would draw its id at random, and needs no trusted storage for it.
 pub type BootId = Int
 
+// A boot abandons every counter between that of its copy and the next one that it has reserved.
+// Each boot has a higher `next` than all before it.
+pub data Gap { booted: Int, next: Int }
+
+pub fn Gap.has(self, counter: Int) -> Bool { @booted < counter < @next }
+
 // What is remembered about one host's machine.
 pub data Counters {
   saved: Int,     // No copy with a lower counter may boot.
   reserved: Int,  // The counter that the next save will have.
+  gap: Gap,       // That of the latest boot. An earlier gap is inside it, or below `saved`.
 }
 
-// Each counter only ever rises, in whatever order the news arrives.
+// What a host has for everyone when it restarts. This is only where merging starts.
+pub const blank = Counters { saved: 0, reserved: 0, gap: Gap { booted: 0, next: 0 } }
+
+pub fn Counters.allows(self, disk: Int) -> Bool { disk >= @saved and not @gap.has(disk) }
+
+// News from a later boot wins even with a lower counter, since that boot abandoned the higher one.
+fn Counters.is_behind(self, other: Counters) -> Bool {
+  (@gap.next, @saved, @gap.booted) < (other.gap.next, other.saved, other.gap.booted)
+}
+
+// The result is the same in whatever order the news arrives.
 pub fn Counters.merged(self, other: Counters) -> Counters {
-  Counters { saved: max(@saved, other.saved), reserved: max(@reserved, other.reserved) }
+  latest = if @is_behind(other) { other } else { self }
+  Counters { ..latest, reserved: max(@reserved, other.reserved) }
 }
 
 pub fn Counters.covers(self, other: Counters) -> Bool {
-  @saved >= other.saved and @reserved >= other.reserved
+  not @is_behind(other) and @reserved >= other.reserved
 }
 
 // How many peers have to hold a host's counters: a majority of the other hosts.

@@ -13,18 +13,13 @@ data Disk { counter: Int, copies: Map<Text, Int> }
 
 // What a reader of the script knows about one host's copies, by their labels alone.
 spec data Ledger {
-  newest: Text,   // What it last wrote.
   on_disk: Text,  // What the last save or rollback left on its disk.
   loaded: Text?,  // What it last wrote or restarted with, or none if it's stopped.
 }
 
 spec fn Ledger.after(self, command: Command, id: Int, was_running: Bool) -> Ledger {
   match command {
-    :save(owner, label) if owner == id and was_running => Ledger {
-      newest: label,
-      on_disk: label,
-      loaded: label,
-    }
+    :save(owner, label) if owner == id and was_running => Ledger { on_disk: label, loaded: label }
     :rollback(owner, label) if owner == id => Ledger { ..self, on_disk: label }
     :restart(ids) if ids.any(named => named == id) => Ledger { ..self, loaded: @on_disk }
     :stop(ids) if ids.any(named => named == id) => Ledger { ..self, loaded: none }
@@ -70,7 +65,7 @@ pub type Simulator {
   claim cluster.is_symmetric(@cut_links)
   claim every id, disk in @disks { has_labeled_copies(disk, @narrator, @cluster.history, id) }
   claim every id, ledger in @ledgers {
-    ledger.describes(@disks[id], @cluster.hosts[id], cluster.newest_counter(@cluster.history, id))
+    ledger.describes(@disks[id], @cluster.hosts[id], cluster.current_copy(@cluster.history, id))
   }
 
 pub fn Simulator.new(names: [Text], shows_messages: Bool = false) -> Simulator {
@@ -101,6 +96,13 @@ spec fn Simulator.misuses_label(self, command: Command) -> Bool {
   }
 }
 
+// That is the copy that the host last wrote or booted, unless it has since accepted another.
+spec fn Simulator.has_loaded_current_copy(self, id: Int) -> Bool {
+  label = @ledgers.get(id)?.loaded else return false
+  counter = @disks[id].copies.get(label) else return false
+  cluster.current_copy(@cluster.history, id) == counter
+}
+
 // Returns the lines that say what happened.
 pub fn Simulator.run(edit self, command: Command) -> Text {
   // A restart loads the copy that the last save or rollback left on the disk.
@@ -124,9 +126,9 @@ pub fn Simulator.run(edit self, command: Command) -> Text {
   // A label keeps its counter for good.
   claim keeps_labels(old self, self)
 
-  // The newest copy is never refused.
-  claim every id, ledger in @ledgers {
-    if @cluster.hosts[id].phase is :refused { ledger.loaded != ledger.newest }
+  // The current copy is never refused.
+  claim every id, member in @cluster.hosts {
+    if member.phase is :refused { not @has_loaded_current_copy(id) }
   }
 
   // Unless the network is paused, a host that can reach half of all the hosts, rounded down, has
@@ -138,12 +140,12 @@ pub fn Simulator.run(edit self, command: Command) -> Text {
   }
 
   // Unless the network is paused, a host that can reach a quorum isn't left waiting. If it has
-  // loaded its newest copy, then that has booted, or its save is confirmed.
+  // loaded its current copy, then that has booted, or its save is confirmed.
   claim if succeeds and not @is_paused {
-    every id, ledger in @ledgers {
+    every id, member in @cluster.hosts {
       if @cluster.can_reach_quorum(id, @cut_links) {
-        phase = @cluster.hosts[id].phase
-        phase is :running or (phase is :off | :refused and ledger.loaded != ledger.newest)
+        member.phase is :running
+          or (member.phase is :off | :refused and not @has_loaded_current_copy(id))
       }
     }
   }
@@ -240,8 +242,7 @@ fn Simulator.save(edit self, id: HostId, label: Str) {
   @disks[id].counter = counter
   @disks[id].copies[label] = counter
   @narrator.add_label(id, counter, label)
-  @ledgers =
-    proof_only(@ledgers.with_item_at(id, Ledger { newest: label, on_disk: label, loaded: label }))
+  @ledgers = proof_only(@ledgers.with_item_at(id, Ledger { on_disk: label, loaded: label }))
   @report_events(seen)
 }
 

@@ -118,6 +118,47 @@ test "a copy that has booted boots again, and the one that it abandoned doesn't"
   expect play("{abandoned_two}; save a three; restart a").contains(`a: BOOTED from "three"`)
 }
 
+test "a verdict or a blocked boot says which higher counters it disregards" {
+  expect play("{abandoned_two}; rollback a initial; restart a").lines()[..3] == [
+    `  a: BOOT REFUSED: its disk was rolled back to "initial" (counter 0), but counter 1 is remembered.`,
+    "    b remembers counter 2, which was abandoned",
+    "    c remembers counter 1",
+  ]
+  expect play("{abandoned_two}; rollback a two; restart a").lines()[1..3]
+    == ["    b remembers counter 2", "    c remembers that counter 2 was abandoned"]
+
+  booted = "cut a c d e f g; save a x; stop a; heal; cut a b; rollback a initial; restart a; heal"
+  expect play_on("a b c d e f g", "{booted}; cut a d e f g; restart a").lines()[..3] == [
+    `  a: BOOT BLOCKED: it needs 3 answers to judge "initial" (counter 0), and has 2.`,
+    "    b remembers counter 1, which was abandoned",
+    "    c remembers counter 0",
+  ]
+}
+
+test "a wait between a boot's two publications reads like one before them" {
+  round = "deliver a b; deliver b a"
+  reserved = "pause; restart a; {round}; {round}; {round}"
+  expect play_on("a b", "{reserved}; status").lines() == [
+    "  a: boot blocked, still reserving its next counter",
+    `  b: running at "initial" (counter 0)`,
+    "  a -> b: hold counter 0, and abandon any between it and 2 [waiting]",
+  ]
+  expect play_on("a b", "{reserved}; cut a b; resume").lines() == [
+    "  a: BOOT BLOCKED: its disk is fresh, but it needs 1 peer to reserve its next counter.",
+    "    b hasn't answered",
+  ]
+  expect play_on("a b", "{reserved}; cut a b; resume; heal")
+    == "  a: BOOTED from \"initial\" (counter 0). Its next counter, 2, was held and then confirmed by b.\n"
+}
+
+test "restarts that were cut short can't outrank a boot that never heard of them" {
+  // Each is accepted, and leaves a higher reservation with b alone.
+  cut_short = "restart a; deliver a b; deliver b a; deliver a c; deliver c a; deliver a b; stop a; cut a b c d; resume; heal; pause"
+  hidden = "cut a b c d; save a x; stop a; heal; pause; {cut_short}; {cut_short}; {cut_short}"
+  booted = "{hidden}; resume; cut a b; rollback a initial; restart a; heal"
+  expect play_on("a b c d", "{booted}; restart a").contains(`a: BOOTED from "initial"`)
+}
+
 test "its peers' restarts don't bring an abandoned save back" {
   spread = "{abandoned_two}; restart c; restart d; restart e; restart b"
   booted = "{spread}; cut a {each("b", "c", "d", "e")}; restart a"

@@ -10,17 +10,14 @@ spec fn has_labeled_copies(disk: Disk, voice: Narrator, history: [Entry], id: In
     })
 }
 
-spec fn Ledger.describes(self, disk: Disk, member: Host, newest: Int) -> Bool {
+spec fn Ledger.describes(self, disk: Disk, member: Host, current: Int?) -> Bool {
   if disk.copies.get(@on_disk) != disk.counter { return false }
-  if not (disk.copies.get(@newest) is some(highest) and highest == newest) { return false }
   label = @loaded else return member.phase is :off
   counter = disk.copies.get(label) else return false
-  if member.phase is :refused { counter < newest } else { member.loaded() == counter }
+  if member.phase is :refused { current != counter } else { member.loaded() == counter }
 }
 
-spec fn first_ledger() -> Ledger {
-  Ledger { newest: "initial", on_disk: "initial", loaded: "initial" }
-}
+spec fn first_ledger() -> Ledger { Ledger { on_disk: "initial", loaded: "initial" } }
 
 // The network has run, and no command has touched a disk or a host.
 spec fn carries_on(was: Simulator, now: Simulator) -> Bool {

@@ -1,15 +1,11 @@
-// Why a host's history stays in order: the counters that it last published are never lost, and
-// they cover all that it has confirmed, booted or written.
+// Why a host never uses a counter twice: the counters that it last published are never lost, and
+// they cover all that it has written.
 part of cluster
 
 spec fn is_covered(event: Event, owner: Host, latest: Counters) -> Bool {
   own = owner.memory.get(owner.id) else return false
-  match event {
-    :published(counters, _) => counters.saved <= latest.saved
-    :wrote(counter) =>
-      counter <= latest.reserved and (not owner.is_active() or counter < own.reserved)
-    :accepted(_) | :refused(_) => true
-  }
+  :wrote(counter) = event else return true
+  counter <= latest.reserved and (not owner.is_active() or counter < own.reserved)
 }
 
 spec fn is_protected(world: World, owner: Host, latest: Publication) -> Bool {
@@ -28,10 +24,14 @@ spec fn is_safe(world: World, latest: [Publication], history: [Entry]) -> Bool {
     }
 }
 
+spec fn first_counters() -> Counters {
+  Counters { saved: 0, reserved: 1, gap: protocol.Gap { booted: 0, next: 1 } }
+}
+
 // The setup counts as a publication that every peer confirmed.
 spec fn setup(owner: Int, host_count: Int) -> Publication {
   Publication {
-    counters: Counters { saved: 0, reserved: 1 },
+    counters: first_counters(),
     votes: range_list(0, host_count)
       .map(peer => if peer == owner { Vote.silent } else { Vote.confirmed }),
   }
@@ -41,9 +41,9 @@ spec fn setups(host_count: Int) -> List<Publication> {
   range_list(0, host_count).map(owner => setup(owner, host_count))
 }
 
-spec fn latest_after(latest: [Publication], step: Step) -> List<Publication> {
-  if step.output.event is some(:published(counters, attempt)) and step.id < latest.size {
-    latest.with_item_at(step.id, Publication { counters, votes: attempt.votes })
+spec fn latest_after(latest: [Publication], was: Host, now: Host) -> List<Publication> {
+  if finished_round(was, now) is some(publication) and was.id < latest.size {
+    latest.with_item_at(was.id, publication)
   } else {
     latest
   }
@@ -57,11 +57,15 @@ spec fn history_after(history: [Entry], step: Step) -> List<Entry> {
   }
 }
 
-// A keeper's answer tells the host of its last reservation, and it reserves a higher counter.
+// A keeper's answer tells the host what it last published, and it reserves a higher counter.
 proof fn boot_reserves_afresh(before: World, step: Step, after: World, latest: Publication) {
   require is_consistent(before), leads_to(before, step, after), is_kept(before, step.id, latest)
   claim if after.hosts[step.id].is_active() and not before.hosts[step.id].is_active() {
     after.hosts[step.id].memory[step.id].reserved > latest.counters.reserved
+  }
+
+  claim if before.hosts[step.id].phase is :rebuilding(_) and after.hosts[step.id].has_memory() {
+    before.hosts[step.id].grounds(step.input).covers(latest.counters)
   }
 
   if before.hosts[step.id].phase is :rebuilding(_) and after.hosts[step.id].has_memory() {
@@ -79,12 +83,15 @@ proof fn stays_safe(
   history: [Entry],
 ) {
   require is_safe(before, latest, history), leads_to(before, step, after)
-  claim is_safe(after, latest_after(latest, step), history_after(history, step))
+
+  spec next = latest_after(latest, before.hosts[step.id], after.hosts[step.id])
+  claim is_safe(after, next, history_after(history, step))
   claim if step.output.event is some(event) {
-    every entry in history { entry.host != step.id or may_follow(entry.event, event) }
+    every entry in history {
+      entry.host != step.id or entry.event is not :wrote(_) or may_follow(entry.event, event)
+    }
   }
 
-  next = latest_after(latest, step)
   stays_consistent(before, step, after)
   published_is_kept(before, step, after)
   prove every id in 0..latest.size { is_protected(after, after.hosts[id], next[id]) } by {

@@ -12,12 +12,17 @@ pub spec fn has_quorum(votes: [Vote], owner: Int, host_count: Int) -> Bool {
 pub spec fn Host.is_active(self) -> Bool { @phase is :running | :holding(_) | :checking(_) }
 
 pub spec fn Host.is_sound(self) -> Bool {
-  if @memory.size < 2 or @id >= @memory.size or not has_no_negative(@memory) { return false }
+  if @memory.size < 2 or @id >= @memory.size or not are_valid(@memory) { return false }
+  if @purpose() == :reserve and @own().gap.next == @own().reserved { return false }
+  if @purpose() == :boot and @own().gap != Gap { booted: @own().saved, next: @own().reserved } {
+    return false
+  }
+
   (not @is_active() or @own().saved < @own().reserved) and match @phase {
     :rebuilding(survey) => survey.answers.size == @memory.size
       and survey.answers[@id] is :silent
       and survey.answers.count(answer => answer.is_evidence()) < @memory.size / 2
-      and survey.adds_up_to(@own().saved)
+      and survey.adds_up_to(@own())
     :holding(attempt) => {
       attempt.votes.size == @memory.size
         and attempt.votes[@id] is :silent
@@ -36,10 +41,10 @@ pub spec fn is_well_formed(message: Message, host_count: Int) -> Bool {
   message.from < host_count
     and message.to < host_count
     and message.from != message.to
-    and if message.body is :reply(:remembered(memory)) {
-      memory.size == host_count and has_no_negative(memory)
-    } else {
-      true
+    and match message.body {
+      :request(:hold(counters)) => is_valid(counters)
+      :reply(:remembered(memory)) => memory.size == host_count and are_valid(memory)
+      else => true
     }
 }
 
@@ -64,6 +69,7 @@ pub spec fn follows_rules(before: Host, input: Input, after: Host, output: Outpu
     and after.memory.size == before.memory.size
     and forgets_only_by_restart(before, input, after)
     and rebuilds_from_answers(before, input, after, output)
+    and keeps_its_purpose(before, after, output.event)
     and counts_real_holds(before, input, after)
     and counts_real_checks(before, input, after, output)
     and uses_reserved_counters(before, input, after, output)
@@ -132,6 +138,12 @@ pub spec fn counts_real_checks(before: Host, input: Input, after: Host, output: 
     return continues_check(before, input, after, attempt)
       and has_quorum(attempt.votes, after.id, after.memory.size)
       and every vote in attempt.votes { vote is not :holds(_) }
+  }
+
+  if has_just_reserved(before, after) {
+    return before.phase is :checking(earlier) and every peer, vote in earlier.votes {
+      if vote is :holds(boot) { before.reply_from(peer, input) == :still_held(boot) }
+    }
   }
 
   :checking(attempt) = after.phase else return true

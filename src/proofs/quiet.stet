@@ -6,10 +6,11 @@ part of cluster
 
 spec fn rounds_left_for(world: World, owner: Host) -> Int {
   repeats = if is_undisturbed(world, owner) { 0 } else { 2 }
+  to_boot = if owner.purpose() == :reserve { 2 } else { 0 }
   match owner.phase {
-    :rebuilding(_) => 5
-    :holding(_) => 2 + repeats
-    :checking(_) => 1 + repeats
+    :rebuilding(_) => 7
+    :holding(_) => 2 + repeats + to_boot
+    :checking(_) => 1 + repeats + to_boot
     :off | :refused | :running => 0
   }
 }

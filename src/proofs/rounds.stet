@@ -112,7 +112,7 @@ pub spec fn stays_in_round(before: Host, message: Message, reply: Reply, after: 
       and after.awaits(message.from))
 }
 
-// A host only goes back to the first round if a holder fails to confirm.
+// A host only goes back to the first round if a holder fails to confirm, or to go on with its boot.
 pub spec fn begins_round(
   before: Host,
   message: Message,
@@ -127,8 +127,8 @@ pub spec fn begins_round(
     :checking(_) => {
       output.event is none
         and after.is_starting_over()
-        and before.vote_of(message.from) is some(:holds(boot))
-        and reply != :still_held(boot)
+        and (has_just_reserved(before, after)
+          or (before.vote_of(message.from) is some(:holds(boot)) and reply != :still_held(boot)))
     }
     :off | :refused | :running => false
   }

@@ -112,11 +112,23 @@ proof fn check_stays_sound(before: World, step: Step, after: World, owner: Int) 
   }
 }
 
+// What a host has published in going from one state to the next, if it finished a second round.
+spec fn finished_round(was: Host, now: Host) -> Publication? {
+  :checking(attempt) = was.phase else return none
+  if now.phase is not :running and not host.has_just_reserved(was, now) { return none }
+  Publication { counters: try was.memory.get(was.id), votes: attempt.votes }
+}
+
 // A round that finishes was one that could finish.
 proof fn published_is_kept(before: World, step: Step, after: World) {
   require is_consistent(before), leads_to(before, step, after)
   require is_check_sound(before, before.hosts[step.id])
-  claim if step.output.event is some(:published(counters, attempt)) {
-    is_kept(after, step.id, Publication { counters, votes: attempt.votes })
+  claim if finished_round(before.hosts[step.id], after.hosts[step.id]) is some(kept) {
+    is_kept(after, step.id, kept)
+  }
+
+  if finished_round(before.hosts[step.id], after.hosts[step.id]) is some(kept) {
+    prove can_finish(before, before.hosts[step.id])
+    stays_kept(before, step, after, step.id, kept)
   }
 }

@@ -7,7 +7,7 @@ spec fn answer_of(peer: Host, asker: Int) -> Answer {
   match peer.phase {
     :off => :silent
     :rebuilding(_) => :rebuilding
-    else => :remembers(counters.saved)
+    else => :remembers(counters.saved, counters.gap)
   }
 }
 

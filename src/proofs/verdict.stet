@@ -1,15 +1,37 @@
 // How a restarting host's survey follows from its peers' replies, and its verdict from its survey.
 part of host
 
-// The host judges its disk by its merged memory, and explains that by its survey. They agree,
-// because the merged counter is the highest answer, or is still zero.
-pub spec fn Survey.adds_up_to(self, saved: Int) -> Bool {
-  every answer in @answers { not answer.is_above(saved) }
-    and (saved == 0 or @answers.has(:remembers(saved)))
+// No answer has a later gap than the survey, which is one of theirs once there is any.
+pub spec fn Survey.has_latest_gap(self) -> Bool {
+  every answer in @answers {
+    if answer is :remembers(_, gap) { gap.next <= @gap.next }
+  }
+    and (every answer in @answers { not answer.is_evidence() }
+      or any answer in @answers { answer is :remembers(_, gap) and gap == @gap })
 }
 
-pub spec fn has_no_negative(memory: [Counters]) -> Bool {
-  every counters in memory { counters.saved >= 0 }
+// The host judges its disk by its merged memory, and explains that by its survey. They agree,
+// because the merged counters are those of the answer that is furthest ahead, or are still blank.
+pub spec fn Survey.adds_up_to(self, own: Counters) -> Bool {
+  @gap == own.gap
+    and every answer in @answers {
+      if answer is :remembers(counter, gap) {
+        gap.next < own.gap.next or (gap.next == own.gap.next and counter <= own.saved)
+      }
+    }
+    and (@answers.has(:remembers(own.saved, own.gap))
+      or (own == protocol.blank and every answer in @answers { not answer.is_evidence() }))
+}
+
+// The saved counter is that of the copy that last booted, or of one that was written since.
+pub spec fn is_valid(counters: Counters) -> Bool {
+  0 <= counters.gap.booted <= counters.saved
+    and 0 <= counters.gap.next <= counters.reserved
+    and not counters.gap.has(counters.saved)
+}
+
+pub spec fn are_valid(memory: [Counters]) -> Bool {
+  every counters in memory { is_valid(counters) }
 }
 
 // A survey begins empty, and each answer in it only changes by that peer's own reply.
@@ -27,9 +49,10 @@ pub spec fn records_answers(before: Host, input: Input, survey: Survey) -> Bool 
 
 // The first counter that a peer sends is the one that stands.
 pub spec fn answer_after(earlier: Answer, reply: Reply?, owner: Int) -> Answer {
-  if earlier is :remembers(_) { return earlier }
+  if earlier is :remembers(_, _) { return earlier }
   match reply {
-    some(:remembered(memory)) if memory.get(owner) is some(counters) => :remembers(counters.saved)
+    some(:remembered(memory)) if memory.get(owner) is some(counters) =>
+      :remembers(counters.saved, counters.gap)
     some(:rebuilding) => :rebuilding
     else => earlier
   }
@@ -50,29 +73,65 @@ pub spec fn reports_faithfully(before: Host, input: Input, after: Host, output: 
   }
 }
 
-pub spec fn saved_for(memory: [Counters], owner: Int) -> Int { memory.get(owner)?.saved else 0 }
+pub spec fn counters_for(memory: [Counters], owner: Int) -> Counters {
+  memory.get(owner) else protocol.blank
+}
 
-// The saved counter that an input tells a host to remember for some owner, or else zero.
-pub spec fn news_of(input: Input, owner: Int) -> Int {
-  :receive(message) = input else return 0
+// The counters that an input tells a host to remember for some owner, or else blank ones.
+pub spec fn news_of(input: Input, owner: Int) -> Counters {
+  :receive(message) = input else return protocol.blank
   match message.body {
-    :request(:hold(counters)) if message.from == owner => counters.saved
-    :reply(:remembered(memory)) => saved_for(memory, owner)
-    else => 0
+    :request(:hold(counters)) if message.from == owner => counters
+    :reply(:remembered(memory)) => counters_for(memory, owner)
+    else => protocol.blank
   }
 }
 
-// A host only remembers, sends and refuses by saved counters that it has heard of or vouched for.
-pub spec fn invents_nothing(before: Host, input: Input, after: Host, output: Output) -> Bool {
-  own = saved_for(after.memory, after.id)
-  if output.event is some(:refused(survey)) and survey.disk >= own { return false }
-  vouched = if output.event is some(event) { event.vouches_for() } else { 0 }
-  every owner, counters in after.memory {
-    counters.saved <= max(saved_for(before.memory, owner), news_of(input, owner))
-      or (owner == after.id and counters.saved == vouched)
+// The host has the saved counter and the gap that it had, or those that it has just been told.
+pub spec fn only_listens(before: Host, input: Input, after: Host, owner: Int) -> Bool {
+  (had, told) = (counters_for(before.memory, owner), news_of(input, owner))
+  now = counters_for(after.memory, owner)
+  (now.saved == had.saved and now.gap == had.gap)
+    or (now.saved == told.saved and now.gap == told.gap)
+}
+
+// What a host judges its disk by, when this input is its last answer.
+pub spec fn Host.grounds(self, input: Input) -> Counters {
+  counters_for(@memory, @id).merged(news_of(input, @id))
+}
+
+// A host's own counters only take a new value when it writes, accepts or has reserved.
+pub spec fn chooses_its_counters(before: Host, input: Input, after: Host, event: Event?) -> Bool {
+  (earlier, own) = (counters_for(before.memory, before.id), counters_for(after.memory, after.id))
+  grounds = before.grounds(input)
+  match event {
+    some(:wrote(counter)) => own.saved == counter and own.gap == earlier.gap
+    some(:accepted(survey)) => before.phase is :rebuilding(_)
+      and grounds.allows(survey.disk)
+      and own.saved == survey.disk
+      and own.gap == grounds.gap
+    some(:refused(survey)) => before.phase is :rebuilding(_)
+      and after.phase is :refused
+      and not grounds.allows(survey.disk)
+      and own == grounds
+      and (not survey.has_above(survey.disk) or survey.disk < own.saved)
+    _ if has_just_reserved(before, after) =>
+      own.saved == earlier.saved and own.reserved == earlier.reserved
+    _ if after.is_active() => before.is_active() and own == earlier
+    else => only_listens(before, input, after, after.id)
   }
+}
+
+// A host only remembers and sends counters that it has heard of, or has chosen for itself.
+pub spec fn invents_nothing(before: Host, input: Input, after: Host, output: Output) -> Bool {
+  chooses_its_counters(before, input, after, output.event)
+    and every owner in 0..after.memory.size {
+      owner == after.id or only_listens(before, input, after, owner)
+    }
     and every message in output.messages {
-      if message.body is :request(:hold(counters)) { counters.saved == own }
+      if message.body is :request(:hold(counters)) {
+        counters == counters_for(after.memory, after.id)
+      }
     }
 }
 

@@ -11,17 +11,23 @@ pub spec fn explanation(names: [Text], id: Int, label: Text, event: Event) -> [u
       holders = "held and then confirmed by " + holder_names(names, attempt.votes).join(", ") + "."
       match attempt.purpose {
         :save => "SAVE CONFIRMED: " + state + " was " + holders
-        :boot => "BOOTED from " + state + ". Its next counter, {counters.reserved}, was " + holders
+        :reserve | :boot =>
+          "BOOTED from " + state + ". Its next counter, {counters.reserved}, was " + holders
       }
     }
     :accepted(survey) => "accepted its disk: no answer is newer than "
       + state
       + "."
-      + answer_lines(names, id, survey, late)
-    :refused(survey) => "BOOT REFUSED: its disk was rolled back to "
+      + answer_lines(names, id, survey, late, false)
+    :refused(survey) if survey.has_above(survey.disk) =>
+      "BOOT REFUSED: its disk was rolled back to "
+        + state
+        + ", but counter {highest_answer(survey) else 0} is remembered."
+        + answer_lines(names, id, survey, late, false)
+    :refused(survey) => "BOOT REFUSED: its disk has "
       + state
-      + ", but counter {highest_answer(survey) else 0} is remembered."
-      + answer_lines(names, id, survey, late)
+      + ", which was abandoned for an older copy."
+      + answer_lines(names, id, survey, late, true)
   }
 }
 
@@ -32,18 +38,19 @@ pub spec fn blocked_explanation(names: [Text], id: Int, label: Text, survey: Sur
     + (if needed == 1 { " answer" } else { " answers" })
     + " to judge "
     + copy_text(label, survey.disk)
-    + ", and has {survey.answers.count(answer => answer is :remembers(_))}."
-    + answer_lines(names, id, survey, "hasn't answered")
+    + ", and has {survey.answers.count(answer => answer is :remembers(_, _))}."
+    + answer_lines(names, id, survey, "hasn't answered", false)
 }
 
 pub spec fn copy_text(label: Text, counter: Int) -> [u8] { "\"{label}\" (counter {counter})" }
 
+// The highest counter that counts.
 pub spec fn highest_answer(survey: Survey) -> Int? {
-  some(:remembers(highest)) = survey.answers.first_where(answer => {
-    answer is :remembers(counter) and every other in survey.answers { not other.is_above(counter) }
-  }) else return none
+  highest = try survey.answers.first_where(answer => {
+    survey.counted(answer) is some(counter) and not survey.has_above(counter)
+  })
 
-  highest
+  survey.counted(highest)
 }
 
 pub spec fn holder_names(names: [Text], votes: [Vote]) -> [Text] {
@@ -56,15 +63,33 @@ pub spec fn holder_names(names: [Text], votes: [Vote]) -> [Text] {
   }
 }
 
-pub spec fn answer_lines(names: [Text], id: Int, survey: Survey, silence: [u8]) -> [u8] {
-  peer_lines(names, id, survey.answers.map(answer => answer_text(answer, silence)))
+pub spec fn answer_lines(
+  names: [Text],
+  id: Int,
+  survey: Survey,
+  silence: [u8],
+  is_abandoned: Bool,
+) -> [u8] {
+  peer_lines(
+    names,
+    id,
+    survey.answers.map(answer => answer_text(survey, answer, silence, is_abandoned)),
+  )
 }
 
-pub spec fn answer_text(answer: Answer, silence: [u8]) -> [u8] {
+pub spec fn answer_text(survey: Survey, answer: Answer, silence: [u8], is_abandoned: Bool) -> [u8] {
   match answer {
     :silent => silence
     :rebuilding => "was still rebuilding, and gave no evidence"
-    :remembers(counter) => "remembers counter {counter}"
+    :remembers(counter, gap) => {
+      if counter > survey.disk and survey.counted(answer) is none {
+        "remembers counter {counter}, which was abandoned"
+      } else if is_abandoned and gap.booted < survey.disk < gap.next {
+        "remembers that counter {survey.disk} was abandoned"
+      } else {
+        "remembers counter {counter}"
+      }
+    }
   }
 }
 

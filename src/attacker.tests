@@ -15,11 +15,33 @@ fn Attacker.cause_outage(edit self) -> Text {
   var up = @simulation.cluster.hosts.filter(peer => peer.has_memory()).map(peer => @names[peer.id])
   @rng.shuffle(edit up)
   down = up[@names.size / 2..]
-  if down.is_empty() {
-    ""
-  } else {
-    @play("{if @rng.chance(0.7) { "restart" } else { "stop" }} {down.join(" ")}")
+  if down.is_empty() { return "" }
+  if @rng.chance(0.5) { return @play("restart {down.join(" ")}") }
+
+  // The attacker wouldn't restart any of them while so few are up.
+  var text = @play("stop {down.join(" ")}")
+  for name in down { text.add(@play("restart {name}")) }
+  text
+}
+
+// Cuts a save short when few peers have heard of it, and hides one of them from the next restart.
+fn Attacker.abandon_save(edit self) -> Text {
+  (name, witness) = (@names[0], @names[@rng.between(1, @names.size / 2)])
+  @saves += 1
+  var text = @play("resume")
+  for peer in copy @names[1..] {
+    if peer != witness and @rng.chance(0.9) { text.add(@play("cut {name} {peer}")) }
   }
+
+  for line in ["save {name} day{@saves}", "stop {name}", "heal"] { text.add(@play(line)) }
+  text.add(@play("cut {name} {witness}"))
+  for _ in 0..3 {
+    labels = @simulation.copies(0).keys().last_items(3).map(label => "{label}")
+    text.add(@play("rollback {name} {labels[@rng.below(labels.size)]}"))
+    for line in ["restart {name}", "heal"] { text.add(@play(line)) }
+  }
+
+  text
 }
 
 // A random attack, with moves mixed in that the attacker doesn't make by itself.
@@ -29,6 +51,7 @@ fn generate_harsh(host_count: HostCount, seed: Int, steps: Int) -> Text {
   for _ in 0..steps {
     text.add("{attacker.next_line()}\n")
     if attacker.rng.chance(0.03) { text.add(attacker.cause_outage()) }
+    if attacker.rng.chance(0.05) and attacker.can_spare([0]) { text.add(attacker.abandon_save()) }
   }
 
   text
@@ -71,10 +94,13 @@ test "no printed boot is older than a printed confirmation" (seed: u32) {
 
 // What a reader knows of one host, from the script and from the lines printed so far.
 data Reading {
-  newest: Text = "initial",
+  // What it last wrote or booted, unless it has since accepted another.
+  current: Text? = "initial",
   on_disk: Text = "initial",
   loaded: Text = "initial",
-  written_counter: Int? = none,
+  written: List<Int> = [0],
+  abandoned: Set<Int> = Set(),  // By a boot, for good.
+  in_doubt: Set<Int> = Set(),   // Those, and any that an accepted restart may have abandoned.
   state: State = :running,
   explained: State? = none,        // The wait that was last explained, since it saved or restarted.
   heard: Set<(Int, Int)> = Set(),  // Each peer and counter that has reached it since it restarted.
@@ -91,10 +117,12 @@ fn Reader.find(self, name: Str) -> Int {
 fn Reader.read_command(edit self, command: script.Command) {
   match command {
     :save(id, label) if @hosts[id].state is :running => @hosts[id] = Reading {
-      newest: label,
+      ..@hosts[id],
+      current: label,
       on_disk: label,
       loaded: label,
       state: :saving,
+      explained: none,
     }
     :rollback(id, label) => @hosts[id].on_disk = label
     :restart(ids) => for id in ids {
@@ -114,7 +142,7 @@ fn Reader.read_command(edit self, command: script.Command) {
 
 fn number_after(text: Str, prefix: Str) -> Int? {
   rest = try text.cut_text(prefix).1
-  rest.cut(' ').0.cut(')').0.to_int()
+  rest.cut(' ').0.trim_chars(ascii_set(").,")).to_int()
 }
 
 fn Reader.read_message(edit self, line: Str) {
@@ -137,29 +165,75 @@ fn Reader.read_report(edit self, headline: Str, details: [Str]) {
     @read_wait(id, headline, details)
   }
 
-  var shown = List<Int>()
-  for detail in details {
-    counter = number_after(detail, "remembers counter ") else continue
-    expect @hosts[id].heard.has((@find(detail.cut(' ').0), counter))
-    shown.push(counter)
-  }
-
+  disk = number_after(headline, "(counter ") else return
+  counted = @read_answers(id, disk, details)
   edit host = @hosts[id]
-  is_refused = headline.contains("BOOT REFUSED")
-  if is_refused or headline.contains("accepted its disk") {
-    disk = number_after(headline, "(counter ") else panic("the verdict names no copy")
-    expect host.state is :rebuilding and shown.size == @names.size / 2
-    expect is_refused == shown.any(counter => counter > disk)
-    if is_refused {
-      expect host.loaded != host.newest and number_after(headline, "but counter ") == shown.max()
-    }
-
-    host.state = if is_refused { :refused } else { :booting }
-  } else if headline.contains("BOOTED") or headline.contains("SAVE CONFIRMED") {
-    expect host.state == if headline.contains("BOOTED") { State.booting } else { State.saving }
+  if headline.contains("BOOT REFUSED") or headline.contains("accepted its disk") {
+    expect details.count(detail => detail.contains("remembers")) == @names.size / 2
+    host.read_verdict(
+      headline,
+      disk,
+      counted,
+      details.any(detail => detail.contains("remembers that")),
+    )
+  } else if headline.contains("BOOTED") {
+    expect host.state is :booting
+    host.state = :running
+    host.current = host.loaded
+    host.abandoned.extend(host.written.filter(counter => counter > disk))
+  } else if headline.contains("SAVE CONFIRMED") {
+    expect host.state is :saving
     host.state = :running
   } else if headline.contains("wrote") {
-    host.written_counter = number_after(headline, "(counter ")
+    host.written.push(disk)
+  }
+}
+
+// Returns the counters that are shown, other than those that are disregarded.
+fn Reader.read_answers(self, id: Int, disk: Int, details: [Str]) -> List<Int> {
+  var counted = List<Int>()
+  for detail in details {
+    if number_after(detail, "remembers that counter ") is some(abandoned) {
+      expect abandoned == disk
+    }
+
+    counter = number_after(detail, "remembers counter ") else continue
+    expect @hosts[id].heard.has((@find(detail.cut(' ').0), counter))
+    if detail.ends_with("which was abandoned") {
+      expect counter > disk and @hosts[id].in_doubt.has(counter)
+    } else {
+      counted.push(counter)
+    }
+  }
+
+  counted
+}
+
+fn Reading.read_verdict(
+  edit self,
+  headline: Str,
+  disk: Int,
+  counted: [Int],
+  is_shown_abandoned: Bool,
+) {
+  expect @state is :rebuilding
+  expect headline.contains("rolled back") == counted.any(counter => counter > disk)
+  expect headline.contains("abandoned for an older copy") == is_shown_abandoned
+  if headline.contains("accepted its disk") {
+    expect not @abandoned.has(disk)
+    @state = :booting
+    @in_doubt.extend(@written.filter(counter => counter > disk))
+    if @current != @loaded { @current = none }
+    return
+  }
+
+  expect @current != @loaded
+  @state = :refused
+  if is_shown_abandoned {
+    expect @in_doubt.has(disk)
+  } else {
+    newest = number_after(headline, "but counter ") else panic("the refusal names no counter")
+    expect counted.max() == newest and not @abandoned.has(newest)
   }
 }
 
@@ -170,7 +244,7 @@ fn Reader.read_wait(edit self, id: Int, headline: Str, details: [Str]) {
     :rebuilding => headline.contains("to judge")
     :booting => headline.contains("BOOT BLOCKED: its disk is fresh")
     :saving => headline.contains("SAVE UNCONFIRMED")
-      and number_after(headline.trim_suffix("."), "counter ") == @hosts[id].written_counter
+      and number_after(headline, "counter ") == @hosts[id].written.last()
     :off | :refused | :running => false
   }
 
@@ -240,4 +314,15 @@ test "each printed verdict agrees with the script and with the messages shown" (
 
 test "each printed verdict also agrees in a harsher attack" (seed: u32) {
   check_transcript(generate_harsh(2 + seed % 6, seed, 120))
+}
+
+test "a harsh attack reaches every line about an abandoned copy" {
+  printed = transcript(generate_harsh(5, 1, 1000))
+  for words in [
+    "abandoned for an older copy",
+    "remembers that counter",
+    ", which was abandoned\n",
+  ] {
+    expect printed.contains(words)
+  }
 }

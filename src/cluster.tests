@@ -133,7 +133,19 @@ fn Trial.attack(edit self, edit rng: random.Rng) {
   }
 }
 
-test "no attack loses a confirmed save, and afterward every newest copy boots" (seed: u32) {
+// Restarts with the current copy. If a restart that was cut short left none, it tries each copy.
+fn Trial.recover(edit self, id: HostId) {
+  current = @machines[id].current
+  count = @machines[id].copies.size
+  for back in 0..count {
+    if current is some(wanted) and wanted != count - 1 - back { continue }
+    @restart(id, back)
+    @deliver_all()
+    if @cluster.hosts[id].phase is not :refused { return }
+  }
+}
+
+fn survive_attack(seed: Int) {
   var rng = random.new(seed)
   size = rng.between(3, 6)
   var trial = Trial { cluster: Cluster(size), machines: List.filled(size, Machine {}) }
@@ -141,8 +153,7 @@ test "no attack loses a confirmed save, and afterward every newest copy boots" (
 
   // Hosts that have no memory go first, so that the others can be spared.
   for id in trial.cluster.hosts.sorted_by(member => member.has_memory()).map(member => member.id) {
-    trial.restart(id, 0)
-    trial.deliver_all()
+    trial.recover(id)
     peers = trial.cluster.hosts.count(peer => peer.id != id and peer.has_memory())
     expect (trial.cluster.hosts[id].phase is :running) == (2 * peers >= size)
   }
@@ -150,6 +161,14 @@ test "no attack loses a confirmed save, and afterward every newest copy boots" (
   for id in 0..size { trial.apply(:timeout(id)) }
   trial.deliver_all()
   expect trial.cluster.hosts.all(member => member.phase is :running)
+}
+
+test "no attack loses a confirmed save, and afterward every machine boots" (seed: u32) {
+  survive_attack(seed)
+}
+
+test "a machine also boots after an attack that leaves its newest copy abandoned" {
+  survive_attack(1048581)
 }
 
 // Host 0 saves or restarts while some of its links are cut, and may lose power at any message.

@@ -9,7 +9,7 @@
 // below that. Boots are ranked by that counter. If one were ranked before its counter was safe, it
 // could be cut short, and then outrank a later boot that had never heard of it.
 import ./protocol {
-  BootId, Counters, Gap, HostId, Message, Reply, Request, RequestId, answers_needed, quorum,
+  BootId, Counters, Gap, HostId, Memory, Message, Reply, Request, RequestId, answers_needed, quorum,
 }
 
 part proofs/host, proofs/verdict, proofs/rounds
@@ -83,8 +83,8 @@ pub data Output { messages: List<Message> = [], event: Event? = none }
 
 pub type Host {
   pub readonly id: HostId,
-  pub readonly request: RequestId,      // The only request whose replies count.
-  pub readonly memory: List<Counters>,  // For each host, including this one.
+  pub readonly request: RequestId,  // The only request whose replies count.
+  pub readonly memory: Memory,      // For each host, including this one.
   pub readonly phase: Phase,
 }
   claim @id < @memory.size
@@ -95,7 +95,7 @@ pub fn Host.new(id: HostId, host_count: Size) -> Host {
 
   memory =
     List.filled(host_count, Counters { saved: 0, reserved: 1, gap: Gap { booted: 0, next: 1 } })
-  Host { id, request: RequestId { boot: 0, serial: 0 }, memory, phase: :running }
+  Host { id, request: RequestId { boot: 0, serial: 0 }, memory: Frozen.of(memory), phase: :running }
 }
 
 pub fn Host.own(self) -> Counters {
@@ -224,11 +224,15 @@ pub fn Host.handle(edit self, input: Input) -> Output {
   }
 }
 
+fn Host.remember(edit self, owner: HostId, counters: Counters) {
+  @memory.edit_value(memory => { memory[owner] = counters })
+}
+
 fn Host.restart(edit self, boot: BootId, disk: Int) -> List<Message> {
   @request = RequestId { boot, serial: 0 }
 
   // Nothing is judged by this memory, or served from it, until enough peers have answered.
-  @memory = List.filled(@memory.size, protocol.blank)
+  @memory = Frozen.of(List.filled(@memory.size, protocol.blank))
   answers = List.filled(@memory.size, Answer.silent)
   @phase = :rebuilding(Survey { disk, answers, gap: protocol.blank.gap })
   @ask(:recall)
@@ -238,7 +242,7 @@ fn Host.restart(edit self, boot: BootId, disk: Int) -> List<Message> {
 fn Host.save(edit self) -> Output {
   if @phase is not :running { return Output {} }
   counter = @own().reserved
-  @memory[@id] = Counters { ..@own(), saved: counter, reserved: counter + 1 }
+  @remember(@id, Counters { ..@own(), saved: counter, reserved: counter + 1 })
   Output { messages: @publish(:save), event: :wrote(counter) }
 }
 
@@ -274,7 +278,7 @@ fn Host.serve(edit self, peer: HostId, request: Request) -> Reply {
   match request {
     :recall => :remembered(@memory)
     :hold(counters) => {
-      @memory[peer] = @memory[peer].merged(counters)
+      @remember(peer, @memory[peer].merged(counters))
       :held(counters, @request.boot)
     }
     :check(counters) if @memory[peer].covers(counters) => :still_held(@request.boot)
@@ -286,7 +290,7 @@ fn Host.count_answer(edit self, take survey: Survey, peer: HostId, reply: Reply)
   if survey.answers[peer].is_evidence() { return Output {} }
   match reply {
     :remembered(memory) => {
-      @memory = merged_memory(@memory, memory)
+      @memory = Frozen.of(merged_memory(@memory, memory))
       survey.answers[peer] = :remembers(memory[@id].saved, memory[@id].gap)
       survey.gap = @own().gap
     }
@@ -319,7 +323,7 @@ fn Host.judge(edit self, survey: Survey) -> Output {
   // A save that was cut short may have put the reserved counter on a copy that is now hidden. If
   // the counter were used again, that copy could pass for the newer save.
   reserved = max(@own().reserved, survey.disk) + 1
-  @memory[@id] = Counters { ..@own(), saved: survey.disk, reserved }
+  @remember(@id, Counters { ..@own(), saved: survey.disk, reserved })
   Output { messages: @publish(:reserve), event: :accepted(survey) }
 }
 
@@ -362,7 +366,8 @@ fn Host.count_check(edit self, take attempt: Attempt, peer: HostId, reply: Reply
   }
 
   if attempt.purpose is :reserve {
-    @memory[@id].gap = Gap { booted: @own().saved, next: @own().reserved }
+    own = @own()
+    @remember(@id, Counters { ..own, gap: Gap { booted: own.saved, next: own.reserved } })
     return Output { messages: @publish(:boot) }
   }
 

@@ -90,7 +90,7 @@ fn restarted_host(disk: Int) -> Host {
 
 // The reply of a peer that remembers this save for every host.
 fn remembering(saved: Int) -> Reply {
-  :remembered(List.filled(5, Counters { saved, reserved: saved + 1, gap: first_gap }))
+  :remembered(Frozen.of(List.filled(5, Counters { saved, reserved: saved + 1, gap: first_gap })))
 }
 
 test "one answer above the disk refuses the boot, and the host still serves its peers" {
@@ -111,7 +111,7 @@ test "a verdict has each peer's first counter for this host, and follows from th
   for at, saved in sent {
     var memory = List.filled(5, Counters { saved: 7, reserved: 8, gap: first_gap })
     memory[0].saved = saved
-    verdict = host.hear(at + 1, :remembered(memory)).event
+    verdict = host.hear(at + 1, :remembered(Frozen.of(memory))).event
     for late in [remembering(9), :rebuilding] { expect host.hear(at + 1, late).event is none }
   }
 

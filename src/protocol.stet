@@ -40,6 +40,10 @@ pub fn Counters.covers(self, other: Counters) -> Bool {
   not @is_behind(other) and @reserved >= other.reserved
 }
 
+// The counters of each host. A host's answers share its memory, since copies would fill a large
+// cluster's network.
+pub type Memory = Frozen<List<Counters>>
+
 // How many peers have to hold a host's counters: a majority of the other hosts.
 pub fn quorum(host_count: Size) -> Int { (host_count - 1) / 2 + 1 }
 
@@ -56,7 +60,7 @@ pub type Request =
   | check(Counters)  // Do you still hold them?
 
 pub type Reply =
-  | remembered(List<Counters>)
+  | remembered(Memory)
   | held(Counters, BootId)
   | still_held(BootId)
   | not_held

@@ -89,6 +89,9 @@ test "each example reaches its verdicts" with scenarios {
     expect headlines("second-round.txt") == ["SAVE CONFIRMED", "BOOT REFUSED"]
     expect headlines("abandoned.txt")
       == ["SAVE UNCONFIRMED", `BOOTED from "initial"`, "SAVE CONFIRMED", "BOOT REFUSED"]
+    expect headlines("left-behind.txt")
+      == ["SAVE UNCONFIRMED", `BOOTED from "initial"`, `BOOTED from "initial"`, "BOOT REFUSED"]
+    expect headlines("outage.txt") == ["SAVE CONFIRMED", `BOOTED from "monday"`, "BOOT REFUSED"]
   })
 }
 

@@ -17,7 +17,7 @@
 
 ## Other rules that a user would notice
 - Each host runs one machine.
-- Each boot skips a counter, so a machine's counters have gaps.
+- Each boot skips a counter, so a machine's counters aren't consecutive.
 - A verdict is given as soon as enough peers have answered, and later answers are ignored.
 - An answer still counts if the peer that gave it then stops or restarts.
 - The last confirmed save is itself refused if an answering peer remembers a newer, unconfirmed one that hasn't been abandoned.

@@ -3,7 +3,11 @@
 Stops a virtual machine from booting with an older copy of its saved state. Hosts remember one another's latest state counters in memory, so a host that restarts can tell that its disk was rolled back. This project has the rules that each host follows, a simulated network, and a command that plays attacks and explains each verdict.
 
 - **To save,** a host writes its disk and has a quorum of peers hold the new counter. The save is confirmed once the same peers say that they still hold it, and haven't restarted. A quorum is a majority of the other hosts.
-- **To boot,** a host rebuilds its memory from the answers of half of all the hosts, rounded down, and compares its disk with them. An older disk is **refused**. With too few answers the boot is **blocked**. Otherwise the host reserves its next counter, by the same two rounds as a save, and the machine **boots**.
+- **To boot,** a host rebuilds its memory from the answers of half of all the hosts, rounded down, and compares its disk with them. An older or abandoned disk is **refused**. With too few answers the boot is **blocked**. Otherwise the host reserves its next counter, by the same two rounds as a save. In two more, it has a quorum hold that the counters between its disk's and that one are **abandoned**. Then the machine **boots**.
+
+So a boot abandons, for good, every newer copy that its host had written. Such a copy never boots, and a peer that remembers it is disregarded. A boot writes nothing, so a backup of the last save still boots after any number of restarts. A restart that accepts its disk, and is cut short before it boots, may or may not have abandoned the newer copies.
+
+**A limit:** a save that was never confirmed, and hasn't been abandoned, may boot, and a peer that remembers it has older copies refused. If such a copy is lost, the machine can stay down.
 
 ## Running it
 
@@ -23,11 +27,11 @@ Stops a virtual machine from booting with an older copy of its saved state. Host
 
 The exit code is 0 whatever the verdicts, 1 for a mistake in the script, 2 for a wrong command line or a file that can't be read, 101 if the output can't be written, and 102 if memory runs out.
 
-Each host remembers every other, and sends all of that in each answer. So restarting half of 400 hosts takes about 260 MB, and half of 800 takes 2 GB.
+Each host remembers every other, so memory grows with the square of the hosts. Restarting half of 800 takes about 110 MB.
 
 ## Scripts
 
-A script has one command on each line, and `#` starts a comment. examples/ has four.
+A script has one command on each line, and `#` starts a comment. examples/ has six.
 
 | Command | What it does |
 |-|-|
@@ -49,21 +53,24 @@ These hold for two or more hosts, and any order of saves, rollbacks, stops, rest
 **An old copy never boots.**
 
 - A machine never boots with a lower counter than a save that was confirmed before, and each save has a higher counter than all of its host's earlier ones. So it never boots from state older than its last confirmed save.
+- Once a machine has booted, no other copy that was written before that boot ever boots.
 - A save is only confirmed after a majority of peers has held its counter and then confirmed, with no restart in between. A peer only confirms a counter that it still has.
 - No counter in a host's memory survives its restart.
 - A host that is still rebuilding answers every request with only that fact.
 - A restarted host gets no verdict, and serves nobody, until half of all the hosts, rounded down, have answered that restart.
 
-**The newest copy does.** That is the one that its host wrote last, whether or not it was confirmed.
+**The current copy does.** That is the one that its host most recently wrote or booted, unless a restart has since accepted another.
 
-- A copy is only refused if its host has written a newer one.
-- After each command, unless the network is paused, a restarted host has its verdict if half of all the hosts, rounded down, can answer it. No boot is left blocked and no save unconfirmed if a majority of the host's peers can. A peer can answer if it's on, has rebuilt its memory, and its link isn't cut. So a host that restarted with its newest copy has booted by then.
+- It's never refused.
+- A copy is only called rolled back if its host has written a newer one.
+- After each command, unless the network is paused, a restarted host has its verdict if half of all the hosts, rounded down, can answer it. No boot is left blocked and no save unconfirmed if a majority of the host's peers can. A peer can answer if it's on, has rebuilt its memory, and its link isn't cut. So a host that restarted with its current copy has booted by then.
 - Each command ends, so hosts never go on asking one another forever.
 
 **A verdict agrees with its explanation.**
 
-- Each counter that's shown beside a peer's name is one that the peer sent in answer to that restart, and had in its memory when it was asked.
-- The disk is refused just when one of those is higher than its own, and a refusal names the highest.
+- What a peer is shown to remember, whether a counter or that one was abandoned, is what it sent in answer to that restart, and had in its memory when it was asked.
+- A peer's counter is disregarded just when another answer tells of a later boot, and the latest such boot was from an older copy.
+- The disk is refused just when a counter that isn't disregarded is higher than its own, and then the refusal names the highest, or else when that latest boot abandoned it.
 - Each write, confirmation, verdict and boot is in the text that its command returns. So is a boot with too few answers, unless the network is paused or the explanation hasn't changed.
 
 **A verdict is about the copy that it names.**
@@ -82,6 +89,8 @@ These hold for two or more hosts, and any order of saves, rollbacks, stops, rest
 
 - Reading scripts, printing the returned text, the exit codes and `generate`.
 - That no verdict is printed twice or made up, and that no script panics. One test plays random attacks, and checks each printed verdict against the script and the messages shown.
+- That a copy is only called abandoned if a restart accepted an older one after it was written, and that a copy that a boot abandoned is never accepted, or named as the reason for a refusal.
+- That a machine with no current copy still has some copy that boots.
 - Which message `deliver`, `drop` and `duplicate` act on.
 - The other printed lines: messages, `status`, a rollback, a save that can't start, and a wait for peers to hold a counter.
 - That large inputs finish promptly: a restart of 250 hosts, 400,000 waiting messages that are taken oldest first, and a script of two million commands.
@@ -91,4 +100,4 @@ These hold for two or more hosts, and any order of saves, rollbacks, stops, rest
 
 src/host.stet has the rules, over the messages in src/protocol.stet. src/cluster.stet is the network, and states the claims about counters. src/simulator.stet plays a script, and its `run` states those about named copies, explanations and finishing. The other modules are the command.
 
-Each file in src/proofs/ begins by saying what it's for. The main arguments are in safety.stet (no old copy boots), ceiling.stet (the newest isn't refused) and progress.stet (it boots).
+Each file in src/proofs/ begins by saying what it's for. The main arguments are in safety.stet (published counters are never lost), bounds.stet (no old or abandoned copy boots, and the current one isn't refused) and progress.stet (it boots).

@@ -174,7 +174,10 @@ pub fn Host.handle(edit self, input: Input) -> Output {
   }
 
   // Each answer that it reports is the one that the peer sent, in reply to this restart.
-  claim if @phase is :rebuilding(survey) { records_answers(old self, input, survey) }
+  claim if @phase is :rebuilding(survey) {
+    records_answers(old self, input, survey) and survey.has_latest_gap()
+  }
+
   claim if result.event is some(:accepted(survey) | :refused(survey)) {
     records_answers(old self, input, survey)
   }

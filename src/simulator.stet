@@ -380,7 +380,6 @@ fn Simulator.report_events(edit self, seen: Size) {
   claim every at in seen..@cluster.history.size { @is_reported(@cluster.history[at], @transcript) }
 
   for at in seen..@cluster.history.size {
-    invariant carries_on(old self, self)
     invariant every done in seen..at { @is_reported(@cluster.history[done], @transcript) }
 
     entry = @cluster.history[at]

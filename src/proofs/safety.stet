@@ -129,6 +129,8 @@ proof fn published_is_kept(before: World, step: Step, after: World) {
 
   if finished_round(before.hosts[step.id], after.hosts[step.id]) is some(kept) {
     prove can_finish(before, before.hosts[step.id])
+
+    // So its counters were already safe before this step.
     stays_kept(before, step, after, step.id, kept)
   }
 }

@@ -2,7 +2,7 @@
 
 ## Open questions about the spec
 - **Should a restart that was cut short abandon copies for certain, or not at all?** The ticket allows either, and here it depends on who answers. If only some peers heard of it, a newer copy is refused as abandoned when one of them answers, and can still boot when none does. The next boot settles it. No single round of answers could do better.
-- **Should peers remember what earlier boots abandoned?** They only keep the latest boot's gap, so that their memory doesn't grow. A counter that was abandoned before is inside that gap, or below a copy that has booted since. In the second case it decides nothing, and is shown like any other old counter, without "which was abandoned".
+- **Should peers remember what earlier boots abandoned?** They only keep the latest boot's gap, which is the counters between its copy's and the next one that it reserved, so that their memory doesn't grow. A counter that was abandoned before is inside that gap, or below a copy that has booted since. In the second case it decides nothing, and is shown like any other old counter, without "which was abandoned".
 - **How does a cluster recover once too many hosts have lost their memory together?** The spec gives no way, and any reset would let a rollback through. So those boots stay blocked for good, and the other hosts can never confirm another save.
 - **How does a cluster begin?** Every host starts out running, with counter 0 on its disk and in every memory. That is a trusted setup, which no restart goes back to.
 

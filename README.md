@@ -54,7 +54,7 @@ These hold for two or more hosts, and any order of saves, rollbacks, stops, rest
 
 - A machine never boots with a lower counter than a save that was confirmed before, and each save has a higher counter than all of its host's earlier ones. So it never boots from state older than its last confirmed save.
 - Once a machine has booted, no other copy that was written before that boot ever boots.
-- A save is only confirmed after a majority of peers has held its counter and then confirmed, with no restart in between. A peer only confirms a counter that it still has.
+- A save is only confirmed after a majority of peers has held its counter and then confirmed, with no restart in between. A peer only confirms a counter if it still has that, or later news of the same host.
 - No counter in a host's memory survives its restart.
 - A host that is still rebuilding answers every request with only that fact.
 - A restarted host gets no verdict, and serves nobody, until half of all the hosts, rounded down, have answered that restart.

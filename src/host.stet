@@ -19,6 +19,7 @@ pub type Vote = silent | rebuilding | holds(BootId) | confirmed
 
 pub fn Vote.is_holder(self) -> Bool { self is :holds(_) | :confirmed }
 
+// A restart publishes to reserve, and then to boot.
 pub type Purpose = reserve | boot | save
 
 // One attempt to publish a host's counters. It has a vote for each host, and its own stays silent.
@@ -62,7 +63,7 @@ pub type Input =
 pub type Event =
   | wrote(Int)  // The state goes to disk with this counter, before any message is sent.
   | published(Counters, Attempt)  // The save is confirmed, or the machine boots.
-  | accepted(Survey)  // The disk is fresh enough, and will boot once that is published.
+  | accepted(Survey)  // The disk is fresh enough, and will boot after two publications.
   | refused(Survey)
 
 // The counter of the copy that an event is about.

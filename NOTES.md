@@ -3,17 +3,18 @@
 ## Open questions about the spec
 - **Should a restart that was cut short abandon copies for certain, or not at all?** The ticket allows either, and here it depends on who answers. If only some peers heard of it, a newer copy is refused as abandoned when one of them answers, and can still boot when none does. The next boot settles it. No single round of answers could do better.
 - **Should peers remember what earlier boots abandoned?** They only keep the latest boot's gap, which is the counters between its copy's and the next one that it reserved, so that their memory doesn't grow. A counter that was abandoned before is inside that gap, or below a copy that has booted since. In the second case it decides nothing, and is shown like any other old counter, without "which was abandoned".
-- **How does a cluster recover once too many hosts have lost their memory together?** The spec gives no way, and any reset would let a rollback through. So those boots stay blocked for good, and the other hosts can never confirm another save.
 - **How does a cluster begin?** Every host starts out running, with counter 0 on its disk and in every memory. That is a trusted setup, which no restart goes back to.
 
 ## Rules that must always hold
-1. My machine never boots from state older than its last confirmed save.
+1. My machine never boots from state older than its last confirmed save, through any shutdowns and power-ups.
 2. No save is confirmed until a quorum of peers has held its counter, and has then confirmed that they still hold it.
 3. A peer that is still rebuilding its memory gives no evidence.
 4. Too few answers leave my boot blocked. They never reset my counter to zero.
 5. A later save always has a higher counter, so an abandoned copy can't pass for a newer one.
-6. My machine is never refused the copy that it most recently wrote or booted, unless a restart has since accepted another copy. That copy boots once a quorum of peers can answer.
-7. Once my machine has booted, no other copy that was written before that boot ever boots.
+6. My machine is never refused the copy that it most recently wrote or booted, unless a restart or power-up has since accepted another copy. That copy boots once a quorum of peers can answer.
+7. Once my machine has booted, no other copy that was written before that boot ever boots, through any shutdowns and power-ups.
+8. While the safe is full, no host has its memory.
+9. Each filling of the safe serves one power-up at most. A plain restart never reads it.
 
 ## Other rules that a user would notice
 - Each host runs one machine.
@@ -25,9 +26,14 @@
 - If a peer knows that the disk was abandoned, and also has a higher counter that was, its line names the higher one.
 - `--messages` doesn't show the gaps that an answer carries, only its counters.
 - A host whose boot is refused still serves its peers.
-- A disk is only read at a restart. A rollback after that doesn't change a blocked or refused boot.
+- A disk is only read at a restart or a power-up. A rollback after that doesn't change a blocked or refused boot.
 - A blocked boot or an unconfirmed save goes on by itself when enough peers can be reached.
 - A cut link loses a message when it would arrive. One that's held by `pause` until after `heal` gets through.
-- A script that ends while it's paused gives no verdict on the boots that are under way.
+- A script that ends while it's paused gives no verdict on the restarts that are under way.
 - A machine can't save while it's down, or while its last save is unconfirmed. The script says so and carries on, and that label names no copy.
-- Half of the hosts, rounded up, can be without their memory at once.
+- Half of the hosts, rounded up, can be without their memory at once. If more lose it without a `shutdown`, their boots stay blocked for good, and the other hosts can never confirm another save.
+- A shutdown also stops a host that is still rebuilding, and the answers that it had are lost.
+- A second `shutdown` while the safe is full is refused, since no host has a memory to give.
+- A host that was restarted while the safe was full can be named in `powerup`, and then starts afresh. If it isn't named, it goes on waiting for its peers.
+- A power-up empties the safe even if every disk is refused. Those hosts have their memory, and can be shut down again.
+- `generate` powers up at least half of the hosts, rounded up. If the safe is full before its last step, that step is a `powerup`.

@@ -1,7 +1,8 @@
 // Hosts on a simulated network. The caller plays the attacker: it chooses which host restarts and
-// with what disk, and which message is delivered, lost or repeated. It can't forge a message.
+// with what disk, and which message is delivered, lost or repeated. It can't forge a message,
+// or copy or roll back the safe, which keeps the hosts' memory while they're all shut down.
 import ./host { Answer, Event, Host, Input, Output, Survey, Vote }
-import ./protocol { BootId, Counters, HostId, Message }
+import ./protocol { BootId, Counters, HostId, Memory, Message, answers_needed }
 
 part proofs/network, proofs/safety, proofs/history
 part proofs/testimony, proofs/bounds, proofs/progress, proofs/quiet
@@ -16,6 +17,8 @@ pub type Action =
   | drop(Size)
   | duplicate(Size)
 
+pub type Shutdown = done(givers: List<HostId>, Memory) | too_few(Int)
+
 pub data Entry { host: HostId, event: Event }
 
 // What a peer had in its memory for a host, when a request from one boot of that host reached it.
@@ -25,7 +28,8 @@ pub type Cluster {
   pub readonly hosts: List<Host>,
   pub readonly in_flight: Deque<Message> = Deque(),  // Oldest first.
   pub readonly history: List<Entry> = [],            // Every event of every host, oldest first.
-  latest: ProofOnly<List<Publication>>,              // What each host last published.
+  pub readonly safe: Memory? = none,
+  latest: ProofOnly<List<Publication>>,  // What each host last published.
   testimony: ProofOnly<List<Testimony>> = proof_only([]),
 }
   claim every at, later in @history {
@@ -125,6 +129,10 @@ pub spec fn Cluster.can_reach_half(self, id: HostId, cut: Links) -> Bool {
   @hosts.count(peer => can_answer(peer, id, cut)) >= @hosts.size / 2
 }
 
+pub spec fn Cluster.can_shut_down(self) -> Bool {
+  @hosts.count(member => not (member.phase is :off | :rebuilding(_))) >= @hosts.size / 2
+}
+
 // A boot is blocked or a save is unconfirmed, although enough peers could answer.
 pub spec fn Cluster.waits_needlessly(self, id: HostId, cut: Links) -> Bool {
   match @hosts.get(id)?.phase {
@@ -177,6 +185,24 @@ pub fn Cluster.apply(edit self, action: Action) {
     :drop(at) => @discard(at)
     :duplicate(at) => @repeat(at)
   }
+}
+
+// Fills the safe from the hosts that have their memory, and stops every host. It takes as many as
+// a restart does, since any fewer might all have missed a save.
+pub fn Cluster.shut_down(edit self) -> Shutdown {
+  givers = @hosts.filter(member => member.has_memory()).map(member => member.id)
+  if givers.size < answers_needed(@hosts.size) { return :too_few(givers.size) }
+
+  var combined = List.filled(@hosts.size, protocol.blank)
+  for id in givers {
+    combined = protocol.merged_memory(combined, @hosts[id].memory)
+  }
+
+  for id in 0..@hosts.size { @step(id, :stop) }
+
+  memory = Frozen.of(combined)
+  @safe = memory
+  :done(givers, memory)
 }
 
 fn Cluster.discard(edit self, at: Size) { @in_flight.remove(at) }

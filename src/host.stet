@@ -294,7 +294,7 @@ fn Host.count_answer(edit self, take survey: Survey, peer: HostId, reply: Reply)
   if survey.answers[peer].is_evidence() { return Output {} }
   match reply {
     :remembered(memory) => {
-      @memory = Frozen.of(merged_memory(@memory, memory))
+      @memory = Frozen.of(protocol.merged_memory(@memory, memory))
       survey.answers[peer] = :remembers(memory[@id].saved, memory[@id].gap)
       survey.gap = @own().gap
     }
@@ -308,14 +308,6 @@ fn Host.count_answer(edit self, take survey: Survey, peer: HostId, reply: Reply)
   }
 
   @judge(survey)
-}
-
-fn merged_memory(ours: [Counters], theirs: [Counters]) -> List<Counters> {
-  require ours.size == theirs.size
-  claim result.size == ours.size
-  claim every owner, counters in result { counters == ours[owner].merged(theirs[owner]) }
-
-  List.filled_by(ours.size, owner => ours[owner].merged(theirs[owner]))
 }
 
 fn Host.judge(edit self, survey: Survey) -> Output {

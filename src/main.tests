@@ -51,6 +51,11 @@ test "a mistake in a script exits with 1, and names its line" with scenarios {
     expect run_command("run", input: "hosts a b\nstop c")
       == CommandResult { exit_code: 1, stderr: "bootguard: line 2: no host is called c\n" }
 
+    expect run_command("run", input: "hosts a b c\nshutdown a\n") == CommandResult {
+      exit_code: 1,
+      stderr: "bootguard: line 2: expected nothing after the command\n",
+    }
+
     late = run_command("run", input: "hosts a b\n\nrollback a x")
     expect late.exit_code == 1 and late.stderr == "bootguard: line 3: a has no copy called x\n"
 

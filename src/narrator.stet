@@ -1,4 +1,5 @@
 // Puts a host's events and waits into words, using only the evidence that the host itself had.
+import ./cluster { Shutdown }
 import ./host { Answer, Attempt, Event, Host, Survey, Vote }
 import ./protocol { Body, HostId, Message, answers_needed, quorum }
 
@@ -127,6 +128,24 @@ pub fn Narrator.describe_phase(self, member: Host) -> Text {
     }
   }
 }
+
+pub fn Narrator.describe_shutdown(self, outcome: Shutdown) -> Text {
+  match outcome {
+    :done(givers, memory) => {
+      var text = "SHUT DOWN: the safe holds the memory of {@list_names(givers)}."
+      for id, name in @names {
+        text.add("\n    it remembers {@describe_copy(id, memory[id].saved)} for {name}")
+      }
+
+      text
+    }
+    :too_few(count) => "SHUTDOWN REFUSED: it needs the memory of {@half()}, and has {count}."
+  }
+}
+
+fn Narrator.half(self) -> Text { answers_needed(@names.size).with_noun("host", "hosts") }
+
+fn Narrator.list_names(self, ids: [HostId]) -> Text { ids.map(id => @names[id]).join(", ") }
 
 pub fn Narrator.describe_message(self, message: Message) -> Text {
   "{@names[message.from]} -> {@names[message.to]}: {@describe_body(message.body)}"

@@ -44,6 +44,14 @@ pub fn Counters.covers(self, other: Counters) -> Bool {
 // cluster's network.
 pub type Memory = Frozen<List<Counters>>
 
+pub fn merged_memory(ours: [Counters], theirs: [Counters]) -> List<Counters> {
+  require ours.size == theirs.size
+  claim result.size == ours.size
+  claim every owner, counters in result { counters == ours[owner].merged(theirs[owner]) }
+
+  List.filled_by(ours.size, owner => ours[owner].merged(theirs[owner]))
+}
+
 // How many peers have to hold a host's counters: a majority of the other hosts.
 pub fn quorum(host_count: Size) -> Int { (host_count - 1) / 2 + 1 }
 

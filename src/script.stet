@@ -6,6 +6,7 @@ pub type Command =
   | rollback(HostId, label: Text)
   | restart(List<HostId>)
   | stop(List<HostId>)
+  | shutdown
   | cut(HostId, peers: List<HostId>)
   | heal
   | status
@@ -82,6 +83,7 @@ pub fn parse_command(names: [Text], words: [Str]) -> Command {
     ["rollback", name, label] => :rollback(find_host(names, name), label)
     ["restart", _, ..] => :restart(words[1..].map(name => find_host(names, name)))
     ["stop", _, ..] => :stop(words[1..].map(name => find_host(names, name)))
+    ["shutdown"] => :shutdown
     ["cut", name, _, ..] => {
       id = find_host(names, name)
       peers = words[2..].map(peer => find_host(names, peer))
@@ -113,16 +115,16 @@ fn parse_selector(names: [Text], words: [Str]) -> Selector {
 }
 
 table usage(word: Str) -> Str? {
-  "hosts"                                   => "only one `hosts` line"
-  "save"                                    => "`save HOST LABEL`"
-  "rollback"                                => "`rollback HOST LABEL`"
-  "restart"                                 => "`restart HOST...`"
-  "stop"                                    => "`stop HOST...`"
-  "cut"                                     => "`cut HOST PEER...`"
-  "timeout"                                 => "`timeout HOST`"
-  "deliver" or "drop" or "duplicate"        => "`FROM TO [POSITION]` after the command"
-  "heal" or "status" or "pause" or "resume" => "nothing after the command"
-  else                                      => none
+  "hosts"                            => "only one `hosts` line"
+  "save"                             => "`save HOST LABEL`"
+  "rollback"                         => "`rollback HOST LABEL`"
+  "restart"                          => "`restart HOST...`"
+  "stop"                             => "`stop HOST...`"
+  "cut"                              => "`cut HOST PEER...`"
+  "timeout"                          => "`timeout HOST`"
+  "deliver" or "drop" or "duplicate" => "`FROM TO [POSITION]` after the command"
+  "shutdown" or "heal" or "status" or "pause" or "resume" => "nothing after the command"
+  else                               => none
 }
 
 fn find_host(names: [Text], name: Str) -> HostId {

@@ -17,19 +17,21 @@ spec data Ledger {
   loaded: Text?,  // What it last wrote or restarted with, or none if it's stopped.
 }
 
-spec fn Ledger.after(self, command: Command, id: Int, was_running: Bool) -> Ledger {
+spec fn Ledger.after(self, command: Command, id: Int, was: Cluster) -> Ledger {
+  was_running = was.hosts.get(id)?.phase is some(:running)
   match command {
     :save(owner, label) if owner == id and was_running => Ledger { on_disk: label, loaded: label }
     :rollback(owner, label) if owner == id => Ledger { ..self, on_disk: label }
     :restart(ids) if ids.any(named => named == id) => Ledger { ..self, loaded: @on_disk }
     :stop(ids) if ids.any(named => named == id) => Ledger { ..self, loaded: none }
+    :shutdown if was.can_shut_down() => Ledger { ..self, loaded: none }
     else => self
   }
 }
 
 spec fn copies_follow_script(was: Simulator, command: Command, now: Simulator) -> Bool {
   now.ledgers.size == was.ledgers.size and every id, ledger in was.ledgers {
-    now.ledgers[id] == ledger.after(command, id, was.cluster.hosts[id].phase is :running)
+    now.ledgers[id] == ledger.after(command, id, was.cluster)
   }
 }
 
@@ -177,6 +179,7 @@ fn Simulator.carry_out(edit self, command: Command) {
     :rollback(id, label) => @roll_back(id, label)
     :restart(ids) => @restart(ids)
     :stop(ids) => @stop(ids)
+    :shutdown => @shut_down()
     :cut(id, peers) => cut(edit @cut_links, id, peers)
     :heal => @cut_links = Set()
     :status => @report_status()
@@ -221,6 +224,17 @@ fn Simulator.stop_host(edit self, id: HostId) {
 
   @cluster.apply(:stop(id))
   @ledgers = proof_only(@ledgers.with_item_at(id, Ledger { ..@ledgers[id], loaded: none }))
+}
+
+fn Simulator.shut_down(edit self) {
+  claim obeys(old self, :shutdown, self)
+
+  outcome = @cluster.shut_down()
+  if outcome is :done(_, _) {
+    @ledgers = proof_only(@ledgers.map(ledger => Ledger { ..ledger, loaded: none }))
+  }
+
+  @transcript.add("  {@narrator.describe_shutdown(outcome)}\n")
 }
 
 fn Simulator.save(edit self, id: HostId, label: Str) {
@@ -406,6 +420,7 @@ fn Simulator.report_status(edit self) {
   claim carries_on(old self, self)
 
   for id in 0..@disks.size { @say(id, @narrator.describe_phase(@cluster.hosts[id])) }
+  if @cluster.safe is not none { @transcript.add("  The safe is full.\n") }
   for message in @cluster.in_flight {
     @transcript.add("  {@narrator.describe_message(message)} [waiting]\n")
   }

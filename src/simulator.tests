@@ -195,3 +195,51 @@ test "two of three hosts that restart together both boot, and the third can save
   expect play_on("a b c", outage).contains(`b: BOOTED from "initial"`)
   expect play_on("a b c", "{outage}; save c tuesday").contains("c: SAVE CONFIRMED")
 }
+
+test "a shutdown takes the memory of a refused or saving host, but not a stopped or rebuilding one" {
+  refused = "save a one; rollback a initial; restart a"
+  expect play("{refused}; stop b; cut c a d e; restart c; cut d a e; save d x; shutdown").lines()
+    == [
+      "  SHUT DOWN: the safe holds the memory of a, d, e.",
+      `    it remembers "one" (counter 1) for a`,
+      `    it remembers "initial" (counter 0) for b`,
+      `    it remembers "initial" (counter 0) for c`,
+      `    it remembers "x" (counter 1) for d`,
+      `    it remembers "initial" (counter 0) for e`,
+    ]
+}
+
+test "the safe disregards a counter that a boot abandoned" {
+  expect play("{abandoned_two}; shutdown").lines()[1] == `    it remembers "one" (counter 1) for a`
+}
+
+test "a shutdown needs the memory of half of the hosts, and otherwise changes nothing" {
+  expect play("stop a b c; shutdown").starts_with("  SHUT DOWN: the safe holds the memory of d, e.")
+  expect play("stop a b c d; shutdown")
+    == "  SHUTDOWN REFUSED: it needs the memory of 2 hosts, and has 1.\n"
+  expect play("stop a b c d; shutdown; status") == play("stop a b c d; status")
+  expect play_on("a b c", "shutdown; shutdown")
+    == "  SHUTDOWN REFUSED: it needs the memory of 1 host, and has 0.\n"
+  expect play("shutdown; shutdown; status").ends_with("  The safe is full.\n")
+}
+
+test "a shutdown stops every host, and leaves the network as it is" {
+  waiting = "pause; cut a b; restart a; shutdown"
+  expect play_on("a b", "{waiting}; status").lines() == [
+    "  a: stopped",
+    "  b: stopped",
+    "  The safe is full.",
+    "  a -> b: what do you remember? [waiting]",
+  ]
+  expect play_on("a b", "{waiting}; deliver a b").contains("[link is cut]")
+}
+
+test "a restart doesn't read the safe, or count an answer from before the shutdown" {
+  expect play_on("a b", "pause; restart a; deliver a b; shutdown; restart a b; resume; status")
+      .lines()
+    == [
+      "  a: boot blocked, still rebuilding its memory",
+      "  b: boot blocked, still rebuilding its memory",
+      "  The safe is full.",
+    ]
+}

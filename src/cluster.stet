@@ -18,6 +18,7 @@ pub type Action =
   | duplicate(Size)
 
 pub type Shutdown = done(givers: List<HostId>, Memory) | too_few(Int)
+pub type PowerUp = done(takers: List<HostId>) | empty | too_few(Int)
 
 pub data Entry { host: HostId, event: Event }
 
@@ -133,6 +134,15 @@ pub spec fn Cluster.can_shut_down(self) -> Bool {
   @hosts.count(member => not (member.phase is :off | :rebuilding(_))) >= @hosts.size / 2
 }
 
+// `ids` may name a host twice, and names all of them if it's empty.
+pub spec fn Cluster.can_power_up(self, ids: [HostId]) -> Bool {
+  @safe is not none and @hosts.count(member => is_named(ids, member.id)) >= @hosts.size / 2
+}
+
+pub spec fn is_named(ids: [HostId], id: Int) -> Bool {
+  ids.is_empty() or any named in ids { named == id }
+}
+
 // A boot is blocked or a save is unconfirmed, although enough peers could answer.
 pub spec fn Cluster.waits_needlessly(self, id: HostId, cut: Links) -> Bool {
   match @hosts.get(id)?.phase {
@@ -203,6 +213,27 @@ pub fn Cluster.shut_down(edit self) -> Shutdown {
   memory = Frozen.of(combined)
   @safe = memory
   :done(givers, memory)
+}
+
+// Empties the safe into some of the hosts. `disks` has the counter on the disk of each of those,
+// and none for the others. Those rebuild from their peers, so there have to be enough to answer
+// them.
+pub fn Cluster.power_up(edit self, disks: [Int?]) -> PowerUp {
+  require disks.size == @hosts.size
+
+  memory = @safe else return :empty
+  count = disks.count(disk => disk is not none)
+  if count < answers_needed(@hosts.size) { return :too_few(count) }
+
+  @safe = none
+  var takers = List<HostId>()
+  for id, named in disks {
+    disk = named else continue
+    @step(id, :power_up(@hosts[id].request.boot + 1, disk, memory))
+    takers.push(id)
+  }
+
+  :done(takers)
 }
 
 fn Cluster.discard(edit self, at: Size) { @in_flight.remove(at) }

@@ -31,8 +31,9 @@ pub type Answer = silent | rebuilding | remembers(Int, Gap)
 pub fn Answer.is_evidence(self) -> Bool { self is :remembers(_, _) }
 
 // The grounds for a boot verdict: the counter on the disk, an answer for each host, and the latest
-// gap in any of them. A host's own answer stays silent.
-pub data Survey { disk: Int, answers: List<Answer>, gap: Gap }
+// gap in any of them. A host's own answer stays silent. At a power-up, the only answer is the
+// safe's.
+pub data Survey { disk: Int, answers: List<Answer>, gap: Gap, is_from_safe: Bool = false }
 
 // The answer's counter, unless it was written before the latest boot and is newer than its copy.
 pub spec fn Survey.counted(self, answer: Answer) -> Int? {
@@ -56,6 +57,7 @@ pub type Phase =
 pub type Input =
   | stop
   | restart(boot: BootId, disk: Int)  // A fresh id, and the counter of the copy that was loaded.
+  | power_up(boot: BootId, disk: Int, Memory)  // A restart that is given the safe's memory.
   | save
   | timeout
   | receive(Message)
@@ -116,6 +118,11 @@ pub spec fn Host.loaded(self) -> Int? {
   }
 }
 
+// The counter of the copy that the host would judge on this input.
+pub spec fn Host.loaded_for(self, input: Input) -> Int? {
+  if input is :power_up(_, disk, _) { disk } else { @loaded() }
+}
+
 pub spec fn Host.purpose(self) -> Purpose? {
   if @phase is :holding(attempt) | :checking(attempt) { attempt.purpose } else { none }
 }
@@ -166,15 +173,23 @@ pub fn Host.handle(edit self, input: Input) -> Output {
   }
 
   // With too few answers it stays blocked. Only answers from half of all the hosts, rounded down,
-  // give it a memory or a verdict.
+  // or a power-up give it a memory or a verdict.
   claim if not (old self).has_memory() and (@has_memory() or result.event is not none) {
-    result.event is some(:accepted(survey) | :refused(survey))
-      and survey.answers.size == @memory.size
-      and survey.answers[@id] is :silent
-      and survey.answers.count(answer => answer is :remembers(_, _)) >= @memory.size / 2
+    input is :power_up(_, _, _)
+      or (result.event is some(:accepted(survey) | :refused(survey))
+        and survey.answers.size == @memory.size
+        and survey.answers[@id] is :silent
+        and survey.answers.count(answer => answer is :remembers(_, _)) >= @memory.size / 2)
   }
 
-  // Each answer that it reports is the one that the peer sent, in reply to this restart.
+  // A power-up gives it a verdict at once, and all that it remembers of its peers is the safe's.
+  claim if input is :power_up(_, _, memory) {
+    result.event is some(:accepted(_) | :refused(_))
+      and every peer, counters in @memory { peer == @id or counters == memory[peer] }
+  }
+
+  // Each answer that it reports is the one that the peer sent, in reply to this restart, or
+  // else the safe's.
   claim if @phase is :rebuilding(survey) {
     records_answers(old self, input, survey) and survey.has_latest_gap()
   }
@@ -186,7 +201,7 @@ pub fn Host.handle(edit self, input: Input) -> Output {
   // It judges the disk that it loaded, and refuses it just when one of those answers has a higher
   // counter that counts, or the latest boot in them abandoned it.
   claim if result.event is some(:accepted(survey) | :refused(survey)) {
-    (old self).loaded() == survey.disk
+    (old self).loaded_for(input) == survey.disk
       and survey.has_latest_gap()
       and (result.event is some(:refused(_)))
         == (survey.has_above(survey.disk) or survey.gap.booted < survey.disk < survey.gap.next)
@@ -203,7 +218,7 @@ pub fn Host.handle(edit self, input: Input) -> Output {
   claim if result.event is some(:published(counters, _)) { (old self).loaded() == counters.saved }
   claim if @loaded() is some(counter) {
     match (input, result.event) {
-      (:restart(_, disk), _) => counter == disk
+      (:restart(_, disk) | :power_up(_, disk, _), _) => counter == disk
       (_, some(:wrote(written))) => counter == written
       else => (old self).loaded() == counter
     }
@@ -222,6 +237,7 @@ pub fn Host.handle(edit self, input: Input) -> Output {
       Output {}
     }
     :restart(boot, disk) => Output { messages: @restart(boot, disk) }
+    :power_up(boot, disk, memory) => @power_up(boot, disk, memory)
     :save => @save()
     :timeout => Output { messages: @retry() }
     :receive(message) => @receive(message)
@@ -240,6 +256,18 @@ fn Host.restart(edit self, boot: BootId, disk: Int) -> List<Message> {
   answers = List.filled(@memory.size, Answer.silent)
   @phase = :rebuilding(Survey { disk, answers, gap: protocol.blank.gap })
   @ask(:recall)
+}
+
+fn Host.power_up(edit self, boot: BootId, disk: Int, memory: Memory) -> Output {
+  @request = RequestId { boot, serial: 0 }
+  @memory = memory
+  own = @own()
+  @judge(Survey {
+    disk,
+    answers: [:remembers(own.saved, own.gap)],
+    gap: own.gap,
+    is_from_safe: true,
+  })
 }
 
 // Only a running machine can save, since only then is its next counter known to be reserved.

@@ -1,5 +1,5 @@
 // Puts a host's events and waits into words, using only the evidence that the host itself had.
-import ./cluster { Shutdown }
+import ./cluster { PowerUp, Shutdown }
 import ./host { Answer, Attempt, Event, Host, Survey, Vote }
 import ./protocol { Body, HostId, Message, answers_needed, quorum }
 
@@ -143,6 +143,14 @@ pub fn Narrator.describe_shutdown(self, outcome: Shutdown) -> Text {
   }
 }
 
+pub fn Narrator.describe_power_up(self, outcome: PowerUp) -> Text {
+  match outcome {
+    :done(takers) => "POWERED UP: the safe was emptied into {@list_names(takers)}."
+    :empty => "POWER-UP REFUSED: the safe is empty."
+    :too_few(count) => "POWER-UP REFUSED: it needs {@half()}, and has {count}."
+  }
+}
+
 fn Narrator.half(self) -> Text { answers_needed(@names.size).with_noun("host", "hosts") }
 
 fn Narrator.list_names(self, ids: [HostId]) -> Text { ids.map(id => @names[id]).join(", ") }
@@ -192,10 +200,8 @@ fn Narrator.list_answers(
 ) -> Text {
   claim result == answer_lines(@names, id, survey, silence, is_abandoned)
 
-  @list_peers(
-    id,
-    survey.answers.map(answer => describe_answer(survey, answer, silence, is_abandoned)),
-  )
+  remarks = survey.answers.map(answer => describe_answer(survey, answer, silence, is_abandoned))
+  if survey.is_from_safe { "\n    the safe {remarks[0]}" } else { @list_peers(id, remarks) }
 }
 
 fn Narrator.list_peers(self, id: HostId, remarks: [Text]) -> Text {

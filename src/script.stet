@@ -7,6 +7,7 @@ pub type Command =
   | restart(List<HostId>)
   | stop(List<HostId>)
   | shutdown
+  | powerup(List<HostId>)  // An empty list means all of the hosts.
   | cut(HostId, peers: List<HostId>)
   | heal
   | status
@@ -84,6 +85,7 @@ pub fn parse_command(names: [Text], words: [Str]) -> Command {
     ["restart", _, ..] => :restart(words[1..].map(name => find_host(names, name)))
     ["stop", _, ..] => :stop(words[1..].map(name => find_host(names, name)))
     ["shutdown"] => :shutdown
+    ["powerup", ..] => :powerup(words[1..].map(name => find_host(names, name)))
     ["cut", name, _, ..] => {
       id = find_host(names, name)
       peers = words[2..].map(peer => find_host(names, peer))

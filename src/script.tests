@@ -11,6 +11,8 @@ expect command("rollback c initial") == :rollback(2, "initial")
 expect command("restart c a") == :restart([2, 0])
 expect command("stop b") == :stop([1])
 expect command("shutdown") == :shutdown
+expect command("powerup") == :powerup([])
+expect command("powerup c a c") == :powerup([2, 0, 2])
 expect command("cut b a c") == :cut(1, [0, 2])
 expect command("deliver a b") == :intercept(:deliver, Selector { from: 0, to: 1, position: 1 })
 expect command("drop c b 2") == :intercept(:drop, Selector { from: 2, to: 1, position: 2 })
@@ -29,6 +31,7 @@ test "each mistake is reported with its line" {
   expect mistake("hosts a b\nrestart c") == "2: no host is called c"
   expect mistake("hosts a b\nsave a") == "2: expected `save HOST LABEL`"
   expect mistake("hosts a b\nshutdown a") == "2: expected nothing after the command"
+  expect mistake("hosts a b\npowerup a c") == "2: no host is called c"
   expect mistake("hosts a b\ncut a a") == "2: a has no link to itself"
   expect mistake("hosts a b\ndrop a b 0") == "2: expected a message's position, from 1, but got 0"
   expect mistake("hosts a b\nreset a") == "2: `reset` isn't a command"

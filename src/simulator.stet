@@ -25,6 +25,10 @@ spec fn Ledger.after(self, command: Command, id: Int, was: Cluster) -> Ledger {
     :restart(ids) if ids.any(named => named == id) => Ledger { ..self, loaded: @on_disk }
     :stop(ids) if ids.any(named => named == id) => Ledger { ..self, loaded: none }
     :shutdown if was.can_shut_down() => Ledger { ..self, loaded: none }
+    :powerup(ids) if was.can_power_up(ids) and cluster.is_named(ids, id) => Ledger {
+      ..self,
+      loaded: @on_disk,
+    }
     else => self
   }
 }
@@ -180,6 +184,7 @@ fn Simulator.carry_out(edit self, command: Command) {
     :restart(ids) => @restart(ids)
     :stop(ids) => @stop(ids)
     :shutdown => @shut_down()
+    :powerup(ids) => @power_up(ids)
     :cut(id, peers) => cut(edit @cut_links, id, peers)
     :heal => @cut_links = Set()
     :status => @report_status()
@@ -235,6 +240,32 @@ fn Simulator.shut_down(edit self) {
   }
 
   @transcript.add("  {@narrator.describe_shutdown(outcome)}\n")
+}
+
+fn Simulator.power_up(edit self, ids: List<HostId>) {
+  claim obeys(old self, :powerup(ids), self)
+
+  disks: List<Int?> = List.filled_by(@disks.size, id => {
+    if ids.is_empty() or ids.has(id) { @disks[id].counter } else { none }
+  })
+
+  seen = @cluster.history.size
+  outcome = @cluster.power_up(disks)
+  if outcome is :done(takers) {
+    @ledgers = proof_only(
+      range_list(0, @ledgers.size).map(id => {
+        if disks[id] is none {
+          @ledgers[id]
+        } else {
+          Ledger { ..@ledgers[id], loaded: @ledgers[id].on_disk }
+        }
+      })
+    )
+    for id in takers { @reported_waits[id] = none }
+  }
+
+  @transcript.add("  {@narrator.describe_power_up(outcome)}\n")
+  @report_events(seen)
 }
 
 fn Simulator.save(edit self, id: HostId, label: Str) {

@@ -243,3 +243,51 @@ test "a restart doesn't read the safe, or count an answer from before the shutdo
       "  The safe is full.",
     ]
 }
+
+test "a power-up gives its verdicts while paused, and only asks its peers to hold" {
+  powered = "pause; shutdown; powerup b"
+  expect play_on("a b", powered).lines() == [
+    "  POWERED UP: the safe was emptied into b.",
+    `  b: accepted its disk: no answer is newer than "initial" (counter 0).`,
+    "    the safe remembers counter 0",
+  ]
+  expect play_on("a b", "{powered}; status").lines() == [
+    "  a: stopped",
+    "  b: boot blocked, still reserving its next counter",
+    "  b -> a: hold counter 0, and reserve 2 [waiting]",
+  ]
+}
+
+test "a refused power-up changes nothing" {
+  expect play("powerup a") == "  POWER-UP REFUSED: the safe is empty.\n"
+  expect play("save a one; powerup; status") == play("save a one; status")
+  expect play("shutdown; restart a; powerup a a; status") == play("shutdown; restart a; status")
+  expect play("cut a b c d; restart a; powerup a").lines().size == 1
+}
+
+test "a host that restarted while the safe was full is judged on its disk's present copy" {
+  expect play("save a one; shutdown; restart a; rollback a initial; powerup")
+    .lines()[1]
+    .starts_with(`  a: BOOT REFUSED: its disk was rolled back to "initial"`)
+  expect play("save a one; rollback a initial; shutdown; restart a; rollback a one; powerup")
+    .contains(`a: BOOTED from "one"`)
+}
+
+test "a power-up leaves links cut, and explains a blocked boot afresh" {
+  blocked = "cut a b; shutdown; powerup a"
+  again = "{blocked}; pause; shutdown; powerup a; resume"
+  expect play_on("a b", each(blocked, again)).contains("a: BOOT BLOCKED: its disk is fresh")
+}
+
+test "the safe can't bring back what it held before a later save" {
+  saved = "shutdown; powerup; save a one; rollback a initial"
+  expect play("{saved}; stop a b c d e; powerup") == "  POWER-UP REFUSED: the safe is empty.\n"
+  expect play("{saved}; shutdown; powerup").contains("a: BOOT REFUSED")
+}
+
+test "hosts whose disks were all refused can be shut down and powered up again" {
+  refused = "save a x; save b y; rollback a initial; rollback b initial; shutdown; powerup"
+  expect play_on("a b", refused).count("BOOT REFUSED") == 2
+  expect play_on("a b", "{refused}; shutdown; rollback a x; rollback b y; powerup").count("BOOTED")
+    == 2
+}

@@ -19,7 +19,8 @@ pub spec fn Host.is_sound(self) -> Bool {
   }
 
   (not @is_active() or @own().saved < @own().reserved) and match @phase {
-    :rebuilding(survey) => survey.answers.size == @memory.size
+    :rebuilding(survey) => not survey.is_from_safe
+      and survey.answers.size == @memory.size
       and survey.answers[@id] is :silent
       and survey.answers.count(answer => answer.is_evidence()) < @memory.size / 2
       and survey.adds_up_to(@own())
@@ -51,6 +52,8 @@ pub spec fn is_well_formed(message: Message, host_count: Int) -> Bool {
 pub spec fn Host.can_handle(self, input: Input) -> Bool {
   match input {
     :receive(message) => message.to == @id and is_well_formed(message, @memory.size)
+    :power_up(_, _, memory) =>
+      not @has_memory() and memory.size == @memory.size and are_valid(memory)
     :stop | :restart(_, _) | :save | :timeout => true
   }
 }
@@ -83,6 +86,12 @@ pub spec fn forgets_only_by_restart(before: Host, input: Input, after: Host) -> 
       and every answer in survey.answers { not answer.is_evidence() }
   }
 
+  if input is :power_up(boot, _, memory) {
+    return after.request.boot == boot
+      and after.phase is :refused | :holding(_)
+      and remembers_all(after.memory, memory)
+  }
+
   after.request.boot == before.request.boot
     and after.request.serial >= before.request.serial
     and (after.phase is :off
@@ -99,6 +108,7 @@ pub spec fn Host.reply_from(self, peer: Int, input: Input) -> Reply? {
 }
 
 pub spec fn rebuilds_from_answers(before: Host, input: Input, after: Host, output: Output) -> Bool {
+  if input is :power_up(_, _, _) { return output.event is some(:accepted(_) | :refused(_)) }
   if before.phase is not :rebuilding(_) or after.phase is :off { return true }
   if after.phase is :rebuilding(survey) { return has_merged(before, input, after, survey) }
   output.event is some(:accepted(survey) | :refused(survey))
@@ -189,8 +199,12 @@ pub spec fn uses_reserved_counters(
   }
 }
 
-// A boot reserves a counter above those in all of its answers, including the last.
+// A boot reserves a counter above those in all of its answers, including the last, or the safe's.
 pub spec fn skips_a_counter(before: Host, input: Input, own: Counters) -> Bool {
+  if input is :power_up(_, _, memory) {
+    return own.reserved > counters_for(memory, before.id).reserved
+  }
+
   before.phase is :rebuilding(_)
     and input is :receive(message)
     and message.body is :reply(:remembered(memory))

@@ -10,6 +10,8 @@ spec fn is_possible(world: World, id: Int, input: Input) -> Bool {
   0 <= id < world.hosts.size and match input {
     :receive(message) => message.to == id and world.in_flight.has(message)
     :restart(boot, _) => boot > world.hosts[id].request.boot
+    :power_up(boot, _, _) =>
+      boot > world.hosts[id].request.boot and world.hosts[id].can_handle(input)
     :stop | :save | :timeout => true
   }
 }

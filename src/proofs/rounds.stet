@@ -56,7 +56,7 @@ pub spec fn makes_progress(before: Host, input: Input, after: Host, output: Outp
         }
       }
     }
-    :stop | :restart(_, _) | :save => true
+    :stop | :restart(_, _) | :power_up(_, _, _) | :save => true
   }
 }
 

@@ -36,6 +36,8 @@ pub spec fn are_valid(memory: [Counters]) -> Bool {
 
 // A survey begins empty, and each answer in it only changes by that peer's own reply.
 pub spec fn records_answers(before: Host, input: Input, survey: Survey) -> Bool {
+  if input is :power_up(_, _, memory) { return survey.is_told_by(memory, before.id) }
+  if survey.is_from_safe { return false }
   if input is :restart(_, _) {
     return every answer in survey.answers { answer is :silent }
   }
@@ -45,6 +47,11 @@ pub spec fn records_answers(before: Host, input: Input, survey: Survey) -> Bool 
     and every peer, answer in survey.answers {
       answer == answer_after(earlier.answers[peer], before.reply_from(peer, input), before.id)
     }
+}
+
+// The safe is the survey's only answer, and that answer is what it holds for this host.
+pub spec fn Survey.is_told_by(self, safe: [Counters], owner: Int) -> Bool {
+  @is_from_safe and safe.get(owner) is some(held) and @answers == [:remembers(held.saved, held.gap)]
 }
 
 // The first counter that a peer sends is the one that stands.
@@ -61,7 +68,10 @@ pub spec fn answer_after(earlier: Answer, reply: Reply?, owner: Int) -> Answer {
 // What the proof about the cluster needs, to trace an answer back to the peer's memory.
 pub spec fn reports_faithfully(before: Host, input: Input, after: Host, output: Output) -> Bool {
   if output.event is some(:accepted(survey) | :refused(survey)) {
-    if input is not :receive(_) or not records_answers(before, input, survey) { return false }
+    if not (input is :receive(_) | :power_up(_, _, _))
+        or not records_answers(before, input, survey) {
+      return false
+    }
   }
 
   if after.phase is :rebuilding(survey) and not records_answers(before, input, survey) {
@@ -79,6 +89,7 @@ pub spec fn counters_for(memory: [Counters], owner: Int) -> Counters {
 
 // The counters that an input tells a host to remember for some owner, or else blank ones.
 pub spec fn news_of(input: Input, owner: Int) -> Counters {
+  if input is :power_up(_, _, memory) { return counters_for(memory, owner) }
   :receive(message) = input else return protocol.blank
   match message.body {
     :request(:hold(counters)) if message.from == owner => counters
@@ -95,8 +106,9 @@ pub spec fn only_listens(before: Host, input: Input, after: Host, owner: Int) ->
     or (now.saved == told.saved and now.gap == told.gap)
 }
 
-// What a host judges its disk by, when this input is its last answer.
+// What a host judges its disk by, when this input is its last answer or its power-up.
 pub spec fn Host.grounds(self, input: Input) -> Counters {
+  if input is :power_up(_, _, _) { return news_of(input, @id) }
   counters_for(@memory, @id).merged(news_of(input, @id))
 }
 
@@ -106,11 +118,11 @@ pub spec fn chooses_its_counters(before: Host, input: Input, after: Host, event:
   grounds = before.grounds(input)
   match event {
     some(:wrote(counter)) => own.saved == counter and own.gap == earlier.gap
-    some(:accepted(survey)) => before.phase is :rebuilding(_)
+    some(:accepted(survey)) => not before.has_memory()
       and grounds.allows(survey.disk)
       and own.saved == survey.disk
       and own.gap == grounds.gap
-    some(:refused(survey)) => before.phase is :rebuilding(_)
+    some(:refused(survey)) => not before.has_memory()
       and after.phase is :refused
       and not grounds.allows(survey.disk)
       and own == grounds
@@ -135,12 +147,17 @@ pub spec fn invents_nothing(before: Host, input: Input, after: Host, output: Out
     }
 }
 
-// Only a restart, a save, a stop or a refusal changes which copy a host has loaded, and each event
-// is about that copy.
+// Only a restart, a power-up, a save, a stop or a refusal changes which copy a host has loaded, and
+// each event is about that copy.
 pub spec fn keeps_its_copy(before: Host, input: Input, after: Host, event: Event?) -> Bool {
   if not announces_changes(before, after, event) { return false }
   match (input, event) {
     (:restart(_, disk), _) => event is none and after.loaded() == disk
+    (:power_up(_, disk, _), some(:accepted(survey))) =>
+      survey.disk == disk and after.loaded() == disk
+    (:power_up(_, disk, _), some(:refused(survey))) =>
+      survey.disk == disk and after.phase is :refused
+    (:power_up(_, _, _), _) => false
     (:stop, _) => event is none and after.phase is :off
     (:save, _) if before.phase is :running =>
       event is some(:wrote(counter)) and counter > 0 and after.loaded() == counter

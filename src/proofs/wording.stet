@@ -70,6 +70,10 @@ pub spec fn answer_lines(
   silence: [u8],
   is_abandoned: Bool,
 ) -> [u8] {
+  if survey.is_from_safe and survey.answers.first() is some(answer) {
+    return "\n    the safe " + answer_text(survey, answer, silence, is_abandoned)
+  }
+
   peer_lines(
     names,
     id,

@@ -115,6 +115,33 @@ fn Trial.restart(edit self, id: HostId, copies_back: Int) {
   @apply(:restart(id, @machines[id].copies[loaded].counter))
 }
 
+// Powers up enough of the hosts, each with one of its recent copies.
+fn Trial.power_up(edit self, edit rng: random.Rng) {
+  size = @machines.size
+  var disks: List<Int?> = List.filled(size, none)
+  for id in rng.sample(List.filled_by(size, id => id), rng.between(size / 2, size)) {
+    edit machine = @machines[id]
+    machine.loaded = machine.copies.size - 1 - rng.below(min(3, machine.copies.size))
+    disks[id] = machine.copies[machine.loaded].counter
+  }
+
+  seen = @cluster.history.size
+  expect @cluster.power_up(disks) is :done(takers) and takers.size == @cluster.history.size - seen
+  for entry in @cluster.history[seen..] { @machines[entry.host].watch(entry.event) }
+  expect @cluster.power_up(disks) is :empty
+}
+
+// While the safe is full, hosts restart and old messages arrive.
+fn Trial.cycle_power(edit self, edit rng: random.Rng) {
+  expect @cluster.shut_down() is :done(_, _)
+  for _ in 0..rng.below(20) {
+    if rng.chance(0.1) { @restart(rng.below(@machines.size), 0) } else { @attack(edit rng) }
+    expect not @cluster.hosts.any(member => member.has_memory())
+  }
+
+  @power_up(edit rng)
+}
+
 fn Trial.attack(edit self, edit rng: random.Rng) {
   id = rng.below(@machines.size)
   waiting = @cluster.in_flight.size
@@ -145,11 +172,14 @@ fn Trial.recover(edit self, id: HostId) {
   }
 }
 
-fn survive_attack(seed: Int) {
+fn survive_attack(seed: Int, has_shutdowns: Bool = false) {
   var rng = random.new(seed)
   size = rng.between(3, 6)
   var trial = Trial { cluster: Cluster(size), machines: List.filled(size, Machine {}) }
-  for _ in 0..3000 { trial.attack(edit rng) }
+  for _ in 0..3000 {
+    trial.attack(edit rng)
+    if has_shutdowns and rng.chance(0.005) { trial.cycle_power(edit rng) }
+  }
 
   // Hosts that have no memory go first, so that the others can be spared.
   for id in trial.cluster.hosts.sorted_by(member => member.has_memory()).map(member => member.id) {
@@ -165,6 +195,10 @@ fn survive_attack(seed: Int) {
 
 test "no attack loses a confirmed save, and afterward every machine boots" (seed: u32) {
   survive_attack(seed)
+}
+
+test "nor does an attack that shuts the cluster down at any moment" (seed: u32) {
+  survive_attack(seed, has_shutdowns: true)
 }
 
 test "a machine also boots after an attack that leaves its newest copy abandoned" {
@@ -198,6 +232,25 @@ test "no saves and boots that are cut short bring a copy back, or strand one" (s
       trial.restart(rng.between(1, size - 1), 0)
       trial.deliver_all()
     }
+  }
+}
+
+test "nor do they when the cluster is shut down in between" (seed: u32) {
+  var rng = random.new(seed)
+  size = rng.between(2, 7)
+  var trial = Trial { cluster: Cluster(size), machines: List.filled(size, Machine {}) }
+  for _ in 0..100 {
+    trial.interrupt(edit rng)
+    if rng.chance(0.7) { continue }
+
+    // Host 0 often takes what only it knows with it.
+    if rng.chance(0.5) { trial.apply(:stop(0)) }
+    trial.cycle_power(edit rng)
+    for id in 1..size {
+      if not trial.cluster.hosts[id].has_memory() { trial.restart(id, 0) }
+    }
+
+    trial.deliver_all()
   }
 }
 

@@ -19,13 +19,31 @@ pub fn Attacker.new(host_count: HostCount, seed: Int) -> Attacker {
   Attacker { rng: random.new(seed), simulation: Simulator(names), names }
 }
 
-pub fn Attacker.next_line(edit self) -> Text {
-  line = if @simulation.is_paused and @rng.chance(0.8) { @meddle() } else { @act() }
+// The last line leaves the safe empty.
+pub fn Attacker.next_line(edit self, is_last: Bool = false) -> Text {
+  line = if @is_safe_full() and (is_last or @rng.chance(0.3)) {
+    @power_up()
+  } else if @simulation.is_paused and @rng.chance(0.8) {
+    @meddle()
+  } else if not is_last and @rng.chance(0.02) {
+    "shutdown"
+  } else {
+    @act()
+  }
+
   _ = @simulation.run(script.parse_command(@names, line.words().list())) catch e {
     panic("the attacker wrote a wrong line: {e.message}")
   }
 
   line
+}
+
+fn Attacker.is_safe_full(self) -> Bool { @simulation.cluster.safe is not none }
+
+fn Attacker.power_up(edit self) -> Text {
+  if @rng.chance(0.5) { return "powerup" }
+  named = @rng.sample(@names, @rng.between(quorum(@names.size), @names.size))
+  "powerup {named.join(" ")}"
 }
 
 fn Attacker.act(edit self) -> Text {
@@ -71,9 +89,9 @@ fn Attacker.meddle(edit self) -> Text {
   }
 }
 
-// A quorum of hosts always keeps its memory. If too few did, every boot would be blocked for good,
-// and the rest of the script would show nothing more.
+// A quorum of hosts always keeps its memory, unless the safe has it. If too few did, every boot
+// would be blocked for good, and the rest of the script would show nothing more.
 fn Attacker.can_spare(self, ids: [HostId]) -> Bool {
   others = @simulation.cluster.hosts.count(peer => peer.has_memory() and not ids.has(peer.id))
-  others >= quorum(@names.size)
+  @is_safe_full() or others >= quorum(@names.size)
 }

@@ -1,7 +1,10 @@
 fn generate(host_count: HostCount, seed: Int, steps: Int) -> Text {
   var attacker = Attacker(host_count, seed)
   var text = "hosts {attacker.names.join(" ")}\n"
-  for _ in 0..steps { text.add("{attacker.next_line()}\n") }
+  for step in 0..steps {
+    text.add("{attacker.next_line(is_last: step == steps - 1)}\n")
+  }
+
   text
 }
 
@@ -12,6 +15,7 @@ fn Attacker.play(edit self, line: Str) -> Text {
 
 // Leaves as few hosts with their memory as can still rebuild the others.
 fn Attacker.cause_outage(edit self) -> Text {
+  if @is_safe_full() { return "" }
   var up = @simulation.cluster.hosts.filter(peer => peer.has_memory()).map(peer => @names[peer.id])
   @rng.shuffle(edit up)
   down = up[@names.size / 2..]
@@ -39,6 +43,7 @@ fn Attacker.abandon_save(edit self) -> Text {
     labels = @simulation.copies(0).keys().last_items(3).map(label => "{label}")
     text.add(@play("rollback {name} {labels[@rng.below(labels.size)]}"))
     for line in ["restart {name}", "heal"] { text.add(@play(line)) }
+    if @rng.chance(0.2) { text.add(@play("shutdown") + @play("powerup")) }
   }
 
   text
@@ -75,6 +80,11 @@ test "a long script reaches every verdict" {
   }
 }
 
+test "a long script shuts down, and powers up all of the hosts or some" {
+  text = generate(5, 1, 500)
+  for line in ["\nshutdown\n", "\npowerup\n", "\npowerup h"] { expect text.contains(line) }
+}
+
 // The labels count up as the script goes on, so they give a copy's age without its counter.
 fn day_named(line: Str) -> Int {
   label = line.split('"').get(1) else panic("the line names no copy")
@@ -108,10 +118,22 @@ data Reading {
 
 type State = off | rebuilding | refused | booting | saving | running
 
-data Reader { names: List<Text>, hosts: List<Reading>, cut: Set<(Int, Int)> = Set() }
+data Reader {
+  names: List<Text>,
+  hosts: List<Reading>,
+  cut: Set<(Int, Int)> = Set(),
+  is_safe_full: Bool = false,
+  in_safe: List<Int> = [],  // The counters that the last shutdown showed.
+}
 
 fn Reader.find(self, name: Str) -> Int {
   @names.find_where(other => other == name) else panic("no such host")
+}
+
+fn Reading.restart(edit self) {
+  @loaded = @on_disk
+  @state = :rebuilding
+  @heard = Set()
 }
 
 fn Reader.read_command(edit self, command: script.Command) {
@@ -125,14 +147,7 @@ fn Reader.read_command(edit self, command: script.Command) {
       explained: none,
     }
     :rollback(id, label) => @hosts[id].on_disk = label
-    :restart(ids) => for id in ids {
-      @hosts[id] = Reading {
-        ..@hosts[id],
-        loaded: @hosts[id].on_disk,
-        state: :rebuilding,
-        heard: Set(),
-      }
-    }
+    :restart(ids) => for id in ids { @hosts[id].restart() }
     :stop(ids) => for id in ids { @hosts[id].state = :off }
     :cut(id, peers) => for peer in peers { @cut.extend([(id, peer), (peer, id)]) }
     :heal => @cut = Set()
@@ -153,6 +168,41 @@ fn Reader.read_message(edit self, line: Str) {
   @hosts[@find(name)].heard.add((@find(from), counter))
 }
 
+fn Reader.read_shutdown(edit self, headline: Str, details: [Str]) {
+  givers = @names.filter(name => not (@hosts[@find(name)].state is :off | :rebuilding))
+  if givers.size < @names.size / 2 {
+    expect headline.starts_with("  SHUTDOWN REFUSED") and headline.ends_with("has {givers.size}.")
+    return
+  }
+
+  expect headline == "  SHUT DOWN: the safe holds the memory of {givers.join(", ")}."
+  expect details.size == @names.size
+  @is_safe_full = true
+  @in_safe = []
+  for id, detail in details {
+    counter = number_after(detail, "(counter ") else panic("the line names no counter")
+    @in_safe.push(counter)
+    edit host = @hosts[id]
+    expect detail.ends_with(" for {@names[id]}")
+    expect host.written.has(counter) and not host.abandoned.has(counter)
+    if host.state is :running | :saving { expect detail.contains("\"{host.loaded}\"") }
+    host.state = :off
+  }
+}
+
+// The attacker only asks for a power-up that will be carried out.
+fn Reader.read_power_up(edit self, ids: [HostId], headline: Str) {
+  takers = @names.filter(name => ids.is_empty() or ids.has(@find(name)))
+  expect @is_safe_full
+  expect headline == "  POWERED UP: the safe was emptied into {takers.join(", ")}."
+  @is_safe_full = false
+  for name in takers {
+    edit host = @hosts[@find(name)]
+    host.restart()
+    host.explained = none
+  }
+}
+
 // A report is a headline, followed by a line for each peer.
 fn Reader.read_report(edit self, headline: Str, details: [Str]) {
   id = @find(headline.cut(':').0.trim())
@@ -169,7 +219,12 @@ fn Reader.read_report(edit self, headline: Str, details: [Str]) {
   counted = @read_answers(id, disk, details)
   edit host = @hosts[id]
   if headline.contains("BOOT REFUSED") or headline.contains("accepted its disk") {
-    expect details.count(detail => detail.contains("remembers")) == @names.size / 2
+    if details.any(detail => detail.starts_with("the safe")) {
+      expect details.size == 1
+    } else {
+      expect details.count(detail => detail.contains("remembers")) == @names.size / 2
+    }
+
     host.read_verdict(
       headline,
       disk,
@@ -198,7 +253,12 @@ fn Reader.read_answers(self, id: Int, disk: Int, details: [Str]) -> List<Int> {
     }
 
     counter = number_after(detail, "remembers counter ") else continue
-    expect @hosts[id].heard.has((@find(detail.cut(' ').0), counter))
+    if detail.starts_with("the safe") {
+      expect counter == @in_safe[id]
+    } else {
+      expect @hosts[id].heard.has((@find(detail.cut(' ').0), counter))
+    }
+
     if detail.ends_with("which was abandoned") {
       expect counter > disk and @hosts[id].in_doubt.has(counter)
     } else {
@@ -289,17 +349,23 @@ fn check_transcript(text: Str) {
   var reader = Reader { names: story.names, hosts: List.filled(story.names.size, Reading {}) }
   for step in story.steps {
     reader.read_command(step.command)
-    for report in simulation.run(step.command).replace("\n    ", "|").lines() {
+    for at, report in simulation.run(step.command).replace("\n    ", "|").lines() {
       lines = report.split('|').list()
-      if report.contains(" -> ") {
+      if at == 0 and step.command is :shutdown {
+        reader.read_shutdown(lines[0], lines[1..])
+      } else if at == 0 and step.command is :powerup(ids) {
+        reader.read_power_up(ids, report)
+      } else if report.contains(" -> ") {
         reader.read_message(report)
       } else {
+        expect step.command is :powerup(_) or not report.contains("the safe")
         reader.read_report(lines[0], lines[1..])
       }
     }
 
     var onlooker = copy simulation
     status = onlooker.run(:status)
+    expect status.contains("The safe is full.") == reader.is_safe_full
     for id, host in reader.hosts {
       expect status.lines()[id].starts_with("  {story.names[id]}: {host.status()}")
       if simulation.is_paused or host.state is :off | :refused | :running { continue }
@@ -322,6 +388,7 @@ test "a harsh attack reaches every line about an abandoned copy" {
     "abandoned for an older copy",
     "remembers that counter",
     ", which was abandoned\n",
+    "the safe remembers that counter",
   ] {
     expect printed.contains(words)
   }

@@ -60,7 +60,9 @@ fn run(options: Run) -> u8 {
 fn generate(options: Generate) {
   var author = Attacker(options.hosts, options.seed)
   Console.print("hosts {author.names.join(" ")}")
-  for _ in 0..options.steps { Console.print(author.next_line()) }
+  for step in 0..options.steps {
+    Console.print(author.next_line(is_last: step == options.steps - 1))
+  }
 
   // Whatever is still under way gets its verdict.
   Console.print("resume\nstatus")

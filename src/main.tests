@@ -46,6 +46,20 @@ test "a generated script can be played" with scenarios {
   })
 }
 
+test "a generated script ends with the safe empty, wherever its steps run out" with scenarios {
+  with_tool(() => {
+    lines = run_command("generate --steps 200").stdout.lines().map(line => "{line}")
+    shutdown = lines.find("shutdown") else panic("the script never shuts down")
+    for steps in shutdown..=shutdown + 2 {
+      story = run_command("generate --steps {steps}").stdout
+      printed = run_command("run", input: story).stdout
+      expect story.lines().size == steps + 3
+      expect printed.contains("SHUT DOWN") == (steps > shutdown)
+      expect not printed.contains("The safe is full.")
+    }
+  })
+}
+
 test "a mistake in a script exits with 1, and names its line" with scenarios {
   with_tool(() => {
     expect run_command("run", input: "hosts a b\nstop c")

@@ -5,7 +5,7 @@ import ./host { Answer, Event, Host, Input, Output, Survey, Vote }
 import ./protocol { BootId, Counters, HostId, Memory, Message, answers_needed }
 
 part proofs/network, proofs/safety, proofs/history
-part proofs/testimony, proofs/bounds, proofs/progress, proofs/quiet
+part proofs/testimony, proofs/bounds, proofs/progress, proofs/quiet, proofs/safe
 
 // A message is named by its position in `in_flight`.
 pub type Action =
@@ -51,6 +51,13 @@ pub type Cluster {
   }
   // Once a machine has booted, no other copy that was written before then ever boots.
   claim every at in 0..@history.size { is_final(@history, at) }
+  // While the safe is full, no host has its memory.
+  claim @safe is none or every member in @hosts { member.phase is :off | :rebuilding(_) }
+  claim if @safe is some(memory) {
+    is_dark(World { hosts: @hosts, in_flight: @in_flight.items() })
+      and is_fresh(memory, @hosts, @latest, @history)
+  }
+  claim @hosts.size >= 2
   claim is_bounded(World { hosts: @hosts, in_flight: @in_flight.items() }, @latest, @history)
   claim is_safe(World { hosts: @hosts, in_flight: @in_flight.items() }, @latest, @history)
   claim is_attested(World { hosts: @hosts, in_flight: @in_flight.items() }, @testimony)
@@ -163,6 +170,10 @@ pub fn Cluster.apply(edit self, action: Action) {
   // No confirmation is ever struck from the record.
   claim (old @history).is_prefix_of(@history)
 
+  // None of these actions fills the safe, empties it or is judged by it.
+  claim @safe == old @safe,
+    every entry in @history[old @history.size..] { not entry.event.is_from_safe() }
+
   // Each answer in a verdict is what that peer had when this restart's request reached it.
   claim every entry in @history[old @history.size..] {
     if entry.event is :accepted(survey) | :refused(survey) {
@@ -200,26 +211,71 @@ pub fn Cluster.apply(edit self, action: Action) {
 // Fills the safe from the hosts that have their memory, and stops every host. It takes as many as
 // a restart does, since any fewer might all have missed a save.
 pub fn Cluster.shut_down(edit self) -> Shutdown {
+  claim (result is :done(_, _)) == (old self).can_shut_down()
+  claim result is :done(_, _) or identical(self, old self)
+  claim @history == old @history, @in_flight.items() == old @in_flight.items()
+  claim @hosts.size == old @hosts.size
+
+  // The safe has the latest that any host with a memory knew, and every host has stopped.
+  claim if result is :done(_, memory) {
+    @safe == memory
+      and every owner, counters in memory { combines(counters, owner, old @hosts) }
+      and every member in @hosts { member.phase is :off }
+  }
+
   givers = @hosts.filter(member => member.has_memory()).map(member => member.id)
   if givers.size < answers_needed(@hosts.size) { return :too_few(givers.size) }
 
-  var combined = List.filled(@hosts.size, protocol.blank)
-  for id in givers {
-    combined = protocol.merged_memory(combined, @hosts[id].memory)
+  memory = Frozen.of(combined_memory(@hosts))
+  proof fills_fresh(@world(), @latest, @history, memory)
+  for id in 0..@hosts.size {
+    invariant @safe is none, is_fresh(memory, @hosts, @latest, @history)
+    invariant @history == old @history, @in_flight.items() == old @in_flight.items()
+    invariant @hosts.size == old @hosts.size, every done in 0..id { @hosts[done].phase is :off }
+
+    @step(id, :stop)
   }
 
-  for id in 0..@hosts.size { @step(id, :stop) }
-
-  memory = Frozen.of(combined)
   @safe = memory
   :done(givers, memory)
 }
 
+fn combined_memory(hosts: [Host]) -> List<Counters> {
+  proved require every member in hosts {
+    member.memory.size == hosts.size and host.are_valid(member.memory)
+  }
+
+  claim result.size == hosts.size, host.are_valid(result)
+  claim every owner, counters in result { combines(counters, owner, hosts) }
+
+  var memory = List.filled(hosts.size, protocol.blank)
+  for at, member in hosts {
+    invariant memory.size == hosts.size, host.are_valid(memory)
+    invariant every owner, counters in memory { combines(counters, owner, hosts[..at]) }
+
+    if member.has_memory() { memory = protocol.merged_memory(memory, member.memory) }
+  }
+
+  memory
+}
+
 // Empties the safe into some of the hosts. `disks` has the counter on the disk of each of those,
-// and none for the others. Those rebuild from their peers, so there have to be enough to answer
-// them.
+// and none for the others. The others rebuild from their peers, so enough have to be able to
+// answer.
 pub fn Cluster.power_up(edit self, disks: [Int?]) -> PowerUp {
   require disks.size == @hosts.size
+
+  claim (result is :done(_))
+    == (old @safe is not none and disks.count(disk => disk is not none) >= disks.size / 2)
+  claim result is :done(_) or identical(self, old self)
+
+  // Each filling serves one power-up at most.
+  claim if result is :done(_) { @safe is none }
+
+  // Each of those hosts is judged on its disk by what the safe held, and the rest are left alone.
+  claim if result is :done(_) and old @safe is some(memory) {
+    has_powered_up(old self, memory, disks, disks.size, self)
+  }
 
   memory = @safe else return :empty
   count = disks.count(disk => disk is not none)
@@ -228,6 +284,9 @@ pub fn Cluster.power_up(edit self, disks: [Int?]) -> PowerUp {
   @safe = none
   var takers = List<HostId>()
   for id, named in disks {
+    invariant @safe is none, is_fresh(memory, @hosts, @latest, @history)
+    invariant has_powered_up(old self, memory, disks, id, self)
+
     disk = named else continue
     @step(id, :power_up(@hosts[id].request.boot + 1, disk, memory))
     takers.push(id)
@@ -245,6 +304,9 @@ fn Cluster.step(edit self, id: HostId, input: Input) {
   proved require if id < @hosts.size {
     is_possible(World { hosts: @hosts, in_flight: @in_flight.items() }, id, input)
   }
+
+  proved require is_timely(input, @hosts, @latest, @history)
+  proved require input is not :power_up(_, _, _) or @safe is none
 
   claim if @history.get(old @history.size) is some(entry) {
     entry.host == id and @history == old @history + [entry]
@@ -265,7 +327,21 @@ fn Cluster.step(edit self, id: HostId, input: Input) {
   claim @testimony == testimony_after(old @testimony, (old @hosts)[id], input)
   claim every entry in @history[old @history.size..] {
     if entry.event is :accepted(survey) | :refused(survey) {
-      is_survey_attested(@testimony, @hosts[entry.host], survey)
+      if input is :power_up(_, _, memory) {
+        survey.is_told_by(memory, id)
+      } else {
+        not survey.is_from_safe and is_survey_attested(@testimony, @hosts[entry.host], survey)
+      }
+    }
+  }
+
+  claim @safe == old @safe
+  claim input is not :stop or @in_flight.items() == old @in_flight.items()
+  claim if (old @hosts)[id].phase is not :checking(_) or input is :stop {
+    every memory: List<Counters> {
+      if is_fresh(memory, old @hosts, old @latest, old @history) {
+        is_fresh(memory, @hosts, @latest, @history)
+      }
     }
   }
 
@@ -278,6 +354,16 @@ fn Cluster.step(edit self, id: HostId, input: Input) {
   proof stays_safe(before, step, after, @latest, @history)
   proof stays_bounded(before, step, after, @latest, @history)
   proof stays_attested(before, step, after, @testimony)
+  proof if @safe is not none { stays_dark(before, step, after) }
+  prove every memory: List<Counters> {
+    if finished_round(before.hosts[id], @hosts[id]) is none
+        and is_fresh(memory, before.hosts, @latest, @history) {
+      is_fresh(memory, @hosts, @latest, history_after(@history, step))
+    }
+  } by {
+    stays_fresh(before, step, after, @latest, @history, memory)
+  }
+
   @latest = proof_only(latest_after(@latest, before.hosts[id], @hosts[id]))
   @testimony = proof_only(testimony_after(@testimony, before.hosts[id], input))
   if output.event is some(event) { @history.push(Entry { host: id, event }) }

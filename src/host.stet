@@ -82,6 +82,10 @@ pub spec fn Event.vouches_for(self) -> Int {
   if self is :wrote(_) | :accepted(_) { @counter() } else { 0 }
 }
 
+pub spec fn Event.is_from_safe(self) -> Bool {
+  self is :accepted(survey) | :refused(survey) and survey.is_from_safe
+}
+
 pub data Output { messages: List<Message> = [], event: Event? = none }
 
 pub type Host {
@@ -225,6 +229,7 @@ pub fn Host.handle(edit self, input: Input) -> Output {
   }
 
   // What the proof about the whole cluster needs.
+  claim input is not :stop or result.messages.is_empty()
   claim follows_rules(old self, input, self, result)
   claim reports_faithfully(old self, input, self, result)
   claim invents_nothing(old self, input, self, result)
@@ -259,6 +264,8 @@ fn Host.restart(edit self, boot: BootId, disk: Int) -> List<Message> {
 }
 
 fn Host.power_up(edit self, boot: BootId, disk: Int, memory: Memory) -> Output {
+  require memory.size == @memory.size
+
   @request = RequestId { boot, serial: 0 }
   @memory = memory
   own = @own()

@@ -54,6 +54,37 @@ spec fn network_follows_script(was: Simulator, command: Command, now: Simulator)
     }
 }
 
+// A shutdown fills the safe and a power-up empties it, unless they're refused. Nothing else does.
+spec fn safe_follows_script(was: Cluster, command: Command, now: Cluster) -> Bool {
+  match command {
+    :shutdown if was.can_shut_down() => now.safe is some(memory)
+      and every owner, counters in memory { cluster.combines(counters, owner, was.hosts) }
+    :powerup(ids) if was.can_power_up(ids) => now.safe is none
+    else => now.safe == was.safe
+  }
+}
+
+spec fn is_powered_up_by(was: Cluster, command: Command, id: Int) -> Bool {
+  command is :powerup(ids) and was.can_power_up(ids) and cluster.is_named(ids, id)
+}
+
+// The safe judges just the hosts that a power-up empties it into, each by what it held for them.
+spec fn verdicts_follow_safe(was: Cluster, command: Command, now: Cluster) -> Bool {
+  every at in was.history.size..now.history.size {
+    entry = now.history[at]
+    if entry.event is :accepted(survey) | :refused(survey) and survey.is_from_safe {
+      is_powered_up_by(was, command, entry.host)
+        and was.safe is some(memory)
+        and survey.is_told_by(memory, entry.host)
+    }
+  }
+    and every id in 0..was.hosts.size {
+      not is_powered_up_by(was, command, id) or any at in was.history.size..now.history.size {
+        now.history[at].host == id and now.history[at].event.is_from_safe()
+      }
+    }
+}
+
 pub type Simulator {
   pub readonly cluster: Cluster,
   narrator: Narrator,
@@ -111,7 +142,7 @@ spec fn Simulator.has_loaded_current_copy(self, id: Int) -> Bool {
 
 // Returns the lines that say what happened.
 pub fn Simulator.run(edit self, command: Command) -> Text {
-  // A restart loads the copy that the last save or rollback left on the disk.
+  // A restart or power-up loads the copy that the last save or rollback left on the disk.
   claim if succeeds { copies_follow_script(old self, command, self) }
 
   // It's always judged afresh, and no machine gets past its verdict or its boot without an event.
@@ -127,6 +158,13 @@ pub fn Simulator.run(edit self, command: Command) -> Text {
   // So is a boot with too few answers, unless the network is paused or there's nothing new to say.
   claim if succeeds and not @is_paused {
     every id, earlier in old @reported_waits { @is_block_reported(id, earlier, result) }
+  }
+
+  // Each filling of the safe serves one power-up at most, which gives its verdicts even while
+  // paused.
+  claim if succeeds {
+    safe_follows_script(old @cluster, command, @cluster)
+      and verdicts_follow_safe(old @cluster, command, @cluster)
   }
 
   // A label keeps its counter for good.
@@ -249,6 +287,22 @@ fn Simulator.power_up(edit self, ids: List<HostId>) {
     if ids.is_empty() or ids.has(id) { @disks[id].counter } else { none }
   })
 
+  prove disks.count(disk => disk is not none)
+      == @cluster.hosts.count(member => cluster.is_named(ids, member.id)) by {
+    cluster.count_at_most(
+      disks,
+      @cluster.hosts,
+      disk => disk is not none,
+      member => cluster.is_named(ids, member.id),
+    )
+    cluster.count_at_most(
+      @cluster.hosts,
+      disks,
+      member => cluster.is_named(ids, member.id),
+      disk => disk is not none,
+    )
+  }
+
   seen = @cluster.history.size
   outcome = @cluster.power_up(disks)
   if outcome is :done(takers) {
@@ -261,7 +315,13 @@ fn Simulator.power_up(edit self, ids: List<HostId>) {
         }
       })
     )
-    for id in takers { @reported_waits[id] = none }
+    for id in takers {
+      invariant every other, wait in @reported_waits {
+        wait is none or wait == (old @reported_waits)[other]
+      }
+
+      @reported_waits[id] = none
+    }
   }
 
   @transcript.add("  {@narrator.describe_power_up(outcome)}\n")

@@ -99,6 +99,7 @@ proof fn stays_within(before: World, step: Step, after: World, owner: Int, bound
   require is_consistent(before), leads_to(before, step, after), 0 <= owner < before.hosts.size
   require host.invents_nothing(before.hosts[step.id], step.input, after.hosts[step.id], step.output)
   require is_within(before, owner, bounds), fits(protocol.blank, bounds)
+  require step.input is not :power_up(_, _, _) or fits(host.news_of(step.input, owner), bounds)
   require owner != step.id or fits(host.counters_for(after.hosts[owner].memory, owner), bounds)
   claim is_within(after, owner, bounds)
 }
@@ -118,9 +119,17 @@ proof fn owner_stays_bounded(
 
   require host.invents_nothing(was, step.input, now, step.output)
   require is_protected(before, was, latest), is_owner_bounded(before, was, latest, history)
+  require safe_keeps(step.input, step.id, latest.counters)
+  require step.input is not :power_up(_, _, _)
+    or fits(host.news_of(step.input, step.id), bounds_of(was, latest, history))
 
   spec next = finished_round(was, now) else latest
   claim is_owner_bounded(after, now, next, history_after(history, step))
+  claim every counters: Counters {
+    not fits(counters, bounds_of(was, latest, history))
+      or fits(counters, bounds_of(now, next, history_after(history, step)))
+  }
+
   claim if step.output.event is some(:refused(survey)) {
     current_copy(history, step.id) != survey.disk
       and (not survey.has_above(survey.disk) or survey.disk < newest_counter(history, step.id))
@@ -154,7 +163,7 @@ proof fn stays_bounded(
 ) {
   require is_safe(before, latest, history), leads_to(before, step, after)
   require host.invents_nothing(before.hosts[step.id], step.input, after.hosts[step.id], step.output)
-  require is_bounded(before, latest, history)
+  require is_bounded(before, latest, history), is_timely(step.input, before.hosts, latest, history)
 
   spec next = latest_after(latest, before.hosts[step.id], after.hosts[step.id])
   claim is_bounded(after, next, history_after(history, step))

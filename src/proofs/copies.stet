@@ -26,6 +26,10 @@ spec fn carries_on(was: Simulator, now: Simulator) -> Bool {
     and identical(now.narrator, was.narrator)
     and identical(now.cut_links, was.cut_links)
     and now.is_paused == was.is_paused
+    and now.cluster.safe == was.cluster.safe
+    and every at in was.cluster.history.size..now.cluster.history.size {
+      not now.cluster.history[at].event.is_from_safe()
+    }
     and skips_no_event(was, now)
     and was.transcript.bytes.is_prefix_of(now.transcript.bytes)
     and reports_events(was, now, now.transcript)
@@ -49,6 +53,8 @@ spec fn obeys(was: Simulator, command: Command, now: Simulator) -> Bool {
   copies_follow_script(was, command, now)
     and skips_no_event(was, now)
     and network_follows_script(was, command, now)
+    and safe_follows_script(was.cluster, command, now.cluster)
+    and verdicts_follow_safe(was.cluster, command, now.cluster)
     and keeps_labels(was, now)
     and reports_events(was, now, now.transcript)
     and every id, wait in now.reported_waits { wait is none or wait == was.reported_waits[id] }

@@ -60,14 +60,16 @@ spec fn history_after(history: [Entry], step: Step) -> List<Entry> {
 // A keeper's answer tells the host what it last published, and it reserves a higher counter.
 proof fn boot_reserves_afresh(before: World, step: Step, after: World, latest: Publication) {
   require is_consistent(before), leads_to(before, step, after), is_kept(before, step.id, latest)
+  require safe_keeps(step.input, step.id, latest.counters)
   claim if after.hosts[step.id].is_active() and not before.hosts[step.id].is_active() {
     after.hosts[step.id].memory[step.id].reserved > latest.counters.reserved
   }
 
-  claim if before.hosts[step.id].phase is :rebuilding(_) and after.hosts[step.id].has_memory() {
+  claim if not before.hosts[step.id].has_memory() and after.hosts[step.id].has_memory() {
     before.hosts[step.id].grounds(step.input).covers(latest.counters)
   }
 
+  if step.input is :power_up(_, _, _) { return }
   if before.hosts[step.id].phase is :rebuilding(_) and after.hosts[step.id].has_memory() {
     if step.output.event is some(:accepted(survey) | :refused(survey)) {
       quorums_overlap(latest.votes, step.id, survey.answers)
@@ -83,6 +85,7 @@ proof fn stays_safe(
   history: [Entry],
 ) {
   require is_safe(before, latest, history), leads_to(before, step, after)
+  require is_timely(step.input, before.hosts, latest, history)
 
   spec next = latest_after(latest, before.hosts[step.id], after.hosts[step.id])
   claim is_safe(after, next, history_after(history, step))

@@ -250,7 +250,12 @@ pub proof fn pursuit_ends(quiet: Cluster, id: HostId, cut: Links) {
   }
 }
 
-proof fn count_at_most<A: Exact, B: Exact>(xs: [A], ys: [B], f: fn(A) -> Bool, g: fn(B) -> Bool) {
+pub proof fn count_at_most<A: Exact, B: Exact>(
+  xs: [A],
+  ys: [B],
+  f: fn(A) -> Bool,
+  g: fn(B) -> Bool,
+) {
   require xs.size == ys.size, every at, x in xs { not f(x) or g(ys[at]) }
   claim xs.count(f) <= ys.count(g)
 

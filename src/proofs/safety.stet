@@ -51,10 +51,18 @@ proof fn quorums_overlap(votes: [Vote], owner: Int, answers: [Answer]) {
   }
 }
 
+// If the input is a power-up, then the safe has these counters too.
+spec fn safe_keeps(input: Input, owner: Int, counters: Counters) -> Bool {
+  :power_up(_, _, memory) = input else return true
+  host.remembers(memory, owner, counters)
+}
+
 proof fn stays_kept(before: World, step: Step, after: World, owner: Int, kept: Publication) {
   require is_consistent(before), leads_to(before, step, after), is_kept(before, owner, kept)
+  require safe_keeps(step.input, owner, kept.counters)
   claim is_kept(after, owner, kept)
 
+  if step.input is :power_up(_, _, _) { return }
   if before.hosts[step.id].phase is :rebuilding(_) and after.hosts[step.id].has_memory() {
     if step.output.event is some(:accepted(survey) | :refused(survey)) {
       quorums_overlap(kept.votes, owner, survey.answers)
@@ -88,6 +96,7 @@ spec fn is_check_sound(world: World, owner: Host) -> Bool {
 proof fn check_stays_sound(before: World, step: Step, after: World, owner: Int) {
   require is_consistent(before), is_consistent(after), leads_to(before, step, after)
   require 0 <= owner < before.hosts.size, is_check_sound(before, before.hosts[owner])
+  require step.input is not :power_up(_, _, _) or before.hosts[owner].phase is not :checking(_)
   claim is_check_sound(after, after.hosts[owner])
 
   (was, now) = (before.hosts[owner], after.hosts[owner])

@@ -60,6 +60,6 @@ proof fn stays_attested(before: World, step: Step, after: World, given: [Testimo
   spec next = testimony_after(given, before.hosts[step.id], step.input)
   claim is_attested(after, next)
   claim if step.output.event is some(:accepted(survey) | :refused(survey)) {
-    is_survey_attested(next, after.hosts[step.id], survey)
+    step.input is :power_up(_, _, _) or is_survey_attested(next, after.hosts[step.id], survey)
   }
 }

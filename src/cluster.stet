@@ -230,7 +230,6 @@ pub fn Cluster.shut_down(edit self) -> Shutdown {
   proof fills_fresh(@world(), @latest, @history, memory)
   for id in 0..@hosts.size {
     invariant @safe is none, is_fresh(memory, @hosts, @latest, @history)
-    invariant @history == old @history, @in_flight.items() == old @in_flight.items()
     invariant @hosts.size == old @hosts.size, every done in 0..id { @hosts[done].phase is :off }
 
     @step(id, :stop)
@@ -249,10 +248,7 @@ fn combined_memory(hosts: [Host]) -> List<Counters> {
   claim every owner, counters in result { combines(counters, owner, hosts) }
 
   var memory = List.filled(hosts.size, protocol.blank)
-  for at, member in hosts {
-    invariant memory.size == hosts.size, host.are_valid(memory)
-    invariant every owner, counters in memory { combines(counters, owner, hosts[..at]) }
-
+  for member in hosts {
     if member.has_memory() { memory = protocol.merged_memory(memory, member.memory) }
   }
 

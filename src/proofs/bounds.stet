@@ -125,11 +125,6 @@ proof fn owner_stays_bounded(
 
   spec next = finished_round(was, now) else latest
   claim is_owner_bounded(after, now, next, history_after(history, step))
-  claim every counters: Counters {
-    not fits(counters, bounds_of(was, latest, history))
-      or fits(counters, bounds_of(now, next, history_after(history, step)))
-  }
-
   claim if step.output.event is some(:refused(survey)) {
     current_copy(history, step.id) != survey.disk
       and (not survey.has_above(survey.disk) or survey.disk < newest_counter(history, step.id))

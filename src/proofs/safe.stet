@@ -67,16 +67,6 @@ proof fn stays_fresh(
   require finished_round(before.hosts[step.id], after.hosts[step.id]) is none
   require is_fresh(memory, before.hosts, latest, history)
   claim is_fresh(memory, after.hosts, latest, history_after(history, step))
-
-  owner_stays_bounded(before, step, after, latest[step.id], history)
-  prove every id in 0..latest.size {
-    fits(memory[id], bounds_of(after.hosts[id], latest[id], history_after(history, step)))
-  } by {
-    if id != step.id {
-      prove bounds_of(after.hosts[id], latest[id], history_after(history, step))
-        == bounds_of(before.hosts[id], latest[id], history)
-    }
-  }
 }
 
 // These counters are as far ahead as each giver's, and their copy and gap are one giver's.

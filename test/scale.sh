@@ -29,3 +29,9 @@ promptly generate --hosts 2 --steps 2000000
 mv out attack
 promptly run attack
 test "$(grep -c '^> ' out)" = 2000003
+
+# A thousand hosts shut down and power up, which puts a million messages in flight.
+printf 'hosts %s\nsave h1 x\nshutdown\nrollback h1 initial\npowerup\n' "$(seq -f 'h%g' -s ' ' 1000)" > cycle
+promptly run cycle
+test "$(grep -c 'BOOTED' out)" = 999
+grep -q '^  h1: BOOT REFUSED' out

@@ -9,6 +9,12 @@ So a boot abandons, for good, every newer copy that its host had written. Such a
 
 **A limit:** a save that was never confirmed, and hasn't been abandoned, may boot, and a peer that remembers it has older copies refused. If such a copy is lost, the machine can stay down.
 
+## Turning every host off
+
+A cluster that loses all of its memory stays blocked for good, so planned power work goes through the **safe**. `shutdown` combines the hosts' memories in it, as a restart combines answers, and stops every host in the same moment. `powerup` empties it into the hosts that it names, and judges each one's disk with the safe as the only answer. Booting still takes a quorum, and the other hosts rebuild from their peers. Each command takes half of all the hosts, rounded down, or is refused and changes nothing. examples/shutdown.txt shows both.
+
+**The safe is trusted** to keep its contents without power, and to be beyond an attacker, who can't copy it, alter it or roll it back. An old copy of it could vouch for an old disk, so it has to be really empty after a power-up. The hosts are trusted to stop as they fill it. It isn't on the network, so `cut` and `pause` don't affect it, and a plain `restart` never reads it.
+
 ## Running it
 
     stet build -o tmp/bootguard
@@ -27,11 +33,11 @@ So a boot abandons, for good, every newer copy that its host had written. Such a
 
 The exit code is 0 whatever the verdicts, 1 for a mistake in the script, 2 for a wrong command line or a file that can't be read, 101 if the output can't be written, and 102 if memory runs out.
 
-Each host remembers every other, so memory grows with the square of the hosts. Restarting half of 800 takes about 110 MB.
+Each host remembers every other, so memory grows with the square of the hosts. Restarting half of 800 takes about 110 MB, and powering up 2,000 takes about 520 MB.
 
 ## Scripts
 
-A script has one command on each line, and `#` starts a comment. examples/ has six.
+A script has one command on each line, and `#` starts a comment. examples/ has seven.
 
 | Command | What it does |
 |-|-|
@@ -40,47 +46,56 @@ A script has one command on each line, and `#` starts a comment. examples/ has s
 | `rollback HOST LABEL` | Puts any copy that the host has written back on its disk. |
 | `restart HOST…` | Restarts these hosts together. Each loses its memory. |
 | `stop HOST…` | Turns them off until they're restarted. |
+| `shutdown` | Puts the hosts' memory in the safe, and stops them all. |
+| `powerup [HOST…]` | Empties the safe into these hosts, or all of them, which restart together. |
 | `cut HOST PEER…`, `heal` | Loses every message on those links, or restores all links. |
-| `status` | Shows each host, and any waiting messages. |
+| `status` | Shows each host, whether the safe is full, and any waiting messages. |
 | `pause`, `resume` | Holds all messages and timers, or lets them run. Unless it's paused, the network runs until it's quiet after each command. |
 | `deliver`, `drop` or `duplicate`, then `FROM TO [N]` | Acts on the oldest message that's waiting on a link, or the Nth. |
 | `timeout HOST` | Has a waiting host ask its peers again. |
 
 ## What's proved
 
-These hold for two or more hosts, and any order of saves, rollbacks, stops, restarts and lost, late or repeated messages.
+These hold for two or more hosts, and any order of saves, rollbacks, stops, restarts, shutdowns, power-ups and lost, late or repeated messages.
 
 **An old copy never boots.**
 
 - A machine never boots with a lower counter than a save that was confirmed before, and each save has a higher counter than all of its host's earlier ones. So it never boots from state older than its last confirmed save.
 - Once a machine has booted, no other copy that was written before that boot ever boots.
 - A save is only confirmed after a majority of peers has held its counter and then confirmed, with no restart in between. A peer only confirms a counter if it still has that, or later news of the same host.
-- No counter in a host's memory survives its restart.
+- No counter in a host's memory survives its restart. A power-up replaces them with what the safe held.
 - A host that is still rebuilding answers every request with only that fact.
-- A restarted host gets no verdict, and serves nobody, until half of all the hosts, rounded down, have answered that restart.
+- A restarted host gets no verdict, and serves nobody, until half of all the hosts, rounded down, have answered that restart, or a power-up has emptied the safe into it.
 
-**The current copy does.** That is the one that its host most recently wrote or booted, unless a restart has since accepted another.
+**The safe serves once.**
 
-- It's never refused.
+- While it's full, no host has its memory.
+- Only a shutdown fills it, and that's carried out just when half of all the hosts, rounded down, have their memory. It then holds the latest news that any of them had of each host, and every host has stopped.
+- Only a power-up empties it, and that's carried out just when it's full and half of the hosts are named. Each of those gets a verdict from the safe, even while the network is paused. No other command gives such a verdict, so each filling serves one power-up at most.
+- A refused shutdown or power-up changes no host, and leaves the safe as it was.
+
+**The current copy does.** That is the one that its host most recently wrote or booted, unless a restart or power-up has since accepted another.
+
+- It's never refused, by a restart or by a power-up.
 - A copy is only called rolled back if its host has written a newer one.
 - After each command, unless the network is paused, a restarted host has its verdict if half of all the hosts, rounded down, can answer it. No boot is left blocked and no save unconfirmed if a majority of the host's peers can. A peer can answer if it's on, has rebuilt its memory, and its link isn't cut. So a host that restarted with its current copy has booted by then.
 - Each command ends, so hosts never go on asking one another forever.
 
 **A verdict agrees with its explanation.**
 
-- What a peer is shown to remember, whether a counter or that one was abandoned, is what it sent in answer to that restart, and had in its memory when it was asked.
+- What a peer is shown to remember, whether a counter or that one was abandoned, is what it sent in answer to that restart, and had in its memory when it was asked. What the safe is shown to remember in a verdict is what it held for that host.
 - A peer's counter is disregarded just when another answer tells of a later boot, and the latest such boot was from an older copy.
 - The disk is refused just when a counter that isn't disregarded is higher than its own, and then the refusal names the highest, or else when that latest boot abandoned it.
 - Each write, confirmation, verdict and boot is in the text that its command returns. So is a boot with too few answers, unless the network is paused or the explanation hasn't changed.
 
 **A verdict is about the copy that it names.**
 
-- Every restart is judged afresh, on the copy that the last save or rollback left on the disk. Its verdict and its boot give that copy's label and counter.
+- Every restart or power-up is judged afresh, on the copy that the last save or rollback left on the disk. Its verdict and its boot give that copy's label and counter.
 - A label keeps its counter for good, and no two copies of a host share one.
 
 ### Where the proofs stop
 
-- They assume that messages and the counter on a copy can't be forged, that hosts follow the rules, that each restart has a new boot id, and that only one instance of a host runs at a time.
+- They assume that messages and the counter on a copy can't be forged, that hosts follow the rules, that each restart or power-up has a new boot id, that only one instance of a host runs at a time, and all that the safe is trusted for.
 - That boots and saves finish is proved for the simulated network, from any state that a script can leave it in. While it runs, nobody restarts, only cut links lose messages, and a timer only fires when no message is waiting. A real network would need such a calm spell too.
 - They go from a parsed command to the text that it returns, and don't say what else that text may have in it, or in what order.
 - They say nothing of a command that panics, as it would if a counter overflowed. Indexes, sums and the lookup of a label are checked at run time.
@@ -89,15 +104,15 @@ These hold for two or more hosts, and any order of saves, rollbacks, stops, rest
 
 - Reading scripts, printing the returned text, the exit codes and `generate`.
 - That no verdict is printed twice or made up, and that no script panics. One test plays random attacks, and checks each printed verdict against the script and the messages shown.
-- That a copy is only called abandoned if a restart accepted an older one after it was written, and that a copy that a boot abandoned is never accepted, or named as the reason for a refusal.
+- That a copy is only called abandoned if a restart or power-up accepted an older one after it was written, and that a copy that a boot abandoned is never accepted, or named as the reason for a refusal.
 - That a machine with no current copy still has some copy that boots.
 - Which message `deliver`, `drop` and `duplicate` act on.
-- The other printed lines: messages, `status`, a rollback, a save that can't start, and a wait for peers to hold a counter.
-- That large inputs finish promptly: a restart of 250 hosts, 400,000 waiting messages that are taken oldest first, and a script of two million commands.
+- The other printed lines: messages, `status`, a rollback, a save that can't start, a shutdown, the first line of a power-up, and a wait for peers to hold a counter.
+- That large inputs finish promptly: a restart of 250 hosts, a power-up of 1,000, 400,000 waiting messages that are taken oldest first, and a script of two million commands.
 - That a blocked boot's explanation is only left out if it was printed before.
 
 ## The code
 
-src/host.stet has the rules, over the messages in src/protocol.stet. src/cluster.stet is the network, and states the claims about counters. src/simulator.stet plays a script, and its `run` states those about named copies, explanations and finishing. The other modules are the command.
+src/host.stet has the rules, over the messages in src/protocol.stet. src/cluster.stet is the network and the safe, and states the claims about counters. src/simulator.stet plays a script, and its `run` states those about named copies, explanations and finishing. The other modules are the command.
 
-Each file in src/proofs/ begins by saying what it's for. The main arguments are in safety.stet (published counters are never lost), bounds.stet (no old or abandoned copy boots, and the current one isn't refused) and progress.stet (it boots).
+Each file in src/proofs/ begins by saying what it's for. The main arguments are in safety.stet (published counters are never lost), bounds.stet (no old or abandoned copy boots, and the current one isn't refused), progress.stet (it boots) and safe.stet (the safe is never out of date).

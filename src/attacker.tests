@@ -108,6 +108,7 @@ data Reading {
   current: Text? = "initial",
   on_disk: Text = "initial",
   loaded: Text = "initial",
+  settled: Text = "initial",  // What it last booted, or had confirmed.
   written: List<Int> = [0],
   abandoned: Set<Int> = Set(),  // By a boot, for good.
   in_doubt: Set<Int> = Set(),   // Those, and any that an accepted restart may have abandoned.
@@ -185,7 +186,8 @@ fn Reader.read_shutdown(edit self, headline: Str, details: [Str]) {
     edit host = @hosts[id]
     expect detail.ends_with(" for {@names[id]}")
     expect host.written.has(counter) and not host.abandoned.has(counter)
-    if host.state is :running | :saving { expect detail.contains("\"{host.loaded}\"") }
+    label = detail.split('"').get(1)
+    if host.state is :running | :saving { expect label == host.loaded or label == host.settled }
     host.state = :off
   }
 }
@@ -235,10 +237,12 @@ fn Reader.read_report(edit self, headline: Str, details: [Str]) {
     expect host.state is :booting
     host.state = :running
     host.current = host.loaded
+    host.settled = host.loaded
     host.abandoned.extend(host.written.filter(counter => counter > disk))
   } else if headline.contains("SAVE CONFIRMED") {
     expect host.state is :saving
     host.state = :running
+    host.settled = host.loaded
   } else if headline.contains("wrote") {
     host.written.push(disk)
   }

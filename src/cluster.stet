@@ -249,7 +249,9 @@ fn combined_memory(hosts: [Host]) -> List<Counters> {
 
   var memory = List.filled(hosts.size, protocol.blank)
   for member in hosts {
-    if member.has_memory() { memory = protocol.merged_memory(memory, member.memory) }
+    if member.has_memory() {
+      memory = protocol.merged_memory(memory, member.memory_for_safe())
+    }
   }
 
   memory

@@ -113,6 +113,23 @@ pub fn Host.own(self) -> Counters {
 
 pub fn Host.has_memory(self) -> Bool { not (@phase is :off | :rebuilding(_)) }
 
+// The counter of the save that the running machine is waiting to have confirmed.
+pub fn Host.unconfirmed_save(self) -> Int? {
+  is_saving = @phase is :holding(attempt) | :checking(attempt) and attempt.purpose is :save
+  if is_saving { @own().saved } else { none }
+}
+
+// What the host gives the safe, which leaves out its own unconfirmed save. It still gives the
+// counters from before that save, since the other givers may all have missed those.
+pub fn Host.memory_for_safe(self) -> Memory {
+  var memory = @memory
+  if @unconfirmed_save() is not none {
+    memory.edit_value(given => { given[@id] = @own().before_save() })
+  }
+
+  memory
+}
+
 // The counter of the copy that the machine is running, or is waiting to boot.
 pub spec fn Host.loaded(self) -> Int? {
   match @phase {

@@ -621,7 +621,7 @@ test "the safe knows of an abandoned copy" with scenarios {
     """)
 }
 
-test "the safe knows of a save that only its own host has heard of" with scenarios {
+test "the safe leaves out a save that only its own host has heard of" with scenarios {
   expect_transcript("""
     > hosts a b c
       Each host needs a quorum of its peers: 2 of 2.
@@ -630,24 +630,25 @@ test "the safe knows of a save that only its own host has heard of" with scenari
       a: wrote "x" (counter 1) to its disk.
     > shutdown
       SHUT DOWN: the safe holds the memory of a, b, c.
-        it remembers "x" (counter 1) for a
+        it remembers "initial" (counter 0) for a
         it remembers "initial" (counter 0) for b
         it remembers "initial" (counter 0) for c
     > rollback a initial
       a: its disk now has "initial" (counter 0).
     > powerup
       POWERED UP: the safe was emptied into a, b, c.
-      a: BOOT REFUSED: its disk was rolled back to "initial" (counter 0), but counter 1 is remembered.
-        the safe remembers counter 1
+      a: accepted its disk: no answer is newer than "initial" (counter 0).
+        the safe remembers counter 0
       b: accepted its disk: no answer is newer than "initial" (counter 0).
         the safe remembers counter 0
       c: accepted its disk: no answer is newer than "initial" (counter 0).
         the safe remembers counter 0
     > resume
+      a: BOOTED from "initial" (counter 0). Its next counter, 2, was held and then confirmed by b, c.
       b: BOOTED from "initial" (counter 0). Its next counter, 2, was held and then confirmed by a, c.
       c: BOOTED from "initial" (counter 0). Its next counter, 2, was held and then confirmed by a, b.
     > status
-      a: boot refused
+      a: running at "initial" (counter 0)
       b: running at "initial" (counter 0)
       c: running at "initial" (counter 0)
     """)

@@ -1,3 +1,5 @@
+import ./host { Host }
+
 fn generate(host_count: HostCount, seed: Int, steps: Int) -> Text {
   var attacker = Attacker(host_count, seed)
   var text = "hosts {attacker.names.join(" ")}\n"
@@ -49,6 +51,32 @@ fn Attacker.abandon_save(edit self) -> Text {
   text
 }
 
+// Shuts down during a save that few peers have heard of, or none, and may lose that copy.
+fn Attacker.shut_down_in_save(edit self) -> Text {
+  name = @names[0]
+  @saves += 1
+  var text = ""
+  for peer in copy @names[1..] {
+    if @rng.chance(0.9) { text.add(@play("cut {name} {peer}")) }
+  }
+
+  text.add(@play("save {name} day{@saves}"))
+  var peers = @simulation.cluster.hosts[1..].filter(peer => peer.has_memory()).map(peer => peer.id)
+  @rng.shuffle(edit peers)
+
+  // With host 0, those that are left may be just enough for the shutdown.
+  for peer in peers[@rng.between(@names.size / 2 - 1, peers.size)..] {
+    text.add(@play("stop {@names[peer]}"))
+  }
+
+  labels = @simulation.copies(0).keys().last_items(3).map(label => "{label}")
+  for line in ["shutdown", "heal", "rollback {name} {labels[@rng.below(labels.size)]}", "powerup"] {
+    text.add(@play(line))
+  }
+
+  text
+}
+
 // A random attack, with moves mixed in that the attacker doesn't make by itself.
 fn generate_harsh(host_count: HostCount, seed: Int, steps: Int) -> Text {
   var attacker = Attacker(host_count, seed)
@@ -57,6 +85,9 @@ fn generate_harsh(host_count: HostCount, seed: Int, steps: Int) -> Text {
     text.add("{attacker.next_line()}\n")
     if attacker.rng.chance(0.03) { text.add(attacker.cause_outage()) }
     if attacker.rng.chance(0.05) and attacker.can_spare([0]) { text.add(attacker.abandon_save()) }
+    if attacker.rng.chance(0.05) and attacker.simulation.cluster.hosts[0].phase is :running {
+      text.add(attacker.shut_down_in_save())
+    }
   }
 
   text
@@ -169,7 +200,13 @@ fn Reader.read_message(edit self, line: Str) {
   @hosts[@find(name)].heard.add((@find(from), counter))
 }
 
-fn Reader.read_shutdown(edit self, headline: Str, details: [Str]) {
+// Whether a peer that has its memory remembers this counter for the host.
+fn is_heard_of(hosts: [Host], id: Int, counter: Int) -> Bool {
+  hosts.any(peer => peer.id != id and peer.has_memory() and peer.memory[id].saved == counter)
+}
+
+// `before` has the hosts as the shutdown found them.
+fn Reader.read_shutdown(edit self, headline: Str, details: [Str], before: [Host]) {
   givers = @names.filter(name => not (@hosts[@find(name)].state is :off | :rebuilding))
   if givers.size < @names.size / 2 {
     expect headline.starts_with("  SHUTDOWN REFUSED") and headline.ends_with("has {givers.size}.")
@@ -184,10 +221,17 @@ fn Reader.read_shutdown(edit self, headline: Str, details: [Str]) {
     counter = number_after(detail, "(counter ") else panic("the line names no counter")
     @in_safe.push(counter)
     edit host = @hosts[id]
-    expect detail.ends_with(" for {@names[id]}")
     expect host.written.has(counter) and not host.abandoned.has(counter)
-    label = detail.split('"').get(1)
-    if host.state is :running | :saving { expect label == host.loaded or label == host.settled }
+    newest = host.written[host.written.size - 1]
+    if host.state is :saving and not is_heard_of(before, id, newest) {
+      expect detail
+        == "it remembers \"{host.settled}\" (counter {counter}) for {@names[id]}, "
+          + "but not the unconfirmed \"{host.loaded}\" (counter {newest})"
+    } else {
+      expect detail.ends_with(" for {@names[id]}")
+      if host.state is :running | :saving { expect detail.contains("\"{host.loaded}\"") }
+    }
+
     host.state = :off
   }
 }
@@ -353,10 +397,11 @@ fn check_transcript(text: Str) {
   var reader = Reader { names: story.names, hosts: List.filled(story.names.size, Reading {}) }
   for step in story.steps {
     reader.read_command(step.command)
+    before = simulation.cluster.hosts
     for at, report in simulation.run(step.command).replace("\n    ", "|").lines() {
       lines = report.split('|').list()
       if at == 0 and step.command is :shutdown {
-        reader.read_shutdown(lines[0], lines[1..])
+        reader.read_shutdown(lines[0], lines[1..], before)
       } else if at == 0 and step.command is :powerup(ids) {
         reader.read_power_up(ids, report)
       } else if report.contains(" -> ") {
@@ -396,4 +441,10 @@ test "a harsh attack reaches every line about an abandoned copy" {
   ] {
     expect printed.contains(words)
   }
+}
+
+test "a harsh attack shuts down with a save that nobody else has heard of" {
+  text = generate_harsh(3, 1, 1000)
+  expect transcript(text).contains("but not the unconfirmed")
+  check_transcript(text)
 }

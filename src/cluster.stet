@@ -17,7 +17,9 @@ pub type Action =
   | drop(Size)
   | duplicate(Size)
 
-pub type Shutdown = done(givers: List<HostId>, Memory) | too_few(Int)
+// For each host, `left_out` has the counter of an unconfirmed save that the safe doesn't remember.
+pub type Shutdown = done(givers: List<HostId>, Memory, left_out: List<Int?>) | too_few(Int)
+
 pub type PowerUp = done(takers: List<HostId>) | empty | too_few(Int)
 
 pub data Entry { host: HostId, event: Event }
@@ -211,13 +213,13 @@ pub fn Cluster.apply(edit self, action: Action) {
 // Fills the safe from the hosts that have their memory, and stops every host. It takes as many as
 // a restart does, since any fewer might all have missed a save.
 pub fn Cluster.shut_down(edit self) -> Shutdown {
-  claim (result is :done(_, _)) == (old self).can_shut_down()
-  claim result is :done(_, _) or identical(self, old self)
+  claim (result is :done(_, _, _)) == (old self).can_shut_down()
+  claim result is :done(_, _, _) or identical(self, old self)
   claim @history == old @history, @in_flight.items() == old @in_flight.items()
   claim @hosts.size == old @hosts.size
 
   // The safe has the latest that any host with a memory knew, and every host has stopped.
-  claim if result is :done(_, memory) {
+  claim if result is :done(_, memory, _) {
     @safe == memory
       and every owner, counters in memory { combines(counters, owner, old @hosts) }
       and every member in @hosts { member.phase is :off }
@@ -227,6 +229,11 @@ pub fn Cluster.shut_down(edit self) -> Shutdown {
   if givers.size < answers_needed(@hosts.size) { return :too_few(givers.size) }
 
   memory = Frozen.of(combined_memory(@hosts))
+  left_out: List<Int?> = @hosts.map(member => {
+    unconfirmed = member.unconfirmed_save()
+    if unconfirmed == memory[member.id].saved { none } else { unconfirmed }
+  })
+
   proof fills_fresh(@world(), @latest, @history, memory)
   for id in 0..@hosts.size {
     invariant @safe is none, is_fresh(memory, @hosts, @latest, @history)
@@ -236,7 +243,7 @@ pub fn Cluster.shut_down(edit self) -> Shutdown {
   }
 
   @safe = memory
-  :done(givers, memory)
+  :done(givers, memory, left_out)
 }
 
 fn combined_memory(hosts: [Host]) -> List<Counters> {

@@ -133,7 +133,7 @@ fn Trial.power_up(edit self, edit rng: random.Rng) {
 
 // While the safe is full, hosts restart and old messages arrive.
 fn Trial.cycle_power(edit self, edit rng: random.Rng) {
-  expect @cluster.shut_down() is :done(_, _)
+  expect @cluster.shut_down() is :done(_, _, _)
   for _ in 0..rng.below(20) {
     if rng.chance(0.1) { @restart(rng.below(@machines.size), 0) } else { @attack(edit rng) }
     expect not @cluster.hosts.any(member => member.has_memory())

@@ -630,7 +630,7 @@ test "the safe leaves out a save that only its own host has heard of" with scena
       a: wrote "x" (counter 1) to its disk.
     > shutdown
       SHUT DOWN: the safe holds the memory of a, b, c.
-        it remembers "initial" (counter 0) for a
+        it remembers "initial" (counter 0) for a, but not the unconfirmed "x" (counter 1)
         it remembers "initial" (counter 0) for b
         it remembers "initial" (counter 0) for c
     > rollback a initial

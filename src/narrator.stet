@@ -131,10 +131,13 @@ pub fn Narrator.describe_phase(self, member: Host) -> Text {
 
 pub fn Narrator.describe_shutdown(self, outcome: Shutdown) -> Text {
   match outcome {
-    :done(givers, memory) => {
+    :done(givers, memory, left_out) => {
       var text = "SHUT DOWN: the safe holds the memory of {@list_names(givers)}."
       for id, name in @names {
         text.add("\n    it remembers {@describe_copy(id, memory[id].saved)} for {name}")
+        if left_out[id] is some(counter) {
+          text.add(", but not the unconfirmed {@describe_copy(id, counter)}")
+        }
       }
 
       text

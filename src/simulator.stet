@@ -273,7 +273,7 @@ fn Simulator.shut_down(edit self) {
   claim obeys(old self, :shutdown, self)
 
   outcome = @cluster.shut_down()
-  if outcome is :done(_, _) {
+  if outcome is :done(_, _, _) {
     @ledgers = proof_only(@ledgers.map(ledger => Ledger { ..ledger, loaded: none }))
   }
 

@@ -204,7 +204,7 @@ test "a shutdown takes the memory of a refused or saving host, but not a stopped
       `    it remembers "one" (counter 1) for a`,
       `    it remembers "initial" (counter 0) for b`,
       `    it remembers "initial" (counter 0) for c`,
-      `    it remembers "initial" (counter 0) for d`,
+      `    it remembers "initial" (counter 0) for d, but not the unconfirmed "x" (counter 1)`,
       `    it remembers "initial" (counter 0) for e`,
     ]
 }
@@ -335,6 +335,10 @@ test "the safe has the last confirmed save, even if every other giver missed it"
 
 test "the safe has the last confirmed save when there's no other giver" {
   dark = "save a one; stop b c; save a two; shutdown"
+  expect play_on("a b c", dark).lines()[..2] == [
+    "  SHUT DOWN: the safe holds the memory of a.",
+    `    it remembers "one" (counter 1) for a, but not the unconfirmed "two" (counter 2)`,
+  ]
   expect play_on("a b c", "{dark}; rollback a initial; powerup").contains("a: BOOT REFUSED")
   kept = each("one", "two")
   expect play_on("a b c", "{dark}; rollback a {kept}; powerup")

@@ -143,6 +143,35 @@ pub spec fn Cluster.can_shut_down(self) -> Bool {
   @hosts.count(member => not (member.phase is :off | :rebuilding(_))) >= @hosts.size / 2
 }
 
+// Another host that has its memory remembers the save with these counters.
+pub spec fn is_heard_by_giver(written: Counters, owner: Int, hosts: [Host]) -> Bool {
+  any peer in hosts {
+    had = host.counters_for(peer.memory, owner)
+    peer.id != owner
+      and peer.has_memory()
+      and had.saved == written.saved
+      and had.gap.next == written.gap.next
+  }
+}
+
+// `held` is what the safe has for the owner. It allows a save that was unconfirmed. If no other
+// giver had heard of that save, it allows just the disks that the last confirmed save or boot did.
+pub spec fn spares_unconfirmed_save(
+  held: Counters,
+  owner: Int,
+  hosts: [Host],
+  history: [Entry],
+) -> Bool {
+  member = hosts.get(owner) else return false
+  if member.purpose() != :save { return true }
+  (written, confirmed) = (host.counters_for(member.memory, owner), last_published(history, owner))
+  if not held.allows(written.saved) { return false }
+  if is_heard_by_giver(written, owner, hosts) { return held.saved == written.saved }
+  held.saved == confirmed.saved
+    and held.allows(confirmed.saved)
+    and every disk: Int { held.allows(disk) == confirmed.allows(disk) }
+}
+
 // `ids` may name a host twice, and names all of them if it's empty.
 pub spec fn Cluster.can_power_up(self, ids: [HostId]) -> Bool {
   @safe is not none and @hosts.count(member => is_named(ids, member.id)) >= @hosts.size / 2
@@ -218,11 +247,16 @@ pub fn Cluster.shut_down(edit self) -> Shutdown {
   claim @history == old @history, @in_flight.items() == old @in_flight.items()
   claim @hosts.size == old @hosts.size
 
-  // The safe has the latest that any host with a memory knew, and every host has stopped.
+  // The safe has the latest that any host with a memory gave, and every host has stopped.
   claim if result is :done(_, memory, _) {
     @safe == memory
       and every owner, counters in memory { combines(counters, owner, old @hosts) }
       and every member in @hosts { member.phase is :off }
+  }
+
+  // An unconfirmed save can still power up, and rules out no disk unless another giver heard of it.
+  claim if result is :done(_, memory, _) {
+    every owner, held in memory { spares_unconfirmed_save(held, owner, old @hosts, @history) }
   }
 
   givers = @hosts.filter(member => member.has_memory()).map(member => member.id)
@@ -235,6 +269,12 @@ pub fn Cluster.shut_down(edit self) -> Shutdown {
   })
 
   proof fills_fresh(@world(), @latest, @history, memory)
+  prove every owner in 0..memory.size {
+    spares_unconfirmed_save(memory[owner], owner, @hosts, @history)
+  } by {
+    leaves_out_unheard(@world(), @latest, @history, memory, owner)
+  }
+
   for id in 0..@hosts.size {
     invariant @safe is none, is_fresh(memory, @hosts, @latest, @history)
     invariant @hosts.size == old @hosts.size, every done in 0..id { @hosts[done].phase is :off }
@@ -248,7 +288,7 @@ pub fn Cluster.shut_down(edit self) -> Shutdown {
 
 fn combined_memory(hosts: [Host]) -> List<Counters> {
   proved require every member in hosts {
-    member.memory.size == hosts.size and host.are_valid(member.memory)
+    member.memory.size == hosts.size and host.are_valid(member.memory) and member.counts_in_order()
   }
 
   claim result.size == hosts.size, host.are_valid(result)
@@ -332,8 +372,8 @@ fn Cluster.step(edit self, id: HostId, input: Input) {
   claim @testimony == testimony_after(old @testimony, (old @hosts)[id], input)
   claim every entry in @history[old @history.size..] {
     if entry.event is :accepted(survey) | :refused(survey) {
-      if input is :power_up(_, _, memory) {
-        survey.is_told_by(memory, id)
+      if input is :power_up(_, disk, memory) {
+        is_safe_verdict(entry, memory, disk)
       } else {
         not survey.is_from_safe and is_survey_attested(@testimony, @hosts[entry.host], survey)
       }

@@ -122,6 +122,9 @@ pub fn Host.unconfirmed_save(self) -> Int? {
 // What the host gives the safe, which leaves out its own unconfirmed save. It still gives the
 // counters from before that save, since the other givers may all have missed those.
 pub fn Host.memory_for_safe(self) -> Memory {
+  proved require @counts_in_order()
+  claim result.size == @memory.size, every owner, counters in result { counters == @gift(owner) }
+
   var memory = @memory
   if @unconfirmed_save() is not none {
     memory.edit_value(given => { given[@id] = @own().before_save() })

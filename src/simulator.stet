@@ -58,7 +58,10 @@ spec fn network_follows_script(was: Simulator, command: Command, now: Simulator)
 spec fn safe_follows_script(was: Cluster, command: Command, now: Cluster) -> Bool {
   match command {
     :shutdown if was.can_shut_down() => now.safe is some(memory)
-      and every owner, counters in memory { cluster.combines(counters, owner, was.hosts) }
+      and every owner, counters in memory {
+        cluster.combines(counters, owner, was.hosts)
+          and cluster.spares_unconfirmed_save(counters, owner, was.hosts, was.history)
+      }
     :powerup(ids) if was.can_power_up(ids) => now.safe is none
     else => now.safe == was.safe
   }
@@ -76,6 +79,7 @@ spec fn verdicts_follow_safe(was: Cluster, command: Command, now: Cluster) -> Bo
       is_powered_up_by(was, command, entry.host)
         and was.safe is some(memory)
         and survey.is_told_by(memory, entry.host)
+        and (entry.event is :accepted(_)) == memory[entry.host].allows(survey.disk)
     }
   }
     and every id in 0..was.hosts.size {

@@ -68,7 +68,7 @@ spec fn is_on_course(owner: Host, latest: Counters, bounds: Bounds) -> Bool {
   bounds.published.gap.next >= 1
     and bounds.published.gap.next <= bounds.reserved
     and latest.covers(bounds.published)
-    and (owner.phase is not :running or own == bounds.published)
+    and (owner.settled() is none or owner.settled() == bounds.published)
     and (owner.purpose() != :reserve or own.reserved > bounds.reserved)
     and (not owner.is_active() or bounds.current is none or bounds.current == own.saved)
 }

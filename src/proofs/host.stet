@@ -11,8 +11,31 @@ pub spec fn has_quorum(votes: [Vote], owner: Int, host_count: Int) -> Bool {
 // The host has accepted its disk, so its own counters are the ones that it chose.
 pub spec fn Host.is_active(self) -> Bool { @phase is :running | :holding(_) | :checking(_) }
 
+// The counters of a running machine, apart from any save that is unconfirmed.
+pub spec fn Host.settled(self) -> Counters? {
+  own = counters_for(@memory, @id)
+  if @phase is :running { return own }
+  if @purpose() != :save or own.saved <= 0 { return none }
+  saved = if own.saved > own.gap.next { own.saved - 1 } else { own.gap.booted }
+  Counters { ..own, saved, reserved: own.saved }
+}
+
+// What the host gives the safe for one owner.
+pub spec fn Host.gift(self, owner: Int) -> Counters {
+  if owner == @id and @settled() is some(own) { own } else { counters_for(@memory, owner) }
+}
+
+// A save's counter comes right after the last save or gap, so it tells what came before it.
+pub spec fn Host.counts_in_order(self) -> Bool {
+  own = counters_for(@memory, @id)
+  if @phase is :running { return own.reserved == max(own.saved + 1, own.gap.next) }
+  @purpose() != :save
+    or (own.reserved == own.saved + 1 and @settled() is some(earlier) and is_valid(earlier))
+}
+
 pub spec fn Host.is_sound(self) -> Bool {
   if @memory.size < 2 or @id >= @memory.size or not are_valid(@memory) { return false }
+  if not @counts_in_order() { return false }
   if @purpose() == :reserve and @own().gap.next == @own().reserved { return false }
   if @purpose() == :boot and @own().gap != Gap { booted: @own().saved, next: @own().reserved } {
     return false
@@ -73,10 +96,15 @@ pub spec fn follows_rules(before: Host, input: Input, after: Host, output: Outpu
     and forgets_only_by_restart(before, input, after)
     and rebuilds_from_answers(before, input, after, output)
     and keeps_its_purpose(before, after, output.event)
+    and settles_only_by_publishing(before, after, output.event)
     and counts_real_holds(before, input, after)
     and counts_real_checks(before, input, after, output)
     and uses_reserved_counters(before, input, after, output)
     and every message in output.messages { is_truthful(before, input, after, message) }
+}
+
+pub spec fn settles_only_by_publishing(before: Host, after: Host, event: Event?) -> Bool {
+  after.settled() is none or after.settled() == before.settled() or event is some(:published(_, _))
 }
 
 pub spec fn forgets_only_by_restart(before: Host, input: Input, after: Host) -> Bool {

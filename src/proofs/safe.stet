@@ -1,6 +1,7 @@
 // Why the safe can stand in for a restart's answers.
 //
 // It's filled by half of the hosts, which include a keeper of each host's last published counters.
+// That keeper may be their owner, which still gives them when it leaves out an unconfirmed save.
 // Then every host stops, and none can rebuild, since nobody is left to answer. So nothing more is
 // published until the safe has been emptied, and what it holds is never out of date.
 part of cluster
@@ -69,13 +70,13 @@ proof fn stays_fresh(
   claim is_fresh(memory, after.hosts, latest, history_after(history, step))
 }
 
-// These counters are as far ahead as each giver's, and their copy and gap are one giver's.
+// These counters are as far ahead as each giver's gift, and have the copy and gap of one of those.
 pub spec fn combines(counters: Counters, owner: Int, hosts: [Host]) -> Bool {
   every member in hosts {
-    not member.has_memory() or counters.covers(host.counters_for(member.memory, owner))
+    not member.has_memory() or counters.covers(member.gift(owner))
   }
     and (counters == protocol.blank or any member in hosts {
-      had = host.counters_for(member.memory, owner)
+      had = member.gift(owner)
       member.has_memory() and had.saved == counters.saved and had.gap == counters.gap
     })
 }
@@ -102,11 +103,26 @@ proof fn fills_fresh(world: World, latest: [Publication], history: [Entry], memo
   }
 }
 
+// Nobody has counters for a saving host between those that it last published and its new ones.
+proof fn leaves_out_unheard(
+  world: World,
+  latest: [Publication],
+  history: [Entry],
+  memory: [Counters],
+  owner: Int,
+) {
+  require is_consistent(world), is_bounded(world, latest, history)
+  require is_fresh(memory, world.hosts, latest, history)
+  require 0 <= owner < memory.size, combines(memory[owner], owner, world.hosts)
+  claim spares_unconfirmed_save(memory[owner], owner, world.hosts, history)
+}
+
 // The entry is the safe's verdict on that host's disk.
 pub spec fn is_safe_verdict(entry: Entry, memory: [Counters], disk: Int?) -> Bool {
   entry.event is :accepted(survey) | :refused(survey)
     and disk == survey.disk
     and survey.is_told_by(memory, entry.host)
+    and (entry.event is :accepted(_)) == memory[entry.host].allows(survey.disk)
 }
 
 // The host has restarted with this disk, and has had its verdict.

@@ -13,6 +13,12 @@ So a boot abandons, for good, every newer copy that its host had written. Such a
 
 A cluster that loses all of its memory stays blocked for good, so planned power work goes through the **safe**. `shutdown` combines the hosts' memories in it, as a restart combines answers, and stops every host in the same moment. `powerup` empties it into the hosts that it names, and judges each one's disk with the safe as the only answer. Booting still takes a quorum, and the other hosts rebuild from their peers. Each command takes half of all the hosts, rounded down, or is refused and changes nothing. examples/shutdown.txt shows both.
 
+**The safe leaves out an unconfirmed save that no other giver has heard of.** The shutdown says so, and either that copy or the one before it then passes the power-up, as in examples/unheard.txt:
+
+    it remembers "monday" (counter 1) for a, but not the unconfirmed "tuesday" (counter 2)
+
+That host still gives what it remembers of the other machines, and its own counters from before the save, which the other givers may all have missed. If another giver remembers the unconfirmed save, so does the safe, and older copies are refused.
+
 **The safe is trusted** to keep its contents without power, and to be beyond an attacker, who can't copy it, alter it or roll it back. An old copy of it could vouch for an old disk, so it has to be really empty after a power-up. The hosts are trusted to stop as they fill it. It isn't on the network, so `cut` and `pause` don't affect it, and a plain `restart` never reads it.
 
 ## Running it
@@ -37,7 +43,7 @@ Each host remembers every other, so memory grows with the square of the hosts. R
 
 ## Scripts
 
-A script has one command on each line, and `#` starts a comment. examples/ has seven.
+A script has one command on each line, and `#` starts a comment. examples/ has eight.
 
 | Command | What it does |
 |-|-|
@@ -70,11 +76,17 @@ These hold for two or more hosts, and any order of saves, rollbacks, stops, rest
 **The safe serves once.**
 
 - While it's full, no host has its memory.
-- Only a shutdown fills it, and that's carried out just when half of all the hosts, rounded down, have their memory. It then holds the latest news that any of them had of each host, and every host has stopped.
+- Only a shutdown fills it, and that's carried out just when half of all the hosts, rounded down, have their memory. It then holds the latest news that any of them had of each host, apart from what a host knew of its own unconfirmed save, and every host has stopped.
 - Only a power-up empties it, and that's carried out just when it's full and half of the hosts are named. Each of those gets a verdict from the safe, even while the network is paused. No other command gives such a verdict, so each filling serves one power-up at most.
 - A refused shutdown or power-up changes no host, and leaves the safe as it was.
 
-**The current copy does.** That is the one that its host most recently wrote or booted, unless a restart or power-up has since accepted another.
+**An unconfirmed save that nobody else heard of never has a power-up refused.**
+
+- If a save was unconfirmed at the shutdown, and no other giver had heard of it, the power-up refuses just the disks that were ruled out before that save. It accepts the copy that the machine last booted or had confirmed.
+- It accepts the unconfirmed copy too, whoever had heard of it.
+- If another giver had, the safe remembers that save.
+
+**The current copy boots.** That is the one that its host most recently wrote or booted, unless a restart or power-up has since accepted another.
 
 - It's never refused, by a restart or by a power-up.
 - A copy is only called rolled back if its host has written a newer one.
@@ -107,7 +119,7 @@ These hold for two or more hosts, and any order of saves, rollbacks, stops, rest
 - That a copy is only called abandoned if a restart or power-up accepted an older one after it was written, and that a copy that a boot abandoned is never accepted, or named as the reason for a refusal.
 - That a machine with no current copy still has some copy that boots.
 - Which message `deliver`, `drop` and `duplicate` act on.
-- The other printed lines: messages, `status`, a rollback, a save that can't start, a shutdown, the first line of a power-up, and a wait for peers to hold a counter.
+- The other printed lines: messages, `status`, a rollback, a save that can't start, a shutdown and what it says was left out, the first line of a power-up, and a wait for peers to hold a counter.
 - That large inputs finish promptly: a restart of 250 hosts, a power-up of 1,000, 400,000 waiting messages that are taken oldest first, and a script of two million commands.
 - That a blocked boot's explanation is only left out if it was printed before.
 

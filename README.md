@@ -3,7 +3,7 @@
 Stops a virtual machine from booting with an older copy of its saved state. Hosts remember one another's latest state counters in memory, so a host that restarts can tell that its disk was rolled back. This project has the rules that each host follows, a simulated network, and a command that plays attacks and explains each verdict.
 
 - **To save,** a host writes its disk and has a quorum of peers hold the new counter. The save is confirmed once the same peers say that they still hold it, and haven't restarted. A quorum is a majority of the other hosts.
-- **To boot,** a host rebuilds its memory from the answers of half of all the hosts, rounded down, and compares its disk with them. An older or abandoned disk is **refused**. With too few answers the boot is **blocked**. Otherwise the host reserves its next counter, by the same two rounds as a save. In two more, it has a quorum hold that the counters between its disk's and that one are **abandoned**. Then the machine **boots**.
+- **To boot,** a host rebuilds its memory from the answers of half of all the hosts, rounded down, and compares its disk with them. An older or abandoned disk is **refused**. With too few answers the boot is **blocked**. Otherwise the host **accepts** its disk and reserves its next counter, by the same two rounds as a save. In two more, it has a quorum hold that the counters between its disk's and that one are **abandoned**. Then the machine **boots**.
 
 So a boot abandons, for good, every newer copy that its host had written. Such a copy never boots, and a peer that remembers it is disregarded. A boot writes nothing, so a backup of the last save still boots after any number of restarts. A restart that accepts its disk, and is cut short before it boots, may or may not have abandoned the newer copies.
 
@@ -11,13 +11,15 @@ So a boot abandons, for good, every newer copy that its host had written. Such a
 
 ## Turning every host off
 
-A cluster that loses all of its memory stays blocked for good, so planned power work goes through the **safe**. `shutdown` combines the hosts' memories in it, as a restart combines answers, and stops every host in the same moment. `powerup` empties it into the hosts that it names, and judges each one's disk with the safe as the only answer. Booting still takes a quorum, and the other hosts rebuild from their peers. Each command takes half of all the hosts, rounded down, or is refused and changes nothing. examples/shutdown.txt shows both.
+A cluster that loses all of its memory stays blocked for good, so planned power work goes through the **safe**. At a `shutdown`, each host that has its memory is a **giver**. The safe combines their memories, as a restart combines answers, and every host stops in the same moment. `powerup` empties it into the hosts that it names, and judges each one's disk with the safe as the only answer. Booting still takes a quorum, and the other hosts rebuild from their peers. Each command takes half of all the hosts, rounded down, or is refused and changes nothing. examples/shutdown.txt shows both.
 
 **The safe leaves out an unconfirmed save that no other giver has heard of.** The shutdown says so, and either that copy or the one before it then passes the power-up, as in examples/unheard.txt:
 
     it remembers "monday" (counter 1) for a, but not the unconfirmed "tuesday" (counter 2)
 
 That host still gives what it remembers of the other machines, and its own counters from before the save, which the other givers may all have missed. If another giver remembers the unconfirmed save, so does the safe, and older copies are refused.
+
+A save that was left out can count again until the machine has booted. A message about it that was waiting can still reach a peer. And if its host is waiting to boot that copy at the next shutdown, the safe remembers it.
 
 **The safe is trusted** to keep its contents without power, and to be beyond an attacker, who can't copy it, alter it or roll it back. An old copy of it could vouch for an old disk, so it has to be really empty after a power-up. The hosts are trusted to stop as they fill it. It isn't on the network, so `cut` and `pause` don't affect it, and a plain `restart` never reads it.
 
@@ -62,7 +64,7 @@ A script has one command on each line, and `#` starts a comment. examples/ has e
 
 ## What's proved
 
-These hold for two or more hosts, and any order of saves, rollbacks, stops, restarts, shutdowns, power-ups and lost, late or repeated messages.
+These hold for two or more hosts, and any order of saves, rollbacks, stops, restarts, shutdowns, power-ups and lost, late or repeated messages. "Half" means at least half of all the hosts, rounded down. A verdict accepts or refuses a disk.
 
 **An old copy never boots.**
 
@@ -71,33 +73,34 @@ These hold for two or more hosts, and any order of saves, rollbacks, stops, rest
 - A save is only confirmed after a majority of peers has held its counter and then confirmed, with no restart in between. A peer only confirms a counter if it still has that, or later news of the same host.
 - No counter in a host's memory survives its restart. A power-up replaces them with what the safe held.
 - A host that is still rebuilding answers every request with only that fact.
-- A restarted host gets no verdict, and serves nobody, until half of all the hosts, rounded down, have answered that restart, or a power-up has emptied the safe into it.
+- A restarted host gets no verdict, and serves nobody, until half of the hosts have answered that restart, or a power-up has emptied the safe into it.
 
 **The safe serves once.**
 
 - While it's full, no host has its memory.
-- Only a shutdown fills it, and that's carried out just when half of all the hosts, rounded down, have their memory. It then holds the latest news that any of them had of each host, apart from what a host knew of its own unconfirmed save, and every host has stopped.
-- Only a power-up empties it, and that's carried out just when it's full and half of the hosts are named. Each of those gets a verdict from the safe, even while the network is paused. No other command gives such a verdict, so each filling serves one power-up at most.
+- Only a shutdown fills it. A shutdown goes ahead if half of the hosts have their memory, and is refused otherwise. It stops every host.
+- The safe then holds the latest news that any giver had of each host, apart from what a giver knew of its own unconfirmed save.
+- Only a power-up empties it. A power-up goes ahead if the safe is full and half of the hosts are named, and is refused otherwise. Each named host gets a verdict from the safe, even while the network is paused. No other command gives such a verdict, so each filling serves one power-up at most.
 - A refused shutdown or power-up changes no host, and leaves the safe as it was.
 
-**An unconfirmed save that nobody else heard of never has a power-up refused.**
+**A shutdown leaves out an unconfirmed save that no other giver heard of.** This is about a machine that is running at the shutdown, and waiting for its save to be confirmed. It covers the next power-up's verdict, and no later one.
 
-- If a save was unconfirmed at the shutdown, and no other giver had heard of it, the power-up refuses just the disks that were ruled out before that save. It accepts the copy that the machine last booted or had confirmed.
-- It accepts the unconfirmed copy too, whoever had heard of it.
-- If another giver had, the safe remembers that save.
+- If no other giver had heard of the save, the power-up accepts the copy that the machine last booted or had confirmed. It refuses just the disks that were ruled out before the save.
+- If another giver had heard of it, the safe remembers it.
+- Either way, the power-up accepts the unconfirmed copy.
 
-**The current copy boots.** That is the one that its host most recently wrote or booted, unless a restart or power-up has since accepted another.
+**The current copy boots, once enough peers can answer.** That is the one that its host most recently wrote or booted, unless a restart or power-up has since accepted another.
 
 - It's never refused, by a restart or by a power-up.
 - A copy is only called rolled back if its host has written a newer one.
-- After each command, unless the network is paused, a restarted host has its verdict if half of all the hosts, rounded down, can answer it. No boot is left blocked and no save unconfirmed if a majority of the host's peers can. A peer can answer if it's on, has rebuilt its memory, and its link isn't cut. So a host that restarted with its current copy has booted by then.
+- After each command, unless the network is paused, a restarted host has its verdict if half of the hosts can answer it. No boot is left blocked and no save unconfirmed if a majority of the host's peers can. A peer can answer if it's on, has rebuilt its memory, and its link isn't cut. So a host that restarted with its current copy has booted by then.
 - Each command ends, so hosts never go on asking one another forever.
 
 **A verdict agrees with its explanation.**
 
-- What a peer is shown to remember, whether a counter or that one was abandoned, is what it sent in answer to that restart, and had in its memory when it was asked. What the safe is shown to remember in a verdict is what it held for that host.
-- A peer's counter is disregarded just when another answer tells of a later boot, and the latest such boot was from an older copy.
-- The disk is refused just when a counter that isn't disregarded is higher than its own, and then the refusal names the highest, or else when that latest boot abandoned it.
+- What a verdict says that a peer remembers is what that peer had in its memory, and sent, when this restart asked. What it says that the safe remembers is what the safe held for that host.
+- A peer's counter counts, unless that peer missed the latest boot that the answers tell of, and that boot was from an older copy.
+- If a counter that counts is higher than the disk's, the disk is refused as rolled back, and the refusal names the highest. Otherwise it's refused if that latest boot abandoned it, and accepted if not.
 - Each write, confirmation, verdict and boot is in the text that its command returns. So is a boot with too few answers, unless the network is paused or the explanation hasn't changed.
 
 **A verdict is about the copy that it names.**
@@ -107,8 +110,9 @@ These hold for two or more hosts, and any order of saves, rollbacks, stops, rest
 
 ### Where the proofs stop
 
-- They assume that messages and the counter on a copy can't be forged, that hosts follow the rules, that each restart or power-up has a new boot id, that only one instance of a host runs at a time, and all that the safe is trusted for.
+- They assume that messages and the counter on a copy can't be forged, that one host's copy can't pass for another's, that hosts follow the rules, that each restart or power-up has a new boot id, that only one instance of a host runs at a time, and all that the safe is trusted for.
 - That boots and saves finish is proved for the simulated network, from any state that a script can leave it in. While it runs, nobody restarts, only cut links lose messages, and a timer only fires when no message is waiting. A real network would need such a calm spell too.
+- They don't keep a cluster from losing its memory. If too many hosts stop or restart without a shutdown, their boots stay blocked for good. After a power-up of as few hosts as it allows, it's enough to restart one of them before any other has rebuilt.
 - They go from a parsed command to the text that it returns, and don't say what else that text may have in it, or in what order.
 - They say nothing of a command that panics, as it would if a counter overflowed. Indexes, sums and the lookup of a label are checked at run time.
 

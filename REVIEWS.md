@@ -32,3 +32,41 @@ Each of these was seen, and follows a ticket, README.md or NOTES.md. The worst c
 
 ### Also noticed
 NOTES.md says that boots stay blocked for good once more than half of the hosts, rounded up, are without their memory. They can recover if one already had an answer, which does no harm: `hosts a b c d; stop b; cut a d; restart a; stop c; heal; restart b c`.
+
+## 2027-01-08, at ad56a7d
+
+This review looked where the one above didn't. It found **two bugs, both in what a large cluster costs to run,** and no wrong verdict or panic. The shell commands below write scripts for `run`, with this helper:
+
+    h() { seq -f 'h%g' -s ' ' $1 $2; }
+
+### Bugs
+
+1. **While many hosts are waiting, every command is slow, so a script of seconds takes minutes.** Power up half of 1,000 hosts, restore the others' disks, and restart those:
+
+       echo "hosts $(h 1 1000)"; seq -f 'save h%g monday' 1000; echo shutdown
+       echo "powerup $(h 1 500)"
+       seq -f 'rollback h%g monday' 501 1000
+       echo "restart $(h 501 1000)"
+
+   - **Right:** about 7 s. That's what it takes with the rollbacks before the `powerup`, which prints the same lines in another order. A rollback only changes one disk, and README.md says that a power-up of 1,000 hosts finishes promptly.
+   - **Seen:** 205 s. After such a power-up, even `status` takes 0.4 s each time.
+   - Unconfirmed saves do it too. Cut each of h1 to h500 from all of h501 to h1000, save once on every host, and `heal`. That takes 422 s, and 4 s with `pause` and `resume` around the saves.
+   - This isn't point 7 above, where the time goes with gigabytes of output. Here the slow and fast runs print the same amount, about 40 MB.
+
+2. **Restarts that overlap saves take gigabytes of memory.** Restart half of 800 hosts while the others save:
+
+       echo "hosts $(h 1 800)"; echo pause
+       for i in $(seq 400); do echo "save h$((400 + i)) x"; echo "restart h$i"; done
+       echo resume
+
+   - **Right:** about 150 MB. That's what it takes with all the saves before the restarts, which prints the same lines in another order. README.md says that memory grows with the square of the hosts, and that restarting half of 800 takes about 110 MB.
+   - **Seen:** 4.0 GB, and it grows with the cube: 70 MB for 200 hosts, 520 MB for 400, and 7.8 GB for 1,000.
+
+### What else was tried
+- Every sequence of up to four moves on three hosts (103,000 scripts). A move is a save that both, one or neither of the peers hear of, a restart from one of the last three copies that finishes or is cut short in either publication, a peer's restart, or a shutdown and power-up. A separate checker read the output for rules that are only tested. No copy was wrongly called abandoned, none that a boot abandoned was accepted or given as a reason, `status` agreed with the verdicts, and some copy always booted at the end.
+- A script cut short at each of its 668 bytes, read through a link or a pipe, or appended to by its own run, and `run` piped into itself.
+- Labels with joiners or combining accents, and `generate` with no steps, the extreme seeds and 800 hosts.
+
+### For the owner to decide
+- **Should README.md say what `--messages` costs?** Restarting half of 800 hosts with it takes 2 GB, to print 1 GB.
+- **Should a carriage return alone end a line, or be refused?** It's read as a space, so `hosts a b c\rstatus\r` makes four hosts, one called "status", and exits 0.

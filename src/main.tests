@@ -962,3 +962,37 @@ test "the counter of a save that was left out isn't used again" with scenarios {
       a: SAVE CONFIRMED: "wednesday" (counter 4) was held and then confirmed by b.
     """)
 }
+
+test "a # inside a name or a label is an ordinary character" with scenarios {
+  story = """
+    hosts a rack#2 #two hosts
+    #a comment
+    save a v#1
+    save a v#2 # the newer one
+    rollback a v#1
+    restart a
+    """
+  stdout = """
+    > hosts a rack#2
+      Each host needs a quorum of its peers: 1 of 1.
+    > save a v#1
+      a: wrote "v#1" (counter 1) to its disk.
+      a: SAVE CONFIRMED: "v#1" (counter 1) was held and then confirmed by rack#2.
+    > save a v#2
+      a: wrote "v#2" (counter 2) to its disk.
+      a: SAVE CONFIRMED: "v#2" (counter 2) was held and then confirmed by rack#2.
+    > rollback a v#1
+      a: its disk now has "v#1" (counter 1).
+    > restart a
+      a: BOOT REFUSED: its disk was rolled back to "v#1" (counter 1), but counter 2 is remembered.
+        rack#2 remembers counter 2
+
+    """
+  with_tool(() => {
+    expect run_command("run", input: story) == CommandResult { stdout }
+
+    unwritten = run_command("run", input: "hosts a b\nsave a v#2\nrollback a v#1\nrestart a")
+    expect unwritten.exit_code == 1
+      and unwritten.stderr == "bootguard: line 3: a has no copy called v#1\n"
+  })
+}

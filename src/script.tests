@@ -5,6 +5,21 @@ test "comments, blank lines and spacing are ignored" {
     == [Step { line_number: 4, text: "save b monday", command: :save(1, "monday") }]
 }
 
+// Any printable ASCII can be in a word, which only can't begin with #.
+type WordByte = u8 where '!' <= it <= '~'
+data Word { first: WordByte, rest: List<WordByte> } where first != '#'
+
+fn Word.text(self) -> Text { "{Char(@first)}{@rest.map(byte => "{Char(byte)}").join("")}" }
+
+test "a name or a label is read just as it was written" (host: Word, copy_name: Word, note: Word) {
+  (name, label) = (host.text(), copy_name.text())
+  comment = each("", " #", " #{note.text()}", "\t# {note.text()}")
+  script = parse("hosts {name} {name}2{comment}\n{comment}\nsave {name}2 {label}{comment}")
+  expect script.names == [name, "{name}2"]
+  expect script.steps
+    == [Step { line_number: 3, text: "save {name}2 {label}", command: :save(1, label) }]
+}
+
 fn command(line: Str) -> Command { parse("hosts a b c\n{line}").steps[0].command }
 
 expect command("rollback c initial") == :rollback(2, "initial")

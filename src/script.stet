@@ -34,7 +34,7 @@ pub fn parse(text: Str) -> Script {
   var names = List<Text>(), steps = List<Step>()
   for index, line in text.lines() {
     line_number = index + 1
-    words = line.cut('#').0.words().list()
+    words = words_before_comment(line)
     if words.is_empty() { continue }
     {
       if words.any(word => word.char_list().any(char => char.is_unsafe_to_print())) {
@@ -60,6 +60,13 @@ pub fn parse(text: Str) -> Script {
   }
 
   Script { names, steps }
+}
+
+// A # only starts a comment at the start of a word.
+fn words_before_comment(line: Str) -> List<Str> {
+  var words = line.words().list()
+  if words.find_where(word => word.starts_with("#")) is some(comment) { words.truncate(comment) }
+  words
 }
 
 fn parse_names(words: [Str]) -> List<Text> {

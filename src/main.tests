@@ -996,3 +996,28 @@ test "a # inside a name or a label is an ordinary character" with scenarios {
       and unwritten.stderr == "bootguard: line 3: a has no copy called v#1\n"
   })
 }
+
+test "a carriage return alone ends a line" with scenarios {
+  story = "hosts a b c\rstatus\r# a note\rsave a monday\r\nstatus\n"
+  stdout = """
+    > hosts a b c
+      Each host needs a quorum of its peers: 2 of 2.
+    > status
+      a: running at "initial" (counter 0)
+      b: running at "initial" (counter 0)
+      c: running at "initial" (counter 0)
+    > save a monday
+      a: wrote "monday" (counter 1) to its disk.
+      a: SAVE CONFIRMED: "monday" (counter 1) was held and then confirmed by b, c.
+    > status
+      a: running at "monday" (counter 1)
+      b: running at "initial" (counter 0)
+      c: running at "initial" (counter 0)
+
+    """
+  with_tool(() => {
+    expect run_command("run", input: story) == CommandResult { stdout }
+    expect run_command("run", input: "hosts a b\r\nheal\r\rstatus#now\n")
+      == CommandResult { exit_code: 1, stderr: "bootguard: line 4: `status#now` isn't a command\n" }
+  })
+}

@@ -52,3 +52,31 @@ test "each mistake is reported with its line" {
   expect mistake("hosts a b\nreset a") == "2: `reset` isn't a command"
   expect mistake("hosts a b\nsave a {Char(u8(27))}[2J") == "2: the line has a control character"
 }
+
+table Ending | text: Str {
+  cr         | "\r"
+  lf         | "\n"
+  cr_lf      | "\r\n"
+}
+
+table Line  | text: Str     | is_command: Bool {
+  blank     | ""            | false
+  comment   | "# heal"      | false
+  command   | "heal"        | true
+  annotated | "heal # heal" | true
+}
+
+test "each kind of line ending ends one line, in any mixture" (lines: List<(Ending, Line)>) {
+  var text = "hosts a b", steps = List<Step>()
+  for at, (ending, line) in lines {
+    // A space keeps one line's carriage return from pairing with the next one's line feed.
+    if text.ends_with("\r") and ending is :lf { text.add(" ") }
+    text.add("{ending.text}{line.text}")
+    if line.is_command {
+      steps.push(Step { line_number: at + 2, text: "heal", command: :heal })
+    }
+  }
+
+  expect parse(text) == Script { names: ["a", "b"], steps }
+  expect mistake("{text} {each(Ending.all).text}oops") == "{lines.size + 2}: `oops` isn't a command"
+}

@@ -45,7 +45,7 @@ Each host remembers every other, so memory grows with the square of the hosts. R
 
 ## Scripts
 
-A script has one command on each line, and a `#` at the start of a word begins a comment. examples/ has eight.
+A script has one command on each line, and a `#` at the start of a word begins a comment. A line ends with a carriage return, a line feed, or the two in that order. examples/ has eight.
 
 | Command | What it does |
 |-|-|

@@ -32,7 +32,8 @@ pub data Error { line_number: Int, message: Text }
 
 pub fn parse(text: Str) -> Script {
   var names = List<Text>(), steps = List<Step>()
-  for index, line in text.lines() {
+  with_line_feeds = text.replace("\r\n", "\n").replace("\r", "\n")
+  for index, line in with_line_feeds.lines() {
     line_number = index + 1
     words = words_before_comment(line)
     if words.is_empty() { continue }

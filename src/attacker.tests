@@ -77,8 +77,42 @@ fn Attacker.shut_down_in_save(edit self) -> Text {
   text
 }
 
+// Starts a host again on a save that few peers have heard of, or none. It shuts down at any point
+// of that boot, and may lose that copy.
+fn Attacker.shut_down_in_boot(edit self) -> Text {
+  name = @names[0]
+  @saves += 1
+  var text = @play("resume")
+  for peer in copy @names[1..] {
+    if @rng.chance(0.9) { text.add(@play("cut {name} {peer}")) }
+  }
+
+  for line in ["save {name} day{@saves}", "pause", "heal"] { text.add(@play(line)) }
+  text.add(
+    if @rng.chance(0.5) { @play("restart {name}") } else { @play("shutdown") + @play("powerup") }
+  )
+  for _ in 0..@rng.below(6 * @names.size) {
+    message = @simulation.cluster.in_flight.first() else break
+    text.add(@play("deliver {@names[message.from]} {@names[message.to]}"))
+  }
+
+  if @rng.chance(0.5) and @can_spare([1]) { text.add(@play("stop {@names[1]}")) }
+  labels = @simulation.copies(0).keys().last_items(3).map(label => "{label}")
+  for line in ["shutdown", "rollback {name} {labels[@rng.below(labels.size)]}"] {
+    text.add(@play(line))
+  }
+
+  if @is_safe_full() { text.add(@play("powerup")) }
+  text + @play("resume")
+}
+
 // A random attack, with moves mixed in that the attacker doesn't make by itself.
-fn generate_harsh(host_count: HostCount, seed: Int, steps: Int) -> Text {
+fn generate_harsh(
+  host_count: HostCount,
+  seed: Int,
+  steps: Int,
+  interrupts_boots: Bool = false,
+) -> Text {
   var attacker = Attacker(host_count, seed)
   var text = "hosts {attacker.names.join(" ")}\n"
   for _ in 0..steps {
@@ -87,6 +121,10 @@ fn generate_harsh(host_count: HostCount, seed: Int, steps: Int) -> Text {
     if attacker.rng.chance(0.05) and attacker.can_spare([0]) { text.add(attacker.abandon_save()) }
     if attacker.rng.chance(0.05) and attacker.simulation.cluster.hosts[0].phase is :running {
       text.add(attacker.shut_down_in_save())
+    }
+
+    if interrupts_boots and attacker.rng.chance(0.1) and not attacker.is_safe_full() {
+      if attacker.can_spare([0]) { text.add(attacker.shut_down_in_boot()) }
     }
   }
 
@@ -141,8 +179,9 @@ data Reading {
   loaded: Text = "initial",
   settled: Text = "initial",  // What it last booted, or had confirmed.
   written: List<Int> = [0],
-  abandoned: Set<Int> = Set(),  // By a boot, for good.
-  in_doubt: Set<Int> = Set(),   // Those, and any that an accepted restart may have abandoned.
+  abandoned: Set<Int> = Set(),    // By a boot, for good.
+  in_doubt: Set<Int> = Set(),     // Those, and any that an accepted restart may have abandoned.
+  accepted: (Int, Int) = (0, 0),  // The last accepted counter, and the highest answer that counted.
   state: State = :running,
   explained: State? = none,        // The wait that was last explained, since it saved or restarted.
   heard: Set<(Int, Int)> = Set(),  // Each peer and counter that has reached it since it restarted.
@@ -223,7 +262,15 @@ fn Reader.read_shutdown(edit self, headline: Str, details: [Str], before: [Host]
     edit host = @hosts[id]
     expect host.written.has(counter) and not host.abandoned.has(counter)
     newest = host.written[host.written.size - 1]
-    if host.state is :saving and not is_heard_of(before, id, newest) {
+    (accepted, answered) = host.accepted
+    is_reserving =
+      before[id].phase is :holding(attempt) | :checking(attempt) and attempt.purpose is :reserve
+    if is_reserving and accepted > answered {
+      expect is_heard_of(before, id, counter)
+        or (counter == answered and not is_heard_of(before, id, accepted))
+      left_out = ", but not the unconfirmed \"{host.loaded}\" (counter {accepted})"
+      expect detail.ends_with(" for {@names[id]}{if counter == accepted { "" } else { left_out }}")
+    } else if host.state is :saving and not is_heard_of(before, id, newest) {
       expect detail
         == "it remembers \"{host.settled}\" (counter {counter}) for {@names[id]}, "
           + "but not the unconfirmed \"{host.loaded}\" (counter {newest})"
@@ -330,6 +377,7 @@ fn Reading.read_verdict(
   if headline.contains("accepted its disk") {
     expect not @abandoned.has(disk)
     @state = :booting
+    @accepted = (disk, counted.max() else panic("no answer counted"))
     @in_doubt.extend(@written.filter(counter => counter > disk))
     if @current != @loaded { @current = none }
     return
@@ -429,6 +477,10 @@ test "each printed verdict agrees with the script and with the messages shown" (
 
 test "each printed verdict also agrees in a harsher attack" (seed: u32) {
   check_transcript(generate_harsh(2 + seed % 6, seed, 120))
+}
+
+test "so does each shutdown that interrupts a boot" (seed: u32) {
+  check_transcript(generate_harsh(2 + seed % 6, seed, 60, interrupts_boots: true))
 }
 
 test "a harsh attack reaches every line about an abandoned copy" {

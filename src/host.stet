@@ -231,6 +231,16 @@ pub fn Host.handle(edit self, input: Input) -> Output {
         == (survey.has_above(survey.disk) or survey.gap.booted < survey.disk < survey.gap.next)
   }
 
+  // If it accepts a copy that's newer than every answer that counted, it would give the safe what
+  // those answers told it instead. That lasts until a quorum has confirmed its next counter.
+  claim if result.event is some(:accepted(survey)) {
+    @gift(@id) == if survey.has_above(survey.disk - 1) { @own() } else { (old self).grounds(input) }
+  }
+
+  claim if (old self).purpose() == :reserve and @purpose() == :reserve {
+    @gift(@id) == (old self).gift(@id)
+  }
+
   // The verdict that it reports is the one that it acts on.
   claim (result.event is some(:refused(_)))
     == (@phase is :refused and (old self).phase is not :refused)

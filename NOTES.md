@@ -1,7 +1,6 @@
 # Notes
 
 ## Open questions about the spec
-- **What should the safe hold for a machine with an unconfirmed save, if the other givers all missed its last confirmed save or boot?** That can happen when exactly half of the hosts give, rounded down. The ticket has the safe take only what the others remember, but then an old or abandoned copy could boot, and a counter could be used twice, against rules 1, 5 and 7. So the host gives the counters that it had just before the unconfirmed save. They add nothing if another giver is up to date.
 - **Should a restart that was cut short abandon copies for certain, or not at all?** The ticket allows either, and here it depends on who answers. If only some peers heard of it, a newer copy is refused as abandoned when one of them answers, and can still boot when none does. The next boot settles it. No single round of answers could do better.
 - **Should peers remember what earlier boots abandoned?** They only keep the latest boot's gap, which is the counters between its copy's and the next one that it reserved, so that their memory doesn't grow. A counter that was abandoned before is inside that gap, or below a copy that has booted since. In the second case it decides nothing, and is shown like any other old counter, without "which was abandoned".
 - **How does a cluster begin?** Every host starts out running, with counter 0 on its disk and in every memory. That is a trusted setup, which no restart goes back to.
@@ -16,8 +15,8 @@
 7. Once my machine has booted, no other copy that was written before that boot ever boots, through any shutdowns and power-ups.
 8. While the safe is full, no host has its memory.
 9. Each filling of the safe serves one power-up at most. A plain restart never reads it.
-10. A save that was unconfirmed at the shutdown, and that no other giver had heard of, is never the reason that the power-up refuses my disk.
-11. If that unconfirmed copy is still on my disk, the power-up accepts it.
+10. A shutdown leaves out an unconfirmed copy that no other giver remembers. A copy that it says it left out is never the reason that the next power-up refuses my disk.
+11. If a save was unconfirmed at the shutdown, and that copy is still on my disk, the power-up accepts it.
 
 ## Other rules that a user would notice
 - Each host runs one machine.
@@ -36,6 +35,7 @@
 - A machine can't save while it's down, or while its last save is unconfirmed. The script says so and carries on, and that label names no copy.
 - Half of the hosts, rounded up, can be without their memory at once. If more lose it without a `shutdown`, their boots stay blocked for good, and the other hosts can never confirm another save.
 - A shutdown also stops a host that is still rebuilding, and the answers that it had are lost.
+- An accepted copy is also left out if another giver knows that a restart, which was cut short, abandoned it. The power-up then refuses that copy as abandoned.
 - A giver hasn't heard of a save whose message is still waiting at the shutdown. That message can arrive after the power-up, and then counts at a plain restart like any other unconfirmed save, until a boot abandons it.
 - A second `shutdown` while the safe is full is refused, since no host has a memory to give.
 - A host that was restarted while the safe was full can be named in `powerup`, and then starts afresh. If it isn't named, it goes on waiting for its peers.

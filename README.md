@@ -19,7 +19,9 @@ A cluster that loses all of its memory stays blocked for good, so planned power 
 
 That host still gives what it remembers of the other machines, and its own counters from before the save, which the other givers may all have missed. If another giver remembers the unconfirmed save, so does the safe, and older copies are refused.
 
-A save that was left out can count again until the machine has booted. A message about it that was waiting can still reach a peer. And if its host is waiting to boot that copy at the next shutdown, the safe remembers it.
+The same goes for a host that has accepted a copy newer than every answer that counted, until a quorum has confirmed its next counter. It gives the counters that it had just before it accepted, so a second shutdown leaves the copy out again.
+
+A copy that was left out can count again until the machine has booted, since a message about it that was waiting can still reach a peer.
 
 **The safe is trusted** to keep its contents without power, and to be beyond an attacker, who can't copy it, alter it or roll it back. An old copy of it could vouch for an old disk, so it has to be really empty after a power-up. The hosts are trusted to stop as they fill it. It isn't on the network, so `cut` and `pause` don't affect it, and a plain `restart` never reads it.
 
@@ -79,7 +81,7 @@ These hold for two or more hosts, and any order of saves, rollbacks, stops, rest
 
 - While it's full, no host has its memory.
 - Only a shutdown fills it. A shutdown goes ahead if half of the hosts have their memory, and is refused otherwise. It stops every host.
-- The safe then holds the latest news that any giver had of each host, apart from what a giver knew of its own unconfirmed save.
+- The safe then holds the latest news that any giver had of each host, apart from what a giver knew of its own unconfirmed copy.
 - Only a power-up empties it. A power-up goes ahead if the safe is full and half of the hosts are named, and is refused otherwise. Each named host gets a verdict from the safe, even while the network is paused. No other command gives such a verdict, so each filling serves one power-up at most.
 - A refused shutdown or power-up changes no host, and leaves the safe as it was.
 
@@ -88,6 +90,8 @@ These hold for two or more hosts, and any order of saves, rollbacks, stops, rest
 - If no other giver had heard of the save, the power-up accepts the copy that the machine last booted or had confirmed. It refuses just the disks that were ruled out before the save.
 - If another giver had heard of it, the safe remembers it.
 - Either way, the power-up accepts the unconfirmed copy.
+
+**So is a copy that's waiting to boot, if it was newer than every answer that counted.** Until a quorum has confirmed its next counter, its host gives the safe what those answers told it. A host whose copy an answer had gives its counters as they are.
 
 **The current copy boots, once enough peers can answer.** That is the one that its host most recently wrote or booted, unless a restart or power-up has since accepted another.
 

@@ -17,7 +17,7 @@ pub type Action =
   | drop(Size)
   | duplicate(Size)
 
-// For each host, `left_out` has the counter of an unconfirmed save that the safe doesn't remember.
+// For each host, `left_out` has the counter of an unconfirmed copy that the safe doesn't remember.
 pub type Shutdown = done(givers: List<HostId>, Memory, left_out: List<Int?>) | too_few(Int)
 
 pub type PowerUp = done(takers: List<HostId>) | empty | too_few(Int)
@@ -264,7 +264,7 @@ pub fn Cluster.shut_down(edit self) -> Shutdown {
 
   memory = Frozen.of(combined_memory(@hosts))
   left_out: List<Int?> = @hosts.map(member => {
-    unconfirmed = member.unconfirmed_save()
+    unconfirmed = member.unconfirmed_copy()
     if unconfirmed == memory[member.id].saved { none } else { unconfirmed }
   })
 

@@ -93,6 +93,8 @@ pub type Host {
   pub readonly request: RequestId,  // The only request whose replies count.
   pub readonly memory: Memory,      // For each host, including this one.
   pub readonly phase: Phase,
+  // Its own counters from just before it last wrote or judged a copy.
+  pub readonly earlier: Counters = protocol.blank,
 }
   claim @id < @memory.size
 
@@ -113,21 +115,22 @@ pub fn Host.own(self) -> Counters {
 
 pub fn Host.has_memory(self) -> Bool { not (@phase is :off | :rebuilding(_)) }
 
-// The counter of the save that the running machine is waiting to have confirmed.
-pub fn Host.unconfirmed_save(self) -> Int? {
-  is_saving = @phase is :holding(attempt) | :checking(attempt) and attempt.purpose is :save
-  if is_saving { @own().saved } else { none }
+// The counter of a copy that the host has only its own word for. It's saving that copy, or it has
+// accepted it though no answer was as new, and no quorum has confirmed its next counter yet.
+pub fn Host.unconfirmed_copy(self) -> Int? {
+  is_waiting = @phase is :holding(attempt) | :checking(attempt) and attempt.purpose is not :boot
+  if is_waiting and @own().saved > @earlier.saved { @own().saved } else { none }
 }
 
-// What the host gives the safe, which leaves out its own unconfirmed save. It still gives the
-// counters from before that save, since the other givers may all have missed those.
+// What the host gives the safe, which leaves out its own unconfirmed copy. It still gives the
+// counters from before that copy, since the other givers may all have missed those.
 pub fn Host.memory_for_safe(self) -> Memory {
   proved require @counts_in_order()
   claim result.size == @memory.size, every owner, counters in result { counters == @gift(owner) }
 
   var memory = @memory
-  if @unconfirmed_save() is not none {
-    memory.edit_value(given => { given[@id] = @own().before_save() })
+  if @unconfirmed_copy() is not none {
+    memory.edit_value(given => { given[@id] = @earlier })
   }
 
   memory
@@ -186,7 +189,7 @@ pub fn Host.handle(edit self, input: Input) -> Output {
 
   // No counter survives a restart, so no proof can lean on one that a real host would have lost.
   claim if input is :restart(_, _) {
-    @request.serial == 0 and every counters in @memory {
+    @request.serial == 0 and every counters in @memory + [@earlier] {
       counters.saved == counters.reserved == counters.gap.booted == counters.gap.next == 0
     }
   }
@@ -288,6 +291,7 @@ fn Host.restart(edit self, boot: BootId, disk: Int) -> List<Message> {
 
   // Nothing is judged by this memory, or served from it, until enough peers have answered.
   @memory = Frozen.of(List.filled(@memory.size, protocol.blank))
+  @earlier = protocol.blank
   answers = List.filled(@memory.size, Answer.silent)
   @phase = :rebuilding(Survey { disk, answers, gap: protocol.blank.gap })
   @ask(:recall)
@@ -310,6 +314,7 @@ fn Host.power_up(edit self, boot: BootId, disk: Int, memory: Memory) -> Output {
 // Only a running machine can save, since only then is its next counter known to be reserved.
 fn Host.save(edit self) -> Output {
   if @phase is not :running { return Output {} }
+  @earlier = @own()
   counter = @own().reserved
   @remember(@id, Counters { ..@own(), saved: counter, reserved: counter + 1 })
   Output { messages: @publish(:save), event: :wrote(counter) }
@@ -376,6 +381,7 @@ fn Host.count_answer(edit self, take survey: Survey, peer: HostId, reply: Reply)
 }
 
 fn Host.judge(edit self, survey: Survey) -> Output {
+  @earlier = @own()
   if not @own().allows(survey.disk) {
     @phase = :refused
     return Output { event: :refused(survey) }

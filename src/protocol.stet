@@ -25,13 +25,6 @@ pub const blank = Counters { saved: 0, reserved: 0, gap: Gap { booted: 0, next: 
 
 pub fn Counters.allows(self, disk: Int) -> Bool { disk >= @saved and not @gap.has(disk) }
 
-// The counters as they were just before `saved` was written. A boot's first save comes right after
-// its gap, and the rest are consecutive.
-pub fn Counters.before_save(self) -> Counters {
-  saved = if @saved == @gap.next { @gap.booted } else { @saved - 1 }
-  Counters { saved, reserved: @saved, gap: @gap }
-}
-
 // News from a later boot wins even with a lower counter, since that boot abandoned the higher one.
 fn Counters.is_behind(self, other: Counters) -> Bool {
   (@gap.next, @saved, @gap.booted) < (other.gap.next, other.saved, other.gap.booted)

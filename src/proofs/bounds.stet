@@ -69,7 +69,10 @@ spec fn is_on_course(owner: Host, latest: Counters, bounds: Bounds) -> Bool {
     and bounds.published.gap.next <= bounds.reserved
     and latest.covers(bounds.published)
     and (owner.settled() is none or owner.settled() == bounds.published)
-    and (owner.purpose() != :reserve or own.reserved > bounds.reserved)
+    and (owner.purpose() != :reserve
+      or (own.reserved > bounds.reserved
+        and owner.earlier.covers(latest)
+        and fits(owner.earlier, bounds)))
     and (not owner.is_active() or bounds.current is none or bounds.current == own.saved)
 }
 

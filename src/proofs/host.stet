@@ -13,24 +13,37 @@ pub spec fn Host.is_active(self) -> Bool { @phase is :running | :holding(_) | :c
 
 // The counters of a running machine, apart from any save that is unconfirmed.
 pub spec fn Host.settled(self) -> Counters? {
-  own = counters_for(@memory, @id)
-  if @phase is :running { return own }
-  if @purpose() != :save or own.saved <= 0 { return none }
-  saved = if own.saved > own.gap.next { own.saved - 1 } else { own.gap.booted }
-  Counters { ..own, saved, reserved: own.saved }
+  if @phase is :running { return counters_for(@memory, @id) }
+  if @purpose() == :save { @earlier } else { none }
+}
+
+// The host is saving a copy, or is reserving its next counter for one that no answer had.
+pub spec fn Host.withholds_its_copy(self) -> Bool {
+  @purpose() == :save
+    or (@purpose() == :reserve and @earlier.saved != counters_for(@memory, @id).saved)
 }
 
 // What the host gives the safe for one owner.
 pub spec fn Host.gift(self, owner: Int) -> Counters {
-  if owner == @id and @settled() is some(own) { own } else { counters_for(@memory, owner) }
+  if owner == @id and @withholds_its_copy() { @earlier } else { counters_for(@memory, owner) }
 }
 
-// A save's counter comes right after the last save or gap, so it tells what came before it.
+// A save's counter comes right after the last save or gap, and an accepted copy's is no lower than
+// its answers.
 pub spec fn Host.counts_in_order(self) -> Bool {
   own = counters_for(@memory, @id)
-  if @phase is :running { return own.reserved == max(own.saved + 1, own.gap.next) }
-  @purpose() != :save
-    or (own.reserved == own.saved + 1 and @settled() is some(earlier) and is_valid(earlier))
+  if @settled() is some(settled) and settled.reserved != max(settled.saved + 1, settled.gap.next) {
+    return false
+  }
+
+  match @purpose() {
+    some(:save) => is_valid(@earlier)
+      and own.gap == @earlier.gap
+      and own.saved == @earlier.reserved
+      and own.reserved == own.saved + 1
+    some(:reserve) => is_valid(@earlier) and own.gap == @earlier.gap and own.saved >= @earlier.saved
+    else => true
+  }
 }
 
 pub spec fn Host.is_sound(self) -> Bool {

@@ -1,7 +1,7 @@
 // Why the safe can stand in for a restart's answers.
 //
 // It's filled by half of the hosts, which include a keeper of each host's last published counters.
-// That keeper may be their owner, which still gives them when it leaves out an unconfirmed save.
+// That keeper may be their owner, which still gives them when it leaves out an unconfirmed copy.
 // Then every host stops, and none can rebuild, since nobody is left to answer. So nothing more is
 // published until the safe has been emptied, and what it holds is never out of date.
 part of cluster

@@ -122,6 +122,7 @@ pub spec fn chooses_its_counters(before: Host, input: Input, after: Host, event:
       and grounds.allows(survey.disk)
       and own.saved == survey.disk
       and own.gap == grounds.gap
+      and after.earlier == grounds
     some(:refused(survey)) => not before.has_memory()
       and after.phase is :refused
       and not grounds.allows(survey.disk)
@@ -129,7 +130,8 @@ pub spec fn chooses_its_counters(before: Host, input: Input, after: Host, event:
       and (not survey.has_above(survey.disk) or survey.disk < own.saved)
     _ if has_just_reserved(before, after) =>
       own.saved == earlier.saved and own.reserved == earlier.reserved
-    _ if after.is_active() => before.is_active() and own == earlier
+    _ if after.is_active() =>
+      before.is_active() and own == earlier and after.earlier == before.earlier
     else => only_listens(before, input, after, after.id)
   }
 }

@@ -93,6 +93,8 @@ These hold for two or more hosts, and any order of saves, rollbacks, stops, rest
 
 **So is a copy that's waiting to boot, if it was newer than every answer that counted.** Until a quorum has confirmed its next counter, its host gives the safe what those answers told it. A host whose copy an answer had gives its counters as they are.
 
+The safe only has an unconfirmed copy, of either kind, if another giver remembers it. A shutdown reports just the unconfirmed copies that the safe doesn't have, so the next power-up never refuses a disk as older than one of those. Putting that report into words is only tested.
+
 **The current copy boots, once enough peers can answer.** That is the one that its host most recently wrote or booted, unless a restart or power-up has since accepted another.
 
 - It's never refused, by a restart or by a power-up.

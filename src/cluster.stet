@@ -172,6 +172,20 @@ pub spec fn spares_unconfirmed_save(
     and every disk: Int { held.allows(disk) == confirmed.allows(disk) }
 }
 
+// The safe only has a host's unconfirmed copy if another giver remembers it. Otherwise that copy is
+// said to be left out. A refusal names the safe's counter, so it can't name that one.
+pub spec fn is_left_out_fairly(left_out: Int?, held: Counters, owner: Int, hosts: [Host]) -> Bool {
+  member = hosts.get(owner) else return false
+  if not member.withholds_its_copy() { return left_out is none }
+  unconfirmed = host.counters_for(member.memory, owner).saved
+  if held.saved != unconfirmed { return left_out == unconfirmed }
+  left_out is none and any peer in hosts {
+    peer.id != owner
+      and peer.has_memory()
+      and host.counters_for(peer.memory, owner).saved == unconfirmed
+  }
+}
+
 // `ids` may name a host twice, and names all of them if it's empty.
 pub spec fn Cluster.can_power_up(self, ids: [HostId]) -> Bool {
   @safe is not none and @hosts.count(member => is_named(ids, member.id)) >= @hosts.size / 2
@@ -257,6 +271,11 @@ pub fn Cluster.shut_down(edit self) -> Shutdown {
   // An unconfirmed save can still power up, and rules out no disk unless another giver heard of it.
   claim if result is :done(_, memory, _) {
     every owner, held in memory { spares_unconfirmed_save(held, owner, old @hosts, @history) }
+  }
+
+  // It says just which unconfirmed copies the safe doesn't have.
+  claim if result is :done(_, memory, left_out) {
+    every owner, held in memory { is_left_out_fairly(left_out[owner], held, owner, old @hosts) }
   }
 
   givers = @hosts.filter(member => member.has_memory()).map(member => member.id)

@@ -17,6 +17,7 @@
 9. Each filling of the safe serves one power-up at most. A plain restart never reads it.
 10. A shutdown leaves out an unconfirmed copy that no other giver remembers. A copy that it says it left out is never the reason that the next power-up refuses my disk.
 11. If a save was unconfirmed at the shutdown, and that copy is still on my disk, the power-up accepts it.
+12. A blocked boot or an unconfirmed save goes on by itself, in the same command, once enough peers can be reached.
 
 ## Other rules that a user would notice
 - Each host runs one machine.
@@ -29,7 +30,7 @@
 - `--messages` doesn't show the gaps that an answer carries, only its counters.
 - A host whose boot is refused still serves its peers.
 - A disk is only read at a restart or a power-up. A rollback after that doesn't change a blocked or refused boot.
-- A blocked boot or an unconfirmed save goes on by itself when enough peers can be reached.
+- A waiting host only asks its peers again if that would change its wait, or what one of them remembers. It then asks them all, as it does at any `timeout`. `--messages` shows no other repeats.
 - A cut link loses a message when it would arrive. One that's held by `pause` until after `heal` gets through.
 - A script that ends while it's paused gives no verdict on the restarts that are under way.
 - A machine can't save while it's down, or while its last save is unconfirmed. The script says so and carries on, and that label names no copy.

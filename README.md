@@ -130,7 +130,8 @@ The safe only has an unconfirmed copy, of either kind, if another giver remember
 - That a machine with no current copy still has some copy that boots.
 - Which message `deliver`, `drop` and `duplicate` act on.
 - The other printed lines: messages, `status`, a rollback, a save that can't start, a shutdown and what it says was left out, the first line of a power-up, and a wait for peers to hold a counter.
-- That large inputs finish promptly: a restart of 250 hosts, a power-up of 1,000, 400,000 waiting messages that are taken oldest first, and a script of two million commands.
+- That large inputs finish promptly: a restart of 250 hosts, a power-up of 1,000, 400,000 waiting messages that are taken oldest first, and a script of two million commands. Hundreds of waiting hosts don't slow a rollback, a save or a `status`.
+- That a waiting host only asks again when that changes something, and that all it leaves out would have changed nothing. That it asks whenever enough peers could answer is proved.
 - That a blocked boot's explanation is only left out if it was printed before.
 
 ## The code

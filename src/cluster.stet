@@ -17,6 +17,10 @@ pub type Action =
   | drop(Size)
   | duplicate(Size)
 
+pub spec fn Action.is_by(self, id: Int) -> Bool {
+  self is :stop(actor) | :restart(actor, _) | :save(actor) | :timeout(actor) and actor == id
+}
+
 // For each host, `left_out` has the counter of an unconfirmed copy that the safe doesn't remember.
 pub type Shutdown = done(givers: List<HostId>, Memory, left_out: List<Int?>) | too_few(Int)
 
@@ -237,6 +241,7 @@ pub fn Cluster.apply(edit self, action: Action) {
 
   // What the proof that a boot doesn't stay blocked needs.
   claim has_applied(old self, action, self)
+  claim every id in 0..@hosts.size { action.is_by(id) or stays_idle(old self, id, self) }
 
   match action {
     :stop(id) => @step(id, :stop)
@@ -380,6 +385,10 @@ fn Cluster.step(edit self, id: HostId, input: Input) {
 
   claim @hosts.size == old @hosts.size
   claim every other in 0..@hosts.size { other == id or @hosts[other] == (old @hosts)[other] }
+  claim every other in 0..@hosts.size {
+    (other == id and input is not :receive(_)) or stays_idle(old self, other, self)
+  }
+
   claim host.keeps_its_copy(
     (old @hosts)[id],
     input,

@@ -95,6 +95,9 @@ pub type Simulator {
   disks: List<Disk>,
   cut_links: Links = Set(),
   reported_waits: List<Text?>,  // So that a host that stays blocked isn't explained at every step.
+  // The hosts that have acted since the network last settled, and an end of each link that has been
+  // cut or healed. Any two other hosts have nothing new to tell each other.
+  changed: Set<HostId> = Set(),
   // While it is, the script moves each message and fires each timer.
   pub readonly is_paused: Bool = false,
   shows_messages: Bool,
@@ -107,6 +110,16 @@ pub type Simulator {
   claim every id, disk in @disks { has_labeled_copies(disk, @narrator, @cluster.history, id) }
   claim every id, ledger in @ledgers {
     ledger.describes(@disks[id], @cluster.hosts[id], cluster.current_copy(@cluster.history, id))
+  }
+  // A host that hasn't changed can only be helped by one that has, and its wait has been explained.
+  claim every id in 0..@disks.size {
+    @changed.has(id)
+      or (@cluster.is_idle(id) and every peer in 0..@disks.size {
+        @changed.has(peer) or @cluster.has_heard(id, peer, @cut_links)
+      })
+  }
+  claim every id, member in @cluster.hosts {
+    @changed.has(id) or is_explained(member, @narrator.names, @ledgers[id], @reported_waits[id])
   }
 
 pub fn Simulator.new(names: [Text], shows_messages: Bool = false) -> Simulator {
@@ -211,6 +224,7 @@ pub fn Simulator.run(edit self, command: Command) -> Text {
   if not @is_paused {
     @settle()
     @report_waits()
+    @changed.clear()
   }
 
   replace(edit @transcript, "")
@@ -227,12 +241,15 @@ fn Simulator.carry_out(edit self, command: Command) {
     :stop(ids) => @stop(ids)
     :shutdown => @shut_down()
     :powerup(ids) => @power_up(ids)
-    :cut(id, peers) => cut(edit @cut_links, id, peers)
-    :heal => @cut_links = Set()
+    :cut(id, peers) => {
+      @changed.add(id)
+      cut(edit @cut_links, id, peers)
+    }
+    :heal => @heal()
     :status => @report_status()
     :pause => @is_paused = true
     :resume => @is_paused = false
-    :timeout(id) => @apply(:timeout(id))
+    :timeout(id) => @time_out(id)
     :intercept(fate, selector) => @move_message(@find_message(selector), fate)
   }
 }
@@ -250,6 +267,7 @@ fn Simulator.restart(edit self, ids: List<HostId>) {
 fn Simulator.restart_host(edit self, id: HostId) {
   claim obeys(old self, :restart([id]), self), @cluster.history == old @cluster.history
 
+  @changed.add(id)
   @reported_waits[id] = none
   @cluster.apply(:restart(id, @disks[id].counter))
   @ledgers =
@@ -269,6 +287,7 @@ fn Simulator.stop(edit self, ids: List<HostId>) {
 fn Simulator.stop_host(edit self, id: HostId) {
   claim obeys(old self, :stop([id]), self), @cluster.history == old @cluster.history
 
+  @changed.add(id)
   @cluster.apply(:stop(id))
   @ledgers = proof_only(@ledgers.with_item_at(id, Ledger { ..@ledgers[id], loaded: none }))
 }
@@ -278,6 +297,7 @@ fn Simulator.shut_down(edit self) {
 
   outcome = @cluster.shut_down()
   if outcome is :done(_, _, _) {
+    for id in 0..@disks.size { @changed.add(id) }
     @ledgers = proof_only(@ledgers.map(ledger => Ledger { ..ledger, loaded: none }))
   }
 
@@ -310,6 +330,7 @@ fn Simulator.power_up(edit self, ids: List<HostId>) {
   seen = @cluster.history.size
   outcome = @cluster.power_up(disks)
   if outcome is :done(takers) {
+    for id in 0..@disks.size { @changed.add(id) }
     @ledgers = proof_only(
       range_list(0, @ledgers.size).map(id => {
         if disks[id] is none {
@@ -342,6 +363,7 @@ fn Simulator.save(edit self, id: HostId, label: Str) {
   }
 
   seen = @cluster.history.size
+  @changed.add(id)
   @cluster.apply(:save(id))
   some(:wrote(counter)) = @cluster.history.get(seen)?.event else {
     @say(id, "can't save now ({@narrator.describe_phase(@cluster.hosts[id])}).")
@@ -375,10 +397,40 @@ fn cut(edit links: Links, id: HostId, peers: List<HostId>) {
   for peer in peers { links.extend([(id, peer), (peer, id)]) }
 }
 
+fn Simulator.heal(edit self) {
+  claim obeys(old self, :heal, self)
+
+  add_an_end_of_each(edit @changed, @cut_links)
+  @cut_links = Set()
+}
+
+fn add_an_end_of_each(edit ids: Set<HostId>, links: Links) {
+  claim every id in old ids { ids.has(id) }
+  claim every link in links { ids.has(link.0) or ids.has(link.1) }
+
+  for link in links {
+    if not ids.has(link.1) { ids.add(link.0) }
+  }
+}
+
+fn Simulator.time_out(edit self, id: HostId) {
+  claim carries_on(old self, self), cluster.timed_out(old @cluster, id, @cluster)
+  claim every other in 0..@disks.size {
+    other == id or cluster.stays_idle(old @cluster, other, @cluster)
+  }
+
+  @changed.add(id)
+  @apply(:timeout(id))
+}
+
 // Delivers every message, and lets the hosts time out and try again, for as long as that helps.
 fn Simulator.settle(edit self) {
   claim carries_on(old self, self)
-  claim every id in 0..@disks.size { not @cluster.waits_needlessly(id, @cut_links) }
+  claim @cluster.in_flight.is_empty()
+  claim every id in 0..@disks.size { @cluster.has_heard_all(id, @cut_links) }
+  claim every id in 0..@disks.size { not @cluster.waits_needlessly(id, @cut_links) } by {
+    cluster.has_too_few_peers(@cluster, id, @cut_links)
+  }
 
   @deliver_all()
   loop {
@@ -391,33 +443,70 @@ fn Simulator.settle(edit self) {
 }
 
 fn Simulator.retry_all(edit self) {
+  proved require @cluster.in_flight.is_empty()
   claim @cluster.event_limit() <= (old @cluster).event_limit()
-  claim carries_on(old self, self)
+  claim carries_on(old self, self), @cluster.in_flight.is_empty()
   claim if @cluster.history.size == old @cluster.history.size {
-    every id in 0..@disks.size { not @cluster.waits_needlessly(id, @cut_links) }
+    every id in 0..@disks.size { @cluster.has_heard_all(id, @cut_links) }
   }
 
   for id in 0..@disks.size {
     // Only an event can give an earlier host a peer that it didn't have at its own turn.
     invariant if @cluster.history.size == old @cluster.history.size {
-      every done in 0..id { not @cluster.waits_needlessly(done, @cut_links) }
+      every done in 0..id { @cluster.has_heard_all(done, @cut_links) }
     }
 
-    @retry(id)
+    if @is_worth_retrying(id) { @retry(id) }
+  }
+}
+
+fn Simulator.is_worth_retrying(self, id: HostId) -> Bool {
+  claim result or @cluster.has_heard_all(id, @cut_links)
+
+  member = @cluster.hosts[id]
+  if member.phase is :off | :refused | :running { return false }
+  if @changed.has(id) {
+    return @cluster.hosts.any(peer => has_news(member, peer, @cut_links))
+  }
+
+  @changed.any(peer => has_news(member, @cluster.hosts[peer], @cut_links))
+}
+
+// Whether a timeout would change what the host has from this peer, or what the peer holds for it.
+// A rebuilding host keeps the answers that it has, but any other begins again with no votes.
+fn has_news(member: Host, peer: Host, cut_links: Links) -> Bool {
+  replies =
+    peer.id != member.id and peer.phase is not :off and not cut_links.has((member.id, peer.id))
+  serves = replies and peer.has_memory()
+  match member.phase {
+    :rebuilding(survey) => match survey.answers[peer.id] {
+      :silent => replies
+      :rebuilding => serves
+      :remembers(_, _) => false
+    }
+    :holding(attempt) => match attempt.votes[peer.id] {
+      :silent => replies
+      :rebuilding => serves or not replies
+      :holds(_) | :confirmed => not (serves and peer.memory[member.id].covers(member.own()))
+    }
+    :checking(_) => true
+    :off | :refused | :running => false
   }
 }
 
 fn Simulator.retry(edit self, id: HostId) {
+  proved require @cluster.in_flight.is_empty()
   claim @cluster.event_limit() <= (old @cluster).event_limit()
-  claim carries_on(old self, self)
+  claim carries_on(old self, self), @cluster.in_flight.is_empty()
   claim if @cluster.history.size == old @cluster.history.size {
-    every other in 0..@disks.size {
-      @cluster.waits_needlessly(other, @cut_links)
-        == (other != id and (old @cluster).waits_needlessly(other, @cut_links))
+    @cluster.has_heard_all(id, @cut_links) and every other in 0..@disks.size {
+      if (old @cluster).has_heard_all(other, @cut_links) {
+        @cluster.has_heard_all(other, @cut_links)
+      }
     }
   }
 
-  @apply(:timeout(id))
+  @time_out(id)
   proof cluster.timeout_starts_pursuit(old @cluster, id, @cut_links, @cluster)
   @deliver_all()
   proof if @cluster.history.size == old @cluster.history.size {
@@ -429,6 +518,7 @@ fn Simulator.deliver_all(edit self) {
   claim @cluster.event_limit() <= (old @cluster).event_limit()
   claim carries_on(old self, self), @cluster.in_flight.is_empty()
   claim cluster.keeps_pursuits(old @cluster, @cut_links, @cluster)
+  claim every id in 0..@disks.size { cluster.stays_idle(old @cluster, id, @cluster) }
 
   while not @cluster.in_flight.is_empty() {
     decreases (@cluster.rounds_left(), @cluster.hops_left())
@@ -455,6 +545,7 @@ fn Simulator.find_message(self, selector: Selector) -> Size {
 fn Simulator.move_message(edit self, at: Size, fate: Fate) {
   claim carries_on(old self, self)
   claim if fate is :deliver { cluster.carried(old @cluster, at, @cut_links, @cluster) }
+  claim every id in 0..@disks.size { cluster.stays_idle(old @cluster, id, @cluster) }
 
   message = @cluster.in_flight[at]
   (action, note) = match fate {
@@ -473,7 +564,11 @@ fn Simulator.move_message(edit self, at: Size, fate: Fate) {
 
 fn Simulator.apply(edit self, action: Action) {
   proved require not (action is :stop(_) | :restart(_, _) | :save(_))
+  proved require if action is :timeout(id) { @changed.has(id) }
   claim carries_on(old self, self), cluster.has_applied(old @cluster, action, @cluster)
+  claim every id in 0..@disks.size {
+    action.is_by(id) or cluster.stays_idle(old @cluster, id, @cluster)
+  }
 
   seen = @cluster.history.size
   @cluster.apply(action)
@@ -499,12 +594,22 @@ fn Simulator.report_events(edit self, seen: Size) {
 fn Simulator.report_waits(edit self) {
   claim carries_on(old self, self)
   claim every id, earlier in old @reported_waits { @is_block_reported(id, earlier, @transcript) }
+  claim every id, member in @cluster.hosts {
+    is_explained(member, @narrator.names, @ledgers[id], @reported_waits[id])
+  }
 
   for id in 0..@disks.size {
     invariant every done in 0..id {
       @is_block_reported(done, (old @reported_waits)[done], @transcript)
+        and is_explained(
+          @cluster.hosts[done],
+          @narrator.names,
+          @ledgers[done],
+          @reported_waits[done],
+        )
     }
 
+    if not @changed.has(id) { continue }
     wait = @narrator.describe_wait(@cluster.hosts[id])
     if wait != @reported_waits[id] and wait is some(explanation) { @say(id, explanation) }
     @reported_waits[id] = wait

@@ -2,7 +2,8 @@
 //
 // A timeout asks every peer again. From then until the next event, in whatever order messages
 // arrive, each peer that can answer has either been counted, or has its request or its reply in
-// flight. So if the network falls quiet with no event, those peers were too few.
+// flight. So if the network falls quiet with no event, those peers were too few. They stay too few
+// until the host, a peer or a link changes, since a host that's idle stays as it is.
 part of cluster
 
 spec fn Cluster.world(self) -> World { World { hosts: @hosts, in_flight: @in_flight.items() } }
@@ -227,10 +228,42 @@ pub proof fn pursuits_go_on(was: Cluster, at: Int, cut: Links, now: Cluster) {
   }
 }
 
+// No request of this host is in flight, and no reply to one.
+pub spec fn Cluster.is_idle(self, id: Int) -> Bool {
+  every message in @in_flight.items() {
+    id != if message.body is :request(_) { message.from } else { message.to }
+  }
+}
+
+pub spec fn stays_idle(was: Cluster, id: Int, now: Cluster) -> Bool {
+  not was.is_idle(id) or (now.is_idle(id) and now.hosts.get(id)?.phase == was.hosts.get(id)?.phase)
+}
+
+// The host isn't stuck in a second round, and has counted this peer if it can answer.
+pub spec fn Cluster.has_heard(self, id: Int, peer: Int, cut: Links) -> Bool {
+  @hosts.get(id) is some(owner)
+    and @hosts.get(peer) is some(other)
+    and owner.phase is not :checking(_)
+    and not (can_answer(other, id, cut) and owner.awaits(peer))
+}
+
+pub spec fn Cluster.has_heard_all(self, id: Int, cut: Links) -> Bool {
+  every peer in 0..@hosts.size { @has_heard(id, peer, cut) }
+}
+
 pub proof fn pursuit_ends(quiet: Cluster, id: HostId, cut: Links) {
   require quiet.is_pursuing(id, cut), quiet.in_flight.is_empty()
+  claim quiet.has_heard_all(id, cut)
+}
+
+pub proof fn has_too_few_peers(quiet: Cluster, id: HostId, cut: Links) {
+  require quiet.has_heard_all(id, cut)
   claim not quiet.waits_needlessly(id, cut)
 
+  prove quiet.has_heard(id, id, cut) or id >= quiet.hosts.size
+
+  if id >= quiet.hosts.size { return }
+  prove every peer in 0..quiet.hosts.size { quiet.has_heard(id, peer, cut) }
   if quiet.hosts[id].phase is :rebuilding(survey) {
     count_at_most(
       quiet.hosts,

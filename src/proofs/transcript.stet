@@ -43,6 +43,14 @@ spec fn reports_events(was: Simulator, now: Simulator, text: [u8]) -> Bool {
     }
 }
 
+// If the host has too few answers, this is the explanation of that.
+spec fn is_explained(member: Host, names: [Text], ledger: Ledger, wait: Text?) -> Bool {
+  :rebuilding(survey) = member.phase else return true
+  ledger.loaded is some(label)
+    and wait is some(said)
+    and said == narrator.blocked_explanation(names, member.id, label, survey)
+}
+
 // If the host has too few answers, that's explained in the text, or was before in the same words.
 spec fn Simulator.is_block_reported(self, id: Int, earlier: Text?, text: [u8]) -> Bool {
   some(:rebuilding(survey)) = @cluster.hosts.get(id)?.phase else return true

@@ -1,4 +1,5 @@
 import random
+import sim
 
 fn Cluster.deliver_all(edit self) {
   while not @in_flight.is_empty() { @apply(:deliver(0)) }
@@ -272,4 +273,20 @@ test "the largest outage that leaves half of the hosts lets no rollback through"
   cluster.deliver_all()
   expect cluster.hosts[0].phase is :refused
   expect cluster.hosts[1..].all(member => member.phase is :running)
+}
+
+// The bytes that it takes to serve the requests of these actions, while all the replies wait.
+fn bytes_to_serve(host_count: Size, actions: [Action]) -> Int {
+  var cluster = Cluster(host_count)
+  for action in actions { cluster.apply(action) }
+  sim.bytes_allocated(() => {
+    while cluster.in_flight[0].body is :request(_) { cluster.apply(:deliver(0)) }
+  })
+}
+
+test "restarts that overlap saves take little more memory than ones that follow them" {
+  saves = List.filled_by(100, id => Action.save(100 + id))
+  restarts = List.filled_by(100, id => Action.restart(id, 0))
+  in_turn = List.filled_by(100, id => id).flat_map(id => [saves[id], restarts[id]])
+  expect bytes_to_serve(200, in_turn) <= 4 * bytes_to_serve(200, saves + restarts)
 }

@@ -1,3 +1,6 @@
+import random
+import sim
+
 // These tests play the four peers of host 0, whose quorum is three. Two answers give it a verdict.
 const first_gap = Gap { booted: 0, next: 1 }
 const first_save = Counters { saved: 1, reserved: 2, gap: first_gap }
@@ -170,4 +173,24 @@ test "a rebuilding host gives no evidence, and a stopped one says nothing" {
   expect host.reply_to(3, request) == :rebuilding
   _ = host.handle(:stop)
   expect host.reply_to(3, request) is none
+}
+
+test "a waiting answer is small, however many hosts there are, and stays as it was" (seed: u32) {
+  var rng = random.new(seed)
+  (size, share_of_recalls) = (rng.between(2, 300), rng.float())
+  var host = Host(0, size), answers = List<(Reply?, List<Counters>)>(), bytes = 0
+  var expected = List.filled(size, host.own())
+  for saved in 1..=2 * size {
+    peer = rng.between(1, size - 1)
+    counters = Counters { saved, reserved: saved + 1, gap: first_gap }
+    request = if rng.chance(share_of_recalls) { Request.recall } else { Request.hold(counters) }
+    var reply: Reply? = none
+    bytes += sim.bytes_allocated(() => { reply = host.reply_to(peer, request) })
+    if request is :recall { answers.push((reply, expected)) } else { expected[peer] = counters }
+  }
+
+  expect bytes / (2 * size) <= 800  // For each request, that's as much as 25 hosts' counters.
+  for (reply, then) in answers {
+    expect reply is some(:remembered(memory)) and memory.value == then
+  }
 }

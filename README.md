@@ -43,7 +43,7 @@ A copy that was left out can count again until the machine has booted, since a m
 
 The exit code is 0 whatever the verdicts, 1 for a mistake in the script, 2 for a wrong command line or a file that can't be read, 101 if the output can't be written, and 102 if memory runs out.
 
-Each host remembers every other, so memory grows with the square of the hosts. Restarting half of 800 takes about 110 MB, and powering up 2,000 takes about 520 MB.
+Each host remembers every other, so memory grows with the square of the hosts. Restarting half of 800 takes about 110 MB, or 250 MB in between the others' saves, and powering up 2,000 takes about 520 MB.
 
 ## Scripts
 
@@ -131,11 +131,12 @@ The safe only has an unconfirmed copy, of either kind, if another giver remember
 - Which message `deliver`, `drop` and `duplicate` act on.
 - The other printed lines: messages, `status`, a rollback, a save that can't start, a shutdown and what it says was left out, the first line of a power-up, and a wait for peers to hold a counter.
 - That large inputs finish promptly: a restart of 250 hosts, a power-up of 1,000, 400,000 waiting messages that are taken oldest first, and a script of two million commands. Hundreds of waiting hosts don't slow a rollback, a save or a `status`.
+- That an answer that's waiting takes little memory, however many hosts there are.
 - That a waiting host only asks again when that changes something, and that all it leaves out would have changed nothing. That it asks whenever enough peers could answer is proved.
 - That a blocked boot's explanation is only left out if it was printed before.
 
 ## The code
 
-src/host.stet has the rules, over the messages in src/protocol.stet. src/cluster.stet is the network and the safe, and states the claims about counters. src/simulator.stet plays a script, and its `run` states those about named copies, explanations and finishing. The other modules are the command.
+src/host.stet has the rules, over the messages in src/protocol.stet, and src/snapshot.stet lets a host's answers share its memory. src/cluster.stet is the network and the safe, and states the claims about counters. src/simulator.stet plays a script, and its `run` states those about named copies, explanations and finishing. The other modules are the command.
 
 Each file in src/proofs/ begins by saying what it's for. The main arguments are in safety.stet (published counters are never lost), bounds.stet (no old or abandoned copy boots, and the current one isn't refused), progress.stet (it boots) and safe.stet (the safe is never out of date).

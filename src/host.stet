@@ -11,6 +11,7 @@
 import ./protocol {
   BootId, Counters, Gap, HostId, Memory, Message, Reply, Request, RequestId, answers_needed, quorum,
 }
+import ./snapshot { Snapshot }
 
 part proofs/host, proofs/verdict, proofs/rounds
 
@@ -95,8 +96,10 @@ pub type Host {
   pub readonly phase: Phase,
   // Its own counters from just before it last wrote or judged a copy.
   pub readonly earlier: Counters = protocol.blank,
+  snapshot: Snapshot? = none,  // The memory again, in the form that its recent answers share.
 }
   claim @id < @memory.size
+  claim if @snapshot is some(shared) { shared.counters() == @memory }
 
 // A host in a cluster that has just been set up.
 pub fn Host.new(id: HostId, host_count: Size) -> Host {
@@ -283,14 +286,24 @@ pub fn Host.handle(edit self, input: Input) -> Output {
 }
 
 fn Host.remember(edit self, owner: HostId, counters: Counters) {
+  require owner < @memory.size
+
+  @snapshot = @snapshot.take()?.changed(owner, counters)
   @memory.edit_value(memory => { memory[owner] = counters })
+}
+
+fn Host.replace_memory(edit self, take memory: Memory) {
+  require memory.size == @memory.size
+
+  @snapshot = none
+  @memory = memory
 }
 
 fn Host.restart(edit self, boot: BootId, disk: Int) -> List<Message> {
   @request = RequestId { boot, serial: 0 }
 
   // Nothing is judged by this memory, or served from it, until enough peers have answered.
-  @memory = Frozen.of(List.filled(@memory.size, protocol.blank))
+  @replace_memory(Frozen.of(List.filled(@memory.size, protocol.blank)))
   @earlier = protocol.blank
   answers = List.filled(@memory.size, Answer.silent)
   @phase = :rebuilding(Survey { disk, answers, gap: protocol.blank.gap })
@@ -301,7 +314,7 @@ fn Host.power_up(edit self, boot: BootId, disk: Int, memory: Memory) -> Output {
   require memory.size == @memory.size
 
   @request = RequestId { boot, serial: 0 }
-  @memory = memory
+  @replace_memory(memory)
   own = @own()
   @judge(Survey {
     disk,
@@ -350,7 +363,11 @@ fn Host.receive(edit self, message: Message) -> Output {
 fn Host.serve(edit self, peer: HostId, request: Request) -> Reply {
   if not @has_memory() { return :rebuilding }
   match request {
-    :recall => :remembered(@memory)
+    :recall => {
+      answer = @snapshot else Snapshot(@memory)
+      @snapshot = answer
+      :remembered(answer)
+    }
     :hold(counters) => {
       @remember(peer, @memory[peer].merged(counters))
       :held(counters, @request.boot)
@@ -363,9 +380,10 @@ fn Host.serve(edit self, peer: HostId, request: Request) -> Reply {
 fn Host.count_answer(edit self, take survey: Survey, peer: HostId, reply: Reply) -> Output {
   if survey.answers[peer].is_evidence() { return Output {} }
   match reply {
-    :remembered(memory) => {
-      @memory = Frozen.of(protocol.merged_memory(@memory, memory))
-      survey.answers[peer] = :remembers(memory[@id].saved, memory[@id].gap)
+    :remembered(answer) => {
+      @replace_memory(Frozen.of(answer.merged_with(@memory)))
+      counters = answer.get(@id)
+      survey.answers[peer] = :remembers(counters.saved, counters.gap)
       survey.gap = @own().gap
     }
     :rebuilding => survey.answers[peer] = :rebuilding

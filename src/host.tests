@@ -8,8 +8,8 @@ const first_save = Counters { saved: 1, reserved: 2, gap: first_gap }
 // Gives the host a reply to its current request.
 fn Host.hear(edit self, peer: HostId, reply: Reply) -> Output {
   proved require @is_sound(), peer != @id, peer < @memory.size
-  proved require if reply is :remembered(memory) {
-    memory.size == @memory.size and are_valid(memory)
+  proved require if reply is :remembered(told) {
+    told.counters().size == @memory.size and are_valid(told.counters())
   }
 
   @handle(:receive(Message { from: peer, to: @id, id: @request, body: :reply(reply) }))
@@ -82,7 +82,7 @@ test "a peer holds a counter, and a late message doesn't lower it" {
   expect host.reply_to(1, :hold(newer)) == :held(newer, 0)
   _ = host.reply_to(1, :hold(first_save))
   expect host.reply_to(1, :check(newer)) == :still_held(0)
-  expect host.reply_to(2, :recall) is some(:remembered(memory)) and memory[1] == newer
+  expect host.reply_to(2, :recall) is some(:remembered(told)) and told.get(1) == newer
 }
 
 fn restarted_host(disk: Int) -> Host {
@@ -93,7 +93,8 @@ fn restarted_host(disk: Int) -> Host {
 
 // The reply of a peer that remembers this save for every host.
 fn remembering(saved: Int) -> Reply {
-  :remembered(Frozen.of(List.filled(5, Counters { saved, reserved: saved + 1, gap: first_gap })))
+  memory = List.filled(5, Counters { saved, reserved: saved + 1, gap: first_gap })
+  :remembered(Snapshot(Frozen.of(memory)))
 }
 
 test "one answer above the disk refuses the boot, and the host still serves its peers" {
@@ -114,7 +115,7 @@ test "a verdict has each peer's first counter for this host, and follows from th
   for at, saved in sent {
     var memory = List.filled(5, Counters { saved: 7, reserved: 8, gap: first_gap })
     memory[0].saved = saved
-    verdict = host.hear(at + 1, :remembered(Frozen.of(memory))).event
+    verdict = host.hear(at + 1, :remembered(Snapshot(Frozen.of(memory)))).event
     for late in [remembering(9), :rebuilding] { expect host.hear(at + 1, late).event is none }
   }
 
@@ -191,6 +192,9 @@ test "a waiting answer is small, however many hosts there are, and stays as it w
 
   expect bytes / (2 * size) <= 800  // For each request, that's as much as 25 hosts' counters.
   for (reply, then) in answers {
-    expect reply is some(:remembered(memory)) and memory.value == then
+    some(:remembered(told)) = reply else panic("a recall got no answer")
+    peer = rng.below(size)
+    expect told.merged_with(List.filled(size, protocol.blank)) == then
+      and told.get(peer) == then[peer]
   }
 }

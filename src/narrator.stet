@@ -170,8 +170,8 @@ fn Narrator.describe_body(self, body: Body) -> Text {
       "hold counter {counters.saved}, and abandon any between it and {counters.reserved}"
     :request(:hold(counters)) => "hold counter {counters.saved}, and reserve {counters.reserved}"
     :request(:check(counters)) => "do you still hold counter {counters.saved}?"
-    :reply(:remembered(memory)) => {
-      counters = List.filled_by(memory.size, owner => "{@names[owner]}={memory[owner].saved}")
+    :reply(:remembered(answer)) => {
+      counters = List.filled_by(@names.size, owner => "{@names[owner]}={answer.get(owner).saved}")
       "I remember {counters.join(" ")}"
     }
     :reply(:held(counters, boot)) => "I hold counter {counters.saved} (my boot {boot})"

@@ -1,4 +1,5 @@
 // What hosts remember about one another, and the messages that they exchange.
+import ./snapshot { Snapshot }
 
 // A host's position in the cluster.
 pub type HostId = Size
@@ -40,8 +41,7 @@ pub fn Counters.covers(self, other: Counters) -> Bool {
   not @is_behind(other) and @reserved >= other.reserved
 }
 
-// The counters of each host. A host's answers share its memory, since copies would fill a large
-// cluster's network.
+// The counters of each host. It's only copied if it changes while an answer or another host has it.
 pub type Memory = Frozen<List<Counters>>
 
 pub fn merged_memory(ours: [Counters], theirs: [Counters]) -> List<Counters> {
@@ -68,7 +68,7 @@ pub type Request =
   | check(Counters)  // Do you still hold them?
 
 pub type Reply =
-  | remembered(Memory)
+  | remembered(Snapshot)
   | held(Counters, BootId)
   | still_held(BootId)
   | not_held

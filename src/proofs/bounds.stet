@@ -53,7 +53,7 @@ spec fn fits(counters: Counters, bounds: Bounds) -> Bool {
 spec fn message_fits(message: Message, owner: Int, bounds: Bounds) -> Bool {
   match message.body {
     :request(:hold(counters)) => message.from != owner or fits(counters, bounds)
-    :reply(:remembered(memory)) => fits(host.counters_for(memory, owner), bounds)
+    :reply(:remembered(told)) => fits(host.counters_for(told.counters(), owner), bounds)
     else => true
   }
 }

@@ -80,7 +80,7 @@ pub spec fn is_well_formed(message: Message, host_count: Int) -> Bool {
     and message.from != message.to
     and match message.body {
       :request(:hold(counters)) => is_valid(counters)
-      :reply(:remembered(memory)) => memory.size == host_count and are_valid(memory)
+      :reply(:remembered(told)) => told.counters().size == host_count and are_valid(told.counters())
       else => true
     }
 }
@@ -164,8 +164,8 @@ pub spec fn has_merged(before: Host, input: Input, after: Host, survey: Survey) 
     and every peer, answer in survey.answers {
       not answer.is_evidence()
         or earlier.answers[peer].is_evidence()
-        or (before.reply_from(peer, input) is some(:remembered(memory))
-          and remembers_all(after.memory, memory))
+        or (before.reply_from(peer, input) is some(:remembered(told))
+          and remembers_all(after.memory, told.counters()))
     }
 }
 
@@ -248,10 +248,10 @@ pub spec fn skips_a_counter(before: Host, input: Input, own: Counters) -> Bool {
 
   before.phase is :rebuilding(_)
     and input is :receive(message)
-    and message.body is :reply(:remembered(memory))
+    and message.body is :reply(:remembered(told))
     and before.id < before.memory.size
-    and before.id < memory.size
-    and own.reserved > max(before.memory[before.id].reserved, memory[before.id].reserved)
+    and told.counters().get(before.id) is some(counters)
+    and own.reserved > max(before.memory[before.id].reserved, counters.reserved)
 }
 
 pub spec fn is_truthful(before: Host, input: Input, after: Host, sent: Message) -> Bool {
@@ -263,7 +263,7 @@ pub spec fn is_truthful(before: Host, input: Input, after: Host, sent: Message) 
     and received.from == sent.to
     and before.phase is not :off
     and match reply {
-      :remembered(memory) => before.has_memory() and memory == before.memory
+      :remembered(told) => before.has_memory() and told.counters() == before.memory
       :held(counters, boot) => {
         boot == after.request.boot
           and after.has_memory()

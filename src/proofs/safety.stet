@@ -28,12 +28,12 @@ spec fn host_keeps(member: Host, owner: Int, kept: Publication) -> Bool {
 
 // An answer from one keeper to another has the counters, unless it's too late to be counted.
 spec fn message_keeps(hosts: [Host], message: Message, owner: Int, kept: Publication) -> Bool {
-  :reply(:remembered(memory)) = message.body else return true
+  :reply(:remembered(told)) = message.body else return true
   receiver = hosts.get(message.to) else return false
   not (is_keeper(kept.votes, owner, message.from) and is_keeper(kept.votes, owner, message.to))
     or receiver.phase is not :rebuilding(_)
     or receiver.request.boot != message.id.boot
-    or host.remembers(memory, owner, kept.counters)
+    or host.remembers(told.counters(), owner, kept.counters)
 }
 
 spec fn is_kept(world: World, owner: Int, kept: Publication) -> Bool {

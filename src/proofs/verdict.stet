@@ -58,7 +58,7 @@ pub spec fn Survey.is_told_by(self, safe: [Counters], owner: Int) -> Bool {
 pub spec fn answer_after(earlier: Answer, reply: Reply?, owner: Int) -> Answer {
   if earlier is :remembers(_, _) { return earlier }
   match reply {
-    some(:remembered(memory)) if memory.get(owner) is some(counters) =>
+    some(:remembered(told)) if told.counters().get(owner) is some(counters) =>
       :remembers(counters.saved, counters.gap)
     some(:rebuilding) => :rebuilding
     else => earlier
@@ -93,7 +93,7 @@ pub spec fn news_of(input: Input, owner: Int) -> Counters {
   :receive(message) = input else return protocol.blank
   match message.body {
     :request(:hold(counters)) if message.from == owner => counters
-    :reply(:remembered(memory)) => counters_for(memory, owner)
+    :reply(:remembered(told)) => counters_for(told.counters(), owner)
     else => protocol.blank
   }
 }

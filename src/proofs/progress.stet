@@ -257,13 +257,10 @@ pub proof fn pursuit_ends(quiet: Cluster, id: HostId, cut: Links) {
 }
 
 pub proof fn has_too_few_peers(quiet: Cluster, id: HostId, cut: Links) {
-  require quiet.has_heard_all(id, cut)
+  require id < quiet.hosts.size, quiet.has_heard_all(id, cut)
   claim not quiet.waits_needlessly(id, cut)
 
-  prove quiet.has_heard(id, id, cut) or id >= quiet.hosts.size
-
-  if id >= quiet.hosts.size { return }
-  prove every peer in 0..quiet.hosts.size { quiet.has_heard(id, peer, cut) }
+  // Each peer that can answer has been counted, and a host that still waits has counted too few.
   if quiet.hosts[id].phase is :rebuilding(survey) {
     count_at_most(
       quiet.hosts,

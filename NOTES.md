@@ -15,7 +15,7 @@
 7. Once my machine has booted, no other copy that was written before that boot ever boots, through any shutdowns and power-ups.
 8. While the safe is full, no host has its memory.
 9. Each filling of the safe serves one power-up at most. A plain restart never reads it.
-10. A shutdown leaves out an unconfirmed copy that no other giver remembers. A copy that it says it left out is never the reason that the next power-up refuses my disk.
+10. If no other giver remembers it, a shutdown leaves out an unconfirmed save, or an accepted copy that was newer than every answer that counted and whose next counter is unconfirmed. A copy that it says it left out is never the reason that the next power-up refuses my disk.
 11. If a save was unconfirmed at the shutdown, and that copy is still on my disk, the power-up accepts it.
 12. A blocked boot or an unconfirmed save goes on by itself, in the same command, once enough peers can be reached.
 

@@ -91,9 +91,9 @@ These hold for two or more hosts, and any order of saves, rollbacks, stops, rest
 - If another giver had heard of it, the safe remembers it.
 - Either way, the power-up accepts the unconfirmed copy.
 
-**So is a copy that's waiting to boot, if it was newer than every answer that counted.** Until a quorum has confirmed its next counter, its host gives the safe what those answers told it. A host whose copy an answer had gives its counters as they are.
+**It also leaves out a copy that's waiting to boot, if it was newer than every answer that counted.** Until a quorum has confirmed its next counter, its host gives the safe what those answers told it. A host whose copy an answer had gives its counters as they are.
 
-The safe only has an unconfirmed copy, of either kind, if another giver remembers it. A shutdown reports just the unconfirmed copies that the safe doesn't have, so the next power-up never refuses a disk as older than one of those. Putting that report into words is only tested.
+The safe only has an unconfirmed copy, of either kind, if another giver remembers it. A shutdown reports just the unconfirmed copies that the safe doesn't have, so the next power-up never refuses a disk because one of those is remembered. Putting that report into words is only tested.
 
 **The current copy boots, once enough peers can answer.** That is the one that its host most recently wrote or booted, unless a restart or power-up has since accepted another.
 
@@ -130,9 +130,9 @@ The safe only has an unconfirmed copy, of either kind, if another giver remember
 - That a machine with no current copy still has some copy that boots.
 - Which message `deliver`, `drop` and `duplicate` act on.
 - The other printed lines: messages, `status`, a rollback, a save that can't start, a shutdown and what it says was left out, the first line of a power-up, and a wait for peers to hold a counter.
-- That large inputs finish promptly: a restart of 250 hosts, a power-up of 1,000, 400,000 waiting messages that are taken oldest first, and a script of two million commands. Hundreds of waiting hosts don't slow a rollback, a save or a `status`.
+- That large inputs finish promptly: a restart of 250 hosts, a power-up of 1,000, 400,000 waiting messages that are taken oldest first, and a script of two million commands. And that hundreds of waiting hosts don't slow a rollback, a save or a `status`.
 - That an answer that's waiting takes little memory, however many hosts there are.
-- That a waiting host only asks again when that changes something, and that all it leaves out would have changed nothing. That it asks whenever enough peers could answer is proved.
+- That a waiting host only asks again when that changes something, and that the requests that it skips would have changed nothing. That it asks whenever enough peers could answer is proved.
 - That a blocked boot's explanation is only left out if it was printed before.
 
 ## The code

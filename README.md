@@ -2,12 +2,14 @@
 
 Stops a virtual machine from booting with an older copy of its saved state. Hosts remember one another's latest state counters in memory, so a host that restarts can tell that its disk was rolled back. This project has the rules that each host follows, a simulated network, and a command that plays attacks and explains each verdict.
 
+Each host runs one machine. A cluster begins with every host running, and counter 0 on every disk and in every memory. That is a trusted setup, which no restart goes back to.
+
 - **To save,** a host writes its disk and has a quorum of peers hold the new counter. The save is confirmed once the same peers say that they still hold it, and haven't restarted. A quorum is a majority of the other hosts.
 - **To boot,** a host rebuilds its memory from the answers of half of all the hosts, rounded down, and compares its disk with them. An older or abandoned disk is **refused**. With too few answers the boot is **blocked**. Otherwise the host **accepts** its disk and reserves its next counter, by the same two rounds as a save. In two more, it has a quorum hold that the counters between its disk's and that one are **abandoned**. Then the machine **boots**.
 
 So a boot abandons, for good, every newer copy that its host had written. Such a copy never boots, and a peer that remembers it is disregarded. A boot writes nothing, so a backup of the last save still boots after any number of restarts. A restart that accepts its disk, and is cut short before it boots, may or may not have abandoned the newer copies.
 
-**A limit:** a save that was never confirmed, and hasn't been abandoned, may boot, and a peer that remembers it has older copies refused. If such a copy is lost, the machine can stay down.
+**A limit:** a save that was never confirmed, and hasn't been abandoned, may boot, and an answer that remembers it has older copies refused, even the last confirmed save. If such a copy is lost, the machine can stay down.
 
 ## Turning every host off
 
@@ -21,7 +23,7 @@ That host still gives what it remembers of the other machines, and its own count
 
 The same goes for a host that has accepted a copy newer than every answer that counted, until a quorum has confirmed its next counter. It gives the counters that it had just before it accepted, so a second shutdown leaves the copy out again.
 
-A copy that was left out can count again until the machine has booted, since a message about it that was waiting can still reach a peer.
+A giver hasn't heard of a copy whose message is still waiting at the shutdown. That message can arrive after the power-up, and the copy then counts like any other unconfirmed save, until a boot abandons it.
 
 **The safe is trusted** to keep its contents without power, and to be beyond an attacker, who can't copy it, alter it or roll it back. An old copy of it could vouch for an old disk, so it has to be really empty after a power-up. The hosts are trusted to stop as they fill it. It isn't on the network, so `cut` and `pause` don't affect it, and a plain `restart` never reads it.
 
@@ -118,7 +120,7 @@ The safe only has an unconfirmed copy, of either kind, if another giver remember
 
 - They assume that messages and the counter on a copy can't be forged, that one host's copy can't pass for another's, that hosts follow the rules, that each restart or power-up has a new boot id, that only one instance of a host runs at a time, and all that the safe is trusted for.
 - That boots and saves finish is proved for the simulated network, from any state that a script can leave it in. While it runs, nobody restarts, only cut links lose messages, and a timer only fires when no message is waiting. A real network would need such a calm spell too.
-- They don't keep a cluster from losing its memory. If too many hosts stop or restart without a shutdown, their boots stay blocked for good. After a power-up of as few hosts as it allows, it's enough to restart one of them before any other has rebuilt.
+- They don't keep a cluster from losing its memory. Half of the hosts, rounded up, can be without it at once. If more lose it without a shutdown, their boots stay blocked for good, and the others can never confirm another save, unless answers that a restarted host already had make up the difference. After a power-up of as few hosts as it allows, it's enough to restart one of them before any other has rebuilt.
 - They go from a parsed command to the text that it returns, and don't say what else that text may have in it, or in what order.
 - They say nothing of a command that panics, as it would if a counter overflowed. Indexes, sums and the lookup of a label are checked at run time.
 

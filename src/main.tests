@@ -46,6 +46,58 @@ test "a generated script can be played" with scenarios {
   })
 }
 
+test "a seed gives the same script in every release" with scenarios {
+  stdout = """
+    hosts h1 h2 h3
+    save h1 day1
+    restart h3
+    pause
+    restart h2
+    drop h2 h1 1
+    deliver h2 h3 1
+    drop h3 h2 1
+    rollback h2 initial
+    save h3 day2
+    deliver h3 h1 1
+    cut h3 h2
+    resume
+    heal
+    save h3 day3
+    cut h3 h2
+    cut h3 h2
+    save h3 day4
+    heal
+    rollback h3 day3
+    stop h3
+    rollback h1 day1
+    save h2 day5
+    save h1 day6
+    save h2 day7
+    cut h3 h1
+    restart h3
+    save h3 day8
+    save h3 day9
+    rollback h3 day3
+    cut h2 h1
+    restart h2
+    cut h1 h2
+    shutdown
+    rollback h1 initial
+    pause
+    resume
+    powerup h2 h3 h1
+    heal
+    save h2 day10
+    save h1 day11
+    resume
+    status
+
+    """
+  with_tool(() => {
+    expect run_command("generate --seed 7 --hosts 3 --steps 40") == CommandResult { stdout }
+  })
+}
+
 test "a generated script ends with the safe empty, wherever its steps run out" with scenarios {
   with_tool(() => {
     lines = run_command("generate --steps 200").stdout.lines().map(line => "{line}")
@@ -76,6 +128,22 @@ test "a mistake in a script exits with 1, and names its line" with scenarios {
     write_file("binary", [u8(255)])
     expect run_command("run binary")
       == CommandResult { exit_code: 1, stderr: "bootguard: the script isn't UTF-8\n" }
+  })
+}
+
+test "a label that's used again ends the script, after the lines before it" with scenarios {
+  stdout = """
+    > hosts a b
+      Each host needs a quorum of its peers: 1 of 1.
+    > save a monday
+      a: wrote "monday" (counter 1) to its disk.
+      a: SAVE CONFIRMED: "monday" (counter 1) was held and then confirmed by b.
+
+    """
+  stderr = "bootguard: line 3: a already has a copy called monday\n"
+  with_tool(() => {
+    expect run_command("run", input: "hosts a b\nsave a monday\nsave a monday\nstatus\n")
+      == CommandResult { exit_code: 1, stdout, stderr }
   })
 }
 
@@ -119,10 +187,10 @@ test "each example reaches its verdicts" with scenarios {
 }
 
 // Plays the commands that a transcript echoes, and expects the whole of it back.
-fn expect_transcript(transcript: Str) {
+fn expect_transcript(transcript: Str, command_line: Str = "run") {
   commands = transcript.lines().filter_map(line => line.strip_prefix("> "))
   with_tool(() => {
-    expect run_command("run", input: commands.join("\n"))
+    expect run_command(command_line, input: commands.join("\n"))
       == CommandResult { stdout: "{transcript}\n" }
   })
 }
@@ -1274,5 +1342,161 @@ test "a host gives the safe an accepted copy that an answer remembered" with sce
         the safe remembers counter 0
       b: BOOTED from "initial" (counter 0). Its next counter, 2, was held and then confirmed by a, c.
       c: BOOTED from "initial" (counter 0). Its next counter, 2, was held and then confirmed by a, b.
+    """)
+}
+
+test "--messages shows a boot's question and both of its publications" with scenarios {
+  expect_transcript(
+    """
+      > hosts a b
+        Each host needs a quorum of its peers: 1 of 1.
+      > save a monday
+        a: wrote "monday" (counter 1) to its disk.
+        a -> b: hold counter 1, and reserve 2
+        b -> a: I hold counter 1 (my boot 0)
+        a -> b: do you still hold counter 1?
+        b -> a: I still hold it (my boot 0)
+        a: SAVE CONFIRMED: "monday" (counter 1) was held and then confirmed by b.
+      > restart a
+        a -> b: what do you remember?
+        b -> a: I remember a=1 b=0
+        a: accepted its disk: no answer is newer than "monday" (counter 1).
+          b remembers counter 1
+        a -> b: hold counter 1, and reserve 3
+        b -> a: I hold counter 1 (my boot 0)
+        a -> b: do you still hold counter 1?
+        b -> a: I still hold it (my boot 0)
+        a -> b: hold counter 1, and abandon any between it and 3
+        b -> a: I hold counter 1 (my boot 0)
+        a -> b: do you still hold counter 1?
+        b -> a: I still hold it (my boot 0)
+        a: BOOTED from "monday" (counter 1). Its next counter, 3, was held and then confirmed by b.
+      """,
+    "run --messages",
+  )
+}
+
+test "a save is confirmed despite repeated, dropped and late messages" with scenarios {
+  expect_transcript("""
+    > hosts a b c
+      Each host needs a quorum of its peers: 2 of 2.
+    > pause
+    > save a monday
+      a: wrote "monday" (counter 1) to its disk.
+    > duplicate a b
+      a -> b: hold counter 1, and reserve 2 [duplicated]
+    > drop a c
+      a -> c: hold counter 1, and reserve 2 [dropped]
+    > timeout a
+    > deliver a b 3
+      a -> b: hold counter 1, and reserve 2
+    > cut a c
+    > deliver a c
+      a -> c: hold counter 1, and reserve 2 [link is cut]
+    > status
+      a: running, with "monday" (counter 1) unconfirmed
+      b: running at "initial" (counter 0)
+      c: running at "initial" (counter 0)
+      a -> b: hold counter 1, and reserve 2 [waiting]
+      a -> b: hold counter 1, and reserve 2 [waiting]
+      b -> a: I hold counter 1 (my boot 0) [waiting]
+    > heal
+    > resume
+      a: SAVE CONFIRMED: "monday" (counter 1) was held and then confirmed by b, c.
+    """)
+}
+
+test "a machine can't save while it's stopped or unconfirmed, and the label stays free"
+    with scenarios {
+  expect_transcript("""
+    > hosts a b c
+      Each host needs a quorum of its peers: 2 of 2.
+    > stop c
+    > save a monday
+      a: wrote "monday" (counter 1) to its disk.
+      a: SAVE UNCONFIRMED: it needs 2 peers to hold and confirm counter 1.
+        b held it, but hasn't confirmed
+        c hasn't answered
+    > save a tuesday
+      a: can't save now (running, with "monday" (counter 1) unconfirmed).
+    > save c draft
+      c: can't save now (stopped).
+    > restart c
+      c: accepted its disk: no answer is newer than "initial" (counter 0).
+        a remembers counter 0
+        b hadn't answered when the quorum was reached
+      c: BOOTED from "initial" (counter 0). Its next counter, 2, was held and then confirmed by a, b.
+      a: SAVE CONFIRMED: "monday" (counter 1) was held and then confirmed by b, c.
+    > save a tuesday
+      a: wrote "tuesday" (counter 2) to its disk.
+      a: SAVE CONFIRMED: "tuesday" (counter 2) was held and then confirmed by b, c.
+    > status
+      a: running at "tuesday" (counter 2)
+      b: running at "initial" (counter 0)
+      c: running at "initial" (counter 0)
+    """)
+}
+
+test "putting the right disk back doesn't help a blocked boot until the next restart"
+    with scenarios {
+  expect_transcript("""
+    > hosts a b c
+      Each host needs a quorum of its peers: 2 of 2.
+    > save a monday
+      a: wrote "monday" (counter 1) to its disk.
+      a: SAVE CONFIRMED: "monday" (counter 1) was held and then confirmed by b, c.
+    > rollback a initial
+      a: its disk now has "initial" (counter 0).
+    > cut a b c
+    > restart a
+      a: BOOT BLOCKED: it needs 1 answer to judge "initial" (counter 0), and has 0.
+        b hasn't answered
+        c hasn't answered
+    > rollback a monday
+      a: its disk now has "monday" (counter 1).
+    > status
+      a: boot blocked, still rebuilding its memory
+      b: running at "initial" (counter 0)
+      c: running at "initial" (counter 0)
+    > heal
+      a: BOOT REFUSED: its disk was rolled back to "initial" (counter 0), but counter 1 is remembered.
+        b remembers counter 1
+        c hadn't answered when the quorum was reached
+    > restart a
+      a: accepted its disk: no answer is newer than "monday" (counter 1).
+        b remembers counter 1
+        c hadn't answered when the quorum was reached
+      a: BOOTED from "monday" (counter 1). Its next counter, 3, was held and then confirmed by b, c.
+    """)
+}
+
+test "a waiting answer has what its host remembered when it was asked" with scenarios {
+  expect_transcript("""
+    > hosts a b c d e f g h i j k l m n o p q r s t u v w x
+      Each host needs a quorum of its peers: 12 of 23.
+    > pause
+    > restart a
+    > deliver a b
+      a -> b: what do you remember?
+    > save c monday
+      c: wrote "monday" (counter 1) to its disk.
+    > deliver c b
+      c -> b: hold counter 1, and reserve 2
+    > restart d
+    > deliver d b
+      d -> b: what do you remember?
+    > save e monday
+      e: wrote "monday" (counter 1) to its disk.
+    > deliver e b
+      e -> b: hold counter 1, and reserve 2
+    > restart f
+    > deliver f b
+      f -> b: what do you remember?
+    > deliver b f
+      b -> f: I remember a=0 b=0 c=1 d=0 e=1 f=0 g=0 h=0 i=0 j=0 k=0 l=0 m=0 n=0 o=0 p=0 q=0 r=0 s=0 t=0 u=0 v=0 w=0 x=0
+    > deliver b d
+      b -> d: I remember a=0 b=0 c=1 d=0 e=0 f=0 g=0 h=0 i=0 j=0 k=0 l=0 m=0 n=0 o=0 p=0 q=0 r=0 s=0 t=0 u=0 v=0 w=0 x=0
+    > deliver b a
+      b -> a: I remember a=0 b=0 c=0 d=0 e=0 f=0 g=0 h=0 i=0 j=0 k=0 l=0 m=0 n=0 o=0 p=0 q=0 r=0 s=0 t=0 u=0 v=0 w=0 x=0
     """)
 }

@@ -341,6 +341,27 @@ fn Host.retry(edit self) -> List<Message> {
   }
 }
 
+// Whether `retry` would change what this host has from the peer, or what the peer holds for it. A
+// rebuilding host keeps the answers that it has, but any other begins again with no votes. Only a
+// simulation can ask this, since it looks inside the peer.
+pub fn Host.is_worth_asking(self, peer: Host, is_reachable: Bool) -> Bool {
+  can_serve = is_reachable and peer.has_memory()
+  match @phase {
+    :rebuilding(survey) => match survey.answers[peer.id] {
+      :silent => is_reachable
+      :rebuilding => can_serve
+      :remembers(_, _) => false
+    }
+    :holding(attempt) => match attempt.votes[peer.id] {
+      :silent => is_reachable
+      :rebuilding => can_serve or not is_reachable
+      :holds(_) | :confirmed => not (can_serve and peer.memory[@id].covers(@own()))
+    }
+    :checking(_) => true
+    :off | :refused | :running => false
+  }
+}
+
 fn Host.receive(edit self, message: Message) -> Output {
   if @phase is :off { return Output {} }
   match message.body {

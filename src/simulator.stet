@@ -466,32 +466,16 @@ fn Simulator.is_worth_retrying(self, id: HostId) -> Bool {
   member = @cluster.hosts[id]
   if member.phase is :off | :refused | :running { return false }
   if @changed.has(id) {
-    return @cluster.hosts.any(peer => has_news(member, peer, @cut_links))
+    return @cluster.hosts.any(peer => @is_worth_asking(member, peer))
   }
 
-  @changed.any(peer => has_news(member, @cluster.hosts[peer], @cut_links))
+  @changed.any(peer => @is_worth_asking(member, @cluster.hosts[peer]))
 }
 
-// Whether a timeout would change what the host has from this peer, or what the peer holds for it.
-// A rebuilding host keeps the answers that it has, but any other begins again with no votes.
-fn has_news(member: Host, peer: Host, cut_links: Links) -> Bool {
-  replies =
-    peer.id != member.id and peer.phase is not :off and not cut_links.has((member.id, peer.id))
-  serves = replies and peer.has_memory()
-  match member.phase {
-    :rebuilding(survey) => match survey.answers[peer.id] {
-      :silent => replies
-      :rebuilding => serves
-      :remembers(_, _) => false
-    }
-    :holding(attempt) => match attempt.votes[peer.id] {
-      :silent => replies
-      :rebuilding => serves or not replies
-      :holds(_) | :confirmed => not (serves and peer.memory[member.id].covers(member.own()))
-    }
-    :checking(_) => true
-    :off | :refused | :running => false
-  }
+fn Simulator.is_worth_asking(self, asker: Host, peer: Host) -> Bool {
+  is_reachable =
+    peer.id != asker.id and peer.phase is not :off and not @cut_links.has((asker.id, peer.id))
+  asker.is_worth_asking(peer, is_reachable)
 }
 
 fn Simulator.retry(edit self, id: HostId) {

@@ -4,7 +4,7 @@
 import ./host { Answer, Event, Host, Input, Output, Survey, Vote }
 import ./protocol { BootId, Counters, HostId, Memory, Message, answers_needed }
 
-part proofs/network, proofs/safety, proofs/history
+part proofs/world, proofs/safety, proofs/history
 part proofs/testimony, proofs/bounds, proofs/progress, proofs/quiet, proofs/safe
 
 // A message is named by its position in `in_flight`.
@@ -60,13 +60,12 @@ pub type Cluster {
   // While the safe is full, no host has its memory.
   claim @safe is none or every member in @hosts { member.phase is :off | :rebuilding(_) }
   claim if @safe is some(memory) {
-    is_dark(World { hosts: @hosts, in_flight: @in_flight.items() })
-      and is_fresh(memory, @hosts, @latest, @history)
+    is_dark(@world()) and is_fresh(memory, @hosts, @latest, @history)
   }
   claim @hosts.size >= 2
-  claim is_bounded(World { hosts: @hosts, in_flight: @in_flight.items() }, @latest, @history)
-  claim is_safe(World { hosts: @hosts, in_flight: @in_flight.items() }, @latest, @history)
-  claim is_attested(World { hosts: @hosts, in_flight: @in_flight.items() }, @testimony)
+  claim is_bounded(@world(), @latest, @history)
+  claim is_safe(@world(), @latest, @history)
+  claim is_attested(@world(), @testimony)
 
 // What has to hold of any two events of one host, whatever the attacker does.
 spec fn may_follow(earlier: Event, later: Event) -> Bool {
@@ -370,9 +369,7 @@ fn Cluster.repeat(edit self, at: Size) { @in_flight.push_back(@in_flight[at]) }
 
 fn Cluster.step(edit self, id: HostId, input: Input) {
   require id < @hosts.size
-  proved require if id < @hosts.size {
-    is_possible(World { hosts: @hosts, in_flight: @in_flight.items() }, id, input)
-  }
+  proved require if id < @hosts.size { is_possible(@world(), id, input) }
 
   proved require is_timely(input, @hosts, @latest, @history)
   proved require input is not :power_up(_, _, _) or @safe is none
@@ -418,12 +415,12 @@ fn Cluster.step(edit self, id: HostId, input: Input) {
     }
   }
 
-  spec before = World { hosts: @hosts, in_flight: @in_flight.items() }
+  spec before = @world()
   output = @hosts[id].handle(input)
   for message in output.messages { @in_flight.push_back(message) }
 
   spec step = Step { id, input, output }
-  spec after = World { hosts: @hosts, in_flight: @in_flight.items() }
+  spec after = @world()
   proof stays_safe(before, step, after, @latest, @history)
   proof stays_bounded(before, step, after, @latest, @history)
   proof stays_attested(before, step, after, @testimony)

@@ -6,8 +6,6 @@
 // until the host, a peer or a link changes, since a host that's idle stays as it is.
 part of cluster
 
-spec fn Cluster.world(self) -> World { World { hosts: @hosts, in_flight: @in_flight.items() } }
-
 spec fn step_between(was: Cluster, id: HostId, input: Input, now: Cluster, kept: Int) -> Step {
   require 0 <= kept <= now.in_flight.size
 

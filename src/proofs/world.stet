@@ -3,6 +3,8 @@ part of cluster
 
 spec data World { hosts: List<Host>, in_flight: List<Message> }
 
+spec fn Cluster.world(self) -> World { World { hosts: @hosts, in_flight: @in_flight.items() } }
+
 // One host handles one input. A message that it receives is still in flight afterward.
 spec data Step { id: HostId, input: Input, output: Output }
 

@@ -38,7 +38,7 @@ pub fn Attacker.next_line(edit self, is_last: Bool = false) -> Text {
   line
 }
 
-fn Attacker.is_safe_full(self) -> Bool { @simulation.cluster.safe is not none }
+fn Attacker.is_safe_full(self) -> Bool { @simulation.network.cluster.safe is not none }
 
 fn Attacker.power_up(edit self) -> Text {
   if @rng.chance(0.5) { return "powerup" }
@@ -70,7 +70,7 @@ fn Attacker.act(edit self) -> Text {
 
 // Moves the paused network on by one step.
 fn Attacker.meddle(edit self) -> Text {
-  waiting = @simulation.cluster.in_flight
+  waiting = @simulation.network.cluster.in_flight
   if waiting.is_empty() { return @act() }
   at = @rng.below(waiting.size)
   (from, to) = (waiting[at].from, waiting[at].to)
@@ -92,6 +92,7 @@ fn Attacker.meddle(edit self) -> Text {
 // A quorum of hosts always keeps its memory, unless the safe has it. If too few did, every boot
 // would be blocked for good, and the rest of the script would show nothing more.
 fn Attacker.can_spare(self, ids: [HostId]) -> Bool {
-  others = @simulation.cluster.hosts.count(peer => peer.has_memory() and not ids.has(peer.id))
+  others =
+    @simulation.network.cluster.hosts.count(peer => peer.has_memory() and not ids.has(peer.id))
   @is_safe_full() or others >= quorum(@names.size)
 }

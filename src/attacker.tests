@@ -18,7 +18,8 @@ fn Attacker.play(edit self, line: Str) -> Text {
 // Leaves as few hosts with their memory as can still rebuild the others.
 fn Attacker.cause_outage(edit self) -> Text {
   if @is_safe_full() { return "" }
-  var up = @simulation.cluster.hosts.filter(peer => peer.has_memory()).map(peer => @names[peer.id])
+  var up =
+    @simulation.network.cluster.hosts.filter(peer => peer.has_memory()).map(peer => @names[peer.id])
   @rng.shuffle(edit up)
   down = up[@names.size / 2..]
   if down.is_empty() { return "" }
@@ -61,7 +62,8 @@ fn Attacker.shut_down_in_save(edit self) -> Text {
   }
 
   text.add(@play("save {name} day{@saves}"))
-  var peers = @simulation.cluster.hosts[1..].filter(peer => peer.has_memory()).map(peer => peer.id)
+  var peers =
+    @simulation.network.cluster.hosts[1..].filter(peer => peer.has_memory()).map(peer => peer.id)
   @rng.shuffle(edit peers)
 
   // With host 0, those that are left may be just enough for the shutdown.
@@ -92,7 +94,7 @@ fn Attacker.shut_down_in_boot(edit self) -> Text {
     if @rng.chance(0.5) { @play("restart {name}") } else { @play("shutdown") + @play("powerup") }
   )
   for _ in 0..@rng.below(6 * @names.size) {
-    message = @simulation.cluster.in_flight.first() else break
+    message = @simulation.network.cluster.in_flight.first() else break
     text.add(@play("deliver {@names[message.from]} {@names[message.to]}"))
   }
 
@@ -119,7 +121,8 @@ fn generate_harsh(
     text.add("{attacker.next_line()}\n")
     if attacker.rng.chance(0.03) { text.add(attacker.cause_outage()) }
     if attacker.rng.chance(0.05) and attacker.can_spare([0]) { text.add(attacker.abandon_save()) }
-    if attacker.rng.chance(0.05) and attacker.simulation.cluster.hosts[0].phase is :running {
+    if attacker.rng.chance(0.05)
+        and attacker.simulation.network.cluster.hosts[0].phase is :running {
       text.add(attacker.shut_down_in_save())
     }
 
@@ -445,7 +448,7 @@ fn check_transcript(text: Str) {
   var reader = Reader { names: story.names, hosts: List.filled(story.names.size, Reading {}) }
   for step in story.steps {
     reader.read_command(step.command)
-    before = simulation.cluster.hosts
+    before = simulation.network.cluster.hosts
     for at, report in simulation.run(step.command).replace("\n    ", "|").lines() {
       lines = report.split('|').list()
       if at == 0 and step.command is :shutdown {

@@ -3,6 +3,7 @@
 import ./cluster { Action, Cluster, Entry, Links }
 import ./host { Host }
 import ./narrator { Narrator }
+import ./network { Network }
 import ./protocol { HostId }
 import ./script { Command, Fate, Problem, Selector }
 
@@ -35,7 +36,7 @@ spec fn Ledger.after(self, command: Command, id: Int, was: Cluster) -> Ledger {
 
 spec fn copies_follow_script(was: Simulator, command: Command, now: Simulator) -> Bool {
   now.ledgers.size == was.ledgers.size and every id, ledger in was.ledgers {
-    now.ledgers[id] == ledger.after(command, id, was.cluster)
+    now.ledgers[id] == ledger.after(command, id, was.network.cluster)
   }
 }
 
@@ -50,7 +51,8 @@ spec fn is_cut_after(cut: Links, command: Command, from: HostId, to: HostId) -> 
 spec fn network_follows_script(was: Simulator, command: Command, now: Simulator) -> Bool {
   now.is_paused == (command is :pause or (was.is_paused and command is not :resume))
     and every link: (HostId, HostId) {
-      now.cut_links.has(link) == is_cut_after(was.cut_links, command, link.0, link.1)
+      now.network.cut_links.has(link)
+        == is_cut_after(was.network.cut_links, command, link.0, link.1)
     }
 }
 
@@ -90,47 +92,43 @@ spec fn verdicts_follow_safe(was: Cluster, command: Command, now: Cluster) -> Bo
 }
 
 pub type Simulator {
-  pub readonly cluster: Cluster,
+  pub readonly network: Network,
   narrator: Narrator,
   disks: List<Disk>,
-  cut_links: Links = Set(),
   reported_waits: List<Text?>,  // So that a host that stays blocked isn't explained at every step.
-  // The hosts that have acted since the network last settled, and an end of each link that has been
-  // cut or healed. Any two other hosts have nothing new to tell each other.
-  changed: Set<HostId> = Set(),
   // While it is, the script moves each message and fires each timer.
   pub readonly is_paused: Bool = false,
   shows_messages: Bool,
   transcript: Text = "",
   ledgers: ProofOnly<List<Ledger>>,
 }
-  claim @ledgers.size == @disks.size == @cluster.hosts.size
+  claim @ledgers.size == @disks.size == @network.cluster.hosts.size
   claim @narrator.names.size == @reported_waits.size == @disks.size
-  claim cluster.is_symmetric(@cut_links)
-  claim every id, disk in @disks { has_labeled_copies(disk, @narrator, @cluster.history, id) }
+  claim every id, disk in @disks {
+    has_labeled_copies(disk, @narrator, @network.cluster.history, id)
+  }
   claim every id, ledger in @ledgers {
-    ledger.describes(@disks[id], @cluster.hosts[id], cluster.current_copy(@cluster.history, id))
+    ledger.describes(
+      @disks[id],
+      @network.cluster.hosts[id],
+      cluster.current_copy(@network.cluster.history, id),
+    )
   }
-  // A host that hasn't changed can only be helped by one that has, and its wait has been explained.
-  claim every id in 0..@disks.size {
-    @changed.has(id)
-      or (@cluster.is_idle(id) and every peer in 0..@disks.size {
-        @changed.has(peer) or @cluster.has_heard(id, peer, @cut_links)
-      })
-  }
-  claim every id, member in @cluster.hosts {
-    @changed.has(id) or is_explained(member, @narrator.names, @ledgers[id], @reported_waits[id])
+  // If a host needs no recheck, then its wait has been explained.
+  claim every id, member in @network.cluster.hosts {
+    @network.to_recheck.has(id)
+      or is_explained(member, @narrator.names, @ledgers[id], @reported_waits[id])
   }
 
 pub fn Simulator.new(names: [Text], shows_messages: Bool = false) -> Simulator {
-  claim result.narrator.names == names, result.cut_links.is_empty(), not result.is_paused
-  claim every member in result.cluster.hosts { member.phase is :running }
+  claim result.narrator.names == names, result.network.cut_links.is_empty(), not result.is_paused
+  claim every member in result.network.cluster.hosts { member.phase is :running }
   claim every ledger in result.ledgers { ledger == first_ledger() }
 
   var copies = Map<Text, Int>()
   copies[narrator.first_label] = 0
   Simulator {
-    cluster: Cluster(names.size),
+    network: Network(names.size),
     narrator: Narrator(names),
     disks: List.filled(names.size, Disk { counter: 0, copies }),
     reported_waits: List.filled(names.size, none),
@@ -154,7 +152,7 @@ spec fn Simulator.misuses_label(self, command: Command) -> Bool {
 spec fn Simulator.has_loaded_current_copy(self, id: Int) -> Bool {
   label = @ledgers.get(id)?.loaded else return false
   counter = @disks[id].copies.get(label) else return false
-  cluster.current_copy(@cluster.history, id) == counter
+  cluster.current_copy(@network.cluster.history, id) == counter
 }
 
 // Returns the lines that say what happened.
@@ -165,7 +163,7 @@ pub fn Simulator.run(edit self, command: Command) -> Text {
   // It's always judged afresh, and no machine gets past its verdict or its boot without an event.
   claim if succeeds { skips_no_event(old self, self) }
   claim if command is :restart(ids) {
-    seen = old @cluster.history.size
+    seen = old @network.cluster.history.size
     every id in ids { @is_judged_since(id, seen) and @is_published_since(id, seen) }
   }
 
@@ -180,31 +178,33 @@ pub fn Simulator.run(edit self, command: Command) -> Text {
   // Each filling of the safe serves one power-up at most, which gives its verdicts even while
   // paused.
   claim if succeeds {
-    safe_follows_script(old @cluster, command, @cluster)
-      and verdicts_follow_safe(old @cluster, command, @cluster)
+    safe_follows_script(old @network.cluster, command, @network.cluster)
+      and verdicts_follow_safe(old @network.cluster, command, @network.cluster)
   }
 
   // A label keeps its counter for good.
   claim keeps_labels(old self, self)
 
   // The current copy is never refused.
-  claim every id, member in @cluster.hosts {
+  claim every id, member in @network.cluster.hosts {
     if member.phase is :refused { not @has_loaded_current_copy(id) }
   }
 
   // Unless the network is paused, a host that can reach half of all the hosts, rounded down, has
   // its memory and its verdict.
   claim if succeeds and not @is_paused {
-    every id, member in @cluster.hosts {
-      if @cluster.can_reach_half(id, @cut_links) { member.phase is not :rebuilding(_) }
+    every id, member in @network.cluster.hosts {
+      if @network.cluster.can_reach_half(id, @network.cut_links) {
+        member.phase is not :rebuilding(_)
+      }
     }
   }
 
   // Unless the network is paused, a host that can reach a quorum isn't left waiting. If it has
   // loaded its current copy, then that has booted, or its save is confirmed.
   claim if succeeds and not @is_paused {
-    every id, member in @cluster.hosts {
-      if @cluster.can_reach_quorum(id, @cut_links) {
+    every id, member in @network.cluster.hosts {
+      if @network.cluster.can_reach_quorum(id, @network.cut_links) {
         member.phase is :running
           or (member.phase is :off | :refused and not @has_loaded_current_copy(id))
       }
@@ -224,7 +224,7 @@ pub fn Simulator.run(edit self, command: Command) -> Text {
   if not @is_paused {
     @settle()
     @report_waits()
-    @changed.clear()
+    @network.mark_settled()
   }
 
   replace(edit @transcript, "")
@@ -241,15 +241,12 @@ fn Simulator.carry_out(edit self, command: Command) {
     :stop(ids) => @stop(ids)
     :shutdown => @shut_down()
     :powerup(ids) => @power_up(ids)
-    :cut(id, peers) => {
-      @changed.add(id)
-      cut(edit @cut_links, id, peers)
-    }
-    :heal => @heal()
+    :cut(id, peers) => @network.cut(id, peers)
+    :heal => @network.heal()
     :status => @report_status()
     :pause => @is_paused = true
     :resume => @is_paused = false
-    :timeout(id) => @time_out(id)
+    :timeout(id) => @apply(:timeout(id))
     :intercept(fate, selector) => @move_message(@find_message(selector), fate)
   }
 }
@@ -258,18 +255,19 @@ fn Simulator.restart(edit self, ids: List<HostId>) {
   claim obeys(old self, :restart(ids), self)
 
   for at, id in ids {
-    invariant obeys(old self, :restart(ids[..at]), self), @cluster.history == old @cluster.history
+    invariant obeys(old self, :restart(ids[..at]), self),
+      @network.cluster.history == old @network.cluster.history
 
     @restart_host(id)
   }
 }
 
 fn Simulator.restart_host(edit self, id: HostId) {
-  claim obeys(old self, :restart([id]), self), @cluster.history == old @cluster.history
+  claim obeys(old self, :restart([id]), self),
+    @network.cluster.history == old @network.cluster.history
 
-  @changed.add(id)
   @reported_waits[id] = none
-  @cluster.apply(:restart(id, @disks[id].counter))
+  @network.apply(:restart(id, @disks[id].counter))
   @ledgers =
     proof_only(@ledgers.with_item_at(id, Ledger { ..@ledgers[id], loaded: @ledgers[id].on_disk }))
 }
@@ -278,26 +276,25 @@ fn Simulator.stop(edit self, ids: List<HostId>) {
   claim obeys(old self, :stop(ids), self)
 
   for at, id in ids {
-    invariant obeys(old self, :stop(ids[..at]), self), @cluster.history == old @cluster.history
+    invariant obeys(old self, :stop(ids[..at]), self),
+      @network.cluster.history == old @network.cluster.history
 
     @stop_host(id)
   }
 }
 
 fn Simulator.stop_host(edit self, id: HostId) {
-  claim obeys(old self, :stop([id]), self), @cluster.history == old @cluster.history
+  claim obeys(old self, :stop([id]), self), @network.cluster.history == old @network.cluster.history
 
-  @changed.add(id)
-  @cluster.apply(:stop(id))
+  @network.apply(:stop(id))
   @ledgers = proof_only(@ledgers.with_item_at(id, Ledger { ..@ledgers[id], loaded: none }))
 }
 
 fn Simulator.shut_down(edit self) {
   claim obeys(old self, :shutdown, self)
 
-  outcome = @cluster.shut_down()
+  outcome = @network.shut_down()
   if outcome is :done(_, _, _) {
-    for id in 0..@disks.size { @changed.add(id) }
     @ledgers = proof_only(@ledgers.map(ledger => Ledger { ..ledger, loaded: none }))
   }
 
@@ -312,25 +309,24 @@ fn Simulator.power_up(edit self, ids: List<HostId>) {
   })
 
   prove disks.count(disk => disk is not none)
-      == @cluster.hosts.count(member => cluster.is_named(ids, member.id)) by {
+      == @network.cluster.hosts.count(member => cluster.is_named(ids, member.id)) by {
     cluster.count_at_most(
       disks,
-      @cluster.hosts,
+      @network.cluster.hosts,
       disk => disk is not none,
       member => cluster.is_named(ids, member.id),
     )
     cluster.count_at_most(
-      @cluster.hosts,
+      @network.cluster.hosts,
       disks,
       member => cluster.is_named(ids, member.id),
       disk => disk is not none,
     )
   }
 
-  seen = @cluster.history.size
-  outcome = @cluster.power_up(disks)
+  seen = @network.cluster.history.size
+  outcome = @network.power_up(disks)
   if outcome is :done(takers) {
-    for id in 0..@disks.size { @changed.add(id) }
     @ledgers = proof_only(
       range_list(0, @ledgers.size).map(id => {
         if disks[id] is none {
@@ -362,11 +358,10 @@ fn Simulator.save(edit self, id: HostId, label: Str) {
     fail Problem { message: "{@narrator.names[id]} already has a copy called {label}" }
   }
 
-  seen = @cluster.history.size
-  @changed.add(id)
-  @cluster.apply(:save(id))
-  some(:wrote(counter)) = @cluster.history.get(seen)?.event else {
-    @say(id, "can't save now ({@narrator.describe_phase(@cluster.hosts[id])}).")
+  seen = @network.cluster.history.size
+  @network.apply(:save(id))
+  some(:wrote(counter)) = @network.cluster.history.get(seen)?.event else {
+    @say(id, "can't save now ({@narrator.describe_phase(@network.cluster.hosts[id])}).")
     return
   }
 
@@ -389,134 +384,91 @@ fn Simulator.roll_back(edit self, id: HostId, label: Str) {
   @say(id, "its disk now has {@narrator.describe_copy(id, counter)}.")
 }
 
-fn cut(edit links: Links, id: HostId, peers: List<HostId>) {
-  claim every link: (HostId, HostId) {
-    links.has(link) == is_cut_after(old links, :cut(id, peers), link.0, link.1)
-  }
-
-  for peer in peers { links.extend([(id, peer), (peer, id)]) }
-}
-
-fn Simulator.heal(edit self) {
-  claim obeys(old self, :heal, self)
-
-  add_an_end_of_each(edit @changed, @cut_links)
-  @cut_links = Set()
-}
-
-fn add_an_end_of_each(edit ids: Set<HostId>, links: Links) {
-  claim every id in old ids { ids.has(id) }
-  claim every link in links { ids.has(link.0) or ids.has(link.1) }
-
-  for link in links {
-    if not ids.has(link.1) { ids.add(link.0) }
-  }
-}
-
-fn Simulator.time_out(edit self, id: HostId) {
-  claim carries_on(old self, self), cluster.timed_out(old @cluster, id, @cluster)
-  claim every other in 0..@disks.size {
-    other == id or cluster.stays_idle(old @cluster, other, @cluster)
-  }
-
-  @changed.add(id)
-  @apply(:timeout(id))
-}
-
 // Delivers every message, and lets the hosts time out and try again, for as long as that helps.
 fn Simulator.settle(edit self) {
   claim carries_on(old self, self)
-  claim @cluster.in_flight.is_empty()
-  claim every id in 0..@disks.size { @cluster.has_heard_all(id, @cut_links) }
-  claim every id in 0..@disks.size { not @cluster.waits_needlessly(id, @cut_links) } by {
-    cluster.has_too_few_peers(@cluster, id, @cut_links)
+  claim @network.cluster.in_flight.is_empty()
+  claim every id in 0..@disks.size { @network.cluster.has_heard_all(id, @network.cut_links) }
+  claim every id in 0..@disks.size {
+    not @network.cluster.waits_needlessly(id, @network.cut_links)
+  } by {
+    cluster.has_too_few_peers(@network.cluster, id, @network.cut_links)
   }
 
   @deliver_all()
   loop {
-    decreases @cluster.event_limit() - @cluster.history.size
+    decreases @network.cluster.event_limit() - @network.cluster.history.size
 
-    seen = @cluster.history.size
+    seen = @network.cluster.history.size
     @retry_all()
-    if @cluster.history.size == seen { return }
+    if @network.cluster.history.size == seen { return }
   }
 }
 
 fn Simulator.retry_all(edit self) {
-  proved require @cluster.in_flight.is_empty()
-  claim @cluster.event_limit() <= (old @cluster).event_limit()
-  claim carries_on(old self, self), @cluster.in_flight.is_empty()
-  claim if @cluster.history.size == old @cluster.history.size {
-    every id in 0..@disks.size { @cluster.has_heard_all(id, @cut_links) }
+  proved require @network.cluster.in_flight.is_empty()
+  claim @network.cluster.event_limit() <= (old @network.cluster).event_limit()
+  claim carries_on(old self, self), @network.cluster.in_flight.is_empty()
+  claim if @network.cluster.history.size == old @network.cluster.history.size {
+    every id in 0..@disks.size { @network.cluster.has_heard_all(id, @network.cut_links) }
   }
 
   for id in 0..@disks.size {
     // Only an event can give an earlier host a peer that it didn't have at its own turn.
-    invariant if @cluster.history.size == old @cluster.history.size {
-      every done in 0..id { @cluster.has_heard_all(done, @cut_links) }
+    invariant if @network.cluster.history.size == old @network.cluster.history.size {
+      every done in 0..id { @network.cluster.has_heard_all(done, @network.cut_links) }
     }
 
-    if @is_worth_retrying(id) { @retry(id) }
+    if @network.is_worth_retrying(id) { @retry(id) }
   }
-}
-
-fn Simulator.is_worth_retrying(self, id: HostId) -> Bool {
-  claim result or @cluster.has_heard_all(id, @cut_links)
-
-  member = @cluster.hosts[id]
-  if member.phase is :off | :refused | :running { return false }
-  if @changed.has(id) {
-    return @cluster.hosts.any(peer => @is_worth_asking(member, peer))
-  }
-
-  @changed.any(peer => @is_worth_asking(member, @cluster.hosts[peer]))
-}
-
-fn Simulator.is_worth_asking(self, asker: Host, peer: Host) -> Bool {
-  is_reachable =
-    peer.id != asker.id and peer.phase is not :off and not @cut_links.has((asker.id, peer.id))
-  asker.is_worth_asking(peer, is_reachable)
 }
 
 fn Simulator.retry(edit self, id: HostId) {
-  proved require @cluster.in_flight.is_empty()
-  claim @cluster.event_limit() <= (old @cluster).event_limit()
-  claim carries_on(old self, self), @cluster.in_flight.is_empty()
-  claim if @cluster.history.size == old @cluster.history.size {
-    @cluster.has_heard_all(id, @cut_links) and every other in 0..@disks.size {
-      if (old @cluster).has_heard_all(other, @cut_links) {
-        @cluster.has_heard_all(other, @cut_links)
+  proved require @network.cluster.in_flight.is_empty()
+  claim @network.cluster.event_limit() <= (old @network.cluster).event_limit()
+  claim carries_on(old self, self), @network.cluster.in_flight.is_empty()
+  claim if @network.cluster.history.size == old @network.cluster.history.size {
+    @network.cluster.has_heard_all(id, @network.cut_links) and every other in 0..@disks.size {
+      if (old @network.cluster).has_heard_all(other, @network.cut_links) {
+        @network.cluster.has_heard_all(other, @network.cut_links)
       }
     }
   }
 
-  @time_out(id)
-  proof cluster.timeout_starts_pursuit(old @cluster, id, @cut_links, @cluster)
+  @apply(:timeout(id))
+  proof cluster.timeout_starts_pursuit(
+    old @network.cluster,
+    id,
+    @network.cut_links,
+    @network.cluster,
+  )
   @deliver_all()
-  proof if @cluster.history.size == old @cluster.history.size {
-    cluster.pursuit_ends(@cluster, id, @cut_links)
+  proof if @network.cluster.history.size == old @network.cluster.history.size {
+    cluster.pursuit_ends(@network.cluster, id, @network.cut_links)
   }
 }
 
 fn Simulator.deliver_all(edit self) {
-  claim @cluster.event_limit() <= (old @cluster).event_limit()
-  claim carries_on(old self, self), @cluster.in_flight.is_empty()
-  claim cluster.keeps_pursuits(old @cluster, @cut_links, @cluster)
-  claim every id in 0..@disks.size { cluster.stays_idle(old @cluster, id, @cluster) }
+  claim @network.cluster.event_limit() <= (old @network.cluster).event_limit()
+  claim carries_on(old self, self), @network.cluster.in_flight.is_empty()
+  claim cluster.keeps_pursuits(old @network.cluster, @network.cut_links, @network.cluster)
+  claim every id in 0..@disks.size {
+    cluster.stays_idle(old @network.cluster, id, @network.cluster)
+  }
 
-  while not @cluster.in_flight.is_empty() {
-    decreases (@cluster.rounds_left(), @cluster.hops_left())
+  while not @network.cluster.in_flight.is_empty() {
+    decreases (@network.cluster.rounds_left(), @network.cluster.hops_left())
 
-    spec before = @cluster
+    spec before = @network.cluster
     @move_message(0, :deliver)
-    proof cluster.gets_quieter(before, 0, @cut_links, @cluster)
-    proof cluster.pursuits_go_on(before, 0, @cut_links, @cluster)
+    proof cluster.gets_quieter(before, 0, @network.cut_links, @network.cluster)
+    proof cluster.pursuits_go_on(before, 0, @network.cut_links, @network.cluster)
   }
 }
 
 fn Simulator.find_message(self, selector: Selector) -> Size {
   var position = 0
-  for at, message in @cluster.in_flight {
+  for at, message in @network.cluster.in_flight {
     if message.from != selector.from or message.to != selector.to { continue }
     position += 1
     if position == selector.position { return at }
@@ -528,12 +480,18 @@ fn Simulator.find_message(self, selector: Selector) -> Size {
 
 fn Simulator.move_message(edit self, at: Size, fate: Fate) {
   claim carries_on(old self, self)
-  claim if fate is :deliver { cluster.carried(old @cluster, at, @cut_links, @cluster) }
-  claim every id in 0..@disks.size { cluster.stays_idle(old @cluster, id, @cluster) }
+  claim if fate is :deliver {
+    cluster.carried(old @network.cluster, at, @network.cut_links, @network.cluster)
+  }
 
-  message = @cluster.in_flight[at]
+  claim every id in 0..@disks.size {
+    cluster.stays_idle(old @network.cluster, id, @network.cluster)
+  }
+
+  message = @network.cluster.in_flight[at]
   (action, note) = match fate {
-    :deliver if @cut_links.has((message.from, message.to)) => (Action.drop(at), " [link is cut]")
+    :deliver if @network.cut_links.has((message.from, message.to)) =>
+      (Action.drop(at), " [link is cut]")
     :deliver => (Action.deliver(at), "")
     :drop => (Action.drop(at), " [dropped]")
     :duplicate => (Action.duplicate(at), " [duplicated]")
@@ -548,29 +506,31 @@ fn Simulator.move_message(edit self, at: Size, fate: Fate) {
 
 fn Simulator.apply(edit self, action: Action) {
   proved require not (action is :stop(_) | :restart(_, _) | :save(_))
-  proved require if action is :timeout(id) { @changed.has(id) }
-  claim carries_on(old self, self), cluster.has_applied(old @cluster, action, @cluster)
+  claim carries_on(old self, self),
+    cluster.has_applied(old @network.cluster, action, @network.cluster)
   claim every id in 0..@disks.size {
-    action.is_by(id) or cluster.stays_idle(old @cluster, id, @cluster)
+    action.is_by(id) or cluster.stays_idle(old @network.cluster, id, @network.cluster)
   }
 
-  seen = @cluster.history.size
-  @cluster.apply(action)
+  seen = @network.cluster.history.size
+  @network.apply(action)
   @report_events(seen)
 }
 
 fn Simulator.report_events(edit self, seen: Size) {
-  proved require every at in seen..@cluster.history.size {
-    @is_about_loaded_copy(@cluster.history[at])
+  proved require every at in seen..@network.cluster.history.size {
+    @is_about_loaded_copy(@network.cluster.history[at])
   }
 
   claim carries_on(old self, self)
-  claim every at in seen..@cluster.history.size { @is_reported(@cluster.history[at], @transcript) }
+  claim every at in seen..@network.cluster.history.size {
+    @is_reported(@network.cluster.history[at], @transcript)
+  }
 
-  for at in seen..@cluster.history.size {
-    invariant every done in seen..at { @is_reported(@cluster.history[done], @transcript) }
+  for at in seen..@network.cluster.history.size {
+    invariant every done in seen..at { @is_reported(@network.cluster.history[done], @transcript) }
 
-    entry = @cluster.history[at]
+    entry = @network.cluster.history[at]
     @say(entry.host, @narrator.describe_event(entry.host, entry.event))
   }
 }
@@ -578,7 +538,7 @@ fn Simulator.report_events(edit self, seen: Size) {
 fn Simulator.report_waits(edit self) {
   claim carries_on(old self, self)
   claim every id, earlier in old @reported_waits { @is_block_reported(id, earlier, @transcript) }
-  claim every id, member in @cluster.hosts {
+  claim every id, member in @network.cluster.hosts {
     is_explained(member, @narrator.names, @ledgers[id], @reported_waits[id])
   }
 
@@ -586,15 +546,15 @@ fn Simulator.report_waits(edit self) {
     invariant every done in 0..id {
       @is_block_reported(done, (old @reported_waits)[done], @transcript)
         and is_explained(
-          @cluster.hosts[done],
+          @network.cluster.hosts[done],
           @narrator.names,
           @ledgers[done],
           @reported_waits[done],
         )
     }
 
-    if not @changed.has(id) { continue }
-    wait = @narrator.describe_wait(@cluster.hosts[id])
+    if not @network.to_recheck.has(id) { continue }
+    wait = @narrator.describe_wait(@network.cluster.hosts[id])
     if wait != @reported_waits[id] and wait is some(explanation) { @say(id, explanation) }
     @reported_waits[id] = wait
   }
@@ -603,9 +563,12 @@ fn Simulator.report_waits(edit self) {
 fn Simulator.report_status(edit self) {
   claim carries_on(old self, self)
 
-  for id in 0..@disks.size { @say(id, @narrator.describe_phase(@cluster.hosts[id])) }
-  if @cluster.safe is not none { @transcript.add("  The safe is full.\n") }
-  for message in @cluster.in_flight {
+  for id in 0..@disks.size {
+    @say(id, @narrator.describe_phase(@network.cluster.hosts[id]))
+  }
+
+  if @network.cluster.safe is not none { @transcript.add("  The safe is full.\n") }
+  for message in @network.cluster.in_flight {
     @transcript.add("  {@narrator.describe_message(message)} [waiting]\n")
   }
 }

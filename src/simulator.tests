@@ -383,17 +383,17 @@ fn Simulator.draw_command(self, edit rng: random.Rng) -> Command {
   size = @disks.size
   ids = rng.sample(List.filled_by(size, id => HostId(id)), rng.between(2, size))
   id = ids[0]
-  waiting = @cluster.in_flight
+  waiting = @network.cluster.in_flight
   if not waiting.is_empty() and rng.chance(0.7) {
     message = waiting[rng.below(waiting.size)]
     fate = if rng.chance(0.8) { Fate.deliver } else { Fate.all[rng.below(3)] }
     return :intercept(fate, Selector { from: message.from, to: message.to, position: 1 })
   }
 
-  if @cluster.safe is not none and rng.chance(0.5) { return :powerup(ids) }
-  can_spare = @cluster.hosts.count(peer => peer.id != id and peer.has_memory()) >= size / 2
+  if @network.cluster.safe is not none and rng.chance(0.5) { return :powerup(ids) }
+  can_spare = @network.cluster.hosts.count(peer => peer.id != id and peer.has_memory()) >= size / 2
   match rng.below(24) {
-    0..=3 if can_spare or not @cluster.hosts[id].has_memory() => :restart([id])
+    0..=3 if can_spare or not @network.cluster.hosts[id].has_memory() => :restart([id])
     4 if rng.chance(0.2) => :restart(ids)
     5 if can_spare or rng.chance(0.2) => :stop([id])
     6..=9 => :cut(id, ids[1..].list())
@@ -423,8 +423,8 @@ test "a host only asks again if that changes its wait, or what a peer remembers 
     if before.is_paused or has_verdict or command is :timeout(_) { continue }
     for id, name in simulator.narrator.names {
       if printed.contains("  {name}: BOOT") or printed.contains("  {name}: SAVE") { continue }
-      remembered = simulator.cluster.hosts.map(peer => peer.memory[id])
-      if remembered != before.cluster.hosts.map(peer => peer.memory[id]) { continue }
+      remembered = simulator.network.cluster.hosts.map(peer => peer.memory[id])
+      if remembered != before.network.cluster.hosts.map(peer => peer.memory[id]) { continue }
       for line in printed.lines() {
         expect not line.starts_with("  {name} -> ") or line.contains(": I")  // A reply.
       }
@@ -435,28 +435,28 @@ test "a host only asks again if that changes its wait, or what a peer remembers 
 // After each command, every host times out, whether or not that can help, and every wait is put
 // into words afresh.
 fn Simulator.run_tirelessly(edit self, command: Command, edit waits: List<Text?>) -> Text {
-  seen = @cluster.history.size
+  seen = @network.cluster.history.size
   @carry_out(command)
-  for id, member in @cluster.hosts {
+  for id, member in @network.cluster.hosts {
     is_powered_up =
-      @cluster.history[seen..].any(entry => entry.host == id) and command is :powerup(_)
+      @network.cluster.history[seen..].any(entry => entry.host == id) and command is :powerup(_)
     if is_powered_up or (command is :restart(ids) and ids.has(member.id)) { waits[id] = none }
   }
 
   if @is_paused { return replace(edit @transcript, "") }
   @deliver_all()
   loop {
-    events = @cluster.history.size
+    events = @network.cluster.history.size
     for id in 0..waits.size {
       @carry_out(:timeout(id))
       @deliver_all()
     }
 
-    if @cluster.history.size == events { break }
+    if @network.cluster.history.size == events { break }
   }
 
   for id in 0..waits.size {
-    wait = @narrator.describe_wait(@cluster.hosts[id])
+    wait = @narrator.describe_wait(@network.cluster.hosts[id])
     if wait != waits[id] and wait is some(explanation) { @say(id, explanation) }
     waits[id] = wait
   }
@@ -470,7 +470,7 @@ test "hosts print and remember just what they would if they never stopped asking
   for _ in 0..150 {
     command = simulator.draw_command(edit rng)
     expect simulator.run(command) == model.run_tirelessly(command, edit waits)
-    expect simulator.cluster.hosts.map(member => member.memory)
-      == model.cluster.hosts.map(member => member.memory)
+    expect simulator.network.cluster.hosts.map(member => member.memory)
+      == model.network.cluster.hosts.map(member => member.memory)
   }
 }

@@ -24,11 +24,11 @@ spec fn carries_on(was: Simulator, now: Simulator) -> Bool {
   now.ledgers == was.ledgers
     and identical(now.disks, was.disks)
     and identical(now.narrator, was.narrator)
-    and identical(now.cut_links, was.cut_links)
+    and identical(now.network.cut_links, was.network.cut_links)
     and now.is_paused == was.is_paused
-    and now.cluster.safe == was.cluster.safe
-    and every at in was.cluster.history.size..now.cluster.history.size {
-      not now.cluster.history[at].event.is_from_safe()
+    and now.network.cluster.safe == was.network.cluster.safe
+    and every at in was.network.cluster.history.size..now.network.cluster.history.size {
+      not now.network.cluster.history[at].event.is_from_safe()
     }
     and skips_no_event(was, now)
     and was.transcript.bytes.is_prefix_of(now.transcript.bytes)
@@ -45,16 +45,17 @@ spec fn keeps_labels(was: Simulator, now: Simulator) -> Bool {
 
 // A command has been carried out, and the network is yet to run.
 spec fn obeys(was: Simulator, command: Command, now: Simulator) -> Bool {
-  if command is :restart(ids)
-      and any id in ids { now.cluster.hosts.get(id)?.phase is not some(:rebuilding(_)) } {
+  if command is :restart(ids) and any id in ids {
+    now.network.cluster.hosts.get(id)?.phase is not some(:rebuilding(_))
+  } {
     return false
   }
 
   copies_follow_script(was, command, now)
     and skips_no_event(was, now)
     and network_follows_script(was, command, now)
-    and safe_follows_script(was.cluster, command, now.cluster)
-    and verdicts_follow_safe(was.cluster, command, now.cluster)
+    and safe_follows_script(was.network.cluster, command, now.network.cluster)
+    and verdicts_follow_safe(was.network.cluster, command, now.network.cluster)
     and keeps_labels(was, now)
     and reports_events(was, now, now.transcript)
     and every id, wait in now.reported_waits { wait is none or wait == was.reported_waits[id] }

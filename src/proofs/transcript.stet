@@ -37,9 +37,9 @@ spec fn Simulator.is_about_loaded_copy(self, entry: Entry) -> Bool {
 }
 
 spec fn reports_events(was: Simulator, now: Simulator, text: [u8]) -> Bool {
-  was.cluster.history.is_prefix_of(now.cluster.history)
-    and every at in was.cluster.history.size..now.cluster.history.size {
-      now.is_reported(now.cluster.history[at], text)
+  was.network.cluster.history.is_prefix_of(now.network.cluster.history)
+    and every at in was.network.cluster.history.size..now.network.cluster.history.size {
+      now.is_reported(now.network.cluster.history[at], text)
     }
 }
 
@@ -53,7 +53,7 @@ spec fn is_explained(member: Host, names: [Text], ledger: Ledger, wait: Text?) -
 
 // If the host has too few answers, that's explained in the text, or was before in the same words.
 spec fn Simulator.is_block_reported(self, id: Int, earlier: Text?, text: [u8]) -> Bool {
-  some(:rebuilding(survey)) = @cluster.hosts.get(id)?.phase else return true
+  some(:rebuilding(survey)) = @network.cluster.hosts.get(id)?.phase else return true
   name = @narrator.names.get(id) else return false
   label = @ledgers[id].loaded else return false
   words = narrator.blocked_explanation(@narrator.names, id, label, survey)
@@ -62,23 +62,23 @@ spec fn Simulator.is_block_reported(self, id: Int, earlier: Text?, text: [u8]) -
 
 // If the host has its memory, then it has had a verdict since the history had this size.
 spec fn Simulator.is_judged_since(self, id: Int, seen: Int) -> Bool {
-  member = @cluster.hosts.get(id) else return false
-  not member.has_memory() or any at, entry in @cluster.history {
+  member = @network.cluster.hosts.get(id) else return false
+  not member.has_memory() or any at, entry in @network.cluster.history {
     at >= seen and entry.host == id and entry.event is :accepted(_) | :refused(_)
   }
 }
 
 // If the machine is running, then it has booted or had a save confirmed since then.
 spec fn Simulator.is_published_since(self, id: Int, seen: Int) -> Bool {
-  member = @cluster.hosts.get(id) else return false
-  member.phase is not :running or any at, entry in @cluster.history {
+  member = @network.cluster.hosts.get(id) else return false
+  member.phase is not :running or any at, entry in @network.cluster.history {
     at >= seen and entry.host == id and entry.event is :published(_, _)
   }
 }
 
 spec fn skips_no_event(was: Simulator, now: Simulator) -> Bool {
-  seen = was.cluster.history.size
-  every id, member in was.cluster.hosts {
+  seen = was.network.cluster.history.size
+  every id, member in was.network.cluster.hosts {
     (member.has_memory() or now.is_judged_since(id, seen))
       and (member.phase is :running or now.is_published_since(id, seen))
   }

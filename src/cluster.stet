@@ -2,6 +2,7 @@
 // with what disk, and which message is delivered, lost or repeated. It can't forge a message,
 // or copy or roll back the safe, which keeps the hosts' memory while they're all shut down.
 import ./host { Answer, Event, Host, Input, Output, Survey, Vote }
+import ./proofs/counting
 import ./protocol { BootId, Counters, HostId, Memory, Message, answers_needed }
 
 part proofs/world, proofs/safety, proofs/history
@@ -134,14 +135,6 @@ pub spec fn can_answer(peer: Host, asker: HostId, cut: Links) -> Bool {
   peer.id != asker and not (peer.phase is :off | :rebuilding(_)) and not cut.has((asker, peer.id))
 }
 
-pub spec fn Cluster.can_reach_quorum(self, id: HostId, cut: Links) -> Bool {
-  2 * @hosts.count(peer => can_answer(peer, id, cut)) > @hosts.size - 1
-}
-
-pub spec fn Cluster.can_reach_half(self, id: HostId, cut: Links) -> Bool {
-  @hosts.count(peer => can_answer(peer, id, cut)) >= @hosts.size / 2
-}
-
 pub spec fn Cluster.can_shut_down(self) -> Bool {
   @hosts.count(member => not (member.phase is :off | :rebuilding(_))) >= @hosts.size / 2
 }
@@ -196,15 +189,6 @@ pub spec fn Cluster.can_power_up(self, ids: [HostId]) -> Bool {
 
 pub spec fn is_named(ids: [HostId], id: Int) -> Bool {
   ids.is_empty() or any named in ids { named == id }
-}
-
-// A boot is blocked or a save is unconfirmed, although enough peers could answer.
-pub spec fn Cluster.waits_needlessly(self, id: HostId, cut: Links) -> Bool {
-  match @hosts.get(id)?.phase {
-    some(:rebuilding(_)) => @can_reach_half(id, cut)
-    some(:holding(_) | :checking(_)) => @can_reach_quorum(id, cut)
-    else => false
-  }
 }
 
 pub fn Cluster.new(host_count: Size) -> Cluster {

@@ -3,6 +3,7 @@
 // Comparing every host with every other would make each command slow in a large cluster.
 import ./cluster { Action, Cluster, Links, PowerUp, Shutdown }
 import ./host { Host }
+import ./proofs/counting
 import ./protocol { HostId }
 
 pub type Network {
@@ -22,6 +23,31 @@ pub type Network {
   }
 
 pub fn Network.new(host_count: Size) -> Network { Network { cluster: Cluster(host_count) } }
+
+pub fn Network.is_quiet(self) -> Bool { @cluster.in_flight.is_empty() }
+
+pub fn Network.event_count(self) -> Size { @cluster.history.size }
+
+pub spec fn Network.can_reach_quorum(self, id: HostId) -> Bool {
+  2 * @cluster.hosts.count(peer => cluster.can_answer(peer, id, @cut_links))
+    > @cluster.hosts.size - 1
+}
+
+pub spec fn Network.can_reach_half(self, id: HostId) -> Bool {
+  @cluster.hosts.count(peer => cluster.can_answer(peer, id, @cut_links)) >= @cluster.hosts.size / 2
+}
+
+// A boot is blocked or a save is unconfirmed, although enough peers could answer.
+pub spec fn Network.waits_needlessly(self, id: HostId) -> Bool {
+  match @cluster.hosts.get(id)?.phase {
+    some(:rebuilding(_)) => @can_reach_half(id)
+    some(:holding(_) | :checking(_)) => @can_reach_quorum(id)
+    else => false
+  }
+}
+
+// The host has counted every peer that can answer it.
+pub spec fn Network.has_heard_all(self, id: Int) -> Bool { @cluster.has_heard_all(id, @cut_links) }
 
 pub fn Network.apply(edit self, action: Action) {
   if action is :stop(id) | :restart(id, _) | :save(id) | :timeout(id) { @to_recheck.add(id) }
@@ -66,7 +92,7 @@ fn add_an_end_of_each(edit ids: Set<HostId>, links: Links) {
 }
 
 pub fn Network.is_worth_retrying(self, id: HostId) -> Bool {
-  claim result or @cluster.has_heard_all(id, @cut_links)
+  claim result or @has_heard_all(id)
 
   member = @cluster.hosts[id]
   if member.phase is :off | :refused | :running { return false }
@@ -84,8 +110,32 @@ fn Network.is_worth_asking(self, asker: Host, peer: Host) -> Bool {
 }
 
 pub fn Network.mark_settled(edit self) {
-  proved require @cluster.in_flight.is_empty()
-  proved require every id in 0..@cluster.hosts.size { @cluster.has_heard_all(id, @cut_links) }
+  proved require @is_quiet()
+  proved require every id in 0..@cluster.hosts.size { @has_heard_all(id) }
 
   @to_recheck.clear()
+}
+
+pub proof fn has_too_few_peers(quiet: Network, id: HostId) {
+  require id < quiet.cluster.hosts.size, quiet.has_heard_all(id)
+  claim not quiet.waits_needlessly(id)
+
+  // Each peer that can answer has been counted, and a host that still waits has counted too few.
+  if quiet.cluster.hosts[id].phase is :rebuilding(survey) {
+    counting.count_at_most(
+      quiet.cluster.hosts,
+      survey.answers,
+      peer => cluster.can_answer(peer, id, quiet.cut_links),
+      answer => answer.is_evidence(),
+    )
+  }
+
+  if quiet.cluster.hosts[id].phase is :holding(attempt) {
+    counting.count_at_most(
+      quiet.cluster.hosts,
+      attempt.votes,
+      peer => cluster.can_answer(peer, id, quiet.cut_links),
+      vote => vote.is_holder(),
+    )
+  }
 }

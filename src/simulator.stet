@@ -4,6 +4,7 @@ import ./cluster { Action, Cluster, Entry, Links }
 import ./host { Host }
 import ./narrator { Narrator }
 import ./network { Network }
+import ./proofs/counting
 import ./protocol { HostId }
 import ./script { Command, Fate, Problem, Selector }
 
@@ -163,7 +164,7 @@ pub fn Simulator.run(edit self, command: Command) -> Text {
   // It's always judged afresh, and no machine gets past its verdict or its boot without an event.
   claim if succeeds { skips_no_event(old self, self) }
   claim if command is :restart(ids) {
-    seen = old @network.cluster.history.size
+    seen = (old @network).event_count()
     every id in ids { @is_judged_since(id, seen) and @is_published_since(id, seen) }
   }
 
@@ -194,9 +195,7 @@ pub fn Simulator.run(edit self, command: Command) -> Text {
   // its memory and its verdict.
   claim if succeeds and not @is_paused {
     every id, member in @network.cluster.hosts {
-      if @network.cluster.can_reach_half(id, @network.cut_links) {
-        member.phase is not :rebuilding(_)
-      }
+      if @network.can_reach_half(id) { member.phase is not :rebuilding(_) }
     }
   }
 
@@ -204,7 +203,7 @@ pub fn Simulator.run(edit self, command: Command) -> Text {
   // loaded its current copy, then that has booted, or its save is confirmed.
   claim if succeeds and not @is_paused {
     every id, member in @network.cluster.hosts {
-      if @network.cluster.can_reach_quorum(id, @network.cut_links) {
+      if @network.can_reach_quorum(id) {
         member.phase is :running
           or (member.phase is :off | :refused and not @has_loaded_current_copy(id))
       }
@@ -310,13 +309,13 @@ fn Simulator.power_up(edit self, ids: List<HostId>) {
 
   prove disks.count(disk => disk is not none)
       == @network.cluster.hosts.count(member => cluster.is_named(ids, member.id)) by {
-    cluster.count_at_most(
+    counting.count_at_most(
       disks,
       @network.cluster.hosts,
       disk => disk is not none,
       member => cluster.is_named(ids, member.id),
     )
-    cluster.count_at_most(
+    counting.count_at_most(
       @network.cluster.hosts,
       disks,
       member => cluster.is_named(ids, member.id),
@@ -324,7 +323,7 @@ fn Simulator.power_up(edit self, ids: List<HostId>) {
     )
   }
 
-  seen = @network.cluster.history.size
+  seen = @network.event_count()
   outcome = @network.power_up(disks)
   if outcome is :done(takers) {
     @ledgers = proof_only(
@@ -358,7 +357,7 @@ fn Simulator.save(edit self, id: HostId, label: Str) {
     fail Problem { message: "{@narrator.names[id]} already has a copy called {label}" }
   }
 
-  seen = @network.cluster.history.size
+  seen = @network.event_count()
   @network.apply(:save(id))
   some(:wrote(counter)) = @network.cluster.history.get(seen)?.event else {
     @say(id, "can't save now ({@narrator.describe_phase(@network.cluster.hosts[id])}).")
@@ -387,36 +386,34 @@ fn Simulator.roll_back(edit self, id: HostId, label: Str) {
 // Delivers every message, and lets the hosts time out and try again, for as long as that helps.
 fn Simulator.settle(edit self) {
   claim carries_on(old self, self)
-  claim @network.cluster.in_flight.is_empty()
-  claim every id in 0..@disks.size { @network.cluster.has_heard_all(id, @network.cut_links) }
-  claim every id in 0..@disks.size {
-    not @network.cluster.waits_needlessly(id, @network.cut_links)
-  } by {
-    cluster.has_too_few_peers(@network.cluster, id, @network.cut_links)
+  claim @network.is_quiet()
+  claim every id in 0..@disks.size { @network.has_heard_all(id) }
+  claim every id in 0..@disks.size { not @network.waits_needlessly(id) } by {
+    network.has_too_few_peers(@network, id)
   }
 
   @deliver_all()
   loop {
-    decreases @network.cluster.event_limit() - @network.cluster.history.size
+    decreases @network.cluster.event_limit() - @network.event_count()
 
-    seen = @network.cluster.history.size
+    seen = @network.event_count()
     @retry_all()
-    if @network.cluster.history.size == seen { return }
+    if @network.event_count() == seen { return }
   }
 }
 
 fn Simulator.retry_all(edit self) {
-  proved require @network.cluster.in_flight.is_empty()
+  proved require @network.is_quiet()
   claim @network.cluster.event_limit() <= (old @network.cluster).event_limit()
-  claim carries_on(old self, self), @network.cluster.in_flight.is_empty()
-  claim if @network.cluster.history.size == old @network.cluster.history.size {
-    every id in 0..@disks.size { @network.cluster.has_heard_all(id, @network.cut_links) }
+  claim carries_on(old self, self), @network.is_quiet()
+  claim if @network.event_count() == (old @network).event_count() {
+    every id in 0..@disks.size { @network.has_heard_all(id) }
   }
 
   for id in 0..@disks.size {
     // Only an event can give an earlier host a peer that it didn't have at its own turn.
-    invariant if @network.cluster.history.size == old @network.cluster.history.size {
-      every done in 0..id { @network.cluster.has_heard_all(done, @network.cut_links) }
+    invariant if @network.event_count() == (old @network).event_count() {
+      every done in 0..id { @network.has_heard_all(done) }
     }
 
     if @network.is_worth_retrying(id) { @retry(id) }
@@ -424,14 +421,12 @@ fn Simulator.retry_all(edit self) {
 }
 
 fn Simulator.retry(edit self, id: HostId) {
-  proved require @network.cluster.in_flight.is_empty()
+  proved require @network.is_quiet()
   claim @network.cluster.event_limit() <= (old @network.cluster).event_limit()
-  claim carries_on(old self, self), @network.cluster.in_flight.is_empty()
-  claim if @network.cluster.history.size == old @network.cluster.history.size {
-    @network.cluster.has_heard_all(id, @network.cut_links) and every other in 0..@disks.size {
-      if (old @network.cluster).has_heard_all(other, @network.cut_links) {
-        @network.cluster.has_heard_all(other, @network.cut_links)
-      }
+  claim carries_on(old self, self), @network.is_quiet()
+  claim if @network.event_count() == (old @network).event_count() {
+    @network.has_heard_all(id) and every other in 0..@disks.size {
+      if (old @network).has_heard_all(other) { @network.has_heard_all(other) }
     }
   }
 
@@ -443,20 +438,20 @@ fn Simulator.retry(edit self, id: HostId) {
     @network.cluster,
   )
   @deliver_all()
-  proof if @network.cluster.history.size == old @network.cluster.history.size {
+  proof if @network.event_count() == (old @network).event_count() {
     cluster.pursuit_ends(@network.cluster, id, @network.cut_links)
   }
 }
 
 fn Simulator.deliver_all(edit self) {
   claim @network.cluster.event_limit() <= (old @network.cluster).event_limit()
-  claim carries_on(old self, self), @network.cluster.in_flight.is_empty()
+  claim carries_on(old self, self), @network.is_quiet()
   claim cluster.keeps_pursuits(old @network.cluster, @network.cut_links, @network.cluster)
   claim every id in 0..@disks.size {
     cluster.stays_idle(old @network.cluster, id, @network.cluster)
   }
 
-  while not @network.cluster.in_flight.is_empty() {
+  while not @network.is_quiet() {
     decreases (@network.cluster.rounds_left(), @network.cluster.hops_left())
 
     spec before = @network.cluster
@@ -512,22 +507,22 @@ fn Simulator.apply(edit self, action: Action) {
     action.is_by(id) or cluster.stays_idle(old @network.cluster, id, @network.cluster)
   }
 
-  seen = @network.cluster.history.size
+  seen = @network.event_count()
   @network.apply(action)
   @report_events(seen)
 }
 
 fn Simulator.report_events(edit self, seen: Size) {
-  proved require every at in seen..@network.cluster.history.size {
+  proved require every at in seen..@network.event_count() {
     @is_about_loaded_copy(@network.cluster.history[at])
   }
 
   claim carries_on(old self, self)
-  claim every at in seen..@network.cluster.history.size {
+  claim every at in seen..@network.event_count() {
     @is_reported(@network.cluster.history[at], @transcript)
   }
 
-  for at in seen..@network.cluster.history.size {
+  for at in seen..@network.event_count() {
     invariant every done in seen..at { @is_reported(@network.cluster.history[done], @transcript) }
 
     entry = @network.cluster.history[at]

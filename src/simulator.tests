@@ -435,7 +435,7 @@ test "a host only asks again if that changes its wait, or what a peer remembers 
 // After each command, every host times out, whether or not that can help, and every wait is put
 // into words afresh.
 fn Simulator.run_tirelessly(edit self, command: Command, edit waits: List<Text?>) -> Text {
-  seen = @network.cluster.history.size
+  seen = @network.event_count()
   @carry_out(command)
   for id, member in @network.cluster.hosts {
     is_powered_up =
@@ -446,13 +446,13 @@ fn Simulator.run_tirelessly(edit self, command: Command, edit waits: List<Text?>
   if @is_paused { return replace(edit @transcript, "") }
   @deliver_all()
   loop {
-    events = @network.cluster.history.size
+    events = @network.event_count()
     for id in 0..waits.size {
       @carry_out(:timeout(id))
       @deliver_all()
     }
 
-    if @network.cluster.history.size == events { break }
+    if @network.event_count() == events { break }
   }
 
   for id in 0..waits.size {

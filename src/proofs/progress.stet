@@ -253,39 +253,3 @@ pub proof fn pursuit_ends(quiet: Cluster, id: HostId, cut: Links) {
   require quiet.is_pursuing(id, cut), quiet.in_flight.is_empty()
   claim quiet.has_heard_all(id, cut)
 }
-
-pub proof fn has_too_few_peers(quiet: Cluster, id: HostId, cut: Links) {
-  require id < quiet.hosts.size, quiet.has_heard_all(id, cut)
-  claim not quiet.waits_needlessly(id, cut)
-
-  // Each peer that can answer has been counted, and a host that still waits has counted too few.
-  if quiet.hosts[id].phase is :rebuilding(survey) {
-    count_at_most(
-      quiet.hosts,
-      survey.answers,
-      peer => can_answer(peer, id, cut),
-      answer => answer.is_evidence(),
-    )
-  }
-
-  if quiet.hosts[id].phase is :holding(attempt) {
-    count_at_most(
-      quiet.hosts,
-      attempt.votes,
-      peer => can_answer(peer, id, cut),
-      vote => vote.is_holder(),
-    )
-  }
-}
-
-pub proof fn count_at_most<A: Exact, B: Exact>(
-  xs: [A],
-  ys: [B],
-  f: fn(A) -> Bool,
-  g: fn(B) -> Bool,
-) {
-  require xs.size == ys.size, every at, x in xs { not f(x) or g(ys[at]) }
-  claim xs.count(f) <= ys.count(g)
-
-  if not xs.is_empty() { count_at_most(xs[..xs.size - 1], ys[..ys.size - 1], f, g) }
-}

@@ -44,14 +44,6 @@ pub spec fn Cluster.event_limit(self) -> Int {
   @history.size + @hosts.sum(member => member.events_left())
 }
 
-proof fn sum_falls<T: Exact>(xs: [T], ys: [T], f: fn(T) -> Int, g: fn(T) -> Int, at: Int) {
-  require xs.size == ys.size, every i, x in xs { g(ys[i]) <= f(x) }
-  claim ys.sum(g) <= xs.sum(f)
-  claim if 0 <= at < xs.size and g(ys[at]) < f(xs[at]) { ys.sum(g) < xs.sum(f) }
-
-  if not xs.is_empty() { sum_falls(xs[..xs.size - 1], ys[..ys.size - 1], f, g, at) }
-}
-
 proof fn uses_up_a_round(before: World, step: Step, after: World, left: World, owner: Int) {
   require is_consistent(before), moves_on(before, step, after), 0 <= owner < before.hosts.size
   require step.input is :receive(_)
@@ -88,7 +80,7 @@ pub proof fn gets_quieter(was: Cluster, at: Int, cut: Links, now: Cluster) {
       now.hops_left() < was.hops_left()
     }
 
-    sum_falls(
+    counting.sum_falls(
       was.hosts,
       now.hosts,
       member => member.events_left(),
@@ -97,7 +89,7 @@ pub proof fn gets_quieter(was: Cluster, at: Int, cut: Links, now: Cluster) {
     )
   }
 
-  sum_falls(
+  counting.sum_falls(
     was.hosts,
     now.hosts,
     owner => rounds_left_for(before, owner),

@@ -8,7 +8,7 @@ import ./host { Host }
 import ./narrator { Narrator }
 import ./network { Network }
 import ./proofs/counting
-import ./protocol { HostId }
+import ./protocol { HostId, Message }
 import ./script { Command, Fate, Problem, Selector }
 
 part simulator/meaning, simulator/commands, simulator/settling, simulator/reports

@@ -19,6 +19,34 @@ spec fn Ledger.describes(self, disk: Disk, member: Host, current: Int?) -> Bool 
 
 spec fn first_ledger() -> Ledger { Ledger { on_disk: "initial", loaded: "initial" } }
 
+// Each host that a power-up was given a disk for has loaded it.
+spec fn ledgers_after_power_up(ledgers: [Ledger], disks: [Int?]) -> List<Ledger> {
+  require disks.size == ledgers.size
+
+  range_list(0, ledgers.size).map(id => {
+    if disks[id] is none {
+      ledgers[id]
+    } else {
+      Ledger { ..ledgers[id], loaded: ledgers[id].on_disk }
+    }
+  })
+}
+
+// The cluster counts the disks that it's given, and the script counts the hosts that it names.
+proof fn has_a_disk_for_each_name(hosts: [Host], ids: [HostId], disks: [Int?]) {
+  require disks.size == hosts.size
+  require every id, member in hosts { (disks[id] is not none) == cluster.is_named(ids, member.id) }
+  claim disks.count(disk => disk is not none)
+    == hosts.count(member => cluster.is_named(ids, member.id))
+
+  counting.counts_match(
+    disks,
+    hosts,
+    disk => disk is not none,
+    member => cluster.is_named(ids, member.id),
+  )
+}
+
 // The network has run, and no command has touched a disk or a host.
 spec fn carries_on(was: Simulator, now: Simulator) -> Bool {
   now.ledgers == was.ledgers

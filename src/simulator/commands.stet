@@ -104,55 +104,31 @@ fn Simulator.shut_down(edit self) {
     @ledgers = proof_only(@ledgers.map(ledger => Ledger { ..ledger, loaded: none }))
   }
 
-  @transcript.add("  {@narrator.describe_shutdown(outcome)}\n")
+  @announce(@narrator.describe_shutdown(outcome))
 }
 
 fn Simulator.power_up(edit self, ids: List<HostId>) {
   claim obeys(old self, :powerup(ids), self)
 
-  disks: List<Int?> = List.filled_by(@disks.size, id => {
-    if ids.is_empty() or ids.has(id) { @disks[id].counter } else { none }
-  })
-
-  prove disks.count(disk => disk is not none)
-      == @network.cluster.hosts.count(member => cluster.is_named(ids, member.id)) by {
-    counting.count_at_most(
-      disks,
-      @network.cluster.hosts,
-      disk => disk is not none,
-      member => cluster.is_named(ids, member.id),
-    )
-    counting.count_at_most(
-      @network.cluster.hosts,
-      disks,
-      member => cluster.is_named(ids, member.id),
-      disk => disk is not none,
-    )
-  }
+  disks = @named_disks(ids)
+  proof has_a_disk_for_each_name(@network.cluster.hosts, ids, disks)
 
   seen = @network.event_count()
   outcome = @network.power_up(disks)
   if outcome is :done(takers) {
-    @ledgers = proof_only(
-      range_list(0, @ledgers.size).map(id => {
-        if disks[id] is none {
-          @ledgers[id]
-        } else {
-          Ledger { ..@ledgers[id], loaded: @ledgers[id].on_disk }
-        }
-      })
-    )
-    for id in takers {
-      invariant every other, wait in @reported_waits {
-        wait is none or wait == (old @reported_waits)[other]
-      }
-
-      @reported_waits[id] = none
-    }
+    @ledgers = proof_only(ledgers_after_power_up(@ledgers, disks))
+    forget_waits(edit @reported_waits, takers)
   }
 
-  @transcript.add("  {@narrator.describe_power_up(outcome)}\n")
+  @announce(@narrator.describe_power_up(outcome))
   @report_events(seen)
+}
+
+// The counter on the disk of each host that's named, and none for the others.
+fn Simulator.named_disks(self, ids: [HostId]) -> List<Int?> {
+  List.filled_by(@disks.size, id => {
+    if ids.is_empty() or ids.has(id) { @disks[id].counter } else { none }
+  })
 }
 
 fn Simulator.find_message(self, selector: Selector) -> Size {

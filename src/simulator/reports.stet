@@ -44,6 +44,14 @@ fn Simulator.report_waits(edit self) {
   }
 }
 
+// These hosts are starting afresh, so each one's next wait is explained even in the same words.
+fn forget_waits(edit waits: List<Text?>, ids: [HostId]) {
+  claim waits.size == old waits.size
+  claim every id, wait in waits { wait is none or wait == (old waits)[id] }
+
+  for id in ids { waits[id] = none }
+}
+
 fn Simulator.report_status(edit self) {
   claim carries_on(old self, self)
 
@@ -51,11 +59,21 @@ fn Simulator.report_status(edit self) {
     @say(id, @narrator.describe_phase(@network.cluster.hosts[id]))
   }
 
-  if @network.cluster.safe is not none { @transcript.add("  The safe is full.\n") }
+  if @network.cluster.safe is not none { @announce("The safe is full.") }
   for message in @network.cluster.in_flight {
     @transcript.add("  {@narrator.describe_message(message)} [waiting]\n")
   }
 }
+
+// Shows a message that's about to be moved, if the reader asked for that or is moving it by hand.
+fn Simulator.report_message(edit self, at: Size, note: Str) {
+  if @shows_messages or @is_paused {
+    @transcript.add("  {@narrator.describe_message(@network.cluster.in_flight[at])}{note}\n")
+  }
+}
+
+// Adds a line that isn't about any one host.
+fn Simulator.announce(edit self, text: Str) { @transcript.add("  {text}\n") }
 
 fn Simulator.say(edit self, id: HostId, text: Str) {
   claim carries_on(old self, self)

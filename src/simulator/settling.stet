@@ -98,10 +98,7 @@ fn Simulator.move_message(edit self, at: Size, fate: Fate) {
     :duplicate => (Action.duplicate(at), " [duplicated]")
   }
 
-  if @shows_messages or @is_paused {
-    @transcript.add("  {@narrator.describe_message(message)}{note}\n")
-  }
-
+  @report_message(at, note)
   @apply(action)
 }
 

@@ -3,7 +3,9 @@
 // or copy or roll back the safe, which keeps the hosts' memory while they're all shut down.
 import ./host { Answer, Event, Host, Input, Output, Survey, Vote }
 import ./proofs/counting
-import ./protocol { BootId, Counters, HostId, Memory, Message, answers_needed }
+import ./protocol {
+  BootId, Counters, HostId, Memory, Message, answers_needed, are_valid, counters_for, remembers,
+}
 
 part proofs/world, proofs/safety, proofs/history
 part proofs/testimony, proofs/bounds, proofs/progress, proofs/quiet, proofs/safe
@@ -142,7 +144,7 @@ pub spec fn Cluster.can_shut_down(self) -> Bool {
 // Another host that has its memory remembers the save with these counters.
 pub spec fn is_heard_by_giver(written: Counters, owner: Int, hosts: [Host]) -> Bool {
   any peer in hosts {
-    had = host.counters_for(peer.memory, owner)
+    had = counters_for(peer.memory, owner)
     peer.id != owner
       and peer.has_memory()
       and had.saved == written.saved
@@ -160,7 +162,7 @@ pub spec fn spares_unconfirmed_save(
 ) -> Bool {
   member = hosts.get(owner) else return false
   if member.purpose() != :save { return true }
-  (written, confirmed) = (host.counters_for(member.memory, owner), last_published(history, owner))
+  (written, confirmed) = (counters_for(member.memory, owner), last_published(history, owner))
   if not held.allows(written.saved) { return false }
   if is_heard_by_giver(written, owner, hosts) { return held.saved == written.saved }
   held.saved == confirmed.saved
@@ -173,12 +175,10 @@ pub spec fn spares_unconfirmed_save(
 pub spec fn is_left_out_fairly(left_out: Int?, held: Counters, owner: Int, hosts: [Host]) -> Bool {
   member = hosts.get(owner) else return false
   if not member.withholds_its_copy() { return left_out is none }
-  unconfirmed = host.counters_for(member.memory, owner).saved
+  unconfirmed = counters_for(member.memory, owner).saved
   if held.saved != unconfirmed { return left_out == unconfirmed }
   left_out is none and any peer in hosts {
-    peer.id != owner
-      and peer.has_memory()
-      and host.counters_for(peer.memory, owner).saved == unconfirmed
+    peer.id != owner and peer.has_memory() and counters_for(peer.memory, owner).saved == unconfirmed
   }
 }
 
@@ -295,10 +295,10 @@ pub fn Cluster.shut_down(edit self) -> Shutdown {
 
 fn combined_memory(hosts: [Host]) -> List<Counters> {
   proved require every member in hosts {
-    member.memory.size == hosts.size and host.are_valid(member.memory) and member.counts_in_order()
+    member.memory.size == hosts.size and are_valid(member.memory) and member.counts_in_order()
   }
 
-  claim result.size == hosts.size, host.are_valid(result)
+  claim result.size == hosts.size, are_valid(result)
   claim every owner, counters in result { combines(counters, owner, hosts) }
 
   var memory = List.filled(hosts.size, protocol.blank)

@@ -9,11 +9,12 @@
 // below that. Boots are ranked by that counter. If one were ranked before its counter was safe, it
 // could be cut short, and then outrank a later boot that had never heard of it.
 import ./protocol {
-  BootId, Counters, Gap, HostId, Memory, Message, Reply, Request, RequestId, answers_needed, quorum,
+  BootId, Counters, Gap, HostId, Memory, Message, Reply, Request, RequestId, answers_needed,
+  are_valid, counters_for, is_valid, quorum, remembers, remembers_all,
 }
 import ./snapshot { Snapshot }
 
-part proofs/host, proofs/verdict, proofs/rounds
+part proofs/host, proofs/verdict, proofs/origins, proofs/events, proofs/rounds
 
 // What a peer has said about the counters that are being published.
 pub type Vote = silent | rebuilding | holds(BootId) | confirmed

@@ -1,6 +1,8 @@
 // What hosts remember about one another, and the messages that they exchange.
 import ./snapshot { Snapshot }
 
+part proofs/counters
+
 // A host's position in the cluster.
 pub type HostId = Size
 

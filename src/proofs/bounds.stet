@@ -28,7 +28,7 @@ spec fn bounds_of(owner: Host, latest: Publication, history: [Entry]) -> Bounds 
     current: current_copy(history, owner.id),
     published: last_published(history, owner.id),
     reserved: latest.counters.reserved,
-    leading: if leads { host.counters_for(owner.memory, owner.id) } else { none },
+    leading: if leads { counters_for(owner.memory, owner.id) } else { none },
   }
 }
 
@@ -53,18 +53,18 @@ spec fn fits(counters: Counters, bounds: Bounds) -> Bool {
 spec fn message_fits(message: Message, owner: Int, bounds: Bounds) -> Bool {
   match message.body {
     :request(:hold(counters)) => message.from != owner or fits(counters, bounds)
-    :reply(:remembered(told)) => fits(host.counters_for(told.counters(), owner), bounds)
+    :reply(:remembered(told)) => fits(counters_for(told.counters(), owner), bounds)
     else => true
   }
 }
 
 spec fn is_within(world: World, owner: Int, bounds: Bounds) -> Bool {
-  every member in world.hosts { fits(host.counters_for(member.memory, owner), bounds) }
+  every member in world.hosts { fits(counters_for(member.memory, owner), bounds) }
     and every message in world.in_flight { message_fits(message, owner, bounds) }
 }
 
 spec fn is_on_course(owner: Host, latest: Counters, bounds: Bounds) -> Bool {
-  own = host.counters_for(owner.memory, owner.id)
+  own = counters_for(owner.memory, owner.id)
   bounds.published.gap.next >= 1
     and bounds.published.gap.next <= bounds.reserved
     and latest.covers(bounds.published)
@@ -103,7 +103,7 @@ proof fn stays_within(before: World, step: Step, after: World, owner: Int, bound
   require host.invents_nothing(before.hosts[step.id], step.input, after.hosts[step.id], step.output)
   require is_within(before, owner, bounds), fits(protocol.blank, bounds)
   require step.input is not :power_up(_, _, _) or fits(host.news_of(step.input, owner), bounds)
-  require owner != step.id or fits(host.counters_for(after.hosts[owner].memory, owner), bounds)
+  require owner != step.id or fits(counters_for(after.hosts[owner].memory, owner), bounds)
   claim is_within(after, owner, bounds)
 }
 
@@ -144,7 +144,7 @@ proof fn owner_stays_bounded(
     (bounds_of(was, latest, history), bounds_of(now, next, history_after(history, step)))
   boot_reserves_afresh(before, step, after, latest)
   prove host_keeps(was, step.id, latest)
-  prove fits(host.counters_for(was.memory, step.id), earlier)
+  prove fits(counters_for(was.memory, step.id), earlier)
   prove fits(host.news_of(step.input, step.id), earlier)
   prove is_on_course(now, next.counters, bounds)
   prove every counters: Counters { not fits(counters, earlier) or fits(counters, bounds) }

@@ -1,4 +1,5 @@
-// What one step of a host may do, which is all that the proof about the cluster knows of its code.
+// What one step of a host may do with its memory, its votes and its messages. The argument in
+// safety.stet rests on this, and not on the host's code.
 part of host
 
 pub spec fn has_quorum(votes: [Vote], owner: Int, host_count: Int) -> Bool {
@@ -92,14 +93,6 @@ pub spec fn Host.can_handle(self, input: Input) -> Bool {
       not @has_memory() and memory.size == @memory.size and are_valid(memory)
     :stop | :restart(_, _) | :save | :timeout => true
   }
-}
-
-pub spec fn remembers(memory: [Counters], owner: Int, counters: Counters) -> Bool {
-  0 <= owner < memory.size and memory[owner].covers(counters)
-}
-
-pub spec fn remembers_all(memory: [Counters], other: [Counters]) -> Bool {
-  memory.size == other.size and every owner in 0..other.size { memory[owner].covers(other[owner]) }
 }
 
 pub spec fn follows_rules(before: Host, input: Input, after: Host, output: Output) -> Bool {

@@ -40,7 +40,7 @@ spec fn is_fresh(
 
   memory.size == hosts.size
     and latest.size == hosts.size
-    and host.are_valid(memory)
+    and are_valid(memory)
     and every id in 0..hosts.size {
       memory[id].covers(latest[id].counters)
         and fits(memory[id], bounds_of(hosts[id], latest[id], history))
@@ -91,7 +91,7 @@ proof fn a_keeper_gives(votes: [Vote], owner: Int, hosts: [Host]) {
 proof fn fills_fresh(world: World, latest: [Publication], history: [Entry], memory: [Counters]) {
   require is_safe(world, latest, history), is_bounded(world, latest, history)
   require world.hosts.count(member => member.has_memory()) >= world.hosts.size / 2
-  require memory.size == world.hosts.size, host.are_valid(memory)
+  require memory.size == world.hosts.size, are_valid(memory)
   require every owner, counters in memory { combines(counters, owner, world.hosts) }
   claim is_fresh(memory, world.hosts, latest, history)
 

@@ -23,7 +23,7 @@ spec fn ought_to_know(member: Host, owner: Int, votes: [Vote]) -> Bool {
 
 spec fn host_keeps(member: Host, owner: Int, kept: Publication) -> Bool {
   not (is_keeper(kept.votes, owner, member.id) and ought_to_know(member, owner, kept.votes))
-    or host.remembers(member.memory, owner, kept.counters)
+    or remembers(member.memory, owner, kept.counters)
 }
 
 // An answer from one keeper to another has the counters, unless it's too late to be counted.
@@ -33,7 +33,7 @@ spec fn message_keeps(hosts: [Host], message: Message, owner: Int, kept: Publica
   not (is_keeper(kept.votes, owner, message.from) and is_keeper(kept.votes, owner, message.to))
     or receiver.phase is not :rebuilding(_)
     or receiver.request.boot != message.id.boot
-    or host.remembers(told.counters(), owner, kept.counters)
+    or remembers(told.counters(), owner, kept.counters)
 }
 
 spec fn is_kept(world: World, owner: Int, kept: Publication) -> Bool {
@@ -54,7 +54,7 @@ proof fn quorums_overlap(votes: [Vote], owner: Int, answers: [Answer]) {
 // If the input is a power-up, then the safe has these counters too.
 spec fn safe_keeps(input: Input, owner: Int, counters: Counters) -> Bool {
   :power_up(_, _, memory) = input else return true
-  host.remembers(memory, owner, counters)
+  remembers(memory, owner, counters)
 }
 
 proof fn stays_kept(before: World, step: Step, after: World, owner: Int, kept: Publication) {
@@ -114,7 +114,7 @@ proof fn check_stays_sound(before: World, step: Step, after: World, owner: Int) 
       prove every peer in 0..after.hosts.size {
         if is_keeper(attempt.votes, owner, peer) {
           after.hosts[peer].has_memory()
-            and host.remembers(after.hosts[peer].memory, owner, kept.counters)
+            and remembers(after.hosts[peer].memory, owner, kept.counters)
         }
       }
     }

@@ -34,7 +34,7 @@ spec fn is_in_boot(peer: Host, boot: BootId) -> Bool {
 spec fn keeps_promise(peer: Host, boot: BootId, owner: Int, counters: Counters) -> Bool {
   boot <= peer.request.boot
     and (not is_in_boot(peer, boot)
-      or (peer.has_memory() and host.remembers(peer.memory, owner, counters)))
+      or (peer.has_memory() and remembers(peer.memory, owner, counters)))
 }
 
 // No message belongs to a request that is yet to be made, and no promise is empty.

@@ -141,12 +141,24 @@ pub spec fn Cluster.can_shut_down(self) -> Bool {
   @hosts.count(member => not (member.phase is :off | :rebuilding(_))) >= @hosts.size / 2
 }
 
-// Another host that has its memory remembers the save with these counters.
-pub spec fn is_heard_by_giver(written: Counters, owner: Int, hosts: [Host]) -> Bool {
+// What the peer would give the safe for another host, or none if it isn't another giver.
+pub spec fn given_by_peer(peer: Host, owner: Int) -> Counters? {
+  if peer.id != owner and peer.has_memory() { counters_for(peer.memory, owner) } else { none }
+}
+
+// Another giver has this copy's counter. The safe can't have an unconfirmed copy otherwise, but
+// this alone doesn't put it there, since news of a later boot outranks a higher counter.
+pub spec fn is_copy_remembered(counter: Int, owner: Int, hosts: [Host]) -> Bool {
   any peer in hosts {
-    had = counters_for(peer.memory, owner)
-    peer.id != owner
-      and peer.has_memory()
+    given_by_peer(peer, owner) is some(had) and had.saved == counter
+  }
+}
+
+// Another giver has a save's counter, as news from the boot that its machine is still running. No
+// boot is later than that one, so this does put the copy in the safe.
+pub spec fn is_save_remembered(written: Counters, owner: Int, hosts: [Host]) -> Bool {
+  any peer in hosts {
+    given_by_peer(peer, owner) is some(had)
       and had.saved == written.saved
       and had.gap.next == written.gap.next
   }
@@ -164,7 +176,7 @@ pub spec fn spares_unconfirmed_save(
   if member.purpose() != :save { return true }
   (written, confirmed) = (counters_for(member.memory, owner), last_published(history, owner))
   if not held.allows(written.saved) { return false }
-  if is_heard_by_giver(written, owner, hosts) { return held.saved == written.saved }
+  if is_save_remembered(written, owner, hosts) { return held.saved == written.saved }
   held.saved == confirmed.saved
     and held.allows(confirmed.saved)
     and every disk: Int { held.allows(disk) == confirmed.allows(disk) }
@@ -174,12 +186,10 @@ pub spec fn spares_unconfirmed_save(
 // said to be left out. A refusal names the safe's counter, so it can't name that one.
 pub spec fn is_left_out_fairly(left_out: Int?, held: Counters, owner: Int, hosts: [Host]) -> Bool {
   member = hosts.get(owner) else return false
-  if not member.withholds_its_copy() { return left_out is none }
+  if not member.has_unconfirmed_copy() { return left_out is none }
   unconfirmed = counters_for(member.memory, owner).saved
   if held.saved != unconfirmed { return left_out == unconfirmed }
-  left_out is none and any peer in hosts {
-    peer.id != owner and peer.has_memory() and counters_for(peer.memory, owner).saved == unconfirmed
-  }
+  left_out is none and is_copy_remembered(unconfirmed, owner, hosts)
 }
 
 // `ids` may name a host twice, and names all of them if it's empty.

@@ -8,6 +8,10 @@
 // A boot publishes twice: first to reserve its next counter, and then to abandon the newer copies
 // below that. Boots are ranked by that counter. If one were ranked before its counter was safe, it
 // could be cut short, and then outrank a later boot that had never heard of it.
+//
+// A host's own counters take in a copy as soon as it's written or accepted, before any peer has
+// heard of it. If a shutdown put that in the safe and the copy were then lost, no disk could boot.
+// So the host also keeps `own_before_copy`, and gives that while the copy is unconfirmed.
 import ./protocol {
   BootId, Counters, Gap, HostId, Memory, Message, Reply, Request, RequestId, answers_needed,
   are_valid, counters_for, is_valid, quorum, remembers, remembers_all,
@@ -15,6 +19,7 @@ import ./protocol {
 import ./snapshot { Snapshot }
 
 part proofs/host, proofs/verdict, proofs/origins, proofs/events, proofs/rounds
+part proofs/unconfirmed
 
 // What a peer has said about the counters that are being published.
 pub type Vote = silent | rebuilding | holds(BootId) | confirmed
@@ -46,6 +51,11 @@ pub spec fn Survey.counted(self, answer: Answer) -> Int? {
 // An answer has a higher counter than this, which still counts.
 pub spec fn Survey.has_above(self, counter: Int) -> Bool {
   any answer in @answers { @counted(answer) is some(higher) and higher > counter }
+}
+
+// An answer that still counts has the disk's counter, or a higher one.
+pub spec fn Survey.has_as_new_as_disk(self) -> Bool {
+  any answer in @answers { @counted(answer) is some(counter) and counter >= @disk }
 }
 
 pub type Phase =
@@ -96,7 +106,7 @@ pub type Host {
   pub readonly memory: Memory,      // For each host, including this one.
   pub readonly phase: Phase,
   // Its own counters from just before it last wrote or judged a copy.
-  pub readonly earlier: Counters = protocol.blank,
+  pub readonly own_before_copy: Counters = protocol.blank,
   snapshot: Snapshot? = none,  // The memory again, in the form that its recent answers share.
 }
   claim @id < @memory.size
@@ -122,19 +132,23 @@ pub fn Host.has_memory(self) -> Bool { not (@phase is :off | :rebuilding(_)) }
 // The counter of a copy that the host has only its own word for. It's saving that copy, or it has
 // accepted it though no answer was as new, and no quorum has confirmed its next counter yet.
 pub fn Host.unconfirmed_copy(self) -> Int? {
+  proved require @counts_in_order()
+  claim result == if @has_unconfirmed_copy() { @own().saved } else { none }
+
   is_waiting = @phase is :holding(attempt) | :checking(attempt) and attempt.purpose is not :boot
-  if is_waiting and @own().saved > @earlier.saved { @own().saved } else { none }
+  if is_waiting and @own().saved > @own_before_copy.saved { @own().saved } else { none }
 }
 
 // What the host gives the safe, which leaves out its own unconfirmed copy. It still gives the
 // counters from before that copy, since the other givers may all have missed those.
 pub fn Host.memory_for_safe(self) -> Memory {
   proved require @counts_in_order()
-  claim result.size == @memory.size, every owner, counters in result { counters == @gift(owner) }
+  claim result.size == @memory.size,
+    every owner, counters in result { counters == @counters_for_safe(owner) }
 
   var memory = @memory
   if @unconfirmed_copy() is not none {
-    memory.edit_value(given => { given[@id] = @earlier })
+    memory.edit_value(given => { given[@id] = @own_before_copy })
   }
 
   memory
@@ -193,7 +207,7 @@ pub fn Host.handle(edit self, input: Input) -> Output {
 
   // No counter survives a restart, so no proof can lean on one that a real host would have lost.
   claim if input is :restart(_, _) {
-    @request.serial == 0 and every counters in @memory + [@earlier] {
+    @request.serial == 0 and every counters in @memory + [@own_before_copy] {
       counters.saved == counters.reserved == counters.gap.booted == counters.gap.next == 0
     }
   }
@@ -241,11 +255,12 @@ pub fn Host.handle(edit self, input: Input) -> Output {
   // If it accepts a copy that's newer than every answer that counted, it would give the safe what
   // those answers told it instead. That lasts until a quorum has confirmed its next counter.
   claim if result.event is some(:accepted(survey)) {
-    @gift(@id) == if survey.has_above(survey.disk - 1) { @own() } else { (old self).grounds(input) }
+    @counters_for_safe(@id)
+      == if survey.has_as_new_as_disk() { @own() } else { (old self).grounds(input) }
   }
 
   claim if (old self).purpose() == :reserve and @purpose() == :reserve {
-    @gift(@id) == (old self).gift(@id)
+    @counters_for_safe(@id) == (old self).counters_for_safe(@id)
   }
 
   // The verdict that it reports is the one that it acts on.
@@ -305,7 +320,7 @@ fn Host.restart(edit self, boot: BootId, disk: Int) -> List<Message> {
 
   // Nothing is judged by this memory, or served from it, until enough peers have answered.
   @replace_memory(Frozen.of(List.filled(@memory.size, protocol.blank)))
-  @earlier = protocol.blank
+  @own_before_copy = protocol.blank
   answers = List.filled(@memory.size, Answer.silent)
   @phase = :rebuilding(Survey { disk, answers, gap: protocol.blank.gap })
   @ask(:recall)
@@ -328,7 +343,7 @@ fn Host.power_up(edit self, boot: BootId, disk: Int, memory: Memory) -> Output {
 // Only a running machine can save, since only then is its next counter known to be reserved.
 fn Host.save(edit self) -> Output {
   if @phase is not :running { return Output {} }
-  @earlier = @own()
+  @own_before_copy = @own()
   counter = @own().reserved
   @remember(@id, Counters { ..@own(), saved: counter, reserved: counter + 1 })
   Output { messages: @publish(:save), event: :wrote(counter) }
@@ -421,7 +436,7 @@ fn Host.count_answer(edit self, take survey: Survey, peer: HostId, reply: Reply)
 }
 
 fn Host.judge(edit self, survey: Survey) -> Output {
-  @earlier = @own()
+  @own_before_copy = @own()
   if not @own().allows(survey.disk) {
     @phase = :refused
     return Output { event: :refused(survey) }

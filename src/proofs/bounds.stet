@@ -68,11 +68,11 @@ spec fn is_on_course(owner: Host, latest: Counters, bounds: Bounds) -> Bool {
   bounds.published.gap.next >= 1
     and bounds.published.gap.next <= bounds.reserved
     and latest.covers(bounds.published)
-    and (owner.settled() is none or owner.settled() == bounds.published)
+    and (owner.confirmed_counters() is none or owner.confirmed_counters() == bounds.published)
     and (owner.purpose() != :reserve
       or (own.reserved > bounds.reserved
-        and owner.earlier.covers(latest)
-        and fits(owner.earlier, bounds)))
+        and owner.own_before_copy.covers(latest)
+        and fits(owner.own_before_copy, bounds)))
     and (not owner.is_active() or bounds.current is none or bounds.current == own.saved)
 }
 

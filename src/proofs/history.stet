@@ -11,7 +11,7 @@ spec fn is_covered(event: Event, owner: Host, latest: Counters) -> Bool {
 spec fn is_protected(world: World, owner: Host, latest: Publication) -> Bool {
   is_kept(world, owner.id, latest)
     and is_check_sound(world, owner)
-    and (owner.settled() is none or owner.settled() == latest.counters)
+    and (owner.confirmed_counters() is none or owner.confirmed_counters() == latest.counters)
 }
 
 spec fn is_safe(world: World, latest: [Publication], history: [Entry]) -> Bool {

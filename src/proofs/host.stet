@@ -12,41 +12,6 @@ pub spec fn has_quorum(votes: [Vote], owner: Int, host_count: Int) -> Bool {
 // The host has accepted its disk, so its own counters are the ones that it chose.
 pub spec fn Host.is_active(self) -> Bool { @phase is :running | :holding(_) | :checking(_) }
 
-// The counters of a running machine, apart from any save that is unconfirmed.
-pub spec fn Host.settled(self) -> Counters? {
-  if @phase is :running { return counters_for(@memory, @id) }
-  if @purpose() == :save { @earlier } else { none }
-}
-
-// The host is saving a copy, or is reserving its next counter for one that no answer had.
-pub spec fn Host.withholds_its_copy(self) -> Bool {
-  @purpose() == :save
-    or (@purpose() == :reserve and @earlier.saved != counters_for(@memory, @id).saved)
-}
-
-// What the host gives the safe for one owner.
-pub spec fn Host.gift(self, owner: Int) -> Counters {
-  if owner == @id and @withholds_its_copy() { @earlier } else { counters_for(@memory, owner) }
-}
-
-// A save's counter comes right after the last save or gap, and an accepted copy's is no lower than
-// its answers.
-pub spec fn Host.counts_in_order(self) -> Bool {
-  own = counters_for(@memory, @id)
-  if @settled() is some(settled) and settled.reserved != max(settled.saved + 1, settled.gap.next) {
-    return false
-  }
-
-  match @purpose() {
-    some(:save) => is_valid(@earlier)
-      and own.gap == @earlier.gap
-      and own.saved == @earlier.reserved
-      and own.reserved == own.saved + 1
-    some(:reserve) => is_valid(@earlier) and own.gap == @earlier.gap and own.saved >= @earlier.saved
-    else => true
-  }
-}
-
 pub spec fn Host.is_sound(self) -> Bool {
   if @memory.size < 2 or @id >= @memory.size or not are_valid(@memory) { return false }
   if not @counts_in_order() { return false }
@@ -102,15 +67,11 @@ pub spec fn follows_rules(before: Host, input: Input, after: Host, output: Outpu
     and forgets_only_by_restart(before, input, after)
     and rebuilds_from_answers(before, input, after, output)
     and keeps_its_purpose(before, after, output.event)
-    and settles_only_by_publishing(before, after, output.event)
+    and confirms_only_by_publishing(before, after, output.event)
     and counts_real_holds(before, input, after)
     and counts_real_checks(before, input, after, output)
     and uses_reserved_counters(before, input, after, output)
     and every message in output.messages { is_truthful(before, input, after, message) }
-}
-
-pub spec fn settles_only_by_publishing(before: Host, after: Host, event: Event?) -> Bool {
-  after.settled() is none or after.settled() == before.settled() or event is some(:published(_, _))
 }
 
 pub spec fn forgets_only_by_restart(before: Host, input: Input, after: Host) -> Bool {
@@ -216,18 +177,18 @@ pub spec fn uses_reserved_counters(
   after: Host,
   output: Output,
 ) -> Bool {
-  earlier = before.memory.get(before.id) else return false
+  had = before.memory.get(before.id) else return false
   own = after.memory.get(after.id) else return false
   match output.event {
     some(:wrote(counter)) => {
       before.phase is :running
         and after.phase is :holding(_)
-        and earlier.reserved == counter
+        and had.reserved == counter
         and counter < own.reserved
     }
     some(:published(counters, _)) => after.phase is :running and counters == own
     else => {
-      (after.phase is not :running or (before.phase is :running and own == earlier))
+      (after.phase is not :running or (before.phase is :running and own == had))
         and (before.is_active() or not after.is_active() or skips_a_counter(before, input, own))
     }
   }

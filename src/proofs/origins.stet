@@ -42,24 +42,23 @@ pub spec fn Host.grounds(self, input: Input) -> Counters {
 
 // A host's own counters only take a new value when it writes, accepts or has reserved.
 pub spec fn chooses_its_counters(before: Host, input: Input, after: Host, event: Event?) -> Bool {
-  (earlier, own) = (counters_for(before.memory, before.id), counters_for(after.memory, after.id))
+  (had, own) = (counters_for(before.memory, before.id), counters_for(after.memory, after.id))
   grounds = before.grounds(input)
   match event {
-    some(:wrote(counter)) => own.saved == counter and own.gap == earlier.gap
+    some(:wrote(counter)) => own.saved == counter and own.gap == had.gap
     some(:accepted(survey)) => not before.has_memory()
       and grounds.allows(survey.disk)
       and own.saved == survey.disk
       and own.gap == grounds.gap
-      and after.earlier == grounds
+      and after.own_before_copy == grounds
     some(:refused(survey)) => not before.has_memory()
       and after.phase is :refused
       and not grounds.allows(survey.disk)
       and own == grounds
       and (not survey.has_above(survey.disk) or survey.disk < own.saved)
-    _ if has_just_reserved(before, after) =>
-      own.saved == earlier.saved and own.reserved == earlier.reserved
+    _ if has_just_reserved(before, after) => own.saved == had.saved and own.reserved == had.reserved
     _ if after.is_active() =>
-      before.is_active() and own == earlier and after.earlier == before.earlier
+      before.is_active() and own == had and after.own_before_copy == before.own_before_copy
     else => only_listens(before, input, after, after.id)
   }
 }

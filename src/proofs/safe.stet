@@ -70,13 +70,13 @@ proof fn stays_fresh(
   claim is_fresh(memory, after.hosts, latest, history_after(history, step))
 }
 
-// These counters are as far ahead as each giver's gift, and have the copy and gap of one of those.
+// These counters are as far ahead as each giver's, and have the copy and gap that one of them gave.
 pub spec fn combines(counters: Counters, owner: Int, hosts: [Host]) -> Bool {
   every member in hosts {
-    not member.has_memory() or counters.covers(member.gift(owner))
+    not member.has_memory() or counters.covers(member.counters_for_safe(owner))
   }
     and (counters == protocol.blank or any member in hosts {
-      had = member.gift(owner)
+      had = member.counters_for_safe(owner)
       member.has_memory() and had.saved == counters.saved and had.gap == counters.gap
     })
 }

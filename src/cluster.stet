@@ -1,7 +1,7 @@
 // Hosts on a simulated network. The caller plays the attacker: it chooses which host restarts and
 // with what disk, and which message is delivered, lost or repeated. It can't forge a message,
 // or copy or roll back the safe, which keeps the hosts' memory while they're all shut down.
-import ./host { Answer, Event, Host, Input, Output, Survey, Vote }
+import ./host { Answer, Event, Evidence, Host, Input, Output, Survey, Vote }
 import ./proofs/counting
 import ./protocol {
   BootId, Counters, HostId, Memory, Message, answers_needed, are_valid, counters_for, remembers,
@@ -49,14 +49,16 @@ pub type Cluster {
   }
   // A disk is only called rolled back if its own host has already written or accepted a newer copy.
   claim every at, entry in @history {
-    if entry.event is :refused(survey) and survey.has_above(survey.disk) {
-      survey.disk < newest_counter(@history[..at], entry.host)
+    if entry.event is :refused(evidence) and evidence.has_above(evidence.disk()) {
+      evidence.disk() < newest_counter(@history[..at], entry.host)
     }
   }
   // A machine is never refused the copy that it last wrote or booted, unless a restart has since
   // accepted another.
   claim every at, entry in @history {
-    if entry.event is :refused(survey) { current_copy(@history[..at], entry.host) != survey.disk }
+    if entry.event is :refused(evidence) {
+      current_copy(@history[..at], entry.host) != evidence.disk()
+    }
   }
   // Once a machine has booted, no other copy that was written before then ever boots.
   claim every at in 0..@history.size { is_final(@history, at) }
@@ -103,7 +105,7 @@ pub spec fn current_copy(history: [Entry], owner: Int) -> Int? {
   match entry.event {
     :wrote(counter) => counter
     :published(counters, _) => counters.saved
-    :accepted(survey) => if earlier == survey.disk { earlier } else { none }
+    :accepted(evidence) => if earlier == evidence.disk() { earlier } else { none }
     :refused(_) => earlier
   }
 }
@@ -218,8 +220,8 @@ pub fn Cluster.apply(edit self, action: Action) {
 
   // Each answer in a verdict is what that peer had when this restart's request reached it.
   claim every entry in @history[old @history.size..] {
-    if entry.event is :accepted(survey) | :refused(survey) {
-      is_survey_attested(@testimony, @hosts[entry.host], survey)
+    if entry.event is :accepted(evidence) | :refused(evidence) {
+      is_evidence_attested(@testimony, @hosts[entry.host], evidence)
     }
   }
 
@@ -390,11 +392,11 @@ fn Cluster.step(edit self, id: HostId, input: Input) {
     and took_step(old self, step_between(old self, id, input, self, old @in_flight.size), self)
   claim @testimony == testimony_after(old @testimony, (old @hosts)[id], input)
   claim every entry in @history[old @history.size..] {
-    if entry.event is :accepted(survey) | :refused(survey) {
+    if entry.event is :accepted(evidence) | :refused(evidence) {
       if input is :power_up(_, disk, memory) {
         is_safe_verdict(entry, memory, disk)
       } else {
-        not survey.is_from_safe and is_survey_attested(@testimony, @hosts[entry.host], survey)
+        is_evidence_attested(@testimony, @hosts[entry.host], evidence)
       }
     }
   }

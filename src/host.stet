@@ -37,25 +37,55 @@ pub type Answer = silent | rebuilding | remembers(Int, Gap)
 
 pub fn Answer.is_evidence(self) -> Bool { self is :remembers(_, _) }
 
-// The grounds for a boot verdict: the counter on the disk, an answer for each host, and the latest
-// gap in any of them. A host's own answer stays silent. At a power-up, the only answer is the
-// safe's.
-pub data Survey { disk: Int, answers: List<Answer>, gap: Gap, is_from_safe: Bool = false }
-
 // The answer's counter, unless it was written before the latest boot and is newer than its copy.
-pub spec fn Survey.counted(self, answer: Answer) -> Int? {
-  :remembers(counter, gap) = answer else return none
-  if gap.next < @gap.next and counter > @gap.booted { none } else { counter }
+pub spec fn Answer.counted(self, latest: Gap) -> Int? {
+  :remembers(counter, gap) = self else return none
+  if gap.next < latest.next and counter > latest.booted { none } else { counter }
+}
+
+// What a restarting host has gathered: the counter on its disk, an answer for each host, and the
+// latest gap in any of them. Its own answer stays silent.
+pub data Survey { disk: Int, answers: List<Answer>, gap: Gap }
+
+// The grounds for a boot verdict.
+pub type Evidence =
+  | peers(Survey)                    // At a restart.
+  | safe(disk: Int, held: Counters)  // At a power-up, with what the safe held for this host.
+
+// The counter of the copy that was judged.
+pub fn Evidence.disk(self) -> Int {
+  match self {
+    :peers(survey) => survey.disk
+    :safe(disk, _) => disk
+  }
+}
+
+// That of the latest boot that the evidence tells of.
+pub spec fn Evidence.gap(self) -> Gap {
+  match self {
+    :peers(survey) => survey.gap
+    :safe(_, held) => held.gap
+  }
+}
+
+// What was said, without regard to who said it.
+pub spec fn Evidence.answers(self) -> [Answer] {
+  match self {
+    :peers(survey) => survey.answers
+    :safe(_, held) => [Answer.remembers(held.saved, held.gap)]
+  }
 }
 
 // An answer has a higher counter than this, which still counts.
-pub spec fn Survey.has_above(self, counter: Int) -> Bool {
-  any answer in @answers { @counted(answer) is some(higher) and higher > counter }
+pub spec fn Evidence.has_above(self, counter: Int) -> Bool {
+  any answer in @answers() { answer.counted(@gap()) is some(higher) and higher > counter }
 }
 
 // An answer that still counts has the disk's counter, or a higher one.
-pub spec fn Survey.has_as_new_as_disk(self) -> Bool {
-  any answer in @answers { @counted(answer) is some(counter) and counter >= @disk }
+pub spec fn Evidence.has_as_new_as_disk(self) -> Bool {
+  any answer in @answers() {
+    answer.counted(@gap()) is some(counter) and counter >= @disk()
+  }
 }
 
 pub type Phase =
@@ -77,15 +107,15 @@ pub type Input =
 pub type Event =
   | wrote(Int)  // The state goes to disk with this counter, before any message is sent.
   | published(Counters, Attempt)  // The save is confirmed, or the machine boots.
-  | accepted(Survey)  // The disk is fresh enough, and will boot after two publications.
-  | refused(Survey)
+  | accepted(Evidence)  // The disk is fresh enough, and will boot after two publications.
+  | refused(Evidence)
 
 // The counter of the copy that an event is about.
 pub spec fn Event.counter(self) -> Int {
   match self {
     :wrote(counter) => counter
     :published(counters, _) => counters.saved
-    :accepted(survey) | :refused(survey) => survey.disk
+    :accepted(evidence) | :refused(evidence) => evidence.disk()
   }
 }
 
@@ -95,7 +125,7 @@ pub spec fn Event.vouches_for(self) -> Int {
 }
 
 pub spec fn Event.is_from_safe(self) -> Bool {
-  self is :accepted(survey) | :refused(survey) and survey.is_from_safe
+  self is :accepted(:safe(_, _)) | :refused(:safe(_, _))
 }
 
 pub data Output { messages: List<Message> = [], event: Event? = none }
@@ -221,7 +251,7 @@ pub fn Host.handle(edit self, input: Input) -> Output {
   // or a power-up give it a memory or a verdict.
   claim if not (old self).has_memory() and (@has_memory() or result.event is not none) {
     input is :power_up(_, _, _)
-      or (result.event is some(:accepted(survey) | :refused(survey))
+      or (result.event is some(:accepted(:peers(survey)) | :refused(:peers(survey)))
         and survey.answers.size == @memory.size
         and survey.answers[@id] is :silent
         and survey.answers.count(answer => answer is :remembers(_, _)) >= @memory.size / 2)
@@ -236,27 +266,28 @@ pub fn Host.handle(edit self, input: Input) -> Output {
   // Each answer that it reports is the one that the peer sent, in reply to this restart, or
   // else the safe's.
   claim if @phase is :rebuilding(survey) {
-    records_answers(old self, input, survey) and survey.has_latest_gap()
+    records_answers(old self, input, survey) and is_latest_gap(survey.gap, survey.answers)
   }
 
-  claim if result.event is some(:accepted(survey) | :refused(survey)) {
-    records_answers(old self, input, survey)
+  claim if result.event is some(:accepted(evidence) | :refused(evidence)) {
+    records_evidence(old self, input, evidence)
   }
 
   // It judges the disk that it loaded, and refuses it just when one of those answers has a higher
   // counter that counts, or the latest boot in them abandoned it.
-  claim if result.event is some(:accepted(survey) | :refused(survey)) {
-    (old self).loaded_for(input) == survey.disk
-      and survey.has_latest_gap()
+  claim if result.event is some(:accepted(evidence) | :refused(evidence)) {
+    (old self).loaded_for(input) == evidence.disk()
+      and is_latest_gap(evidence.gap(), evidence.answers())
       and (result.event is some(:refused(_)))
-        == (survey.has_above(survey.disk) or survey.gap.booted < survey.disk < survey.gap.next)
+        == (evidence.has_above(evidence.disk())
+          or evidence.gap().booted < evidence.disk() < evidence.gap().next)
   }
 
   // If it accepts a copy that's newer than every answer that counted, it would give the safe what
   // those answers told it instead. That lasts until a quorum has confirmed its next counter.
-  claim if result.event is some(:accepted(survey)) {
+  claim if result.event is some(:accepted(evidence)) {
     @counters_for_safe(@id)
-      == if survey.has_as_new_as_disk() { @own() } else { (old self).grounds(input) }
+      == if evidence.has_as_new_as_disk() { @own() } else { (old self).grounds(input) }
   }
 
   claim if (old self).purpose() == :reserve and @purpose() == :reserve {
@@ -331,13 +362,7 @@ fn Host.power_up(edit self, boot: BootId, disk: Int, memory: Memory) -> Output {
 
   @request = RequestId { boot, serial: 0 }
   @replace_memory(memory)
-  own = @own()
-  @judge(Survey {
-    disk,
-    answers: [:remembers(own.saved, own.gap)],
-    gap: own.gap,
-    is_from_safe: true,
-  })
+  @judge(:safe(disk, @own()))
 }
 
 // Only a running machine can save, since only then is its next counter known to be reserved.
@@ -432,21 +457,21 @@ fn Host.count_answer(edit self, take survey: Survey, peer: HostId, reply: Reply)
     return Output {}
   }
 
-  @judge(survey)
+  @judge(:peers(survey))
 }
 
-fn Host.judge(edit self, survey: Survey) -> Output {
+fn Host.judge(edit self, take evidence: Evidence) -> Output {
   @own_before_copy = @own()
-  if not @own().allows(survey.disk) {
+  if not @own().allows(evidence.disk()) {
     @phase = :refused
-    return Output { event: :refused(survey) }
+    return Output { event: :refused(evidence) }
   }
 
   // A save that was cut short may have put the reserved counter on a copy that is now hidden. If
   // the counter were used again, that copy could pass for the newer save.
-  reserved = max(@own().reserved, survey.disk) + 1
-  @remember(@id, Counters { ..@own(), saved: survey.disk, reserved })
-  Output { messages: @publish(:reserve), event: :accepted(survey) }
+  reserved = max(@own().reserved, evidence.disk()) + 1
+  @remember(@id, Counters { ..@own(), saved: evidence.disk(), reserved })
+  Output { messages: @publish(:reserve), event: :accepted(evidence) }
 }
 
 // Starts the first round, with no votes from any earlier attempt.

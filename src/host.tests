@@ -126,8 +126,8 @@ test "a verdict has each peer's first counter for this host, and follows from th
     :silent,
     :rebuilding,
   ]
-  survey = Survey { disk: 1, answers, gap: first_gap }
-  expect verdict == if sent.has(2) { Event.refused(survey) } else { Event.accepted(survey) }
+  evidence = Evidence.peers(Survey { disk: 1, answers, gap: first_gap })
+  expect verdict == if sent.has(2) { Event.refused(evidence) } else { Event.accepted(evidence) }
 }
 
 test "a fresh disk boots only after a new counter is reserved, and then its gap is held" {

@@ -1,7 +1,7 @@
 // Puts a host's events and waits into words, using only the evidence that the host itself had.
 import ./cluster { PowerUp, Shutdown }
-import ./host { Answer, Attempt, Event, Host, Survey, Vote }
-import ./protocol { Body, HostId, Message, answers_needed, quorum }
+import ./host { Answer, Attempt, Event, Evidence, Host, Survey, Vote }
+import ./protocol { Body, Gap, HostId, Message, answers_needed, quorum }
 
 part proofs/wording
 
@@ -13,6 +13,10 @@ pub type Narrator {
 
 // The label of the copy that each machine begins with.
 pub const first_label = "initial"
+
+// What's said of a peer that a verdict didn't wait for. Despite these words, a verdict takes
+// `answers_needed`, which can be fewer than a quorum.
+const missed_verdict = "hadn't answered when the quorum was reached"
 
 pub fn Narrator.new(take names: List<Text>) -> Narrator {
   var labels = Map<Int, Text>()
@@ -40,7 +44,6 @@ pub fn Narrator.describe_event(self, id: HostId, event: Event) -> Text {
   claim @label(id, event.counter()) is some(label)
     and result == explanation(@names, id, label, event)
 
-  missed_quorum = "hadn't answered when the quorum was reached"
   match event {
     :wrote(counter) => "wrote {@describe_copy(id, counter)} to its disk."
     :published(counters, attempt) => {
@@ -52,36 +55,40 @@ pub fn Narrator.describe_event(self, id: HostId, event: Event) -> Text {
           "BOOTED from {state}. Its next counter, {counters.reserved}, was {holders}."
       }
     }
-    :accepted(survey) => {
-      "accepted its disk: no answer is newer than {@describe_copy(id, survey.disk)}."
-        + @list_answers(id, survey, missed_quorum)
+    :accepted(evidence) => {
+      "accepted its disk: no answer is newer than {@describe_copy(id, evidence.disk())}."
+        + @list_evidence(id, evidence)
     }
-    :refused(survey) => {
-      state = @describe_copy(id, survey.disk)
-      if newest_above_disk(survey) is some(counter) {
+    :refused(evidence) => {
+      state = @describe_copy(id, evidence.disk())
+      if newest_above_disk(evidence) is some(counter) {
         "BOOT REFUSED: its disk was rolled back to {state}, but counter {counter} is remembered."
-          + @list_answers(id, survey, missed_quorum)
+          + @list_evidence(id, evidence)
       } else {
         "BOOT REFUSED: its disk has {state}, which was abandoned for an older copy."
-          + @list_answers(id, survey, missed_quorum, is_abandoned: true)
+          + @list_evidence(id, evidence, is_abandoned: true)
       }
     }
   }
 }
 
-fn newest_above_disk(survey: Survey) -> Int? {
-  claim result == if survey.has_above(survey.disk) { highest_answer(survey) } else { none }
-  claim (result is not none) == survey.has_above(survey.disk)
+fn newest_above_disk(evidence: Evidence) -> Int? {
+  claim result == if evidence.has_above(evidence.disk()) { highest_answer(evidence) } else { none }
+  claim (result is not none) == evidence.has_above(evidence.disk())
 
-  newest = try survey.answers.filter_map(answer => counted(survey, answer)).max()
-  if newest > survey.disk { newest } else { none }
+  newest = match evidence {
+    :peers(survey) => try survey.answers.filter_map(answer => counted(answer, survey.gap)).max()
+    :safe(_, held) => held.saved
+  }
+
+  if newest > evidence.disk() { newest } else { none }
 }
 
 // A peer that hasn't heard of the latest boot has its counter from before then. If that is newer
 // than the copy that booted, it was abandoned.
-fn counted(survey: Survey, answer: Answer) -> Int? {
+fn counted(answer: Answer, latest: Gap) -> Int? {
   :remembers(counter, gap) = answer else return none
-  if gap.next >= survey.gap.next or counter <= survey.gap.booted { counter } else { none }
+  if gap.next >= latest.next or counter <= latest.booted { counter } else { none }
 }
 
 // Returns none if the host isn't waiting for its peers.
@@ -194,6 +201,21 @@ fn Narrator.holders(self, attempt: Attempt) -> Text {
   names.join(", ")
 }
 
+fn Narrator.list_evidence(
+  self,
+  id: HostId,
+  evidence: Evidence,
+  is_abandoned: Bool = false,
+) -> Text {
+  claim result == evidence_lines(@names, id, evidence, is_abandoned)
+
+  match evidence {
+    :peers(survey) => @list_answers(id, survey, missed_verdict, is_abandoned)
+    :safe(disk, held) =>
+      "\n    the safe " + describe_memory(held.saved, held.gap, disk, is_abandoned)
+  }
+}
+
 fn Narrator.list_answers(
   self,
   id: HostId,
@@ -203,8 +225,10 @@ fn Narrator.list_answers(
 ) -> Text {
   claim result == answer_lines(@names, id, survey, silence, is_abandoned)
 
-  remarks = survey.answers.map(answer => describe_answer(survey, answer, silence, is_abandoned))
-  if survey.is_from_safe { "\n    the safe {remarks[0]}" } else { @list_peers(id, remarks) }
+  @list_peers(
+    id,
+    survey.answers.map(answer => describe_answer(survey, answer, silence, is_abandoned)),
+  )
 }
 
 fn Narrator.list_peers(self, id: HostId, remarks: [Text]) -> Text {
@@ -219,17 +243,20 @@ fn Narrator.list_peers(self, id: HostId, remarks: [Text]) -> Text {
   lines
 }
 
-// `is_abandoned` is whether the disk is being refused as abandoned.
 fn describe_answer(survey: Survey, answer: Answer, silence: Str, is_abandoned: Bool) -> Text {
   match answer {
     :silent => silence
     :rebuilding => "was still rebuilding, and gave no evidence"
-    :remembers(counter, _) if counter > survey.disk and counted(survey, answer) is none =>
+    :remembers(counter, _) if counter > survey.disk and counted(answer, survey.gap) is none =>
       "remembers counter {counter}, which was abandoned"
-    :remembers(_, gap) if is_abandoned and gap.has(survey.disk) =>
-      "remembers that counter {survey.disk} was abandoned"
-    :remembers(counter, _) => "remembers counter {counter}"
+    :remembers(counter, gap) => describe_memory(counter, gap, survey.disk, is_abandoned)
   }
+}
+
+// What a peer or the safe remembers. `is_abandoned` is whether the disk is refused as abandoned.
+fn describe_memory(counter: Int, gap: Gap, disk: Int, is_abandoned: Bool) -> Text {
+  if is_abandoned and gap.has(disk) { return "remembers that counter {disk} was abandoned" }
+  "remembers counter {counter}"
 }
 
 fn describe_vote(vote: Vote) -> Text {

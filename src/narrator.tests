@@ -15,7 +15,7 @@ test "a refusal names the disk, the newest counter and what each peer said" {
     gap,
   }
 
-  expect sample().describe_event(1, :refused(survey)) == """
+  expect sample().describe_event(1, :refused(:peers(survey))) == """
     BOOT REFUSED: its disk was rolled back to "monday" (counter 1), but counter 2 is remembered.
         a remembers counter 2
         c was still rebuilding, and gave no evidence
@@ -30,7 +30,7 @@ test "a verdict doesn't wait for peers beyond its quorum" {
     gap,
   }
 
-  expect sample().describe_event(1, :accepted(survey)) == """
+  expect sample().describe_event(1, :accepted(:peers(survey))) == """
     accepted its disk: no answer is newer than "monday" (counter 1).
         a remembers counter 1
         c hadn't answered when the quorum was reached

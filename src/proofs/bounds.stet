@@ -128,9 +128,10 @@ proof fn owner_stays_bounded(
 
   spec next = finished_round(was, now) else latest
   claim is_owner_bounded(after, now, next, history_after(history, step))
-  claim if step.output.event is some(:refused(survey)) {
-    current_copy(history, step.id) != survey.disk
-      and (not survey.has_above(survey.disk) or survey.disk < newest_counter(history, step.id))
+  claim if step.output.event is some(:refused(evidence)) {
+    current_copy(history, step.id) != evidence.disk()
+      and (not evidence.has_above(evidence.disk())
+        or evidence.disk() < newest_counter(history, step.id))
   }
 
   claim if step.output.event is some(:published(counters, _)) {
@@ -165,9 +166,10 @@ proof fn stays_bounded(
 
   spec next = latest_after(latest, before.hosts[step.id], after.hosts[step.id])
   claim is_bounded(after, next, history_after(history, step))
-  claim if step.output.event is some(:refused(survey)) {
-    current_copy(history, step.id) != survey.disk
-      and (not survey.has_above(survey.disk) or survey.disk < newest_counter(history, step.id))
+  claim if step.output.event is some(:refused(evidence)) {
+    current_copy(history, step.id) != evidence.disk()
+      and (not evidence.has_above(evidence.disk())
+        or evidence.disk() < newest_counter(history, step.id))
   }
 
   claim if step.output.event is some(event) {

@@ -8,18 +8,18 @@ pub spec fn keeps_its_copy(before: Host, input: Input, after: Host, event: Event
   if not announces_changes(before, after, event) { return false }
   match (input, event) {
     (:restart(_, disk), _) => event is none and after.loaded() == disk
-    (:power_up(_, disk, _), some(:accepted(survey))) =>
-      survey.disk == disk and after.loaded() == disk
-    (:power_up(_, disk, _), some(:refused(survey))) =>
-      survey.disk == disk and after.phase is :refused
+    (:power_up(_, disk, _), some(:accepted(evidence))) =>
+      evidence.disk() == disk and after.loaded() == disk
+    (:power_up(_, disk, _), some(:refused(evidence))) =>
+      evidence.disk() == disk and after.phase is :refused
     (:power_up(_, _, _), _) => false
     (:stop, _) => event is none and after.phase is :off
     (:save, _) if before.phase is :running =>
       event is some(:wrote(counter)) and counter > 0 and after.loaded() == counter
     (_, none) =>
       after.loaded() == before.loaded() and (after.phase is :off) == (before.phase is :off)
-    (:receive(_), some(:refused(survey))) =>
-      before.loaded() == survey.disk and after.phase is :refused
+    (:receive(_), some(:refused(evidence))) =>
+      before.loaded() == evidence.disk() and after.phase is :refused
     (:receive(_), some(other)) => other is not :wrote(_)
       and before.loaded() is some(counter)
       and other.counter() == counter

@@ -21,8 +21,7 @@ pub spec fn Host.is_sound(self) -> Bool {
   }
 
   (not @is_active() or @own().saved < @own().reserved) and match @phase {
-    :rebuilding(survey) => not survey.is_from_safe
-      and survey.answers.size == @memory.size
+    :rebuilding(survey) => survey.answers.size == @memory.size
       and survey.answers[@id] is :silent
       and survey.answers.count(answer => answer.is_evidence()) < @memory.size / 2
       and survey.adds_up_to(@own())
@@ -106,7 +105,7 @@ pub spec fn rebuilds_from_answers(before: Host, input: Input, after: Host, outpu
   if input is :power_up(_, _, _) { return output.event is some(:accepted(_) | :refused(_)) }
   if before.phase is not :rebuilding(_) or after.phase is :off { return true }
   if after.phase is :rebuilding(survey) { return has_merged(before, input, after, survey) }
-  output.event is some(:accepted(survey) | :refused(survey))
+  output.event is some(:accepted(:peers(survey)) | :refused(:peers(survey)))
     and has_merged(before, input, after, survey)
     and survey.answers.count(answer => answer.is_evidence()) >= after.memory.size / 2
 }

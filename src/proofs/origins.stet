@@ -46,16 +46,16 @@ pub spec fn chooses_its_counters(before: Host, input: Input, after: Host, event:
   grounds = before.grounds(input)
   match event {
     some(:wrote(counter)) => own.saved == counter and own.gap == had.gap
-    some(:accepted(survey)) => not before.has_memory()
-      and grounds.allows(survey.disk)
-      and own.saved == survey.disk
+    some(:accepted(evidence)) => not before.has_memory()
+      and grounds.allows(evidence.disk())
+      and own.saved == evidence.disk()
       and own.gap == grounds.gap
       and after.own_before_copy == grounds
-    some(:refused(survey)) => not before.has_memory()
+    some(:refused(evidence)) => not before.has_memory()
       and after.phase is :refused
-      and not grounds.allows(survey.disk)
+      and not grounds.allows(evidence.disk())
       and own == grounds
-      and (not survey.has_above(survey.disk) or survey.disk < own.saved)
+      and (not evidence.has_above(evidence.disk()) or evidence.disk() < own.saved)
     _ if has_just_reserved(before, after) => own.saved == had.saved and own.reserved == had.reserved
     _ if after.is_active() =>
       before.is_active() and own == had and after.own_before_copy == before.own_before_copy

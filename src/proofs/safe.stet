@@ -119,10 +119,10 @@ proof fn leaves_out_unheard(
 
 // The entry is the safe's verdict on that host's disk.
 pub spec fn is_safe_verdict(entry: Entry, memory: [Counters], disk: Int?) -> Bool {
-  entry.event is :accepted(survey) | :refused(survey)
-    and disk == survey.disk
-    and survey.is_told_by(memory, entry.host)
-    and (entry.event is :accepted(_)) == memory[entry.host].allows(survey.disk)
+  entry.event is :accepted(evidence) | :refused(evidence)
+    and disk == evidence.disk()
+    and evidence.is_told_by(memory, entry.host)
+    and (entry.event is :accepted(_)) == memory[entry.host].allows(evidence.disk())
 }
 
 // The host has restarted with this disk, and has had its verdict.

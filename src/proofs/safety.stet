@@ -64,7 +64,7 @@ proof fn stays_kept(before: World, step: Step, after: World, owner: Int, kept: P
 
   if step.input is :power_up(_, _, _) { return }
   if before.hosts[step.id].phase is :rebuilding(_) and after.hosts[step.id].has_memory() {
-    if step.output.event is some(:accepted(survey) | :refused(survey)) {
+    if step.output.event is some(:accepted(:peers(survey)) | :refused(:peers(survey))) {
       quorums_overlap(kept.votes, owner, survey.answers)
     }
   }

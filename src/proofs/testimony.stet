@@ -41,6 +41,10 @@ spec fn is_survey_attested(given: [Testimony], asker: Host, survey: Survey) -> B
   }
 }
 
+spec fn is_evidence_attested(given: [Testimony], asker: Host, evidence: Evidence) -> Bool {
+  evidence is :peers(survey) and is_survey_attested(given, asker, survey)
+}
+
 spec fn is_attested(world: World, given: [Testimony]) -> Bool {
   every message in world.in_flight { is_reply_attested(given, message) }
     and every member in world.hosts {
@@ -59,7 +63,7 @@ proof fn stays_attested(before: World, step: Step, after: World, given: [Testimo
 
   spec next = testimony_after(given, before.hosts[step.id], step.input)
   claim is_attested(after, next)
-  claim if step.output.event is some(:accepted(survey) | :refused(survey)) {
-    step.input is :power_up(_, _, _) or is_survey_attested(next, after.hosts[step.id], survey)
+  claim if step.output.event is some(:accepted(evidence) | :refused(evidence)) {
+    step.input is :power_up(_, _, _) or is_evidence_attested(next, after.hosts[step.id], evidence)
   }
 }

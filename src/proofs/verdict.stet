@@ -1,13 +1,13 @@
-// How a restarting host's survey follows from its peers' replies, and its verdict from its survey.
+// How a host's evidence follows from its peers' replies or the safe, and its verdict from that.
 part of host
 
-// No answer has a later gap than the survey, which is one of theirs once there is any.
-pub spec fn Survey.has_latest_gap(self) -> Bool {
-  every answer in @answers {
-    if answer is :remembers(_, gap) { gap.next <= @gap.next }
+// No answer has a later gap than this one, which is one of theirs once there is any.
+pub spec fn is_latest_gap(latest: Gap, answers: [Answer]) -> Bool {
+  every answer in answers {
+    if answer is :remembers(_, gap) { gap.next <= latest.next }
   }
-    and (every answer in @answers { not answer.is_evidence() }
-      or any answer in @answers { answer is :remembers(_, gap) and gap == @gap })
+    and (every answer in answers { not answer.is_evidence() }
+      or any answer in answers { answer is :remembers(_, gap) and gap == latest })
 }
 
 // The host judges its disk by its merged memory, and explains that by its survey. They agree,
@@ -25,8 +25,7 @@ pub spec fn Survey.adds_up_to(self, own: Counters) -> Bool {
 
 // A survey begins empty, and each answer in it only changes by that peer's own reply.
 pub spec fn records_answers(before: Host, input: Input, survey: Survey) -> Bool {
-  if input is :power_up(_, _, memory) { return survey.is_told_by(memory, before.id) }
-  if survey.is_from_safe { return false }
+  if input is :power_up(_, _, _) { return false }
   if input is :restart(_, _) {
     return every answer in survey.answers { answer is :silent }
   }
@@ -38,9 +37,15 @@ pub spec fn records_answers(before: Host, input: Input, survey: Survey) -> Bool 
     }
 }
 
-// The safe is the survey's only answer, and that answer is what it holds for this host.
-pub spec fn Survey.is_told_by(self, safe: [Counters], owner: Int) -> Bool {
-  @is_from_safe and safe.get(owner) is some(held) and @answers == [:remembers(held.saved, held.gap)]
+// A power-up is judged by the safe, and any other verdict by a survey.
+pub spec fn records_evidence(before: Host, input: Input, evidence: Evidence) -> Bool {
+  if input is :power_up(_, _, memory) { return evidence.is_told_by(memory, before.id) }
+  evidence is :peers(survey) and records_answers(before, input, survey)
+}
+
+// The evidence is what the safe holds for this host.
+pub spec fn Evidence.is_told_by(self, safe: [Counters], owner: Int) -> Bool {
+  self is :safe(_, held) and safe.get(owner) == held
 }
 
 // The first counter that a peer sends is the one that stands.
@@ -56,9 +61,9 @@ pub spec fn answer_after(earlier: Answer, reply: Reply?, owner: Int) -> Answer {
 
 // What the proof about the cluster needs, to trace an answer back to the peer's memory.
 pub spec fn reports_faithfully(before: Host, input: Input, after: Host, output: Output) -> Bool {
-  if output.event is some(:accepted(survey) | :refused(survey)) {
+  if output.event is some(:accepted(evidence) | :refused(evidence)) {
     if not (input is :receive(_) | :power_up(_, _, _))
-        or not records_answers(before, input, survey) {
+        or not records_evidence(before, input, evidence) {
       return false
     }
   }

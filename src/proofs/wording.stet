@@ -4,7 +4,6 @@ part of narrator
 
 pub spec fn explanation(names: [Text], id: Int, label: Text, event: Event) -> [u8] {
   state = copy_text(label, event.counter())
-  late = "hadn't answered when the quorum was reached"
   match event {
     :wrote(_) => "wrote " + state + " to its disk."
     :published(counters, attempt) => {
@@ -15,19 +14,19 @@ pub spec fn explanation(names: [Text], id: Int, label: Text, event: Event) -> [u
           "BOOTED from " + state + ". Its next counter, {counters.reserved}, was " + holders
       }
     }
-    :accepted(survey) => "accepted its disk: no answer is newer than "
+    :accepted(evidence) => "accepted its disk: no answer is newer than "
       + state
       + "."
-      + answer_lines(names, id, survey, late, false)
-    :refused(survey) if survey.has_above(survey.disk) =>
+      + evidence_lines(names, id, evidence, false)
+    :refused(evidence) if evidence.has_above(evidence.disk()) =>
       "BOOT REFUSED: its disk was rolled back to "
         + state
-        + ", but counter {highest_answer(survey) else 0} is remembered."
-        + answer_lines(names, id, survey, late, false)
-    :refused(survey) => "BOOT REFUSED: its disk has "
+        + ", but counter {highest_answer(evidence) else 0} is remembered."
+        + evidence_lines(names, id, evidence, false)
+    :refused(evidence) => "BOOT REFUSED: its disk has "
       + state
       + ", which was abandoned for an older copy."
-      + answer_lines(names, id, survey, late, true)
+      + evidence_lines(names, id, evidence, true)
   }
 }
 
@@ -45,12 +44,12 @@ pub spec fn blocked_explanation(names: [Text], id: Int, label: Text, survey: Sur
 pub spec fn copy_text(label: Text, counter: Int) -> [u8] { "\"{label}\" (counter {counter})" }
 
 // The highest counter that counts.
-pub spec fn highest_answer(survey: Survey) -> Int? {
-  highest = try survey.answers.first_where(answer => {
-    survey.counted(answer) is some(counter) and not survey.has_above(counter)
+pub spec fn highest_answer(evidence: Evidence) -> Int? {
+  highest = try evidence.answers().first_where(answer => {
+    answer.counted(evidence.gap()) is some(counter) and not evidence.has_above(counter)
   })
 
-  survey.counted(highest)
+  highest.counted(evidence.gap())
 }
 
 pub spec fn holder_names(names: [Text], votes: [Vote]) -> [Text] {
@@ -63,6 +62,16 @@ pub spec fn holder_names(names: [Text], votes: [Vote]) -> [Text] {
   }
 }
 
+pub spec fn evidence_lines(names: [Text], id: Int, evidence: Evidence, is_abandoned: Bool) -> [u8] {
+  match evidence {
+    :peers(survey) =>
+      answer_lines(names, id, survey, "hadn't answered when the quorum was reached", is_abandoned)
+    :safe(disk, held) if is_abandoned and held.gap.booted < disk < held.gap.next =>
+      "\n    the safe remembers that counter {disk} was abandoned"
+    :safe(_, held) => "\n    the safe remembers counter {held.saved}"
+  }
+}
+
 pub spec fn answer_lines(
   names: [Text],
   id: Int,
@@ -70,10 +79,6 @@ pub spec fn answer_lines(
   silence: [u8],
   is_abandoned: Bool,
 ) -> [u8] {
-  if survey.is_from_safe and survey.answers.first() is some(answer) {
-    return "\n    the safe " + answer_text(survey, answer, silence, is_abandoned)
-  }
-
   peer_lines(
     names,
     id,
@@ -86,7 +91,7 @@ pub spec fn answer_text(survey: Survey, answer: Answer, silence: [u8], is_abando
     :silent => silence
     :rebuilding => "was still rebuilding, and gave no evidence"
     :remembers(counter, gap) => {
-      if counter > survey.disk and survey.counted(answer) is none {
+      if counter > survey.disk and answer.counted(survey.gap) is none {
         "remembers counter {counter}, which was abandoned"
       } else if is_abandoned and gap.booted < survey.disk < gap.next {
         "remembers that counter {survey.disk} was abandoned"

@@ -82,11 +82,11 @@ spec fn is_powered_up_by(was: Cluster, command: Command, id: Int) -> Bool {
 spec fn verdicts_follow_safe(was: Cluster, command: Command, now: Cluster) -> Bool {
   every at in was.history.size..now.history.size {
     entry = now.history[at]
-    if entry.event is :accepted(survey) | :refused(survey) and survey.is_from_safe {
+    if entry.event is :accepted(evidence) | :refused(evidence) and evidence is :safe(_, _) {
       is_powered_up_by(was, command, entry.host)
         and was.safe is some(memory)
-        and survey.is_told_by(memory, entry.host)
-        and (entry.event is :accepted(_)) == memory[entry.host].allows(survey.disk)
+        and evidence.is_told_by(memory, entry.host)
+        and (entry.event is :accepted(_)) == memory[entry.host].allows(evidence.disk())
     }
   }
     and every id in 0..was.hosts.size {

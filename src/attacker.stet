@@ -1,7 +1,7 @@
 // Makes up a script at random. It plays each line as it goes, so that it only names copies and
 // messages that exist.
 import random
-import ./protocol { HostId, quorum }
+import ./protocol { HostId }
 import ./script
 import ./simulator { Simulator }
 
@@ -40,9 +40,11 @@ pub fn Attacker.next_line(edit self, is_last: Bool = false) -> Text {
 
 fn Attacker.is_safe_full(self) -> Bool { @simulation.network.cluster.safe is not none }
 
+fn Attacker.half_rounded_up(self) -> Int { @names.size.ceil_div(2) }
+
 fn Attacker.power_up(edit self) -> Text {
   if @rng.chance(0.5) { return "powerup" }
-  named = @rng.sample(@names, @rng.between(quorum(@names.size), @names.size))
+  named = @rng.sample(@names, @rng.between(@half_rounded_up(), @names.size))
   "powerup {named.join(" ")}"
 }
 
@@ -89,10 +91,10 @@ fn Attacker.meddle(edit self) -> Text {
   }
 }
 
-// A quorum of hosts always keeps its memory, unless the safe has it. If too few did, every boot
+// Half of the hosts always keep their memory, unless the safe has it. If too few did, every boot
 // would be blocked for good, and the rest of the script would show nothing more.
 fn Attacker.can_spare(self, ids: [HostId]) -> Bool {
   others =
     @simulation.network.cluster.hosts.count(peer => peer.has_memory() and not ids.has(peer.id))
-  @is_safe_full() or others >= quorum(@names.size)
+  @is_safe_full() or others >= @half_rounded_up()
 }

@@ -51,6 +51,7 @@ pub fn Narrator.describe_event(self, id: HostId, event: Event) -> Text {
       holders = "held and then confirmed by {@holders(attempt)}"
       match attempt.purpose {
         :save => "SAVE CONFIRMED: {state} was {holders}."
+        // It's never :reserve, which leads on to :boot with no event. See `host.keeps_its_purpose`.
         :reserve | :boot =>
           "BOOTED from {state}. Its next counter, {counters.reserved}, was {holders}."
       }

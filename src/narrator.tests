@@ -23,7 +23,7 @@ test "a refusal names the disk, the newest counter and what each peer said" {
     """
 }
 
-test "a verdict doesn't wait for peers beyond its quorum" {
+test "a verdict names the peers that it didn't wait for" {
   survey = Survey {
     disk: 1,
     answers: [:remembers(1, gap), :silent, :silent, :remembers(0, gap)],

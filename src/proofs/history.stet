@@ -72,7 +72,7 @@ proof fn boot_reserves_afresh(before: World, step: Step, after: World, latest: P
   if step.input is :power_up(_, _, _) { return }
   if before.hosts[step.id].phase is :rebuilding(_) and after.hosts[step.id].has_memory() {
     if step.output.event is some(:accepted(:peers(survey)) | :refused(:peers(survey))) {
-      quorums_overlap(latest.votes, step.id, survey.answers)
+      a_keeper_answers(latest.votes, step.id, survey.answers)
     }
   }
 }

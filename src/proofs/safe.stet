@@ -81,7 +81,7 @@ pub spec fn combines(counters: Counters, owner: Int, hosts: [Host]) -> Bool {
     })
 }
 
-// As in `quorums_overlap`, half of the hosts include a keeper.
+// As in `a_keeper_answers`, half of the hosts include a keeper.
 proof fn a_keeper_gives(votes: [Vote], owner: Int, hosts: [Host]) {
   require host.has_quorum(votes, owner, hosts.size)
   require hosts.count(member => member.has_memory()) >= hosts.size / 2

@@ -43,7 +43,7 @@ spec fn is_kept(world: World, owner: Int, kept: Publication) -> Bool {
 }
 
 // A quorum, its owner and the peers that answer a restart are more than all of the hosts.
-proof fn quorums_overlap(votes: [Vote], owner: Int, answers: [Answer]) {
+proof fn a_keeper_answers(votes: [Vote], owner: Int, answers: [Answer]) {
   require host.has_quorum(votes, owner, answers.size)
   require answers.count(answer => answer.is_evidence()) >= answers.size / 2
   claim any peer in 0..answers.size {
@@ -65,7 +65,7 @@ proof fn stays_kept(before: World, step: Step, after: World, owner: Int, kept: P
   if step.input is :power_up(_, _, _) { return }
   if before.hosts[step.id].phase is :rebuilding(_) and after.hosts[step.id].has_memory() {
     if step.output.event is some(:accepted(:peers(survey)) | :refused(:peers(survey))) {
-      quorums_overlap(kept.votes, owner, survey.answers)
+      a_keeper_answers(kept.votes, owner, survey.answers)
     }
   }
 }

@@ -1,6 +1,6 @@
 // Reads the transcript of a random attack as a person would, and checks each line against the
 // script and the lines before it. It shares no code with the narrator.
-import ../attacker { generate, generate_harsh, transcript }
+import ../attacker { generate, transcript }
 import ../host { Host }
 import ../protocol { HostId }
 import ../script
@@ -274,7 +274,7 @@ fn Reader.can_reach_enough(self, id: Int) -> Bool {
   if @hosts[id].state is :rebuilding { peers >= @names.size / 2 } else { 2 * peers >= @names.size }
 }
 
-fn check_transcript(text: Str) {
+pub fn check_transcript(text: Str) {
   story = script.parse(text)
   var simulation = Simulator(story.names, shows_messages: true)
   var reader = Reader { names: story.names, hosts: List.filled(story.names.size, Reading {}) }
@@ -308,20 +308,6 @@ fn check_transcript(text: Str) {
 
 test "each printed verdict agrees with the script and with the messages shown" (seed: u32) {
   check_transcript(generate(2 + seed % 6, seed, 120))
-}
-
-test "each printed verdict and shutdown agrees with an attack that interrupts saves" (seed: u32) {
-  check_transcript(generate_harsh(2 + seed % 6, seed, 120))
-}
-
-test "each printed verdict and shutdown agrees with an attack that interrupts boots" (seed: u32) {
-  check_transcript(generate_harsh(2 + seed % 6, seed, 60, interrupts_boots: true))
-}
-
-test "a harsh attack shuts down with a save that nobody else has heard of" {
-  text = generate_harsh(3, 1, 1000)
-  expect transcript(text).contains("but not the unconfirmed")
-  check_transcript(text)
 }
 
 // The labels count up as the script goes on, so they give a copy's age without its counter.

@@ -12,17 +12,27 @@ data Reading {
   current: Text? = "initial",
   on_disk: Text = "initial",
   loaded: Text = "initial",
-  settled: Text = "initial",  // What it last booted, or had confirmed.
+  confirmed: Text = "initial",  // What it last booted, or had confirmed.
   written: List<Int> = [0],
-  abandoned: Set<Int> = Set(),    // By a boot, for good.
-  in_doubt: Set<Int> = Set(),     // Those, and any that an accepted restart may have abandoned.
-  accepted: (Int, Int) = (0, 0),  // The last accepted counter, and the highest answer that counted.
+  abandoned: Set<Int> = Set(),  // By a boot, for good.
+  in_doubt: Set<Int> = Set(),   // Those, and any that an accepted restart may have abandoned.
+  accepted: Acceptance = Acceptance { counter: 0, highest_answer: 0 },
   state: State = :running,
-  explained: State? = none,        // The wait that was last explained, since it saved or restarted.
-  heard: Set<(Int, Int)> = Set(),  // Each peer and counter that has reached it since it restarted.
+  explained: State? = none,    // The wait that was last explained, since it saved or restarted.
+  heard: Set<Answer> = Set(),  // Each one that has reached it since it restarted.
 }
 
 type State = off | rebuilding | refused | booting | saving | running
+
+// The counter of the disk that a host last accepted, and the highest answer that counted.
+data Acceptance { counter: Int, highest_answer: Int }
+
+data Answer { peer: Int, counter: Int }
+
+data NamedCopy { label: Text, counter: Int }
+
+// What a shutdown says of one host.
+data SafeLine { remembered: NamedCopy, left_out: NamedCopy? }
 
 data Reader {
   names: List<Text>,
@@ -71,12 +81,7 @@ fn Reader.read_message(edit self, line: Str) {
   if line.ends_with("]") { return }  // It wasn't delivered.
   name = to.trim_suffix(":")
   counter = number_after(line, " {name}=") else panic("the reply leaves out its asker")
-  @hosts[@find(name)].heard.add((@find(from), counter))
-}
-
-// Whether a peer that has its memory remembers this counter for the host.
-fn is_heard_of(hosts: [Host], id: Int, counter: Int) -> Bool {
-  hosts.any(peer => peer.id != id and peer.has_memory() and peer.memory[id].saved == counter)
+  @hosts[@find(name)].heard.add(Answer { peer: @find(from), counter })
 }
 
 // `before` has the hosts as the shutdown found them.
@@ -92,29 +97,71 @@ fn Reader.read_shutdown(edit self, headline: Str, details: [Str], before: [Host]
   @is_safe_full = true
   @in_safe = []
   for id, detail in details {
-    counter = number_after(detail, "(counter ") else panic("the line names no counter")
-    @in_safe.push(counter)
-    edit host = @hosts[id]
-    expect host.written.has(counter) and not host.abandoned.has(counter)
-    newest = host.written[host.written.size - 1]
-    (accepted, answered) = host.accepted
-    is_reserving =
-      before[id].phase is :holding(attempt) | :checking(attempt) and attempt.purpose is :reserve
-    if is_reserving and accepted > answered {
-      expect is_heard_of(before, id, counter)
-        or (counter == answered and not is_heard_of(before, id, accepted))
-      left_out = ", but not the unconfirmed \"{host.loaded}\" (counter {accepted})"
-      expect detail.ends_with(" for {@names[id]}{if counter == accepted { "" } else { left_out }}")
-    } else if host.state is :saving and not is_heard_of(before, id, newest) {
-      expect detail
-        == "it remembers \"{host.settled}\" (counter {counter}) for {@names[id]}, "
-          + "but not the unconfirmed \"{host.loaded}\" (counter {newest})"
-    } else {
-      expect detail.ends_with(" for {@names[id]}")
-      if host.state is :running | :saving { expect detail.contains("\"{host.loaded}\"") }
-    }
+    line = parse_safe_line(detail, @names[id])
+    @in_safe.push(line.remembered.counter)
+    @hosts[id].check_left_out(line, before[id])
+    @hosts[id].check_remembered(line.remembered, before[id], before)
+    @hosts[id].state = :off
+  }
+}
 
-    host.state = :off
+fn parse_safe_line(text: Str, name: Str) -> SafeLine {
+  (first, rest) = text.cut_text(", but not the unconfirmed ")
+  line = SafeLine { remembered: parse_copy(first), left_out: rest.map(words => parse_copy(words)) }
+  expect first == "it remembers {line.remembered.text()} for {name}"
+  if line.left_out is some(left_out) { expect rest == left_out.text() }
+  line
+}
+
+fn parse_copy(text: Str) -> NamedCopy {
+  NamedCopy {
+    label: text.split('"').get(1) else panic("the line names no copy"),
+    counter: number_after(text, "(counter ") else panic("the line names no counter"),
+  }
+}
+
+fn NamedCopy.text(self) -> Text { "\"{@label}\" (counter {@counter})" }
+
+// The copy that the host is saving, or is reserving a counter for though no answer was as new. The
+// transcript doesn't show when a boot has finished reserving, so this looks at the host for that.
+fn Reading.unconfirmed_copy(self, member: Host) -> NamedCopy? {
+  if @state is :saving {
+    return NamedCopy { label: @loaded, counter: @written[@written.size - 1] }
+  }
+
+  is_reserving =
+    member.phase is :holding(attempt) | :checking(attempt) and attempt.purpose is :reserve
+  if not is_reserving or @accepted.counter <= @accepted.highest_answer { return none }
+  NamedCopy { label: @loaded, counter: @accepted.counter }
+}
+
+// Just an unconfirmed copy that the safe doesn't have is said to be left out.
+fn Reading.check_left_out(self, line: SafeLine, member: Host) {
+  unconfirmed = @unconfirmed_copy(member)
+  expect line.left_out
+    == if unconfirmed?.counter == line.remembered.counter { none } else { unconfirmed }
+}
+
+// The safe only has an unconfirmed copy through another giver.
+fn Reading.check_remembered(self, remembered: NamedCopy, member: Host, hosts: [Host]) {
+  expect @written.has(remembered.counter) and not @abandoned.has(remembered.counter)
+  if @state is :running { expect remembered.label == @loaded }
+
+  unconfirmed = @unconfirmed_copy(member) else return
+  given_by_peers = hosts
+    .filter(peer => peer.id != member.id and peer.has_memory())
+    .map(peer => peer.memory[member.id].saved)
+  is_heard = given_by_peers.has(unconfirmed.counter)
+  if @state is :saving {
+    expect if is_heard {
+      remembered == unconfirmed
+    } else {
+      remembered.label == @confirmed and remembered.counter < unconfirmed.counter
+    }
+  } else {
+    // A giver that didn't answer the restart may have later news than those that did.
+    expect given_by_peers.has(remembered.counter)
+      or (remembered.counter == @accepted.highest_answer and not is_heard)
   }
 }
 
@@ -163,12 +210,12 @@ fn Reader.read_report(edit self, headline: Str, details: [Str]) {
     expect host.state is :booting
     host.state = :running
     host.current = host.loaded
-    host.settled = host.loaded
+    host.confirmed = host.loaded
     host.abandoned.extend(host.written.filter(counter => counter > disk))
   } else if headline.contains("SAVE CONFIRMED") {
     expect host.state is :saving
     host.state = :running
-    host.settled = host.loaded
+    host.confirmed = host.loaded
   } else if headline.contains("wrote") {
     host.written.push(disk)
   }
@@ -186,7 +233,7 @@ fn Reader.read_answers(self, id: Int, disk: Int, details: [Str]) -> List<Int> {
     if detail.starts_with("the safe") {
       expect counter == @in_safe[id]
     } else {
-      expect @hosts[id].heard.has((@find(detail.cut(' ').0), counter))
+      expect @hosts[id].heard.has(Answer { peer: @find(detail.cut(' ').0), counter })
     }
 
     if detail.ends_with("which was abandoned") {
@@ -212,7 +259,8 @@ fn Reading.read_verdict(
   if headline.contains("accepted its disk") {
     expect not @abandoned.has(disk)
     @state = :booting
-    @accepted = (disk, counted.max() else panic("no answer counted"))
+    highest_answer = counted.max() else panic("no answer counted")
+    @accepted = Acceptance { counter: disk, highest_answer }
     @in_doubt.extend(@written.filter(counter => counter > disk))
     if @current != @loaded { @current = none }
     return

@@ -28,6 +28,26 @@ test "a counter outlives a restart of every host, one after another" {
   expect cluster.hosts.all(member => member.phase is :running)
 }
 
+test "the largest outage that leaves half of the hosts lets no rollback through" {
+  size = each(2..=7)
+  restarted = size - size / 2
+  var cluster = Cluster(size)
+  cluster.finish(:save(0))
+  for id in 0..restarted { cluster.apply(:restart(id, 0)) }
+  cluster.deliver_all()
+  expect cluster.hosts[0].phase is :refused
+  expect cluster.hosts[1..].all(member => member.phase is :running)
+}
+
+test "when too many hosts restart together, none of them boots" {
+  var cluster = Cluster(5)
+  cluster.finish(:save(0))
+  restarted = each(4..=5)
+  for id in 0..restarted { cluster.apply(:restart(id, 0)) }
+  for id in 0..restarted { cluster.finish(:timeout(id)) }
+  expect cluster.hosts[..restarted].all(member => member.phase is :rebuilding(_))
+}
+
 test "a holder that forgets between the rounds keeps the save from being confirmed" {
   var cluster = Cluster(5)
   cluster.apply(:save(0))
@@ -98,12 +118,21 @@ fn Machine.watch(edit self, event: Event) {
   }
 }
 
-type Trial { cluster: Cluster, machines: List<Machine> }
+// A cluster, and a model of each machine, which has watched this many of the cluster's events.
+type Trial { cluster: Cluster, machines: List<Machine>, watched: Size = 0 }
+
+fn Trial.new(size: Size) -> Trial {
+  Trial { cluster: Cluster(size), machines: List.filled(size, Machine {}) }
+}
+
+fn Trial.watch_new_events(edit self) {
+  for entry in @cluster.history[@watched..] { @machines[entry.host].watch(entry.event) }
+  @watched = @cluster.history.size
+}
 
 fn Trial.apply(edit self, action: Action) {
-  seen = @cluster.history.size
   @cluster.apply(action)
-  for entry in @cluster.history[seen..] { @machines[entry.host].watch(entry.event) }
+  @watch_new_events()
 }
 
 fn Trial.deliver_all(edit self) {
@@ -126,9 +155,9 @@ fn Trial.power_up(edit self, edit rng: random.Rng) {
     disks[id] = machine.copies[machine.loaded].counter
   }
 
-  seen = @cluster.history.size
-  expect @cluster.power_up(disks) is :done(takers) and takers.size == @cluster.history.size - seen
-  for entry in @cluster.history[seen..] { @machines[entry.host].watch(entry.event) }
+  expect @cluster.power_up(disks) is :done(takers)
+    and takers.size == @cluster.history.size - @watched
+  @watch_new_events()
   expect @cluster.power_up(disks) is :empty
 }
 
@@ -176,7 +205,7 @@ fn Trial.recover(edit self, id: HostId) {
 fn survive_attack(seed: Int, has_shutdowns: Bool = false) {
   var rng = random.new(seed)
   size = rng.between(3, 6)
-  var trial = Trial { cluster: Cluster(size), machines: List.filled(size, Machine {}) }
+  var trial = Trial(size)
   for _ in 0..3000 {
     trial.attack(edit rng)
     if has_shutdowns and rng.chance(0.005) { trial.cycle_power(edit rng) }
@@ -198,7 +227,9 @@ test "no attack loses a confirmed save, and afterward every machine boots" (seed
   survive_attack(seed)
 }
 
-test "nor does an attack that shuts the cluster down at any moment" (seed: u32) {
+test "no shutdown during an attack loses a confirmed save, and afterward every machine boots" (
+  seed: u32,
+) {
   survive_attack(seed, has_shutdowns: true)
 }
 
@@ -223,56 +254,47 @@ fn Trial.interrupt(edit self, edit rng: random.Rng) {
   }
 }
 
+fn survive_interruptions(seed: Int, has_shutdowns: Bool = false) {
+  var rng = random.new(seed)
+  size = rng.between(2, 7)
+  var trial = Trial(size)
+  for _ in 0..100 {
+    trial.interrupt(edit rng)
+    if has_shutdowns {
+      trial.maybe_cycle_power(edit rng)
+    } else {
+      trial.maybe_restart_peer(edit rng)
+    }
+  }
+}
+
+fn Trial.maybe_restart_peer(edit self, edit rng: random.Rng) {
+  if not rng.chance(0.1) { return }
+  @restart(rng.between(1, @machines.size - 1), 0)
+  @deliver_all()
+}
+
+fn Trial.maybe_cycle_power(edit self, edit rng: random.Rng) {
+  if rng.chance(0.7) { return }
+
+  // Host 0 often takes what only it knows with it.
+  if rng.chance(0.5) { @apply(:stop(0)) }
+  @cycle_power(edit rng)
+  for id in 1..@machines.size {
+    if not @cluster.hosts[id].has_memory() { @restart(id, 0) }
+  }
+
+  @deliver_all()
+}
+
 test "no saves and boots that are cut short bring a copy back, or strand one" (seed: u32) {
-  var rng = random.new(seed)
-  size = rng.between(2, 7)
-  var trial = Trial { cluster: Cluster(size), machines: List.filled(size, Machine {}) }
-  for _ in 0..100 {
-    trial.interrupt(edit rng)
-    if rng.chance(0.1) {
-      trial.restart(rng.between(1, size - 1), 0)
-      trial.deliver_all()
-    }
-  }
+  survive_interruptions(seed)
 }
 
-test "nor do they when the cluster is shut down in between" (seed: u32) {
-  var rng = random.new(seed)
-  size = rng.between(2, 7)
-  var trial = Trial { cluster: Cluster(size), machines: List.filled(size, Machine {}) }
-  for _ in 0..100 {
-    trial.interrupt(edit rng)
-    if rng.chance(0.7) { continue }
-
-    // Host 0 often takes what only it knows with it.
-    if rng.chance(0.5) { trial.apply(:stop(0)) }
-    trial.cycle_power(edit rng)
-    for id in 1..size {
-      if not trial.cluster.hosts[id].has_memory() { trial.restart(id, 0) }
-    }
-
-    trial.deliver_all()
-  }
-}
-
-test "when too many hosts restart together, none of them boots" {
-  var cluster = Cluster(5)
-  cluster.finish(:save(0))
-  restarted = each(4..=5)
-  for id in 0..restarted { cluster.apply(:restart(id, 0)) }
-  for id in 0..restarted { cluster.finish(:timeout(id)) }
-  expect cluster.hosts[..restarted].all(member => member.phase is :rebuilding(_))
-}
-
-test "the largest outage that leaves half of the hosts lets no rollback through" {
-  size = each(2..=7)
-  restarted = size - size / 2
-  var cluster = Cluster(size)
-  cluster.finish(:save(0))
-  for id in 0..restarted { cluster.apply(:restart(id, 0)) }
-  cluster.deliver_all()
-  expect cluster.hosts[0].phase is :refused
-  expect cluster.hosts[1..].all(member => member.phase is :running)
+test "no shutdown after a save or boot that's cut short brings a copy back, or strands one" (
+  seed: u32,
+) {
+  survive_interruptions(seed, has_shutdowns: true)
 }
 
 // The bytes that it takes to serve the requests of these actions, while all the replies wait.

@@ -1,6 +1,7 @@
 #!/bin/sh
 # Tries the built program, $PROGRAM, in an empty folder.
 set -eu
+. "$(dirname "$0")/helpers.sh"
 
 printf 'hosts a b c\nsave a monday\nrollback a initial\nrestart a\n' | "$PROGRAM" run > out
 grep -q 'a: BOOT REFUSED' out
@@ -16,13 +17,12 @@ grep -q 'no such file or folder' err
 for verdict in 'BOOTED' 'BOOT REFUSED' 'BOOT BLOCKED'; do grep -q "$verdict" out; done
 
 # Of 100 hosts, 50 can restart together. If 51 do, none of them boots.
-hosts=$(seq -f 'h%g' -s ' ' 100)
-printf 'hosts %s\nrestart %s\n' "$hosts" "$(seq -f 'h%g' -s ' ' 50)" | "$PROGRAM" run > out
+outage 100 50 | "$PROGRAM" run > out
 test "$(grep -c 'BOOTED' out)" = 50
-printf 'hosts %s\nrestart %s\n' "$hosts" "$(seq -f 'h%g' -s ' ' 51)" | "$PROGRAM" run > out
+outage 100 51 | "$PROGRAM" run > out
 test "$(grep -c 'BOOT BLOCKED' out)" = 51
 test "$(grep -c 'BOOTED' out)" = 0
 
 # Of 101, 51 can.
-printf 'hosts %s h101\nrestart %s\n' "$hosts" "$(seq -f 'h%g' -s ' ' 51)" | "$PROGRAM" run > out
+outage 101 51 | "$PROGRAM" run > out
 test "$(grep -c 'BOOTED' out)" = 51

@@ -2,14 +2,15 @@
 # Checks that large inputs finish. Each run takes a second or so, and would take a minute or more
 # if a step had to go through everything that came before it.
 set -eu
+. "$(dirname "$0")/helpers.sh"
 
 promptly() {
   timeout 20 "$PROGRAM" "$@" > out || { echo "too slow, or failed: $*"; exit 1; }
 }
 
 # Half of 500 hosts restart together, which puts 125,000 messages in flight.
-printf 'hosts %s\nrestart %s\n' "$(seq -f 'h%g' -s ' ' 500)" "$(seq -f 'h%g' -s ' ' 250)" > outage
-promptly run outage
+outage 500 250 > restarts
+promptly run restarts
 test "$(grep -c 'BOOTED' out)" = 250
 
 # Prints these commands, which semicolons separate, 400,000 times.
@@ -31,7 +32,7 @@ promptly run attack
 test "$(grep -c '^> ' out)" = 2000003
 
 # A thousand hosts shut down and power up, which puts a million messages in flight.
-printf 'hosts %s\nsave h1 x\nshutdown\nrollback h1 initial\npowerup\n' "$(seq -f 'h%g' -s ' ' 1000)" > cycle
+{ hosts 1000; printf 'save h1 x\nshutdown\nrollback h1 initial\npowerup\n'; } > cycle
 promptly run cycle
 test "$(grep -c 'BOOTED' out)" = 999
 grep -q '^  h1: BOOT REFUSED' out

@@ -2,8 +2,7 @@
 # Checks that hosts that are waiting don't slow the commands that can't help them. Each script is
 # timed against a twin that does the same work while nobody waits.
 set -eu
-
-h() { seq -f 'h%g' -s ' ' "$1" "$2"; }
+. "$(dirname "$0")/helpers.sh"
 
 # Expects the script to print the same lines as its twin, apart from the commands, and about as soon.
 keeps_up() {
@@ -14,13 +13,13 @@ keeps_up() {
   test "$(grep -v '^>' script.out | sort | cksum)" = "$(grep -v '^>' twin.out | sort | cksum)"
 }
 
-dark() { echo "hosts $(h 1 1000)"; seq -f 'save h%g monday' 1000; echo shutdown; }
+dark() { hosts 1000; seq -f 'save h%g monday' 1000; echo shutdown; }
 restore() { seq -f 'rollback h%g monday' 501 1000; }
-{ dark; echo "powerup $(h 1 500)"; restore; echo "restart $(h 501 1000)"; } > script
-{ dark; restore; echo "powerup $(h 1 500)"; echo "restart $(h 501 1000)"; } > twin
+{ dark; echo "powerup $(names 1 500)"; restore; echo "restart $(names 501 1000)"; } > script
+{ dark; restore; echo "powerup $(names 1 500)"; echo "restart $(names 501 1000)"; } > twin
 keeps_up 'rollbacks after a power-up of half of the hosts'
 
-split() { echo "hosts $(h 1 1000)"; seq -f "cut h%g $(h 501 1000)" 500; }
+split() { hosts 1000; seq -f "cut h%g $(names 501 1000)" 500; }
 saves() { seq -f 'save h%g x' 1000; }
 looks() { yes status | head -n 500; }
 { split; saves; looks; echo heal; } > script

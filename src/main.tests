@@ -1,7 +1,17 @@
-// These tests run the real main on a simulated machine.
+// These tests run the real main on a simulated machine. They're about the command line and reading
+// scripts. The tests of each rule are in rules/.
 import server/scenarios { CommandResult, run_command, write_file }
 
-fn with_tool(scene: fn()) { scenarios.run(main, autostart: false, scene) }
+pub fn with_tool(scene: fn()) { scenarios.run(main, autostart: false, scene) }
+
+// Plays the commands that a transcript echoes, and expects the whole of it back.
+pub fn expect_transcript(transcript: Str, command_line: Str = "run") {
+  commands = transcript.lines().filter_map(line => line.strip_prefix("> "))
+  with_tool(() => {
+    expect run_command(command_line, input: commands.join("\n"))
+      == CommandResult { stdout: "{transcript}\n" }
+  })
+}
 
 test "a script from a file or from standard input is played and explained" with scenarios {
   story = "hosts a b c\nsave a monday\nrollback a initial\nrestart a\n"
@@ -184,50 +194,6 @@ test "each example reaches its verdicts" with scenarios {
       == ["SAVE CONFIRMED", "SAVE UNCONFIRMED", `BOOTED from "monday"`, "BOOT REFUSED"]
     expect headlines("outage.txt") == ["SAVE CONFIRMED", `BOOTED from "monday"`, "BOOT REFUSED"]
   })
-}
-
-// Plays the commands that a transcript echoes, and expects the whole of it back.
-fn expect_transcript(transcript: Str, command_line: Str = "run") {
-  commands = transcript.lines().filter_map(line => line.strip_prefix("> "))
-  with_tool(() => {
-    expect run_command(command_line, input: commands.join("\n"))
-      == CommandResult { stdout: "{transcript}\n" }
-  })
-}
-
-test "one answer judges a disk when two of three hosts were down" with scenarios {
-  expect_transcript("""
-    > hosts a b c
-      Each host needs a quorum of its peers: 2 of 2.
-    > save a monday
-      a: wrote "monday" (counter 1) to its disk.
-      a: SAVE CONFIRMED: "monday" (counter 1) was held and then confirmed by b, c.
-    > save a tuesday
-      a: wrote "tuesday" (counter 2) to its disk.
-      a: SAVE CONFIRMED: "tuesday" (counter 2) was held and then confirmed by b, c.
-    > rollback a monday
-      a: its disk now has "monday" (counter 1).
-    > stop a b
-    > restart a
-      a: BOOT REFUSED: its disk was rolled back to "monday" (counter 1), but counter 2 is remembered.
-        b hadn't answered when the quorum was reached
-        c remembers counter 2
-    > restart b
-      b: accepted its disk: no answer is newer than "initial" (counter 0).
-        a remembers counter 0
-        c hadn't answered when the quorum was reached
-      b: BOOTED from "initial" (counter 0). Its next counter, 2, was held and then confirmed by a, c.
-    > rollback a tuesday
-      a: its disk now has "tuesday" (counter 2).
-    > restart a
-      a: accepted its disk: no answer is newer than "tuesday" (counter 2).
-        b remembers counter 2
-        c hadn't answered when the quorum was reached
-      a: BOOTED from "tuesday" (counter 2). Its next counter, 4, was held and then confirmed by b, c.
-    > save c wednesday
-      c: wrote "wednesday" (counter 1) to its disk.
-      c: SAVE CONFIRMED: "wednesday" (counter 1) was held and then confirmed by a, b.
-    """)
 }
 
 test "two answers judge a disk among five hosts, but a boot still takes three peers"
@@ -415,51 +381,6 @@ test "a boot abandons a copy that no peer heard of, but not one that's written l
         c remembers counter 0
         d hadn't answered when the quorum was reached
       a: BOOTED from "y" (counter 2). Its next counter, 3, was held and then confirmed by b, c.
-    """)
-}
-
-test "the last save boots after any number of restarts, and counters go up as ever" with scenarios {
-  expect_transcript("""
-    > hosts a b c d
-      Each host needs a quorum of its peers: 2 of 3.
-    > save a monday
-      a: wrote "monday" (counter 1) to its disk.
-      a: SAVE CONFIRMED: "monday" (counter 1) was held and then confirmed by b, c.
-    > restart a
-      a: accepted its disk: no answer is newer than "monday" (counter 1).
-        b remembers counter 1
-        c remembers counter 1
-        d hadn't answered when the quorum was reached
-      a: BOOTED from "monday" (counter 1). Its next counter, 3, was held and then confirmed by b, c.
-    > restart a
-      a: accepted its disk: no answer is newer than "monday" (counter 1).
-        b remembers counter 1
-        c remembers counter 1
-        d hadn't answered when the quorum was reached
-      a: BOOTED from "monday" (counter 1). Its next counter, 4, was held and then confirmed by b, c.
-    > rollback a monday
-      a: its disk now has "monday" (counter 1).
-    > restart a
-      a: accepted its disk: no answer is newer than "monday" (counter 1).
-        b remembers counter 1
-        c remembers counter 1
-        d hadn't answered when the quorum was reached
-      a: BOOTED from "monday" (counter 1). Its next counter, 5, was held and then confirmed by b, c.
-    > cut a c d
-    > save a tuesday
-      a: wrote "tuesday" (counter 5) to its disk.
-      a: SAVE UNCONFIRMED: it needs 2 peers to hold and confirm counter 5.
-        b held it, but hasn't confirmed
-        c hasn't answered
-        d hasn't answered
-    > stop a
-    > heal
-    > restart a
-      a: accepted its disk: no answer is newer than "tuesday" (counter 5).
-        b remembers counter 5
-        c remembers counter 1
-        d hadn't answered when the quorum was reached
-      a: BOOTED from "tuesday" (counter 5). Its next counter, 7, was held and then confirmed by b, c.
     """)
 }
 
@@ -1403,70 +1324,6 @@ test "a save is confirmed despite repeated, dropped and late messages" with scen
     > heal
     > resume
       a: SAVE CONFIRMED: "monday" (counter 1) was held and then confirmed by b, c.
-    """)
-}
-
-test "a machine can't save while it's stopped or unconfirmed, and the label stays free"
-    with scenarios {
-  expect_transcript("""
-    > hosts a b c
-      Each host needs a quorum of its peers: 2 of 2.
-    > stop c
-    > save a monday
-      a: wrote "monday" (counter 1) to its disk.
-      a: SAVE UNCONFIRMED: it needs 2 peers to hold and confirm counter 1.
-        b held it, but hasn't confirmed
-        c hasn't answered
-    > save a tuesday
-      a: can't save now (running, with "monday" (counter 1) unconfirmed).
-    > save c draft
-      c: can't save now (stopped).
-    > restart c
-      c: accepted its disk: no answer is newer than "initial" (counter 0).
-        a remembers counter 0
-        b hadn't answered when the quorum was reached
-      c: BOOTED from "initial" (counter 0). Its next counter, 2, was held and then confirmed by a, b.
-      a: SAVE CONFIRMED: "monday" (counter 1) was held and then confirmed by b, c.
-    > save a tuesday
-      a: wrote "tuesday" (counter 2) to its disk.
-      a: SAVE CONFIRMED: "tuesday" (counter 2) was held and then confirmed by b, c.
-    > status
-      a: running at "tuesday" (counter 2)
-      b: running at "initial" (counter 0)
-      c: running at "initial" (counter 0)
-    """)
-}
-
-test "putting the right disk back doesn't help a blocked boot until the next restart"
-    with scenarios {
-  expect_transcript("""
-    > hosts a b c
-      Each host needs a quorum of its peers: 2 of 2.
-    > save a monday
-      a: wrote "monday" (counter 1) to its disk.
-      a: SAVE CONFIRMED: "monday" (counter 1) was held and then confirmed by b, c.
-    > rollback a initial
-      a: its disk now has "initial" (counter 0).
-    > cut a b c
-    > restart a
-      a: BOOT BLOCKED: it needs 1 answer to judge "initial" (counter 0), and has 0.
-        b hasn't answered
-        c hasn't answered
-    > rollback a monday
-      a: its disk now has "monday" (counter 1).
-    > status
-      a: boot blocked, still rebuilding its memory
-      b: running at "initial" (counter 0)
-      c: running at "initial" (counter 0)
-    > heal
-      a: BOOT REFUSED: its disk was rolled back to "initial" (counter 0), but counter 1 is remembered.
-        b remembers counter 1
-        c hadn't answered when the quorum was reached
-    > restart a
-      a: accepted its disk: no answer is newer than "monday" (counter 1).
-        b remembers counter 1
-        c hadn't answered when the quorum was reached
-      a: BOOTED from "monday" (counter 1). Its next counter, 3, was held and then confirmed by b, c.
     """)
 }
 

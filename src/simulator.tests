@@ -1,21 +1,16 @@
+// These tests are about `status`, and about which hosts ask again. The tests of each rule are in
+// rules/.
 import random
 
 // Plays commands, which semicolons separate, on these hosts. Returns what the last one printed.
-fn play_on(names: Str, commands: Str) -> Text {
+pub fn play_on(names: Str, commands: Str) -> Text {
   story = script.parse("hosts {names}\n{commands.replace(";", "\n")}")
   var simulator = Simulator(story.names), printed = ""
   for step in story.steps { printed = simulator.run(step.command) }
   printed
 }
 
-fn play(commands: Str) -> Text { play_on("a b c d e", commands) }
-
-test "an older copy is refused, and the newest boots once it's put back" {
-  attack = "save a one; save a two; rollback a {each("initial", "one")}; restart a"
-  expect play(attack).starts_with("  a: BOOT REFUSED")
-  expect play("{attack}; save a three") == "  a: can't save now (boot refused).\n"
-  expect play("{attack}; rollback a two; restart a").contains(`a: BOOTED from "two"`)
-}
+pub fn play(commands: Str) -> Text { play_on("a b c d e", commands) }
 
 test "a blocked boot is explained once, and goes on when the links are back" {
   expect play("cut a b c d; restart a").starts_with("  a: BOOT BLOCKED")
@@ -24,19 +19,8 @@ test "a blocked boot is explained once, and goes on when the links are back" {
   expect play("cut a b c d; restart a; heal").contains("a: BOOTED")
 }
 
-test "a save waits for its quorum" {
-  expect play("stop b; cut a c; save a one").contains("a: SAVE UNCONFIRMED")
-  expect play("stop b; cut a c; save a one; heal").starts_with("  a: SAVE CONFIRMED")
-}
-
 test "a host that has rebuilt its memory unblocks one that restarted with it" {
   expect play_on("a b c d", "cut a d; restart a b").contains("a: BOOTED")
-}
-
-test "a save that was cut short can boot, and then can't be undone" {
-  crash = "cut a b c d e; save a one; stop a; heal; restart a"
-  expect play(crash).contains(`a: BOOTED from "one"`)
-  expect play("{crash}; rollback a initial; restart a").starts_with("  a: BOOT REFUSED")
 }
 
 test "status has a line for each host" {
@@ -49,11 +33,6 @@ test "status has a line for each host" {
       `  d: running at "initial" (counter 0)`,
       `  e: running at "initial" (counter 0)`,
     ]
-}
-
-test "a label names one copy of one host" {
-  expect play("save a one; save a one") fails Problem { message: "a already has a copy called one" }
-  expect play("save a one; rollback b one") fails Problem { message: "b has no copy called one" }
 }
 
 test "a paused network holds its messages for the script to move" {
@@ -88,25 +67,6 @@ test "a boot that waits to reserve its counter says why, and still ends as a boo
     "    e hasn't answered",
   ]
   expect play("{blocked}; heal").contains(`a: BOOTED from "initial"`)
-}
-
-test "a restart is judged on the copy that it loaded, even if the disk changes while it's blocked" {
-  expect play("save a one; cut a b c d; restart a; rollback a initial; heal")
-    .contains(`a: BOOTED from "one"`)
-  expect play("save a one; rollback a initial; cut a b c d; restart a; rollback a one; heal")
-    .starts_with(`  a: BOOT REFUSED: its disk was rolled back to "initial"`)
-}
-
-test "a save overwrites a rollback, unless the machine can't save" {
-  expect play("save a one; rollback a initial; save a two; restart a")
-    .contains(`a: BOOTED from "two"`)
-  expect play("save a one; stop a; save a two; restart a").contains(`a: BOOTED from "one"`)
-}
-
-test "the last confirmed save is refused just when an answer has a newer, unconfirmed one" {
-  heard_by_b = "save a one; cut a c d e; save a two; stop a; heal; rollback a one"
-  expect play("{heard_by_b}; restart a").starts_with("  a: BOOT REFUSED")
-  expect play("{heard_by_b}; cut a b; restart a").contains(`a: BOOTED from "one"`)
 }
 
 // Only b heard of "two", and the machine has since booted from "one".
@@ -185,10 +145,6 @@ test "a cut link only loses a message at the moment that it would arrive" {
   expect play("pause; save a one; cut a b; deliver a b").contains("[link is cut]")
   expect play("pause; cut a b; save a one; heal; deliver a b; deliver b a")
     == "  b -> a: I hold counter 1 (my boot 0)\n"
-}
-
-test "an answer still counts after the peer that gave it has stopped" {
-  expect play("cut a c d e; restart a; stop b d e; heal").starts_with("  a: accepted its disk")
 }
 
 test "two of three hosts that restart together both boot, and the third can save" {

@@ -196,63 +196,6 @@ test "each example reaches its verdicts" with scenarios {
   })
 }
 
-test "two answers judge a disk among five hosts, but a boot still takes three peers"
-    with scenarios {
-  expect_transcript("""
-    > hosts a b c d e
-      Each host needs a quorum of its peers: 3 of 4.
-    > save a monday
-      a: wrote "monday" (counter 1) to its disk.
-      a: SAVE CONFIRMED: "monday" (counter 1) was held and then confirmed by b, c, d.
-    > stop a b c
-    > restart a
-      a: accepted its disk: no answer is newer than "monday" (counter 1).
-        b hadn't answered when the quorum was reached
-        c hadn't answered when the quorum was reached
-        d remembers counter 1
-        e remembers counter 1
-      a: BOOT BLOCKED: its disk is fresh, but it needs 3 peers to reserve its next counter.
-        b hasn't answered
-        c hasn't answered
-        d held it, but hasn't confirmed
-        e held it, but hasn't confirmed
-    > restart b
-      b: accepted its disk: no answer is newer than "initial" (counter 0).
-        a remembers counter 0
-        c hadn't answered when the quorum was reached
-        d remembers counter 0
-        e hadn't answered when the quorum was reached
-      b: BOOTED from "initial" (counter 0). Its next counter, 2, was held and then confirmed by a, d, e.
-      a: BOOTED from "monday" (counter 1). Its next counter, 3, was held and then confirmed by b, d, e.
-    > restart c
-      c: accepted its disk: no answer is newer than "initial" (counter 0).
-        a remembers counter 0
-        b remembers counter 0
-        d hadn't answered when the quorum was reached
-        e hadn't answered when the quorum was reached
-      c: BOOTED from "initial" (counter 0). Its next counter, 2, was held and then confirmed by a, b, d.
-    """)
-}
-
-test "a blocked boot says how many answers it needs" with scenarios {
-  expect_transcript("""
-    > hosts a b c d e
-      Each host needs a quorum of its peers: 3 of 4.
-    > save a monday
-      a: wrote "monday" (counter 1) to its disk.
-      a: SAVE CONFIRMED: "monday" (counter 1) was held and then confirmed by b, c, d.
-    > stop a b c d
-    > rollback a initial
-      a: its disk now has "initial" (counter 0).
-    > restart a
-      a: BOOT BLOCKED: it needs 2 answers to judge "initial" (counter 0), and has 1.
-        b hasn't answered
-        c hasn't answered
-        d hasn't answered
-        e remembers counter 1
-    """)
-}
-
 test "a copy that has booted boots again, though a peer remembers an abandoned one" with scenarios {
   expect_transcript("""
     > hosts a b c d

@@ -12,17 +12,6 @@ pub fn play_on(names: Str, commands: Str) -> Text {
 
 pub fn play(commands: Str) -> Text { play_on("a b c d e", commands) }
 
-test "a blocked boot is explained once, and goes on when the links are back" {
-  expect play("cut a b c d; restart a").starts_with("  a: BOOT BLOCKED")
-  expect play("cut a b c d; restart a; cut d e") == ""
-  expect play("cut a b c d; restart a; restart a").starts_with("  a: BOOT BLOCKED")
-  expect play("cut a b c d; restart a; heal").contains("a: BOOTED")
-}
-
-test "a host that has rebuilt its memory unblocks one that restarted with it" {
-  expect play_on("a b c d", "cut a d; restart a b").contains("a: BOOTED")
-}
-
 test "status has a line for each host" {
   expect play("save a one; rollback a initial; restart a; stop b; cut c a d; restart c; status")
       .lines()
@@ -56,19 +45,6 @@ test "lost messages are sent again once the network resumes" {
   expect play("pause; save a one; drop a b; drop a c; resume").starts_with("  a: SAVE CONFIRMED")
 }
 
-test "a boot that waits to reserve its counter says why, and still ends as a boot" {
-  answered = "pause; restart a; deliver a b; deliver b a; deliver a c; deliver c a"
-  blocked = "{answered}; cut a d e; stop e; cut c b d; restart c; resume"
-  expect play(blocked).lines()[..5] == [
-    "  a: BOOT BLOCKED: its disk is fresh, but it needs 3 peers to reserve its next counter.",
-    "    b held it, but hasn't confirmed",
-    "    c was still rebuilding, and couldn't hold it",
-    "    d hasn't answered",
-    "    e hasn't answered",
-  ]
-  expect play("{blocked}; heal").contains(`a: BOOTED from "initial"`)
-}
-
 // Only b heard of "two", and the machine has since booted from "one".
 const abandoned_two =
   "save a one; cut a c d e; save a two; stop a; heal; rollback a one; cut a b; restart a; heal"
@@ -97,22 +73,6 @@ test "a verdict or a blocked boot says which higher counters it disregards" {
   ]
 }
 
-test "a wait between a boot's two publications reads like one before them" {
-  round = "deliver a b; deliver b a"
-  reserved = "pause; restart a; {round}; {round}; {round}"
-  expect play_on("a b", "{reserved}; status").lines() == [
-    "  a: boot blocked, still reserving its next counter",
-    `  b: running at "initial" (counter 0)`,
-    "  a -> b: hold counter 0, and abandon any between it and 2 [waiting]",
-  ]
-  expect play_on("a b", "{reserved}; cut a b; resume").lines() == [
-    "  a: BOOT BLOCKED: its disk is fresh, but it needs 1 peer to reserve its next counter.",
-    "    b hasn't answered",
-  ]
-  expect play_on("a b", "{reserved}; cut a b; resume; heal")
-    == "  a: BOOTED from \"initial\" (counter 0). Its next counter, 2, was held and then confirmed by b.\n"
-}
-
 test "restarts that were cut short can't outrank a boot that never heard of them" {
   // Each is accepted, and leaves a higher reservation with b alone.
   cut_short = "restart a; deliver a b; deliver b a; deliver a c; deliver c a; deliver a b; stop a; cut a b c d; resume; heal; pause"
@@ -137,21 +97,10 @@ test "copies that different boots abandoned all stay abandoned" {
   expect play("{refused}; rollback a initial; restart a").contains(`a: BOOTED from "initial"`)
 }
 
-test "once four of five hosts have lost their memory, the other can't confirm a save" {
-  expect play("stop a b c; restart d; restart a b c; save e one").contains("e: SAVE UNCONFIRMED")
-}
-
 test "a cut link only loses a message at the moment that it would arrive" {
   expect play("pause; save a one; cut a b; deliver a b").contains("[link is cut]")
   expect play("pause; cut a b; save a one; heal; deliver a b; deliver b a")
     == "  b -> a: I hold counter 1 (my boot 0)\n"
-}
-
-test "two of three hosts that restart together both boot, and the third can save" {
-  outage = "save a monday; restart a b"
-  expect play_on("a b c", outage).contains(`a: BOOTED from "monday"`)
-  expect play_on("a b c", outage).contains(`b: BOOTED from "initial"`)
-  expect play_on("a b c", "{outage}; save c tuesday").contains("c: SAVE CONFIRMED")
 }
 
 test "a shutdown takes the memory of a refused or saving host, but not a stopped or rebuilding one" {

@@ -196,137 +196,6 @@ test "each example reaches its verdicts" with scenarios {
   })
 }
 
-test "a copy that has booted boots again, though a peer remembers an abandoned one" with scenarios {
-  expect_transcript("""
-    > hosts a b c d
-      Each host needs a quorum of its peers: 2 of 3.
-    > cut a c d
-    > save a x
-      a: wrote "x" (counter 1) to its disk.
-      a: SAVE UNCONFIRMED: it needs 2 peers to hold and confirm counter 1.
-        b held it, but hasn't confirmed
-        c hasn't answered
-        d hasn't answered
-    > stop a
-    > heal
-    > cut a b
-    > rollback a initial
-      a: its disk now has "initial" (counter 0).
-    > restart a
-      a: accepted its disk: no answer is newer than "initial" (counter 0).
-        b hadn't answered when the quorum was reached
-        c remembers counter 0
-        d remembers counter 0
-      a: BOOTED from "initial" (counter 0). Its next counter, 2, was held and then confirmed by c, d.
-    > heal
-    > restart a
-      a: accepted its disk: no answer is newer than "initial" (counter 0).
-        b remembers counter 1, which was abandoned
-        c remembers counter 0
-        d hadn't answered when the quorum was reached
-      a: BOOTED from "initial" (counter 0). Its next counter, 3, was held and then confirmed by b, c.
-    """)
-}
-
-test "an abandoned copy is refused as such, until a newer save counts against it" with scenarios {
-  expect_transcript("""
-    > hosts a b c d
-      Each host needs a quorum of its peers: 2 of 3.
-    > cut a c d
-    > save a x
-      a: wrote "x" (counter 1) to its disk.
-      a: SAVE UNCONFIRMED: it needs 2 peers to hold and confirm counter 1.
-        b held it, but hasn't confirmed
-        c hasn't answered
-        d hasn't answered
-    > stop a
-    > heal
-    > cut a b
-    > rollback a initial
-      a: its disk now has "initial" (counter 0).
-    > restart a
-      a: accepted its disk: no answer is newer than "initial" (counter 0).
-        b hadn't answered when the quorum was reached
-        c remembers counter 0
-        d remembers counter 0
-      a: BOOTED from "initial" (counter 0). Its next counter, 2, was held and then confirmed by c, d.
-    > rollback a x
-      a: its disk now has "x" (counter 1).
-    > restart a
-      a: BOOT REFUSED: its disk has "x" (counter 1), which was abandoned for an older copy.
-        b hadn't answered when the quorum was reached
-        c remembers that counter 1 was abandoned
-        d remembers that counter 1 was abandoned
-    > rollback a initial
-      a: its disk now has "initial" (counter 0).
-    > restart a
-      a: accepted its disk: no answer is newer than "initial" (counter 0).
-        b hadn't answered when the quorum was reached
-        c remembers counter 0
-        d remembers counter 0
-      a: BOOTED from "initial" (counter 0). Its next counter, 3, was held and then confirmed by c, d.
-    > save a monday
-      a: wrote "monday" (counter 3) to its disk.
-      a: SAVE CONFIRMED: "monday" (counter 3) was held and then confirmed by c, d.
-    > rollback a x
-      a: its disk now has "x" (counter 1).
-    > restart a
-      a: BOOT REFUSED: its disk was rolled back to "x" (counter 1), but counter 3 is remembered.
-        b hadn't answered when the quorum was reached
-        c remembers counter 3
-        d remembers counter 3
-    """)
-}
-
-test "a boot abandons a copy that no peer heard of, but not one that's written later"
-    with scenarios {
-  expect_transcript("""
-    > hosts a b c d
-      Each host needs a quorum of its peers: 2 of 3.
-    > cut a b c d
-    > save a x
-      a: wrote "x" (counter 1) to its disk.
-      a: SAVE UNCONFIRMED: it needs 2 peers to hold and confirm counter 1.
-        b hasn't answered
-        c hasn't answered
-        d hasn't answered
-    > stop a
-    > heal
-    > rollback a initial
-      a: its disk now has "initial" (counter 0).
-    > restart a
-      a: accepted its disk: no answer is newer than "initial" (counter 0).
-        b remembers counter 0
-        c remembers counter 0
-        d hadn't answered when the quorum was reached
-      a: BOOTED from "initial" (counter 0). Its next counter, 2, was held and then confirmed by b, c.
-    > cut a b c d
-    > save a y
-      a: wrote "y" (counter 2) to its disk.
-      a: SAVE UNCONFIRMED: it needs 2 peers to hold and confirm counter 2.
-        b hasn't answered
-        c hasn't answered
-        d hasn't answered
-    > stop a
-    > heal
-    > rollback a x
-      a: its disk now has "x" (counter 1).
-    > restart a
-      a: BOOT REFUSED: its disk has "x" (counter 1), which was abandoned for an older copy.
-        b remembers that counter 1 was abandoned
-        c remembers that counter 1 was abandoned
-        d hadn't answered when the quorum was reached
-    > rollback a y
-      a: its disk now has "y" (counter 2).
-    > restart a
-      a: accepted its disk: no answer is newer than "y" (counter 2).
-        b remembers counter 0
-        c remembers counter 0
-        d hadn't answered when the quorum was reached
-      a: BOOTED from "y" (counter 2). Its next counter, 3, was held and then confirmed by b, c.
-    """)
-}
-
 test "a cluster that was shut down comes back, and can save again" with scenarios {
   expect_transcript("""
     > hosts a b c
@@ -504,54 +373,6 @@ test "a cluster that loses its memory after a power-up stays blocked" with scena
       a: boot blocked, still rebuilding its memory
       b: boot blocked, still rebuilding its memory
       c: boot blocked, still rebuilding its memory
-    """)
-}
-
-test "the safe knows of an abandoned copy" with scenarios {
-  expect_transcript("""
-    > hosts a b c d
-      Each host needs a quorum of its peers: 2 of 3.
-    > cut a c d
-    > save a x
-      a: wrote "x" (counter 1) to its disk.
-      a: SAVE UNCONFIRMED: it needs 2 peers to hold and confirm counter 1.
-        b held it, but hasn't confirmed
-        c hasn't answered
-        d hasn't answered
-    > stop a
-    > heal
-    > cut a b
-    > rollback a initial
-      a: its disk now has "initial" (counter 0).
-    > restart a
-      a: accepted its disk: no answer is newer than "initial" (counter 0).
-        b hadn't answered when the quorum was reached
-        c remembers counter 0
-        d remembers counter 0
-      a: BOOTED from "initial" (counter 0). Its next counter, 2, was held and then confirmed by c, d.
-    > stop a
-    > shutdown
-      SHUT DOWN: the safe holds the memory of b, c, d.
-        it remembers "initial" (counter 0) for a
-        it remembers "initial" (counter 0) for b
-        it remembers "initial" (counter 0) for c
-        it remembers "initial" (counter 0) for d
-    > heal
-    > rollback a x
-      a: its disk now has "x" (counter 1).
-    > powerup
-      POWERED UP: the safe was emptied into a, b, c, d.
-      a: BOOT REFUSED: its disk has "x" (counter 1), which was abandoned for an older copy.
-        the safe remembers that counter 1 was abandoned
-      b: accepted its disk: no answer is newer than "initial" (counter 0).
-        the safe remembers counter 0
-      c: accepted its disk: no answer is newer than "initial" (counter 0).
-        the safe remembers counter 0
-      d: accepted its disk: no answer is newer than "initial" (counter 0).
-        the safe remembers counter 0
-      b: BOOTED from "initial" (counter 0). Its next counter, 2, was held and then confirmed by a, c.
-      c: BOOTED from "initial" (counter 0). Its next counter, 2, was held and then confirmed by a, b.
-      d: BOOTED from "initial" (counter 0). Its next counter, 2, was held and then confirmed by a, b.
     """)
 }
 

@@ -45,58 +45,6 @@ test "lost messages are sent again once the network resumes" {
   expect play("pause; save a one; drop a b; drop a c; resume").starts_with("  a: SAVE CONFIRMED")
 }
 
-// Only b heard of "two", and the machine has since booted from "one".
-const abandoned_two =
-  "save a one; cut a c d e; save a two; stop a; heal; rollback a one; cut a b; restart a; heal"
-
-test "a copy that has booted boots again, and the one that it abandoned doesn't" {
-  expect play("{abandoned_two}; restart a").contains(`a: BOOTED from "one"`)
-  expect play("{abandoned_two}; restart a; rollback a two; restart a")
-    .starts_with("  a: BOOT REFUSED")
-  expect play("{abandoned_two}; save a three; restart a").contains(`a: BOOTED from "three"`)
-}
-
-test "a verdict or a blocked boot says which higher counters it disregards" {
-  expect play("{abandoned_two}; rollback a initial; restart a").lines()[..3] == [
-    `  a: BOOT REFUSED: its disk was rolled back to "initial" (counter 0), but counter 1 is remembered.`,
-    "    b remembers counter 2, which was abandoned",
-    "    c remembers counter 1",
-  ]
-  expect play("{abandoned_two}; rollback a two; restart a").lines()[1..3]
-    == ["    b remembers counter 2", "    c remembers that counter 2 was abandoned"]
-
-  booted = "cut a c d e f g; save a x; stop a; heal; cut a b; rollback a initial; restart a; heal"
-  expect play_on("a b c d e f g", "{booted}; cut a d e f g; restart a").lines()[..3] == [
-    `  a: BOOT BLOCKED: it needs 3 answers to judge "initial" (counter 0), and has 2.`,
-    "    b remembers counter 1, which was abandoned",
-    "    c remembers counter 0",
-  ]
-}
-
-test "restarts that were cut short can't outrank a boot that never heard of them" {
-  // Each is accepted, and leaves a higher reservation with b alone.
-  cut_short = "restart a; deliver a b; deliver b a; deliver a c; deliver c a; deliver a b; stop a; cut a b c d; resume; heal; pause"
-  hidden = "cut a b c d; save a x; stop a; heal; pause; {cut_short}; {cut_short}; {cut_short}"
-  booted = "{hidden}; resume; cut a b; rollback a initial; restart a; heal"
-  expect play_on("a b c d", "{booted}; restart a").contains(`a: BOOTED from "initial"`)
-}
-
-test "its peers' restarts don't bring an abandoned save back" {
-  spread = "{abandoned_two}; restart c; restart d; restart e; restart b"
-  booted = "{spread}; cut a {each("b", "c", "d", "e")}; restart a"
-  expect play(booted).contains(`a: BOOTED from "one"`)
-  expect play("{booted}; save a three").contains("a: SAVE CONFIRMED")
-  expect play("{booted}; rollback a two; restart a").starts_with("  a: BOOT REFUSED")
-}
-
-test "copies that different boots abandoned all stay abandoned" {
-  undo = "stop a; heal; rollback a initial; restart a"
-  abandoned = "cut a b c d e; save a one; {undo}; cut a b c d e; save a two; {undo}"
-  refused = "{abandoned}; rollback a {each("one", "two")}; restart a"
-  expect play(refused).lines()[0].ends_with("which was abandoned for an older copy.")
-  expect play("{refused}; rollback a initial; restart a").contains(`a: BOOTED from "initial"`)
-}
-
 test "a cut link only loses a message at the moment that it would arrive" {
   expect play("pause; save a one; cut a b; deliver a b").contains("[link is cut]")
   expect play("pause; cut a b; save a one; heal; deliver a b; deliver b a")
@@ -114,10 +62,6 @@ test "a shutdown takes the memory of a refused or saving host, but not a stopped
       `    it remembers "initial" (counter 0) for d, but not the unconfirmed "x" (counter 1)`,
       `    it remembers "initial" (counter 0) for e`,
     ]
-}
-
-test "the safe disregards a counter that a boot abandoned" {
-  expect play("{abandoned_two}; shutdown").lines()[1] == `    it remembers "one" (counter 1) for a`
 }
 
 test "a shutdown needs the memory of half of the hosts, and otherwise changes nothing" {

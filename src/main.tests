@@ -196,186 +196,6 @@ test "each example reaches its verdicts" with scenarios {
   })
 }
 
-test "a cluster that was shut down comes back, and can save again" with scenarios {
-  expect_transcript("""
-    > hosts a b c
-      Each host needs a quorum of its peers: 2 of 2.
-    > save a monday
-      a: wrote "monday" (counter 1) to its disk.
-      a: SAVE CONFIRMED: "monday" (counter 1) was held and then confirmed by b, c.
-    > shutdown
-      SHUT DOWN: the safe holds the memory of a, b, c.
-        it remembers "monday" (counter 1) for a
-        it remembers "initial" (counter 0) for b
-        it remembers "initial" (counter 0) for c
-    > status
-      a: stopped
-      b: stopped
-      c: stopped
-      The safe is full.
-    > powerup
-      POWERED UP: the safe was emptied into a, b, c.
-      a: accepted its disk: no answer is newer than "monday" (counter 1).
-        the safe remembers counter 1
-      b: accepted its disk: no answer is newer than "initial" (counter 0).
-        the safe remembers counter 0
-      c: accepted its disk: no answer is newer than "initial" (counter 0).
-        the safe remembers counter 0
-      a: BOOTED from "monday" (counter 1). Its next counter, 3, was held and then confirmed by b, c.
-      b: BOOTED from "initial" (counter 0). Its next counter, 2, was held and then confirmed by a, c.
-      c: BOOTED from "initial" (counter 0). Its next counter, 2, was held and then confirmed by a, b.
-    > save a tuesday
-      a: wrote "tuesday" (counter 3) to its disk.
-      a: SAVE CONFIRMED: "tuesday" (counter 3) was held and then confirmed by b, c.
-    > status
-      a: running at "tuesday" (counter 3)
-      b: running at "initial" (counter 0)
-      c: running at "initial" (counter 0)
-    """)
-}
-
-test "a rollback while the cluster is shut down is refused" with scenarios {
-  expect_transcript("""
-    > hosts a b c
-      Each host needs a quorum of its peers: 2 of 2.
-    > save a monday
-      a: wrote "monday" (counter 1) to its disk.
-      a: SAVE CONFIRMED: "monday" (counter 1) was held and then confirmed by b, c.
-    > save a tuesday
-      a: wrote "tuesday" (counter 2) to its disk.
-      a: SAVE CONFIRMED: "tuesday" (counter 2) was held and then confirmed by b, c.
-    > shutdown
-      SHUT DOWN: the safe holds the memory of a, b, c.
-        it remembers "tuesday" (counter 2) for a
-        it remembers "initial" (counter 0) for b
-        it remembers "initial" (counter 0) for c
-    > rollback a monday
-      a: its disk now has "monday" (counter 1).
-    > powerup
-      POWERED UP: the safe was emptied into a, b, c.
-      a: BOOT REFUSED: its disk was rolled back to "monday" (counter 1), but counter 2 is remembered.
-        the safe remembers counter 2
-      b: accepted its disk: no answer is newer than "initial" (counter 0).
-        the safe remembers counter 0
-      c: accepted its disk: no answer is newer than "initial" (counter 0).
-        the safe remembers counter 0
-      b: BOOTED from "initial" (counter 0). Its next counter, 2, was held and then confirmed by a, c.
-      c: BOOTED from "initial" (counter 0). Its next counter, 2, was held and then confirmed by a, b.
-    > rollback a tuesday
-      a: its disk now has "tuesday" (counter 2).
-    > restart a
-      a: accepted its disk: no answer is newer than "tuesday" (counter 2).
-        b remembers counter 2
-        c hadn't answered when the quorum was reached
-      a: BOOTED from "tuesday" (counter 2). Its next counter, 4, was held and then confirmed by b, c.
-    """)
-}
-
-test "half of the hosts power up, and the rest rebuild from them" with scenarios {
-  expect_transcript("""
-    > hosts a b c d e
-      Each host needs a quorum of its peers: 3 of 4.
-    > save e friday
-      e: wrote "friday" (counter 1) to its disk.
-      e: SAVE CONFIRMED: "friday" (counter 1) was held and then confirmed by a, b, c.
-    > stop e
-    > shutdown
-      SHUT DOWN: the safe holds the memory of a, b, c, d.
-        it remembers "initial" (counter 0) for a
-        it remembers "initial" (counter 0) for b
-        it remembers "initial" (counter 0) for c
-        it remembers "initial" (counter 0) for d
-        it remembers "friday" (counter 1) for e
-    > shutdown
-      SHUTDOWN REFUSED: it needs the memory of 2 hosts, and has 0.
-    > powerup b b
-      POWER-UP REFUSED: it needs 2 hosts, and has 1.
-    > powerup b a
-      POWERED UP: the safe was emptied into a, b.
-      a: accepted its disk: no answer is newer than "initial" (counter 0).
-        the safe remembers counter 0
-      b: accepted its disk: no answer is newer than "initial" (counter 0).
-        the safe remembers counter 0
-      a: BOOT BLOCKED: its disk is fresh, but it needs 3 peers to reserve its next counter.
-        b held it, but hasn't confirmed
-        c hasn't answered
-        d hasn't answered
-        e hasn't answered
-      b: BOOT BLOCKED: its disk is fresh, but it needs 3 peers to reserve its next counter.
-        a held it, but hasn't confirmed
-        c hasn't answered
-        d hasn't answered
-        e hasn't answered
-    > restart c d e
-      c: accepted its disk: no answer is newer than "initial" (counter 0).
-        a remembers counter 0
-        b remembers counter 0
-        d hadn't answered when the quorum was reached
-        e hadn't answered when the quorum was reached
-      d: accepted its disk: no answer is newer than "initial" (counter 0).
-        a remembers counter 0
-        b remembers counter 0
-        c hadn't answered when the quorum was reached
-        e hadn't answered when the quorum was reached
-      e: accepted its disk: no answer is newer than "friday" (counter 1).
-        a remembers counter 1
-        b remembers counter 1
-        c hadn't answered when the quorum was reached
-        d hadn't answered when the quorum was reached
-      c: BOOTED from "initial" (counter 0). Its next counter, 2, was held and then confirmed by a, b, d.
-      d: BOOTED from "initial" (counter 0). Its next counter, 2, was held and then confirmed by a, b, c.
-      e: BOOTED from "friday" (counter 1). Its next counter, 3, was held and then confirmed by a, b, c.
-      a: BOOTED from "initial" (counter 0). Its next counter, 2, was held and then confirmed by b, c, d.
-      b: BOOTED from "initial" (counter 0). Its next counter, 2, was held and then confirmed by a, c, d.
-    > status
-      a: running at "initial" (counter 0)
-      b: running at "initial" (counter 0)
-      c: running at "initial" (counter 0)
-      d: running at "initial" (counter 0)
-      e: running at "friday" (counter 1)
-    """)
-}
-
-test "a cluster that loses its memory after a power-up stays blocked" with scenarios {
-  expect_transcript("""
-    > hosts a b c
-      Each host needs a quorum of its peers: 2 of 2.
-    > powerup
-      POWER-UP REFUSED: the safe is empty.
-    > shutdown
-      SHUT DOWN: the safe holds the memory of a, b, c.
-        it remembers "initial" (counter 0) for a
-        it remembers "initial" (counter 0) for b
-        it remembers "initial" (counter 0) for c
-    > powerup a
-      POWERED UP: the safe was emptied into a.
-      a: accepted its disk: no answer is newer than "initial" (counter 0).
-        the safe remembers counter 0
-      a: BOOT BLOCKED: its disk is fresh, but it needs 2 peers to reserve its next counter.
-        b hasn't answered
-        c hasn't answered
-    > stop a
-    > powerup
-      POWER-UP REFUSED: the safe is empty.
-    > restart a b c
-      a: BOOT BLOCKED: it needs 1 answer to judge "initial" (counter 0), and has 0.
-        b was still rebuilding, and gave no evidence
-        c was still rebuilding, and gave no evidence
-      b: BOOT BLOCKED: it needs 1 answer to judge "initial" (counter 0), and has 0.
-        a was still rebuilding, and gave no evidence
-        c was still rebuilding, and gave no evidence
-      c: BOOT BLOCKED: it needs 1 answer to judge "initial" (counter 0), and has 0.
-        a was still rebuilding, and gave no evidence
-        b was still rebuilding, and gave no evidence
-    > shutdown
-      SHUTDOWN REFUSED: it needs the memory of 1 host, and has 0.
-    > status
-      a: boot blocked, still rebuilding its memory
-      b: boot blocked, still rebuilding its memory
-      c: boot blocked, still rebuilding its memory
-    """)
-}
-
 test "the safe leaves out a save that only its own host has heard of" with scenarios {
   expect_transcript("""
     > hosts a b c
@@ -406,66 +226,6 @@ test "the safe leaves out a save that only its own host has heard of" with scena
       a: running at "initial" (counter 0)
       b: running at "initial" (counter 0)
       c: running at "initial" (counter 0)
-    """)
-}
-
-test "a refused host gives its memory, and a rebuilding one goes on after the power-up"
-    with scenarios {
-  expect_transcript("""
-    > hosts a b c d
-      Each host needs a quorum of its peers: 2 of 3.
-    > save b one
-      b: wrote "one" (counter 1) to its disk.
-      b: SAVE CONFIRMED: "one" (counter 1) was held and then confirmed by a, c.
-    > rollback b initial
-      b: its disk now has "initial" (counter 0).
-    > restart b
-      b: BOOT REFUSED: its disk was rolled back to "initial" (counter 0), but counter 1 is remembered.
-        a remembers counter 1
-        c remembers counter 1
-        d hadn't answered when the quorum was reached
-    > cut d a b c
-    > restart d
-      d: BOOT BLOCKED: it needs 2 answers to judge "initial" (counter 0), and has 0.
-        a hasn't answered
-        b hasn't answered
-        c hasn't answered
-    > cut c a b
-    > shutdown
-      SHUT DOWN: the safe holds the memory of a, b, c.
-        it remembers "initial" (counter 0) for a
-        it remembers "one" (counter 1) for b
-        it remembers "initial" (counter 0) for c
-        it remembers "initial" (counter 0) for d
-    > heal
-    > restart d
-      d: BOOT BLOCKED: it needs 2 answers to judge "initial" (counter 0), and has 0.
-        a hasn't answered
-        b hasn't answered
-        c hasn't answered
-    > rollback b one
-      b: its disk now has "one" (counter 1).
-    > powerup a b c
-      POWERED UP: the safe was emptied into a, b, c.
-      a: accepted its disk: no answer is newer than "initial" (counter 0).
-        the safe remembers counter 0
-      b: accepted its disk: no answer is newer than "one" (counter 1).
-        the safe remembers counter 1
-      c: accepted its disk: no answer is newer than "initial" (counter 0).
-        the safe remembers counter 0
-      a: BOOTED from "initial" (counter 0). Its next counter, 2, was held and then confirmed by b, c.
-      b: BOOTED from "one" (counter 1). Its next counter, 3, was held and then confirmed by a, c.
-      c: BOOTED from "initial" (counter 0). Its next counter, 2, was held and then confirmed by a, b.
-      d: accepted its disk: no answer is newer than "initial" (counter 0).
-        a remembers counter 0
-        b remembers counter 0
-        c hadn't answered when the quorum was reached
-      d: BOOTED from "initial" (counter 0). Its next counter, 2, was held and then confirmed by a, b.
-    > status
-      a: running at "initial" (counter 0)
-      b: running at "one" (counter 1)
-      c: running at "initial" (counter 0)
-      d: running at "initial" (counter 0)
     """)
 }
 

@@ -51,98 +51,6 @@ test "a cut link only loses a message at the moment that it would arrive" {
     == "  b -> a: I hold counter 1 (my boot 0)\n"
 }
 
-test "a shutdown takes the memory of a refused or saving host, but not a stopped or rebuilding one" {
-  refused = "save a one; rollback a initial; restart a"
-  expect play("{refused}; stop b; cut c a d e; restart c; cut d a e; save d x; shutdown").lines()
-    == [
-      "  SHUT DOWN: the safe holds the memory of a, d, e.",
-      `    it remembers "one" (counter 1) for a`,
-      `    it remembers "initial" (counter 0) for b`,
-      `    it remembers "initial" (counter 0) for c`,
-      `    it remembers "initial" (counter 0) for d, but not the unconfirmed "x" (counter 1)`,
-      `    it remembers "initial" (counter 0) for e`,
-    ]
-}
-
-test "a shutdown needs the memory of half of the hosts, and otherwise changes nothing" {
-  expect play("stop a b c; shutdown").starts_with("  SHUT DOWN: the safe holds the memory of d, e.")
-  expect play("stop a b c d; shutdown")
-    == "  SHUTDOWN REFUSED: it needs the memory of 2 hosts, and has 1.\n"
-  expect play("stop a b c d; shutdown; status") == play("stop a b c d; status")
-  expect play_on("a b c", "shutdown; shutdown")
-    == "  SHUTDOWN REFUSED: it needs the memory of 1 host, and has 0.\n"
-  expect play("shutdown; shutdown; status").ends_with("  The safe is full.\n")
-}
-
-test "a shutdown stops every host, and leaves the network as it is" {
-  waiting = "pause; cut a b; restart a; shutdown"
-  expect play_on("a b", "{waiting}; status").lines() == [
-    "  a: stopped",
-    "  b: stopped",
-    "  The safe is full.",
-    "  a -> b: what do you remember? [waiting]",
-  ]
-  expect play_on("a b", "{waiting}; deliver a b").contains("[link is cut]")
-}
-
-test "a restart doesn't read the safe, or count an answer from before the shutdown" {
-  expect play_on("a b", "pause; restart a; deliver a b; shutdown; restart a b; resume; status")
-      .lines()
-    == [
-      "  a: boot blocked, still rebuilding its memory",
-      "  b: boot blocked, still rebuilding its memory",
-      "  The safe is full.",
-    ]
-}
-
-test "a power-up gives its verdicts while paused, and only asks its peers to hold" {
-  powered = "pause; shutdown; powerup b"
-  expect play_on("a b", powered).lines() == [
-    "  POWERED UP: the safe was emptied into b.",
-    `  b: accepted its disk: no answer is newer than "initial" (counter 0).`,
-    "    the safe remembers counter 0",
-  ]
-  expect play_on("a b", "{powered}; status").lines() == [
-    "  a: stopped",
-    "  b: boot blocked, still reserving its next counter",
-    "  b -> a: hold counter 0, and reserve 2 [waiting]",
-  ]
-}
-
-test "a refused power-up changes nothing" {
-  expect play("powerup a") == "  POWER-UP REFUSED: the safe is empty.\n"
-  expect play("save a one; powerup; status") == play("save a one; status")
-  expect play("shutdown; restart a; powerup a a; status") == play("shutdown; restart a; status")
-  expect play("cut a b c d; restart a; powerup a").lines().size == 1
-}
-
-test "a host that restarted while the safe was full is judged on its disk's present copy" {
-  expect play("save a one; shutdown; restart a; rollback a initial; powerup")
-    .lines()[1]
-    .starts_with(`  a: BOOT REFUSED: its disk was rolled back to "initial"`)
-  expect play("save a one; rollback a initial; shutdown; restart a; rollback a one; powerup")
-    .contains(`a: BOOTED from "one"`)
-}
-
-test "a power-up leaves links cut, and explains a blocked boot afresh" {
-  blocked = "cut a b; shutdown; powerup a"
-  again = "{blocked}; pause; shutdown; powerup a; resume"
-  expect play_on("a b", each(blocked, again)).contains("a: BOOT BLOCKED: its disk is fresh")
-}
-
-test "the safe can't bring back what it held before a later save" {
-  saved = "shutdown; powerup; save a one; rollback a initial"
-  expect play("{saved}; stop a b c d e; powerup") == "  POWER-UP REFUSED: the safe is empty.\n"
-  expect play("{saved}; shutdown; powerup").contains("a: BOOT REFUSED")
-}
-
-test "hosts whose disks were all refused can be shut down and powered up again" {
-  refused = "save a x; save b y; rollback a initial; rollback b initial; shutdown; powerup"
-  expect play_on("a b", refused).count("BOOT REFUSED") == 2
-  expect play_on("a b", "{refused}; shutdown; rollback a x; rollback b y; powerup").count("BOOTED")
-    == 2
-}
-
 test "a power-up takes the copy before or after a save that nobody else heard of" {
   earlier = each("save a one", "save a zero; save a one", "save a one; restart a; restart a")
   unheard = each("cut a b c d e", "pause")

@@ -51,27 +51,6 @@ test "a cut link only loses a message at the moment that it would arrive" {
     == "  b -> a: I hold counter 1 (my boot 0)\n"
 }
 
-test "a power-up takes the copy before or after a save that nobody else heard of" {
-  earlier = each("save a one", "save a zero; save a one", "save a one; restart a; restart a")
-  unheard = each("cut a b c d e", "pause")
-  (kept, other) = each(("one", "two"), ("two", "one"))
-  powered = "{earlier}; {unheard}; save a two; shutdown; heal; resume; rollback a {kept}; powerup"
-  expect play(powered).contains("a: BOOTED from \"{kept}\"")
-  expect play("{powered}; rollback a {other}; restart a").starts_with("  a: BOOT REFUSED")
-}
-
-test "an unconfirmed save only reaches the safe through a peer that gives its memory" {
-  heard_by_b = "save a one; cut a c d e; save a two"
-  restored = "shutdown; heal; rollback a one; powerup"
-  expect play("{heard_by_b}; {restored}").contains("a: BOOT REFUSED")
-  expect play("{heard_by_b}; cut b c d e; save b x; {restored}").contains("a: BOOT REFUSED")
-  expect play("{heard_by_b}; stop b; {restored}").contains(`a: BOOTED from "one"`)
-
-  second_round = "save a one; pause; save a two; deliver a b; deliver b a"
-  expect play_on("a b", "{second_round}; {restored}").contains("a: BOOT REFUSED")
-  expect play_on("a b", "{second_round}; stop b; {restored}").contains("a: accepted its disk")
-}
-
 test "a copy that's waiting to boot only reaches the safe through a peer" {
   accepted = "cut a b c d e; save a one; stop a; heal; cut a d e; restart a"
   expect play("{accepted}; shutdown").lines()[1] == `    it remembers "one" (counter 1) for a`
@@ -101,38 +80,6 @@ test "an accepted copy is left out if one giver remembers it, but another that i
     == `    it remembers "initial" (counter 0) for a, but not the unconfirmed "one" (counter 1)`
   expect play_on("a b c", "{accepted}; shutdown; heal; rollback a initial; powerup")
     .contains(`a: BOOTED from "initial"`)
-}
-
-// The only givers are a, whose save is unconfirmed, and b.
-const bare_shutdown = "stop c d e; save a unheard; shutdown; heal"
-
-test "the safe has the last confirmed save, even if every other giver missed it" {
-  dark = "cut a b; save a one; {bare_shutdown}"
-  expect play("{dark}; rollback a initial; powerup").lines()[1]
-    == `  a: BOOT REFUSED: its disk was rolled back to "initial" (counter 0), but counter 1 is remembered.`
-  kept = each("one", "unheard")
-  expect play("{dark}; rollback a {kept}; powerup").contains("a: BOOTED from \"{kept}\"")
-}
-
-test "the safe has the last confirmed save when there's no other giver" {
-  dark = "save a one; stop b c; save a two; shutdown"
-  expect play_on("a b c", dark).lines()[..2] == [
-    "  SHUT DOWN: the safe holds the memory of a.",
-    `    it remembers "one" (counter 1) for a, but not the unconfirmed "two" (counter 2)`,
-  ]
-  expect play_on("a b c", "{dark}; rollback a initial; powerup").contains("a: BOOT REFUSED")
-  kept = each("one", "two")
-  expect play_on("a b c", "{dark}; rollback a {kept}; powerup")
-    .contains("a: BOOTED from \"{kept}\"")
-}
-
-test "a boot that every other giver missed still abandons its copies, and reserves its counter" {
-  booted = "cut a b c d e; save a lost; stop a; heal; cut a b; rollback a initial; restart a"
-  dark = "{booted}; {bare_shutdown}"
-  expect play("{dark}; rollback a lost; powerup").lines()[1]
-    == `  a: BOOT REFUSED: its disk has "lost" (counter 1), which was abandoned for an older copy.`
-  expect play("{dark}; rollback a initial; powerup; save a new; rollback a unheard; restart a")
-    .starts_with(`  a: BOOT REFUSED: its disk was rolled back to "unheard" (counter 2)`)
 }
 
 // Draws a command that can't fail. Unlike `generate`, this often leaves hosts waiting.

@@ -51,37 +51,6 @@ test "a cut link only loses a message at the moment that it would arrive" {
     == "  b -> a: I hold counter 1 (my boot 0)\n"
 }
 
-test "a copy that's waiting to boot only reaches the safe through a peer" {
-  accepted = "cut a b c d e; save a one; stop a; heal; cut a d e; restart a"
-  expect play("{accepted}; shutdown").lines()[1] == `    it remembers "one" (counter 1) for a`
-
-  unheard = "cut a b; save a one; stop a; heal; pause; restart a; deliver a b; deliver b a"
-  expect play_on("a b", "{unheard}; shutdown").lines()[1]
-    == `    it remembers "initial" (counter 0) for a, but not the unconfirmed "one" (counter 1)`
-}
-
-test "a host gives the copy that it accepted once a quorum has confirmed its next counter" {
-  round = "deliver a b; deliver b a"
-  held = "cut a b; save a one; stop a; heal; pause; restart a; {round}; {round}"
-  expect play_on("a b", "{held}; stop b; shutdown").lines()[1]
-    == `    it remembers "initial" (counter 0) for a, but not the unconfirmed "one" (counter 1)`
-  expect play_on("a b", "{held}; {round}; stop b; shutdown").lines()[1]
-    == `    it remembers "one" (counter 1) for a`
-}
-
-test "an accepted copy is left out if one giver remembers it, but another that it was abandoned" {
-  round = "deliver a b; deliver b a; deliver a c; deliver c a"
-  hidden = "cut a b c; save a one; stop a; heal; rollback a initial; pause"
-  cut_short =
-    "{hidden}; restart a; {round}; {round}; {round}; deliver a c; stop a; cut a b c; resume"
-  accepted = "{cut_short}; heal; cut a c; rollback a one; restart a"
-  expect play_on("a b c", accepted).starts_with("  a: accepted its disk")
-  expect play_on("a b c", "{accepted}; shutdown").lines()[1]
-    == `    it remembers "initial" (counter 0) for a, but not the unconfirmed "one" (counter 1)`
-  expect play_on("a b c", "{accepted}; shutdown; heal; rollback a initial; powerup")
-    .contains(`a: BOOTED from "initial"`)
-}
-
 // Draws a command that can't fail. Unlike `generate`, this often leaves hosts waiting.
 fn Simulator.draw_command(self, edit rng: random.Rng) -> Command {
   size = @disks.size

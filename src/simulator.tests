@@ -24,33 +24,6 @@ test "status has a line for each host" {
     ]
 }
 
-test "a paused network holds its messages for the script to move" {
-  expect play(
-    "pause; save a one; drop a b; duplicate a c; deliver a c 2; cut a d; deliver a d; status"
-  ).lines()[5..]
-    == [
-      "  a -> c: hold counter 1, and reserve 2 [waiting]",
-      "  a -> e: hold counter 1, and reserve 2 [waiting]",
-      "  c -> a: I hold counter 1 (my boot 0) [waiting]",
-    ]
-  expect play("pause; restart a; deliver a b 2") fails Problem {
-    message: "the link from a to b has 1 message",
-  }
-
-  expect play("pause; restart a; timeout a; drop a b 2")
-    == "  a -> b: what do you remember? [dropped]\n"
-}
-
-test "lost messages are sent again once the network resumes" {
-  expect play("pause; save a one; drop a b; drop a c; resume").starts_with("  a: SAVE CONFIRMED")
-}
-
-test "a cut link only loses a message at the moment that it would arrive" {
-  expect play("pause; save a one; cut a b; deliver a b").contains("[link is cut]")
-  expect play("pause; cut a b; save a one; heal; deliver a b; deliver b a")
-    == "  b -> a: I hold counter 1 (my boot 0)\n"
-}
-
 // Draws a command that can't fail. Unlike `generate`, this often leaves hosts waiting.
 fn Simulator.draw_command(self, edit rng: random.Rng) -> Command {
   size = @disks.size

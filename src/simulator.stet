@@ -7,8 +7,7 @@ import ./cluster { Action, Cluster, Entry, Links }
 import ./host { Host }
 import ./narrator { Narrator }
 import ./network { Network }
-import ./proofs/counting
-import ./protocol { HostId, Message }
+import ./protocol { HostId }
 import ./script { Command, Fate, Problem, Selector }
 
 part simulator/meaning, simulator/commands, simulator/settling, simulator/reports

@@ -38,13 +38,6 @@ proof fn has_a_disk_for_each_name(hosts: [Host], ids: [HostId], disks: [Int?]) {
   require every id, member in hosts { (disks[id] is not none) == cluster.is_named(ids, member.id) }
   claim disks.count(disk => disk is not none)
     == hosts.count(member => cluster.is_named(ids, member.id))
-
-  counting.counts_match(
-    disks,
-    hosts,
-    disk => disk is not none,
-    member => cluster.is_named(ids, member.id),
-  )
 }
 
 // The network has run, and no command has touched a disk or a host.

@@ -12,19 +12,6 @@ pub proof fn count_at_most<A: Exact, B: Exact>(
   if not xs.is_empty() { count_at_most(xs[..xs.size - 1], ys[..ys.size - 1], f, g) }
 }
 
-pub proof fn counts_match<A: Exact, B: Exact>(
-  xs: [A],
-  ys: [B],
-  f: fn(A) -> Bool,
-  g: fn(B) -> Bool,
-) {
-  require xs.size == ys.size, every at, x in xs { f(x) == g(ys[at]) }
-  claim xs.count(f) == ys.count(g)
-
-  count_at_most(xs, ys, f, g)
-  count_at_most(ys, xs, g, f)
-}
-
 pub proof fn sum_falls<T: Exact>(xs: [T], ys: [T], f: fn(T) -> Int, g: fn(T) -> Int, at: Int) {
   require xs.size == ys.size, every i, x in xs { g(ys[i]) <= f(x) }
   claim ys.sum(g) <= xs.sum(f)

@@ -73,6 +73,11 @@ fn add_every_host(edit ids: Set<HostId>, host_count: Size) {
 }
 
 pub fn Network.cut(edit self, id: HostId, peers: [HostId]) {
+  claim every link: (HostId, HostId) {
+    is_named = (link.0 == id and peers.has(link.1)) or (link.1 == id and peers.has(link.0))
+    @cut_links.has(link) == (is_named or (old @cut_links).has(link))
+  }
+
   @to_recheck.add(id)
   for peer in peers { @cut_links.extend([(id, peer), (peer, id)]) }
 }
@@ -109,6 +114,7 @@ fn Network.is_worth_asking(self, asker: Host, peer: Host) -> Bool {
   asker.is_worth_asking(peer, is_reachable)
 }
 
+// Nobody needs a recheck again until a host acts or a link changes.
 pub fn Network.mark_settled(edit self) {
   proved require @is_quiet()
   proved require every id in 0..@cluster.hosts.size { @has_heard_all(id) }

@@ -73,7 +73,7 @@ pub fn Simulator.run(edit self, command: Command) -> Text {
   // It's always judged afresh, and no machine gets past its verdict or its boot without an event.
   claim if succeeds { skips_no_event(old self, self) }
   claim if command is :restart(ids) {
-    seen = (old @network).event_count()
+    seen = old @network.cluster.history.size
     every id in ids { @is_judged_since(id, seen) and @is_published_since(id, seen) }
   }
 

@@ -48,7 +48,7 @@ spec fn carries_on(was: Simulator, now: Simulator) -> Bool {
     and identical(now.network.cut_links, was.network.cut_links)
     and now.is_paused == was.is_paused
     and now.network.cluster.safe == was.network.cluster.safe
-    and every at in was.network.event_count()..now.network.event_count() {
+    and every at in was.network.cluster.history.size..now.network.cluster.history.size {
       not now.network.cluster.history[at].event.is_from_safe()
     }
     and skips_no_event(was, now)

@@ -38,7 +38,7 @@ spec fn Simulator.is_about_loaded_copy(self, entry: Entry) -> Bool {
 
 spec fn reports_events(was: Simulator, now: Simulator, text: [u8]) -> Bool {
   was.network.cluster.history.is_prefix_of(now.network.cluster.history)
-    and every at in was.network.event_count()..now.network.event_count() {
+    and every at in was.network.cluster.history.size..now.network.cluster.history.size {
       now.is_reported(now.network.cluster.history[at], text)
     }
 }
@@ -77,7 +77,7 @@ spec fn Simulator.is_published_since(self, id: Int, seen: Int) -> Bool {
 }
 
 spec fn skips_no_event(was: Simulator, now: Simulator) -> Bool {
-  seen = was.network.event_count()
+  seen = was.network.cluster.history.size
   every id, member in was.network.cluster.hosts {
     (member.has_memory() or now.is_judged_since(id, seen))
       and (member.phase is :running or now.is_published_since(id, seen))
